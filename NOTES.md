@@ -1,0 +1,51 @@
+# Notes
+
+## Open questions
+- **Should shares ever start afresh?** The brief names no period, so all days count, past and
+  upcoming. A host whose daily limit keeps them under their share therefore stays first in line.
+- **Is a short day a whole day?** The brief counts days, so one hour makes a day worked, with a
+  full share of that day's calls. The manager can give a part-timer a lower weight.
+- **May a customer hold any number of calls?** The brief sets no limit, so there's none. The
+  manager can disable someone who hoards them.
+
+## Rules that always hold
+Who may see and do what:
+- A visitor sees which hours are free, and nothing about who works or who has booked.
+- A customer books, moves and cancels their own calls, and sees nobody else's.
+- A customer never chooses the host. The app does, when they confirm.
+- A host sets their own hours and daily limit, and nobody else's. They see only the calls that they
+  host, and may hand those over or cancel them.
+- Only a manager sets weights, roles and the team's settings, or sees the chart and every call.
+
+Calls:
+- No host has two calls in the same hour, even when customers confirm together.
+- No host has more calls in a day than their daily limit.
+- A call is always in an hour that its host works.
+- A call goes to the free host who is furthest below their share.
+- Days away never create calls to catch up on.
+- No customer has two calls in the same hour.
+- The past is fixed: a call that has begun, and a day that's over, can't be changed.
+
+## Other rules
+- Each day's calls are divided by weight among the hosts who work that day. A host's target is the
+  sum of their parts. A canceled call counts for nobody.
+- Of hosts who are equally far below their share, the greater weight goes first, and then whoever
+  entered that day's hours first.
+- A weight is from 1 to 100, and starts at 1. A new one counts from today, and earlier days keep
+  the weight that they had.
+- A daily limit is from 1 to 24, and starts at 4. It can't go below the calls that are booked on a
+  later day. If today already has more, today keeps that number as its limit.
+- Calls begin on the hour in the team's time zone, in which hosts enter their hours and a day is
+  counted. Lists of calls and the booking page show the reader's own time. Mail shows the team's.
+- An hour that the clocks skip isn't offered, and one that they repeat is offered once.
+- The time zone starts as UTC, and can't change while a call is upcoming or under way.
+- Hours can be entered up to a year ahead. An hour that has a call can't be taken away until the
+  call is handed over or canceled.
+- The manager may ask for some hours' notice of a booking. There's none at first.
+- A call that's moved or handed over gets its host by the same rule as a new one. If nobody is free,
+  it stays as it was.
+- A manager may take calls too, by entering hours. Only customers book, and a customer can't join
+  the team while they have a call to come.
+- When a host is disabled or made a customer, their hours go, and each of their upcoming calls is
+  handed over, or canceled if nobody is free. Disabling a customer cancels their upcoming calls.
+- The customer and the host get an email when a call is booked, moved, handed over or canceled.
