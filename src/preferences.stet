@@ -2,7 +2,8 @@
 import calls { Edit }
 import server/backend { User }
 import ./access
-import ./state { DailyLimit, Host, MeetingLink, State }
+import ./rota { DailyLimit }
+import ./state { Host, MeetingLink, State }
 
 pub data Preferences { daily_limit: DailyLimit, meeting_link: MeetingLink }
 

@@ -5,13 +5,11 @@ import server/saved_state
 import server/store
 import ./roles
 import ./roles { Role }
+import ./rota { DailyLimit, Weight }
 
 // A form shows the message that follows each `where`.
 pub type UserName = Text
   where not it.is_blank() and it.char_count() <= 100, "Enter a name of up to 100 characters."
-
-pub type DailyLimit = Int where 1 <= it <= 24, "Choose a limit from 1 to 24."
-pub type Weight = Int where 1 <= it <= 100, "Choose a weight from 1 to 100."
 
 pub type MeetingLink = Text
   where it.is_empty()

@@ -1,0 +1,81 @@
+// Who works on a day, and which of their hours have calls. Only this module can change a Shift.
+must only panic explicitly
+
+import server/store
+
+// An hour on the team's clock, named by when it begins.
+pub type Hour = Int where 0 <= it <= 23
+
+// A form shows the message that follows each `where`.
+pub type DailyLimit = Int where 1 <= it <= 24, "Choose a limit from 1 to 24."
+pub type Weight = Int where 1 <= it <= 100, "Choose a weight from 1 to 100."
+
+// One host's work on one day. It has its own copy of their weight and limit, so that changing those
+// doesn't rewrite the past. `calls` has room for just one call's id in each hour.
+pub type Shift {
+  pub readonly hours: List<Hour>,
+  pub readonly weight: Weight,
+  pub readonly limit: DailyLimit,
+  pub readonly calls: Map<Hour, Text> = Map(),
+} where not hours.is_empty() and calls.size <= limit and calls.keys().all(hour => hours.has(hour))
+
+pub Shift is store.Row
+
+// Returns none if there are no hours, which is a day away.
+pub fn Shift.working(hours: [Hour], weight: Weight, limit: DailyLimit) -> Shift? {
+  claim (result is none) == hours.is_empty()
+
+  if hours.is_empty() { none } else { Shift { hours, weight, limit } }
+}
+
+pub fn Shift.is_free(self, hour: Hour) -> Bool {
+  @hours.has(hour) and not @calls.has(hour) and @calls.size < @limit
+}
+
+pub fn Shift.add_call(edit self, hour: Hour, id: Str) {
+  proved require @is_free(hour)
+  claim @calls.get(hour) == id
+  claim every other_hour, other_id in old @calls { @calls.get(other_hour) == other_id }
+
+  @calls[hour] = id
+}
+
+pub fn Shift.remove_call(edit self, hour: Hour) { _ = @calls.swap_remove(hour) }
+
+pub fn Shift.set_weight(edit self, weight: Weight) { @weight = weight }
+
+pub fn Shift.set_limit(edit self, limit: DailyLimit) {
+  proved require @calls.size <= limit
+
+  @limit = limit
+}
+
+// Returns an hour that has a call, and isn't one of these.
+pub fn Shift.call_outside(self, hours: [Hour]) -> Hour? {
+  @calls.keys().first_where(hour => not hours.has(hour))
+}
+
+pub fn Shift.set_hours(edit self, hours: [Hour]) {
+  proved require not hours.is_empty() and @call_outside(hours) is none
+
+  @hours = hours
+}
+
+// The shifts are by host id. A host who is away has none.
+pub data Day { shifts: Map<Text, Shift> = Map() }
+
+pub fn Day.call_count(self) -> Int { @shifts.map((_, shift) => shift.calls.size).sum() }
+
+// The hours in which at least one host could take a call, in order.
+pub fn Day.free_hours(self) -> List<Hour> {
+  claim every hour: Hour {
+    result.has(hour) == (any _, shift in @shifts { shift.is_free(hour) })
+  }
+
+  var free = List<Hour>()
+  for hour in 0..24 {
+    if @shifts.any((_, shift) => shift.is_free(hour)) { free.push(hour) }
+  }
+
+  free
+}
