@@ -1,0 +1,72 @@
+import ./rota { office_shift, Shift }
+
+fn day_of(shifts: [(Str, Shift)]) -> Day {
+  Day { shifts: Map.of(shifts, ((id, shift)) => (Text(id), shift)) }
+}
+
+// Books a call on the last of the days, and returns its host.
+fn book(edit days: List<Day>, hour: Hour) -> Text {
+  last = days.size - 1
+  host_id = choose_host(days, days[last], hour) else panic("nobody is free")
+  edit shift = days[last].shifts.get(host_id) else panic("the host is away")
+  if shift.is_free(hour) { shift.add_call(hour, "a call") }
+  host_id
+}
+
+test "a target is a host's part of the calls on each day that they work" {
+  days = [
+    day_of([("hana", office_shift(calls: 2, weight: 3)), ("ivo", office_shift(calls: 4))]),
+    day_of([("ivo", office_shift(calls: 5))]),
+  ]
+
+  expect standing(days, "hana")
+    == Standing { days_worked: 1, calls: 2, target: parts_per_call * 9 / 2 }
+  expect standing(days, "ivo")
+    == Standing { days_worked: 2, calls: 9, target: parts_per_call * 13 / 2 }
+  expect standing(days, "jo") == Standing { days_worked: 0, calls: 0, target: 0 }
+}
+
+test "a host with twice the weight gets two calls in three, starting with the first" {
+  var days: List<Day> = [day_of([("ivo", office_shift()), ("hana", office_shift(weight: 2))])]
+  var hosts = List<Text>()
+  for hour in 9..15 { hosts.push(book(edit days, hour)) }
+  expect hosts == ["hana", "ivo", "hana", "hana", "ivo", "hana"]
+}
+
+test "a host who is back from a busy fortnight away takes turns as usual" {
+  var days = List.filled(14, day_of([("ivo", office_shift(calls: 8))]))
+  days.push(day_of([("ivo", office_shift()), ("hana", office_shift())]))
+  var hosts = List<Text>()
+  for hour in 9..13 { hosts.push(book(edit days, hour)) }
+  expect hosts == ["ivo", "hana", "ivo", "hana"]
+}
+
+test "the host who is furthest behind is passed over while they're busy, full or excused" {
+  busy = day_of([("hana", office_shift(calls: 1, weight: 9)), ("ivo", office_shift())])
+  past = day_of([("hana", office_shift()), ("ivo", office_shift(calls: 8))])
+  expect choose_host([past, busy], busy, 10) == "hana"
+  expect choose_host([past, busy], busy, 9) == "ivo"
+  expect choose_host([past, busy], busy, 10, excused: "hana") == "ivo"
+  expect choose_host([past, busy], busy, 9, excused: "ivo") is none
+
+  full = day_of([("hana", office_shift(calls: 1, limit: 1)), ("ivo", office_shift())])
+  expect choose_host([past, full], full, 10) == "ivo"
+}
+
+test "hosts who are always free stay within a call of their targets, whoever is away" (
+  weights: (Weight, Weight),
+  absences: List<(Bool, Bool)>,
+) {
+  var days = List<Day>()
+  for (is_hana_away, is_ivo_away) in absences {
+    var day = Day {}
+    if not is_hana_away { day.shifts["hana"] = office_shift(weight: weights.0) }
+    if not is_ivo_away { day.shifts["ivo"] = office_shift(weight: weights.1) }
+    if day.shifts.is_empty() { continue }
+    days.push(day)
+    for hour in 9..14 { _ = book(edit days, hour) }
+    for id in ["hana", "ivo"] {
+      expect standing(days, id).shortfall().abs() <= parts_per_call
+    }
+  }
+}
