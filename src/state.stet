@@ -6,6 +6,7 @@ import server/store
 import ./roles
 import ./roles { Role }
 import ./rota { DailyLimit, Weight }
+import ./team_clock { TeamClock }
 
 // A form shows the message that follows each `where`.
 pub type UserName = Text
@@ -18,7 +19,20 @@ pub type MeetingLink = Text
 
 pub data Host { weight: Weight = 1, daily_limit: DailyLimit = 4, meeting_link: MeetingLink = "" }
 
+pub type TeamName = Text
+  where not it.is_blank() and it.char_count() <= 40, "Enter a name of up to 40 characters."
+
+pub type NoticeHours = Int where 0 <= it <= 720, "Choose from 0 to 720 hours."
+
+pub data Settings {
+  name: TeamName = "Our team",
+  time_zone: Text = "UTC",
+  notice_hours: NoticeHours = 0,
+}
+
 pub type State {
+  pub settings: Settings = Settings {},
+
   // By user id. Show these to others, and not email addresses.
   pub names: store.Table<Text, UserName> = store.Table(),
   pub hosts: store.Table<Text, Host> = store.Table(),  // by user id
@@ -26,6 +40,8 @@ pub type State {
 
 // A host has no row until one of the defaults is changed.
 pub fn State.host(self, id: Str) -> Host { @hosts.get(id) else Host {} }
+
+pub fn State.clock(self, now: Moment) -> TeamClock { TeamClock(@settings.time_zone, now) }
 
 pub State is store.Tables
 
@@ -49,8 +65,10 @@ pub State is saved_state.Stored {
   // This runs after every change, whichever mutation, job or sign-up made it. If a rule is broken,
   // nothing is saved.
   fn rules(before: State, after: State, edit tx: saved_state.Tx) {
-    State { names, hosts } = after
+    State { settings, names, hosts } = after
     is_manager = roles.is_manager(tx.role)
+
+    tx.guard_rule("only a manager changes the settings", settings == before.settings or is_manager)
 
     only_own_name = names.all_changes(before.names, (id, _, _) => id == tx.user_id)
     tx.guard_rule("only a manager sets someone else's name", only_own_name or is_manager)

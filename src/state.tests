@@ -25,3 +25,8 @@ test "only a host sets their daily limit and their link" {
   expect is_allowed("hana", :host, db => db.hosts.put("hana", changed))
   expect not is_allowed("max", :manager, db => db.hosts.put("hana", changed))
 }
+
+test "only a manager changes the settings" {
+  expect is_allowed("max", :manager, db => { db.settings.notice_hours = 2 })
+  expect not is_allowed("hana", :host, db => { db.settings.notice_hours = 2 })
+}

@@ -7,6 +7,7 @@ import widgets/menus
 import widgets/toasts
 import ../../src/account
 import ../../src/roles { Role }
+import ../../src/team
 import ./sign_in { SignInAgain }
 
 // Goes around every screen.
@@ -27,12 +28,13 @@ pub view Layout(children: view()) {
 // Adds the bar with each person's links.
 pub view Shell(children: view()) in Layout {
   live me = await Server.account.me()
+  live team_name = await Server.team.name()
 
   task live { await Server.follow_changes() }
 
   <div class="shell">
     <header>
-      <a class="brand" href="/"><Icon name={icons.calendar_clock}/>"Our team"</a>
+      <a class="brand" href="/"><Icon name={icons.calendar_clock}/>{@team_name}</a>
       <Links role={@me?.role else :customer}/>
       <div class="row">
         if @me is some(me) {
@@ -53,6 +55,9 @@ view Links(role: Role) {
     }
     if role is :manager {
       <a href="/people" aria-current={current("people")}><Icon name={icons.users}/>"People"</a>
+      <a href="/settings" aria-current={current("settings")}>
+        <Icon name={icons.settings}/>"Settings"
+      </a>
     }
   </nav>
 }

@@ -1,0 +1,33 @@
+// Converts between instants and the team's dates and hours.
+import time { Date, TimeOfDay }
+import tzdata
+import zone { LocalTime, Zone }
+import ./rota { Hour }
+
+// An hour of a day, on the team's clock.
+pub data Slot { date: Date, hour: Hour }
+
+pub type TeamClock { zone: Zone, pub readonly now: Moment, pub readonly today: Date }
+
+pub fn TeamClock.new(zone_name: Str, now: Moment) -> TeamClock {
+  team_zone = tzdata.load(zone_name) else panic("only a known time zone is saved")
+  TeamClock { today: team_zone.to_local(now).date, zone: team_zone, now }
+}
+
+// Returns none for an hour that the clocks skip. One that they repeat counts the first time.
+pub fn TeamClock.start_of(self, slot: Slot) -> Moment? {
+  match @zone.to_moment(LocalTime { date: slot.date, time: try TimeOfDay.of(slot.hour, 0, 0) }) {
+    :unique(start) | :ambiguous(start, _) => start
+    :skipped(_, _) => none
+  }
+}
+
+// Returns the slot that starts at exactly this instant, if there is one.
+pub fn TeamClock.slot_at(self, start: Moment) -> Slot? {
+  local = @zone.to_local(start)
+  slot = Slot { date: local.date, hour: local.time.hour }
+  if @start_of(slot) == start { slot } else { none }
+}
+
+// Writes a date for a message, as in "Tuesday, March 2".
+pub fn date_in_words(date: Date) -> Text { zone.format("%A, %B %-d", date.start_of_day()) }

@@ -1,0 +1,28 @@
+// A scene starts on Monday, March 1, 2027, just after 9:00 UTC.
+pub fn march(day: Int) -> Date { Date.of(2027, 3, day) else panic("that isn't in March") }
+
+// An hour of a day in that March, in UTC.
+pub fn march_at(day: Int, hour: Int) -> Moment { march(day).start_of_day() + 1h * hour }
+
+test "the team's day and hours follow its own zone" {
+  clock = TeamClock("Asia/Kolkata", march_at(1, 20))
+  expect clock.today == march(2)
+  expect clock.slot_at(march_at(2, 3) + 30m) == Slot { date: march(2), hour: 9 }
+  expect clock.slot_at(march_at(2, 3)) is none
+}
+
+test "an hour that the clocks skip has no start, and one that they repeat has just one" {
+  clock = TeamClock("America/New_York", march_at(1, 9))
+  expect clock.start_of(Slot { date: march(14), hour: 1 }) == march_at(14, 6)
+  expect clock.start_of(Slot { date: march(14), hour: 2 }) is none
+  expect clock.start_of(Slot { date: march(14), hour: 3 }) == march_at(14, 7)
+
+  first = time.parse("2027-11-07T05:00:00Z") else never
+  expect clock.slot_at(first)?.hour == 1
+  expect clock.slot_at(first + 1h) is none
+}
+
+test "any instant at all can be asked about" (start: Moment) {
+  clock = TeamClock("Pacific/Auckland", march_at(1, 9))
+  if clock.slot_at(start) is some(slot) { expect clock.start_of(slot) == start }
+}
