@@ -5,8 +5,11 @@ import server/backend { User }
 import ./roles
 import ./state { Host, State }
 
-// Refuses anyone who isn't on the team.
-pub fn own_host(db: State, user: User) -> Host {
+pub fn check_on_team(user: User) {
   if not roles.is_on_team(user.role) { fail calls.forbidden("Only the team's hosts can do that.") }
+}
+
+pub fn own_host(db: State, user: User) -> Host {
+  check_on_team(user)
   db.host(user.id)
 }

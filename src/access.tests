@@ -34,7 +34,7 @@ test "only a manager can tell what a customer's email address is" with scenarios
 // This lists what a host may use after `except`, so that a route that's added later is refused.
 const not_for_hosts = """
   /_calls/* except /_calls/account/* /_calls/reset/* /_calls/session /_calls/sign_out
-  /_calls/preferences/* /_calls/team/name
+  /_calls/hours/* /_calls/preferences/* /_calls/team/name
   """
 
 // This is called for each of two customers, on one server.
@@ -47,8 +47,8 @@ fn set_up_users(name: Str) -> Customer {
     people: [user],
     staff: [copy manager, copy host],
     staff_only: [
-      "/_calls/people/*", "/_calls/preferences/*", "/_calls/team/details", "/_calls/team/save",
-      "/_calls/team/time_zones",
+      "/_calls/hours/*", "/_calls/people/*", "/_calls/preferences/*", "/_calls/team/details",
+      "/_calls/team/save", "/_calls/team/time_zones",
     ],
     refused: [(signed_out, "/_calls/account/my_name"), (host, not_for_hosts)],
     leavers: [(leaver, manager.new_call(Server.people.set_disabled(leaver_id, true)))],

@@ -6,6 +6,8 @@ import server/store
 // An hour on the team's clock, named by when it begins.
 pub type Hour = Int where 0 <= it <= 23
 
+pub fn every_hour() -> List<Hour> { List.filled_by(24, hour => Hour(hour)) }
+
 // A form shows the message that follows each `where`.
 pub type DailyLimit = Int where 1 <= it <= 24, "Choose a limit from 1 to 24."
 pub type Weight = Int where 1 <= it <= 100, "Choose a weight from 1 to 100."
@@ -21,11 +23,10 @@ pub type Shift {
 
 pub Shift is store.Row
 
-// Returns none if there are no hours, which is a day away.
-pub fn Shift.working(hours: [Hour], weight: Weight, limit: DailyLimit) -> Shift? {
-  claim (result is none) == hours.is_empty()
+pub fn Shift.new(hours: [Hour], weight: Weight, limit: DailyLimit) -> Shift {
+  proved require not hours.is_empty()
 
-  if hours.is_empty() { none } else { Shift { hours, weight, limit } }
+  Shift { hours, weight, limit }
 }
 
 pub fn Shift.is_free(self, hour: Hour) -> Bool {
@@ -64,6 +65,8 @@ pub fn Shift.set_hours(edit self, hours: [Hour]) {
 // The shifts are by host id. A host who is away has none.
 pub data Day { shifts: Map<Text, Shift> = Map() }
 
+pub fn Day.hours_of(self, host_id: Str) -> List<Hour> { @shifts.get(host_id)?.hours else [] }
+
 pub fn Day.call_count(self) -> Int { @shifts.map((_, shift) => shift.calls.size).sum() }
 
 // The hours in which at least one host could take a call, in order.
@@ -72,10 +75,5 @@ pub fn Day.free_hours(self) -> List<Hour> {
     result.has(hour) == (any _, shift in @shifts { shift.is_free(hour) })
   }
 
-  var free = List<Hour>()
-  for hour in 0..24 {
-    if @shifts.any((_, shift) => shift.is_free(hour)) { free.push(hour) }
-  }
-
-  free
+  every_hour().filter(hour => @shifts.any((_, shift) => shift.is_free(hour)))
 }

@@ -1,11 +1,12 @@
 // What the server saves, and the rules that it follows. Rows are held in memory, and each change is
 // synced to a log on disk before the reply is sent.
+import time { Date }
 import server/members
 import server/saved_state
 import server/store
 import ./roles
 import ./roles { Role }
-import ./rota { DailyLimit, Weight }
+import ./rota { DailyLimit, Day, Shift, Weight }
 import ./team_clock { TeamClock }
 
 // A form shows the message that follows each `where`.
@@ -36,10 +37,28 @@ pub type State {
   // By user id. Show these to others, and not email addresses.
   pub names: store.Table<Text, UserName> = store.Table(),
   pub hosts: store.Table<Text, Host> = store.Table(),  // by user id
+  pub days: store.Table<Date, Day> = store.Table(),
 }
 
 // A host has no row until one of the defaults is changed.
 pub fn State.host(self, id: Str) -> Host { @hosts.get(id) else Host {} }
+
+pub fn State.day(self, date: Date) -> Day { @days.get(date) else Day {} }
+
+pub fn State.shifts_from(self, host_id: Str, first: Date) -> List<(Date, Shift)> {
+  var shifts = List<(Date, Shift)>()
+  for row in @days.all().from(first) {
+    if row.value().shifts.get(host_id) is some(shift) { shifts.push((row.key(), shift)) }
+  }
+
+  shifts
+}
+
+pub fn State.put_shift(edit self, date: Date, host_id: Str, take shift: Shift) {
+  var day = @day(date)
+  day.shifts[host_id] = shift
+  @days.put(date, day)
+}
 
 pub fn State.clock(self, now: Moment) -> TeamClock { TeamClock(@settings.time_zone, now) }
 
@@ -65,7 +84,7 @@ pub State is saved_state.Stored {
   // This runs after every change, whichever mutation, job or sign-up made it. If a rule is broken,
   // nothing is saved.
   fn rules(before: State, after: State, edit tx: saved_state.Tx) {
-    State { settings, names, hosts } = after
+    State { settings, names, hosts, days } = after
     is_manager = roles.is_manager(tx.role)
 
     tx.guard_rule("only a manager changes the settings", settings == before.settings or is_manager)
@@ -84,5 +103,25 @@ pub State is saved_state.Stored {
     })
 
     tx.guard_rule("only a host sets their daily limit and their link", only_own_preferences)
+
+    only_own_hours = days.all_changes(before.days, (date, _, _) => {
+      may_change_hours(tx.user_id, tx.role, before.day(date), after.day(date))
+    })
+
+    tx.guard_rule("only a host enters their hours", only_own_hours)
+
+    past_is_fixed =
+      days.all_changes(before.days, (date, _, _) => date >= before.clock(tx.now).today)
+    tx.guard_rule("a day that's over can't be changed", past_is_fixed)
   }
+}
+
+// A manager may take hours away from someone else, as happens when they leave the team.
+fn may_change_hours(user_id: Str, rank: Int, was: Day, now: Day) -> Bool {
+  (was.shifts.keys() + now.shifts.keys()).all(id => {
+    (old_hours, new_hours) = (was.hours_of(id), now.hours_of(id))
+    new_hours == old_hours
+      or (id == user_id and roles.is_on_team(rank))
+      or (roles.is_manager(rank) and new_hours.all(hour => old_hours.has(hour)))
+  })
 }

@@ -1,0 +1,73 @@
+// The dates and hours that each host works.
+import calls { Seen }
+import time { Date }
+import server/backend { Now, User }
+import ./access
+import ./rota { Hour, Shift }
+import ./state { State }
+import ./team_clock { date_in_words }
+
+// A day that the host works. `booked` is the hours that have calls.
+pub data Workday { key date: Date, hours: List<Hour>, booked: List<Hour>, limit: Int }
+
+// `days` begins with the first of this month. Those from `today` to `last_date` can be changed.
+pub data Schedule { today: Date, last_date: Date, time_zone: Text, days: List<Workday> }
+
+// A day as the host saw it when they chose to change it. A day away has no hours.
+pub data DayHours { date: Date, hours: List<Hour> }
+
+export query mine(user: User, db: State, now: Now) -> Schedule {
+  access.check_on_team(user)
+  today = db.clock(now).today
+  var days = List<Workday>()
+  for (date, shift) in db.shifts_from(user.id, today.with_day(1)) {
+    days.push(Workday { date, hours: shift.hours, booked: shift.calls.keys(), limit: shift.limit })
+  }
+
+  Schedule { today, last_date: last_date(today), time_zone: db.settings.time_zone, days }
+}
+
+// Gives each of the days these hours, or marks them as away if there are none.
+export mutation set(
+  user: User,
+  edit db: State,
+  now: Now,
+  seen: Seen<List<DayHours>>,
+  hours: List<Hour>,
+) {
+  access.check_on_team(user)
+  dates = seen.value.map(day => day.date)
+  seen.check_unchanged(dates.map(date => DayHours { date, hours: db.day(date).hours_of(user.id) }))
+
+  today = db.clock(now).today
+  in_order = rota.every_hour().filter(hour => hours.has(hour))
+  for date in dates {
+    if date < today { fail calls.invalid("{date_in_words(date)} has passed.") }
+    if date > last_date(today) {
+      fail calls.invalid("You can enter hours up to a year ahead.")
+    }
+
+    set_day(edit db, user.id, date, in_order)
+  }
+}
+
+fn last_date(today: Date) -> Date { today.plus_months(12) else today }
+
+fn set_day(edit db: State, host_id: Str, date: Date, hours: [Hour]) {
+  var day = db.day(date)
+  if day.shifts.get(host_id)?.call_outside(hours) is some(hour) {
+    when: Text = "{hour}:00 on {date_in_words(date)}"
+    fail calls.invalid("You have a call at {when}. Keep that hour, or hand the call over first.")
+  }
+
+  host = db.host(host_id)
+  if hours.is_empty() {
+    day.shifts.retain((id, _) => id != host_id)
+  } else if edit day.shifts.get(host_id) is some(shift) {
+    shift.set_hours(hours)
+  } else {
+    day.shifts[host_id] = Shift(hours, host.weight, host.daily_limit)
+  }
+
+  db.days.put(date, day)
+}

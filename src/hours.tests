@@ -1,0 +1,71 @@
+import server/scenarios { TestClient }
+import ./account { joined }
+import ./main { play }
+import ./people { invited }
+import ./team { configure }
+import ./team_clock { march }
+
+pub const office_hours: List<Hour> = [9, 10, 11, 12, 13, 14, 15, 16]
+
+// Sets a host's hours on these days of March.
+pub fn work(host: TestClient, days: [Int], hours: [Hour] = office_hours) {
+  saved = host.send(Server.hours.mine()).days
+  seen = days.map(day => DayHours {
+    date: march(day),
+    hours: saved.first_where(it => it.date == march(day))?.hours else [],
+  })
+
+  host.send(Server.hours.set(Seen.of(seen), hours))
+}
+
+// Adds a host who works on these days of March.
+pub fn host_on(name: Str, days: [Int], hours: [Hour] = office_hours) -> TestClient {
+  (host, _) = invited(name, :host)
+  work(host, days, hours)
+  host
+}
+
+fn saved_hours(host: TestClient) -> List<(Int, List<Hour>)> {
+  host.send(Server.hours.mine()).days.map(day => (Int(day.date.day), day.hours))
+}
+
+test "each host sets their own hours, which are saved in order" with scenarios {
+  play(() => {
+    (hana, ivo) = (host_on("hana", [2, 3], [14, 9, 14]), host_on("ivo", [3], [11]))
+    expect saved_hours(hana) == [(2, [9, 14]), (3, [9, 14])]
+    work(hana, [2], [10])
+    work(hana, [3], [])
+    expect saved_hours(hana) == [(2, [10])] and saved_hours(ivo) == [(3, [11])]
+  })
+}
+
+test "a day that's over in the team's zone, or over a year away, is refused" with scenarios {
+  play(() => {
+    configure(time_zone: "Pacific/Auckland")
+    hana = host_on("hana", [1], [23])
+    scenarios.wait(3h)
+    expect work(hana, [2, 1]) fails e and e.message == "Monday, March 1 has passed."
+
+    far_off: List<DayHours> = [DayHours { date: Date.of(2028, 3, 3) else never, hours: [] }]
+    expect hana.send(Server.hours.set(Seen.of(far_off), [9])) fails e
+      and e.message.contains("a year ahead")
+    expect saved_hours(hana) == [(1, [23])]
+  })
+}
+
+test "a screen that's out of date doesn't overwrite newer hours" with scenarios {
+  play(() => {
+    hana = host_on("hana", [2], [9])
+    as_it_was: List<DayHours> = [DayHours { date: march(2), hours: [] }]
+    expect hana.send(Server.hours.set(Seen.of(as_it_was), [15])) fails e
+      and e.code == "changed_elsewhere"
+  })
+}
+
+test "a customer can't enter hours" with scenarios {
+  play(() => {
+    tomorrow: List<DayHours> = [DayHours { date: march(2), hours: [] }]
+    expect joined("ann").send(Server.hours.set(Seen.of(tomorrow), [9])) fails e
+      and e.kind is :forbidden
+  })
+}
