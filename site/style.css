@@ -14,3 +14,9 @@
 .sign-in-again > .row { order: -1 }
 .sign-in-again::backdrop { background: var(--background) }
 fieldset[name=code] { display: contents }
+
+/* One of several hours to pick from. */
+.choice { font-variant-numeric: tabular-nums }
+.choice[aria-pressed=true] {
+  border-color: var(--primary); background: var(--selected); color: var(--primary-text); font-weight: 600;
+}

@@ -1,3 +1,4 @@
+import test_tabs { css }
 import server/scenarios { TestClient }
 import ./account { joined }
 import ./main { play }
@@ -67,5 +68,31 @@ test "a customer can't enter hours" with scenarios {
     tomorrow: List<DayHours> = [DayHours { date: march(2), hours: [] }]
     expect joined("ann").send(Server.hours.set(Seen.of(tomorrow), [9])) fails e
       and e.kind is :forbidden
+  })
+}
+
+test "a host fills a month's weekdays, shortens one day and takes another off"
+    with scenarios, test_tabs {
+  play(() => {
+    (hana, _) = invited("hana", :host)
+    tab = hana.open_tab("/hours")
+    expect tab.is_disabled("Save hours") and tab.is_disabled("Previous month")
+    tab.click("Select weekdays")
+    tab.click("12:00")
+    tab.click("Save hours")
+    expect tab.count(css(".works")) == 23
+
+    tab.click("Monday, March 1, 2027")
+    tab.click("16:00")
+    tab.click("Save hours")
+    tab.click("Tuesday, March 2, 2027")
+    tab.click("Mark as away")
+    expect tab.texts(css(".works b"))[..5] == ["1", "3", "4", "5", "8"]
+    expect tab.texts(css(".stretch"))[..4] == ["9–12", "13–16", "9–12", "13–17"]
+
+    // April begins on a Thursday.
+    tab.click("Next month")
+    expect tab.texts(css(".weekday"))[tab.count(css(".days > span"))] == "Thu"
+    expect tab.count(css(".works")) == 0
   })
 }

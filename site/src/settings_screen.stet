@@ -5,6 +5,7 @@ import widgets/combobox
 import widgets/toasts
 import ../../src/team
 import ./layout { Field, Shell }
+import ./wording { zone_label }
 
 view SettingsScreen() at "/settings" in Shell {
   live saved = await Server.team.details()
@@ -58,5 +59,5 @@ view SettingsScreen() at "/settings" in Shell {
 }
 
 fn zone_option(name: Text) -> combobox.Option {
-  combobox.Option { value: name, label: name.replace("_", " ") }
+  combobox.Option { value: name, label: zone_label(name) }
 }

@@ -1,0 +1,14 @@
+// How the screens write hours.
+import ../../src/rota { Hour }
+
+// Joins hours, which have to be in order, into stretches such as "9–12".
+pub fn stretches(hours: [Hour]) -> List<Text> {
+  starts = hours.filter(hour => not hours.any(other => other == hour - 1))
+  ends = hours.filter(hour => not hours.any(other => other == hour + 1))
+  List.filled_by(starts.size, i => "{starts[i]}–{ends[i] + 1}")
+}
+
+expect stretches([0, 9, 10, 11, 13, 22, 23]) == ["0–1", "9–12", "13–14", "22–24"]
+expect stretches([]).is_empty()
+
+pub fn zone_label(name: Str) -> Text { name.replace("_", " ") }
