@@ -13,3 +13,10 @@ pub fn own_host(db: State, user: User) -> Host {
   check_on_team(user)
   db.host(user.id)
 }
+
+// Someone on the team could otherwise be chosen to host their own call.
+pub fn check_customer(user: User) {
+  if roles.is_on_team(user.role) {
+    fail calls.forbidden("You're on the team. Only customers book calls.")
+  }
+}

@@ -2,6 +2,8 @@ import server/access_test { Customer }
 import server/scenarios { anonymous }
 import server/two_worlds
 import ./account { joined, signed_in }
+import ./booking { book }
+import ./hours { work }
 import ./main { play }
 import ./people { invited }
 
@@ -12,6 +14,7 @@ test "each route keeps users apart" with scenarios {
   access_test.run(play, set_up_users, [
     :shared("/_calls/account/join"),
     :shared("/_calls/reset/*"),
+    :shared("/_calls/booking/openings"),
     :shared("/_calls/team/name"),
   ])
 }
@@ -34,7 +37,7 @@ test "only a manager can tell what a customer's email address is" with scenarios
 // This lists what a host may use after `except`, so that a route that's added later is refused.
 const not_for_hosts = """
   /_calls/* except /_calls/account/* /_calls/reset/* /_calls/session /_calls/sign_out
-  /_calls/hours/* /_calls/preferences/* /_calls/team/name
+  /_calls/hours/* /_calls/preferences/* /_calls/team/name /_calls/booking/openings
   """
 
 // This is called for each of two customers, on one server.
@@ -43,6 +46,8 @@ fn set_up_users(name: Str) -> Customer {
   expect signed_out.post("/_calls/sign_out", "").status() == 204
   ((host, _), (leaver, leaver_id)) =
     (invited("host-{name}", :host), invited("left-{name}", :manager))
+  work(host, [2, 3])
+  _ = book(user, 2, 10, "A topic of {name}")
   Customer {
     people: [user],
     staff: [copy manager, copy host],

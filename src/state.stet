@@ -2,12 +2,13 @@
 // synced to a log on disk before the reply is sent.
 import time { Date }
 import server/members
+import server/private_rows { Private }
 import server/saved_state
 import server/store
 import ./roles
 import ./roles { Role }
 import ./rota { DailyLimit, Day, Shift, Weight }
-import ./team_clock { TeamClock }
+import ./team_clock { Slot, TeamClock }
 
 // A form shows the message that follows each `where`.
 pub type UserName = Text
@@ -31,6 +32,31 @@ pub data Settings {
   notice_hours: NoticeHours = 0,
 }
 
+pub type Topic = Text where it.char_count() <= 500, "Keep this to 500 characters."
+
+// `start` is the instant at which `slot` begins. A saved call's owner is its customer.
+pub data Call {
+  host_id: Text,
+  slot: Slot,
+  start: Moment,
+  topic: Topic,
+  customer_email: Text,
+  is_canceled: Bool = false,
+}
+
+pub data CallIndexes {
+  booked: store.Index<(Moment, Text)>,  // by start and customer, unless it's canceled
+}
+
+pub CallIndexes is store.Indexes<Text, Private<Call>> {
+  fn add_keys(edit self, _id: Text, stored: Private<Call>) {
+    call = stored.read_for_index(@booked)
+
+    // No customer has two calls in the same hour.
+    if not call.is_canceled { @booked.add_unique((call.start, stored.owner)) }
+  }
+}
+
 pub type State {
   pub settings: Settings = Settings {},
 
@@ -38,6 +64,7 @@ pub type State {
   pub names: store.Table<Text, UserName> = store.Table(),
   pub hosts: store.Table<Text, Host> = store.Table(),  // by user id
   pub days: store.Table<Date, Day> = store.Table(),
+  pub calls: store.Table<Text, Private<Call>, store.InMemory, CallIndexes> = store.Table(),
 }
 
 // A host has no row until one of the defaults is changed.
@@ -84,7 +111,7 @@ pub State is saved_state.Stored {
   // This runs after every change, whichever mutation, job or sign-up made it. If a rule is broken,
   // nothing is saved.
   fn rules(before: State, after: State, edit tx: saved_state.Tx) {
-    State { settings, names, hosts, days } = after
+    State { settings, names, hosts, days, calls } = after
     is_manager = roles.is_manager(tx.role)
 
     tx.guard_rule("only a manager changes the settings", settings == before.settings or is_manager)
@@ -113,6 +140,9 @@ pub State is saved_state.Stored {
     past_is_fixed =
       days.all_changes(before.days, (date, _, _) => date >= before.clock(tx.now).today)
     tx.guard_rule("a day that's over can't be changed", past_is_fixed)
+
+    in_own_name = calls.all_new_values(before.calls, call => call.owner, id => id == tx.user_id)
+    tx.guard_rule("nobody books in someone else's name", in_own_name)
   }
 }
 

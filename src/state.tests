@@ -1,5 +1,6 @@
 // These tests break each rule on purpose. The mutations never do, so nothing else would notice if
 // a rule were weakened or removed.
+import ./diary
 import ./rota { office_shift }
 import ./team_clock { march, march_at }
 
@@ -54,4 +55,17 @@ test "only a host enters their hours" {
 
 test "a day that's over can't be changed" {
   expect not is_allowed("ivo", :host, db => db.put_shift(march(1), "ivo", office_shift()))
+}
+
+// Saves a call with Hana tomorrow, without any of a mutation's checks.
+fn add_call(edit db: State, id: Str, customer_id: Str, hour: rota.Hour) {
+  slot = Slot { date: march(3), hour }
+  call = Call { host_id: "hana", slot, start: march_at(3, hour), topic: "", customer_email: "" }
+  db.calls.put(id, Private(customer_id, call))
+  _ = diary.assign(edit db, id, slot)
+}
+
+test "nobody books in someone else's name" {
+  expect is_allowed("bo", :customer, db => add_call(edit db, "new", "bo", 11))
+  expect not is_allowed("bo", :customer, db => add_call(edit db, "new", "ann", 11))
 }

@@ -1,7 +1,7 @@
 // What the manager decides for the whole team.
 import calls { Edit }
 import tzdata
-import server/backend { Staff }
+import server/backend { Now, Staff }
 import ./state { NoticeHours, Settings, State, TeamName }
 
 // The settings as their form has them, where the time zone can be left blank.
@@ -17,11 +17,17 @@ export query details(_: Staff, db: State) -> Details { Details(db.settings) }
 
 export query time_zones(_: Staff) -> List<Text> { tzdata.names() }
 
-export mutation save(_: Staff, edit db: State, change: Edit<Details>) -> Details {
+export mutation save(_: Staff, edit db: State, now: Now, change: Edit<Details>) -> Details {
   wanted = change.over(Details(db.settings))
   time_zone = wanted.time_zone else ""
   if tzdata.load(time_zone) is none {
     fail calls.invalid("Choose a time zone from the list.", field: "time_zone")
+  }
+
+  // A call would keep its instant, while the hour that holds it in a shift moved.
+  if time_zone != db.settings.time_zone
+      and db.calls.all_by(it => it.booked).after(now - 1h).count() > 0 {
+    fail calls.invalid("The time zone can't change while calls are booked.", field: "time_zone")
   }
 
   db.settings = Settings { name: wanted.name, time_zone, notice_hours: wanted.notice_hours }

@@ -1,0 +1,65 @@
+// The team's combined calendar, and booking an hour in it.
+import calls
+import server/backend { Now, Tx, User }
+import server/private_rows { Private }
+import ./access
+import ./diary
+import ./state { Call, State, Topic }
+import ./team_clock { Slot }
+
+// When each hour begins in which at least one host is free, in order. It doesn't say who, or how
+// many.
+export query openings(db: State, now: Now) -> List<Moment> by anyone {
+  clock = db.clock(now)
+  var starts = List<Moment>()
+  for row in db.days.all().from(clock.today) {
+    for hour in row.value().free_hours() {
+      start = clock.start_of(Slot { date: row.key(), hour }) else continue
+      if gives_notice(db, now, start) { starts.push(start) }
+    }
+  }
+
+  starts
+}
+
+// Returns the call's id. Changes are saved one at a time, so the host is still free when this is.
+export mutation confirm(
+  user: User,
+  edit db: State,
+  edit tx: Tx,
+  start: Moment,
+  topic: Topic,
+) -> Text {
+  access.check_customer(user)
+  slot = slot_for(db, user.id, tx.now, start)
+  id = tx.new_id()
+  host_id = diary.assign(edit db, id, slot) else fail no_longer_free()
+  customer_email = tx.members.get(user.id)?.name else panic("the caller has an account")
+  db.calls.insert(id, Private(user.id, Call { host_id, slot, start, topic, customer_email }))
+  id
+}
+
+// Refuses a time that this customer couldn't have, whichever hosts were free.
+fn slot_for(db: State, customer_id: Str, now: Moment, start: Moment) -> Slot {
+  if start <= now {
+    fail calls.invalid("That time has passed. Please pick a later one.")
+  }
+
+  if not gives_notice(db, now, start) {
+    fail calls.invalid("That's too soon for the team. Please pick a later time.")
+  }
+
+  if db.calls.count_by(it => it.booked, (start, customer_id)) > 0 {
+    fail calls.invalid("You already have a call at that time.")
+  }
+
+  db.clock(now).slot_at(start) else fail calls.invalid("No call begins at that time.")
+}
+
+fn gives_notice(db: State, now: Moment, start: Moment) -> Bool {
+  start > now + 1h * db.settings.notice_hours
+}
+
+fn no_longer_free() -> calls.CallError {
+  calls.invalid("That time is no longer free. Please pick another.")
+}

@@ -1,0 +1,105 @@
+import tasks
+import server/scenarios { TestClient, anonymous, kill, start, wait }
+import ./account { joined }
+import ./hours { host_on, work }
+import ./main { play }
+import ./team { configure }
+import ./team_clock { march_at }
+
+pub fn book(customer: TestClient, day: Int, hour: Int, topic: Topic = "") -> Text {
+  customer.send(Server.booking.confirm(march_at(day, hour), topic))
+}
+
+pub fn free_times() -> List<Moment> { anonymous().send(Server.booking.openings()) }
+
+// The days of March and the hours in which a host has calls.
+pub fn booked_hours(host: TestClient) -> List<(Int, Int)> {
+  days = host.send(Server.hours.mine()).days
+  days.flat_map(day => day.booked.sorted().map(hour => (Int(day.date.day), Int(hour))))
+}
+
+test "an hour is offered until every host who works it is booked" with scenarios {
+  play(() => {
+    (hana, ivo) = (host_on("hana", [2], [9, 10]), host_on("ivo", [2], [10, 11]))
+    _ = book(joined("ann"), 2, 10)
+    expect free_times() == [march_at(2, 9), march_at(2, 10), march_at(2, 11)]
+    _ = book(joined("bo"), 2, 10)
+    expect free_times() == [march_at(2, 9), march_at(2, 11)]
+    expect book(joined("cy"), 2, 10) fails e and e.message.contains("no longer free")
+    expect booked_hours(hana) == [(2, 10)] and booked_hours(ivo) == [(2, 10)]
+  })
+}
+
+test "a time that has passed, is too soon or isn't on the hour is refused" with scenarios {
+  play(() => {
+    configure(notice_hours: 2)
+    (_, ann) = (host_on("hana", [1], [9, 10, 11, 12]), joined("ann"))
+    expect free_times() == [march_at(1, 12)]
+    expect book(ann, 1, 9) fails e and e.message.contains("has passed")
+    expect book(ann, 1, 11) fails e and e.message.contains("too soon")
+    expect ann.send(Server.booking.confirm(march_at(1, 12) + 1ms, "")) fails e
+      and e.message == "No call begins at that time."
+  })
+}
+
+test "only a customer books, and only one call in an hour" with scenarios {
+  play(() => {
+    (hana, _, ann) = (host_on("hana", [2]), host_on("ivo", [2]), joined("ann"))
+    _ = book(ann, 2, 10)
+    expect book(ann, 2, 10) fails e and e.message == "You already have a call at that time."
+    expect book(hana, 2, 11) fails e and e.kind is :forbidden
+    expect book(anonymous(), 2, 11) fails e and e.kind is :signed_out
+  })
+}
+
+test "of five customers who confirm one hour together, one gets each host" with scenarios {
+  play(() => {
+    (hana, ivo) = (host_on("hana", [2]), host_on("ivo", [2]))
+    customers = ["ann", "bo", "cy", "di", "ed"].map(name => joined(name))
+    simulate(only: [], () => {
+      confirming = Server.booking.confirm(march_at(2, 10), "")
+      replies = tasks.map_index(5, i => customers[i].post_call(confirming))
+      expect replies.count(reply => reply.status() == 200) == 2
+      expect replies.count(reply => reply.contains("no longer free")) == 3
+    })
+
+    expect booked_hours(hana) == [(2, 10)] and booked_hours(ivo) == [(2, 10)]
+  })
+}
+
+test "a call is booked once, even if the server crashes or its disk fails" with scenarios {
+  play(() => {
+    (hana, ivo) = (host_on("hana", [2]), host_on("ivo", [2]))
+    same_call = joined("ann").with_header("idempotency-key", "first-call")
+    _ = simulate(() => same_call.post_call(Server.booking.confirm(march_at(2, 10), "")))
+    id = book(same_call, 2, 10)
+    kill()
+    start([])
+    expect book(same_call, 2, 10) == id
+    expect booked_hours(hana) == [(2, 10)] and booked_hours(ivo).is_empty()
+  })
+}
+
+test "a host can't take away an hour or a day that has a call" with scenarios {
+  play(() => {
+    hana = host_on("hana", [2, 3], [9, 10])
+    _ = book(joined("ann"), 3, 10)
+    expect work(hana, [2, 3], [9]) fails e and e.message.contains("10:00 on Wednesday, March 3")
+    expect work(hana, [2, 3], []) fails e and e.message.contains("10:00 on Wednesday, March 3")
+    work(hana, [3], [10])
+    expect free_times() == [march_at(2, 9), march_at(2, 10)]
+  })
+}
+
+test "hours are in the team's zone, which can't change until every call has ended" with scenarios {
+  play(() => {
+    configure(time_zone: "America/New_York")
+    _ = host_on("hana", [1, 15], [9])
+    expect free_times() == [march_at(1, 14), march_at(15, 13)]
+    _ = book(joined("ann"), 1, 14)
+    wait(5h)
+    expect configure(time_zone: "UTC") fails e and e.message.contains("calls are booked")
+    wait(1h)
+    configure(time_zone: "UTC")
+  })
+}
