@@ -1,9 +1,10 @@
 // What each host decides about their own calls.
 import calls { Edit }
-import server/backend { User }
+import server/backend { Now, User }
 import ./access
 import ./rota { DailyLimit }
 import ./state { Host, MeetingLink, State }
+import ./team_clock { date_in_words }
 
 pub data Preferences { daily_limit: DailyLimit, meeting_link: MeetingLink }
 
@@ -13,9 +14,31 @@ fn Preferences.new(host: Host) -> Preferences {
 
 export query mine(user: User, db: State) -> Preferences { Preferences(access.own_host(db, user)) }
 
-export mutation save(user: User, edit db: State, change: Edit<Preferences>) -> Preferences {
+export mutation save(
+  user: User,
+  edit db: State,
+  now: Now,
+  change: Edit<Preferences>,
+) -> Preferences {
   saved = access.own_host(db, user)
   Preferences { daily_limit, meeting_link } = change.over(Preferences(saved))
+  if daily_limit != saved.daily_limit { apply_limit(edit db, user.id, daily_limit, now) }
   db.hosts.put(user.id, Host { ..saved, daily_limit, meeting_link })
   Preferences { daily_limit, meeting_link }
+}
+
+// Today's calls may already have happened, so they don't stand in the way of a lower limit.
+fn apply_limit(edit db: State, host_id: Str, limit: DailyLimit, now: Moment) {
+  today = db.clock(now).today
+  for (date, saved) in db.shifts_from(host_id, today) {
+    booked = saved.calls.size
+    if booked > limit and date > today {
+      message: Text = "You have {booked} calls on {date_in_words(date)}. Hand some over first."
+      fail calls.invalid(message, field: "daily_limit")
+    }
+
+    var shift = saved
+    shift.set_limit(max(limit, booked))
+    db.put_shift(date, host_id, shift)
+  }
 }

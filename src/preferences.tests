@@ -1,8 +1,17 @@
-import test_tabs
-import server/scenarios
+import tasks
+import test_tabs { css }
+import server/scenarios { TestClient }
 import ./account { joined }
+import ./booking { book, booked_hours, free_times }
+import ./hours { host_on, work }
 import ./main { play }
 import ./people { invited }
+import ./team_clock { march_at }
+
+pub fn set_limit(host: TestClient, daily_limit: DailyLimit) {
+  saved = host.send(Server.preferences.mine())
+  _ = host.send(Server.preferences.save(Edit.of(saved, Preferences { ..saved, daily_limit })))
+}
 
 test "a host sets a daily limit and a link, and is told what's wrong with bad ones"
     with scenarios, test_tabs {
@@ -28,5 +37,51 @@ test "a customer has no preferences to read or save" with scenarios {
     (ann, usual) = (joined("ann"), Preferences(Host {}))
     expect ann.send(Server.preferences.mine()) fails e and e.kind is :forbidden
     expect ann.send(Server.preferences.save(Edit.of(usual, usual))) fails e and e.kind is :forbidden
+  })
+}
+
+test "a limit covers the days that were entered before it and after it" with scenarios {
+  play(() => {
+    (hana, ann) = (host_on("hana", [2]), joined("ann"))
+    set_limit(hana, 1)
+    work(hana, [3])
+    _ = (book(ann, 2, 9), book(ann, 3, 9))
+    expect free_times().is_empty()
+    set_limit(hana, 2)
+    expect free_times().size == 14
+  })
+}
+
+test "customers who confirm different hours together don't pass a daily limit" with scenarios {
+  play(() => {
+    hana = host_on("hana", [2])
+    set_limit(hana, 2)
+    customers = ["ann", "bo", "cy", "di", "ed"].map(name => joined(name))
+    simulate(only: [], () => {
+      replies = tasks.map_index(
+        5,
+        i => customers[i].post_call(Server.booking.confirm(march_at(2, 9 + i), "")),
+      )
+      expect replies.count(reply => reply.status() == 200) == 2
+      expect replies.count(reply => reply.contains("no longer free")) == 3
+    })
+
+    expect booked_hours(hana).size == 2
+  })
+}
+
+test "a limit can go below today's calls, but not below a later day's" with scenarios, test_tabs {
+  play(() => {
+    (hana, ann) = (host_on("hana", [1, 2]), joined("ann"))
+    for (day, hour) in [(1, 10), (1, 11), (1, 12), (2, 10), (2, 11)] { _ = book(ann, day, hour) }
+    tab = hana.open_tab("/hours")
+    tab.type("Daily limit", "1")
+    tab.click("Save preferences")
+    expect tab.is_visible("You have 2 calls on Tuesday, March 2. Hand some over first.")
+    expect tab.texts(css(".load")) == ["3/4 calls", "2/4 calls"]
+
+    tab.type("Daily limit", "2")
+    tab.click("Save preferences")
+    expect tab.texts(css(".load")) == ["3/3 calls", "2/2 calls"] and free_times().is_empty()
   })
 }
