@@ -2,8 +2,10 @@
 // test the user themselves. Those that are only for managers take `Staff` instead.
 import calls
 import server/backend { User }
+import server/private_rows { Private }
+import server/store
 import ./roles
-import ./state { Host, State }
+import ./state { Call, Host, State }
 
 pub fn check_on_team(user: User) {
   if not roles.is_on_team(user.role) { fail calls.forbidden("Only the team's hosts can do that.") }
@@ -15,8 +17,66 @@ pub fn own_host(db: State, user: User) -> Host {
 }
 
 // Someone on the team could otherwise be chosen to host their own call.
+pub fn may_book(user: User) -> Bool { not roles.is_on_team(user.role) }
+
 pub fn check_customer(user: User) {
-  if roles.is_on_team(user.role) {
+  if not may_book(user) {
     fail calls.forbidden("You're on the team. Only customers book calls.")
   }
+}
+
+// ## Seeing calls
+
+// A call that the user is allowed to see.
+pub data Opened { id: Text, customer_id: Text, call: Call }
+
+// This is the only way for a query or a mutation to look inside a saved call.
+pub fn read_call(user: User, stored: Private<Call>) -> Call? {
+  // A customer sees only their own calls, and a host only theirs and those that they host.
+  claim if user.role <= 0 { (result is not none) == (stored.owner == user.id) }
+  claim if user.role < 5 and result is some(seen) {
+    stored.owner == user.id or seen.host_id == user.id
+  }
+
+  saved = try stored.read(private_rows.read_as(stored.owner))
+  is_its_host = roles.is_on_team(user.role) and saved.host_id == user.id
+  if stored.owner == user.id or is_its_host or roles.is_manager(user.role) { saved } else { none }
+}
+
+fn open(db: State, user: User, id: Str) -> Opened? {
+  stored = try db.calls.get(id)
+  Opened { id, customer_id: stored.owner, call: try read_call(user, stored) }
+}
+
+// Someone else's call is refused in the same way as one that doesn't exist.
+pub fn call(db: State, user: User, id: Str) -> Opened {
+  open(db, user, id) else fail calls.not_found("We can't find that call.")
+}
+
+// Leaves out any that the user may not see.
+pub fn open_all(db: State, user: User, ids: [Text]) -> List<Opened> {
+  ids.filter_map(id => open(db, user, id))
+}
+
+// The calls that the user has booked or hosts, by their start.
+pub fn calls_of(
+  db: State,
+  user: User,
+) -> store.Iter<Text, Private<Call>, store.InMemory, store.ByIndex<(Text, Moment)>> {
+  from db
+  claim not result.has_started
+
+  db.calls.all_by(it => it.person).under(user.id)
+}
+
+// ## Changing calls
+
+pub type CallAction = cancel
+
+// Returns why the user may not do this to a call that they can see, or none if they may. The
+// queries ask this too, so the page offers only what the server would allow.
+pub fn refusal(_user: User, opened: Opened, _action: CallAction, now: Moment) -> Literal? {
+  if opened.call.is_canceled { return "That call has been canceled." }
+  if opened.call.start <= now { return "That call has already begun." }
+  none
 }

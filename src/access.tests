@@ -2,10 +2,12 @@ import server/access_test { Customer }
 import server/scenarios { anonymous }
 import server/two_worlds
 import ./account { joined, signed_in }
+import ./appointments { cancel_as }
 import ./booking { book }
-import ./hours { work }
+import ./hours { host_on, work }
 import ./main { play }
 import ./people { invited }
+import ./team_clock { march_at }
 
 // This fails if a user can see or change what's another's, or use what's only for staff. It finds
 // each export by itself.
@@ -21,7 +23,7 @@ test "each route keeps users apart" with scenarios {
 
 // The test above lets a `:shared` route send anything. This one plays a scene twice, changing only
 // a secret, and fails if any route then sends an outsider something different.
-test "only a manager can tell what a customer's email address is" with scenarios {
+test "other customers can't tell what someone's email address is" with scenarios {
   set_time_limit(5m)
   two_worlds.run(play, worlds => {
     (manager, (bo, _)) = (signed_in("manager"), invited("bo"))
@@ -34,10 +36,29 @@ test "only a manager can tell what a customer's email address is" with scenarios
   })
 }
 
+test "outsiders can't tell who booked a call, or what it's about" with scenarios {
+  set_time_limit(5m)
+  two_worlds.run(play, worlds => {
+    (hana, ivo) = (host_on("hana", [2]), host_on("ivo", [3]))
+    (ann, amy, bo) = (joined("ann"), joined("amy"), joined("bo"))
+    _ = worlds.secretly_either(
+      owner: hana,
+      outsiders: [bo, ivo, anonymous()],
+      () => ann.post_call(Server.booking.confirm(march_at(2, 10), "Taxes")),
+      () => amy.post_call(Server.booking.confirm(march_at(2, 10), "Debts")),
+    )
+
+    expect book(bo, 2, 10) fails e and e.message.contains("no longer free")
+    cancel_as(bo, book(bo, 3, 10))
+    work(ivo, [2])
+  })
+}
+
 // This lists what a host may use after `except`, so that a route that's added later is refused.
 const not_for_hosts = """
   /_calls/* except /_calls/account/* /_calls/reset/* /_calls/session /_calls/sign_out
   /_calls/hours/* /_calls/preferences/* /_calls/team/name /_calls/booking/openings
+  /_calls/appointments/*
   """
 
 // This is called for each of two customers, on one server.

@@ -1,6 +1,8 @@
 // Puts calls into the hosts' shifts, and takes them out. Every call gets its host here.
+import server/private_rows { Private }
+import ./access { Opened }
 import ./shares
-import ./state { State }
+import ./state { Call, State }
 import ./team_clock { Slot }
 
 // Gives a call to the free host who is furthest below their share, and returns that host's id.
@@ -11,4 +13,15 @@ pub fn assign(edit db: State, call_id: Str, slot: Slot, excused: Str? = none) ->
   shift.add_call(slot.hour, call_id)
   db.put_shift(slot.date, host_id, shift)
   host_id
+}
+
+fn release(edit db: State, call: Call) {
+  var shift = db.day(call.slot.date).shifts.get(call.host_id) else panic("a call has a shift")
+  shift.remove_call(call.slot.hour)
+  db.put_shift(call.slot.date, call.host_id, shift)
+}
+
+pub fn cancel(edit db: State, opened: Opened) {
+  release(edit db, opened.call)
+  db.calls.put(opened.id, Private(opened.customer_id, Call { ..opened.call, is_canceled: true }))
 }

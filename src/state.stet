@@ -45,12 +45,15 @@ pub data Call {
 }
 
 pub data CallIndexes {
+  person: store.Index<(Text, Moment)>,  // by customer and start, and by host and start
   booked: store.Index<(Moment, Text)>,  // by start and customer, unless it's canceled
 }
 
 pub CallIndexes is store.Indexes<Text, Private<Call>> {
   fn add_keys(edit self, _id: Text, stored: Private<Call>) {
-    call = stored.read_for_index(@booked)
+    call = stored.read_for_index(@person)
+    @person.add((stored.owner, call.start))
+    @person.add((call.host_id, call.start))
 
     // No customer has two calls in the same hour.
     if not call.is_canceled { @booked.add_unique((call.start, stored.owner)) }

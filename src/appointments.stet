@@ -1,0 +1,91 @@
+// The calls that have been booked, as their customers and hosts see them.
+import calls { Seen }
+import server/backend { Now, Tx, User }
+import ./access { CallAction, Opened }
+import ./account { name_of }
+import ./diary
+import ./state { State }
+
+// A call as someone saw it when they chose to change it. Their screen may be out of date, so the
+// page passes this back in place of an id.
+pub data Appointment { id: Text, start: Moment, host: Text, is_canceled: Bool }
+
+// An appointment, with the rest of what's shown for it.
+pub data Listed {
+  appointment: Appointment,
+  customer: Text,
+  customer_email: Text,
+  topic: Text,
+  meeting_link: Text,
+  is_own_booking: Bool,
+  allowed: List<CallAction>,
+}
+
+// `upcoming` is soonest first, and includes a call that's under way. `earlier` is newest first.
+pub data Agenda { upcoming: List<Listed>, earlier: List<Listed>, may_book: Bool }
+
+const earlier_calls_shown = 50
+
+fn Appointment.new(db: State, opened: Opened) -> Appointment {
+  Opened { id, call, .. } = opened
+  Appointment {
+    id,
+    start: call.start,
+    host: name_of(db, call.host_id),
+    is_canceled: call.is_canceled,
+  }
+}
+
+fn Listed.new(db: State, user: User, now: Moment, opened: Opened) -> Listed {
+  call = opened.call
+  Listed {
+    appointment: Appointment(db, opened),
+    customer: name_of(db, opened.customer_id),
+    customer_email: call.customer_email,
+    topic: call.topic,
+    meeting_link: if call.is_canceled or call.start + 1h <= now {
+      ""
+    } else {
+      db.host(call.host_id).meeting_link
+    },
+    is_own_booking: opened.customer_id == user.id,
+    allowed: CallAction.all.filter(action => access.refusal(user, opened, action, now) is none),
+  }
+}
+
+export query mine(user: User, db: State, now: Now) -> Agenda {
+  upcoming = access.calls_of(db, user).after((user.id, now - 1h)).keys()
+  earlier = access.calls_of(db, user)
+    .through((user.id, now - 1h))
+    .reversed()
+    .limit(earlier_calls_shown)
+    .keys()
+  Agenda {
+    upcoming: access.open_all(db, user, upcoming).map(opened => Listed(db, user, now, opened)),
+    earlier: access.open_all(db, user, earlier).map(opened => Listed(db, user, now, opened)),
+    may_book: access.may_book(user),
+  }
+}
+
+export query one(user: User, db: State, now: Now, id: Text) -> Listed {
+  Listed(db, user, now, access.call(db, user, id))
+}
+
+// Returns the call if the user may do this to it, and it's still as they saw it.
+pub fn to_change(
+  db: State,
+  user: User,
+  now: Moment,
+  seen: Seen<Appointment>,
+  action: CallAction,
+) -> Opened {
+  opened = access.call(db, user, seen.value.id)
+  if access.refusal(user, opened, action, now) is some(reason) { fail calls.forbidden(reason) }
+  seen.check_unchanged(Appointment(db, opened))
+  opened
+}
+
+export mutation cancel(user: User, edit db: State, edit tx: Tx, seen: Seen<Appointment>) {
+  opened = to_change(db, user, tx.now, seen, :cancel)
+  diary.cancel(edit db, opened)
+}

@@ -1,0 +1,69 @@
+import server/scenarios { TestClient, wait }
+import ./account { joined, signed_in }
+import ./booking { book, booked_hours, free_times }
+import ./hours { host_on }
+import ./main { play }
+import ./team_clock { march_at }
+
+pub fn appointment(viewer: TestClient, id: Str) -> Appointment {
+  viewer.send(Server.appointments.one(id)).appointment
+}
+
+pub fn cancel_as(viewer: TestClient, id: Str) {
+  viewer.send(Server.appointments.cancel(Seen.of(appointment(viewer, id))))
+}
+
+fn upcoming_topics(viewer: TestClient) -> List<Text> {
+  viewer.send(Server.appointments.mine()).upcoming.map(listed => listed.topic)
+}
+
+test "customers and hosts see and cancel only their own calls" with scenarios {
+  play(() => {
+    (hana, ivo) = (host_on("hana", [2], [9, 11]), host_on("ivo", [2], [10]))
+    (ann, bo) = (joined("ann"), joined("bo"))
+    (taxes, _, _) = (book(ann, 2, 11, "Taxes"), book(ann, 2, 10, "Rent"), book(bo, 2, 9, "Debts"))
+    expect upcoming_topics(ann) == ["Rent", "Taxes"] and upcoming_topics(bo) == ["Debts"]
+    expect upcoming_topics(hana) == ["Debts", "Taxes"] and upcoming_topics(ivo) == ["Rent"]
+
+    canceling = Server.appointments.cancel(Seen.of(appointment(ann, taxes)))
+    for outsider in [bo, ivo] {
+      expect appointment(outsider, taxes) fails e and e.kind is :not_found
+      expect outsider.send(canceling) fails e and e.kind is :not_found
+    }
+  })
+}
+
+test "a call's customer, its host or a manager cancels it, which frees its hour" with scenarios {
+  play(() => {
+    (hana, ann) = (host_on("hana", [2], [9]), joined("ann"))
+    for canceler in [ann, hana, signed_in("manager")] {
+      id = book(ann, 2, 9)
+      cancel_as(canceler, id)
+      expect appointment(ann, id).is_canceled and free_times() == [march_at(2, 9)]
+    }
+  })
+}
+
+test "canceling twice doesn't free the hour from under its next customer" with scenarios {
+  play(() => {
+    (hana, ann) = (host_on("hana", [2], [9]), joined("ann"))
+    id = book(ann, 2, 9)
+    cancel_as(ann, id)
+    _ = book(joined("bo"), 2, 9)
+    expect cancel_as(ann, id) fails e and e.message == "That call has been canceled."
+    expect booked_hours(hana) == [(2, 9)]
+  })
+}
+
+test "a call that has begun can't be canceled, and is upcoming until it ends" with scenarios {
+  play(() => {
+    (_, ann) = (host_on("hana", [1]), joined("ann"))
+    id = book(ann, 1, 10, "Taxes")
+    wait(1h)
+    expect cancel_as(ann, id) fails e and e.message == "That call has already begun."
+    expect upcoming_topics(ann) == ["Taxes"]
+    wait(1h)
+    agenda = ann.send(Server.appointments.mine())
+    expect agenda.upcoming.is_empty() and agenda.earlier.size == 1
+  })
+}
