@@ -1,3 +1,4 @@
+import test_tabs { BrowserTab, css, open_blank_tab }
 import server/scenarios { TestClient, wait }
 import ./account { joined, signed_in }
 import ./booking { book, booked_hours, free_times }
@@ -11,6 +12,15 @@ pub fn appointment(viewer: TestClient, id: Str) -> Appointment {
 
 pub fn cancel_as(viewer: TestClient, id: Str) {
   viewer.send(Server.appointments.cancel(Seen.of(appointment(viewer, id))))
+}
+
+// A zone has to be set before the page loads, so the first tab is only there to sign in.
+pub fn tab_in_tokyo(person: TestClient, path: Str) -> BrowserTab {
+  person.open_tab("/calls", browser: "tokyo").close()
+  tab = open_blank_tab(browser: "tokyo")
+  tab.set_time_zone("Asia/Tokyo")
+  tab.visit(path)
+  tab
 }
 
 fn upcoming_topics(viewer: TestClient) -> List<Text> {
@@ -65,5 +75,44 @@ test "a call that has begun can't be canceled, and is upcoming until it ends" wi
     wait(1h)
     agenda = ann.send(Server.appointments.mine())
     expect agenda.upcoming.is_empty() and agenda.earlier.size == 1
+  })
+}
+
+test "the list and the call's page show the reader's own time" with scenarios, test_tabs {
+  play(() => {
+    (hana, ann) = (host_on("hana", [2]), joined("ann"))
+    id = book(ann, 2, 16, "Taxes")
+    _ = book(ann, 2, 9)
+    tab = tab_in_tokyo(ann, "/calls")
+    expect tab.texts(css(".date b")) == ["Mar 2", "Mar 3"]
+    expect tab.texts(css(".summary > *"))
+      == ["6:00 PM – 7:00 PM", "With hana", "1:00 AM – 2:00 AM", "With hana · Taxes"]
+
+    desk = hana.open_tab("/calls/{id}")
+    expect desk.texts(css("dd")) == [
+      "Tuesday, March 2, 2027",
+      "4:00 PM – 5:00 PM, UTC time",
+      "hana",
+      "ann (ann@example.com)",
+      "Taxes",
+    ]
+  })
+}
+
+test "a customer cancels a call, and the host's open list follows" with scenarios, test_tabs {
+  play(() => {
+    (desk, ann) = (host_on("hana", [2]).open_tab("/calls"), joined("ann"))
+    expect desk.is_visible("You have no calls coming up.")
+    tab = ann.open_tab("/calls/{book(ann, 2, 9)}")
+    tab.click("Cancel call")
+    tab.click("Keep it")
+    expect tab.is_visible("Confirmed")
+    tab.click("Cancel call")
+    tab.click("Yes, cancel it")
+    expect tab.is_visible("Canceled") and not tab.is_visible("Cancel call")
+    expect scenarios.becomes_true(
+      15s,
+      () => desk.is_visible("Canceled") and desk.is_visible("With ann"),
+    )
   })
 }

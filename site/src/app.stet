@@ -4,6 +4,8 @@ import calls { CallError }
 import site
 import ./layout { Shell }
 import ./account_screen
+import ./agenda_screen
+import ./call_screen
 import ./hours_screen
 import ./people_screen
 import ./reset_screens

@@ -39,8 +39,8 @@ pub view Shell(children: view()) in Layout {
       <div class="row">
         if @me is some(me) {
           <AccountMenu name={me.name}/>
-        } else {
-          <a class="button" href="/account">"Your account"</a>
+        } else if router.segments().is_empty() {
+          <a class="button" href="/calls">"Sign in"</a>
         }
       </div>
     </header>
@@ -50,6 +50,7 @@ pub view Shell(children: view()) in Layout {
 
 view Links(role: Role) {
   <nav>
+    <a href="/calls" aria-current={current("calls")}><Icon name={icons.phone}/>"My calls"</a>
     if role is not :customer {
       <a href="/hours" aria-current={current("hours")}><Icon name={icons.clock}/>"My hours"</a>
     }

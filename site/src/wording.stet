@@ -1,4 +1,5 @@
-// How the screens write hours.
+// How the screens write hours and time zones.
+import locale
 import ../../src/rota { Hour }
 
 // Joins hours, which have to be in order, into stretches such as "9–12".
@@ -12,3 +13,9 @@ expect stretches([0, 9, 10, 11, 13, 22, 23]) == ["0–1", "9–12", "13–14", "
 expect stretches([]).is_empty()
 
 pub fn zone_label(name: Str) -> Text { name.replace("_", " ") }
+
+pub fn own_zone() -> Text { "{zone_label(locale.zone_name() else "your local")} time" }
+
+pub fn call_hours(start: Moment) -> Text {
+  "{locale.moment_time(start)} – {locale.moment_time(start + 1h)}"
+}

@@ -1,0 +1,91 @@
+// One call, and what its customer, its host or a manager can do with it.
+import calls
+import icons { Icon }
+import locale
+import widgets/dialog
+import ../../src/appointments { Listed }
+import ./layout { Shell }
+import ./wording { call_hours, own_zone }
+
+view CallScreen(id: Text) at "/calls/{id}" in Shell {
+  live listed = await Server.appointments.one(id)
+  live call = @listed.appointment
+  live heading = if @listed.is_own_booking {
+    "Your call with {@call.host}"
+  } else {
+    "Call with {@listed.customer}"
+  }
+
+  <title>{@heading}</title>
+  <main class="flow narrow">
+    <header>
+      <h1>{@heading}</h1>
+      if @call.is_canceled {
+        <span class="badge danger">"Canceled"</span>
+      } else {
+        <span class="badge success"><Icon name={icons.check}/>"Confirmed"</span>
+      }
+    </header>
+    <Facts listed={@listed}/>
+    <Actions listed={@listed}/>
+  </main>
+}
+
+view Facts(listed: Listed) {
+  live call = listed.appointment
+
+  <dl class="card facts">
+    <dt>"Date"</dt>
+    <dd>{locale.moment_date(@call.start, :full)}</dd>
+    <dt>"Time"</dt>
+    <dd>"{call_hours(@call.start)}, {own_zone()}"</dd>
+    <dt>"Host"</dt>
+    <dd>{@call.host}</dd>
+    if not listed.is_own_booking {
+      <dt>"Customer"</dt>
+      <dd>"{listed.customer} ({listed.customer_email})"</dd>
+    }
+    if not listed.meeting_link.is_empty() {
+      <dt>"Join at"</dt>
+      <dd>
+        <a href={safe_href(listed.meeting_link)} target="_blank" rel="noreferrer">
+          {listed.meeting_link}
+        </a>
+      </dd>
+    } else if listed.is_own_booking and not listed.allowed.is_empty() {
+      <dt>"To join"</dt>
+      <dd>"{@call.host} will contact you at {listed.customer_email}."</dd>
+    }
+    if not listed.topic.is_blank() {
+      <dt>"Topic"</dt>
+      <dd>{listed.topic}</dd>
+    }
+  </dl>
+}
+
+view Actions(listed: Listed) {
+  live decision = calls.deciding_on(listed.appointment)
+
+  fn cancel() {
+    if await dialog.confirm(
+      "Cancel this call?",
+      detail: "Its hour will be offered to others.",
+      accept: "Yes, cancel it",
+      decline: "Keep it",
+      is_destructive: true,
+    ) {
+      await Server.appointments.cancel(@decision.seen)
+    }
+  }
+
+  <div class="row actions">
+    if listed.allowed.has(:cancel) {
+      <button class="ghost end" on.click={await cancel()}>
+        <Icon name={icons.x}/>"Cancel call"
+      </button>
+    }
+    if listed.appointment.is_canceled and listed.is_own_booking {
+      <a class="button primary" href="/">"Find another time"</a>
+    }
+  </div>
+}
