@@ -88,10 +88,11 @@ test "the list and the call's page show the reader's own time" with scenarios, t
     expect tab.texts(css(".summary > *"))
       == ["6:00 PM – 7:00 PM", "With hana", "1:00 AM – 2:00 AM", "With hana · Taxes"]
 
-    desk = hana.open_tab("/calls/{id}")
+    tab.close()
+    desk = tab_in_tokyo(hana, "/calls/{id}")
     expect desk.texts(css("dd")) == [
-      "Tuesday, March 2, 2027",
-      "4:00 PM – 5:00 PM, UTC time",
+      "Wednesday, March 3, 2027",
+      "1:00 AM – 2:00 AM, Asia/Tokyo time",
       "hana",
       "ann (ann@example.com)",
       "Taxes",

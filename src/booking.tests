@@ -1,6 +1,8 @@
 import tasks
+import test_tabs { css, open_tab }
 import server/scenarios { TestClient, anonymous, kill, start, wait }
-import ./account { joined }
+import ./account { join_by_form, joined }
+import ./appointments { tab_in_tokyo }
 import ./hours { host_on, work }
 import ./main { play }
 import ./team { configure }
@@ -101,5 +103,68 @@ test "hours are in the team's zone, which can't change until every call has ende
     expect configure(time_zone: "UTC") fails e and e.message.contains("calls are booked")
     wait(1h)
     configure(time_zone: "UTC")
+  })
+}
+
+// ## Through the page
+
+test "a visitor picks a time, joins, confirms and is told their host" with scenarios, test_tabs {
+  play(() => {
+    _ = (host_on("hana", [2, 4], [9, 10]), host_on("ivo", [4], [10, 14]))
+    tab = open_tab("/")
+    expect tab.texts(css(".day:not([disabled])")) == ["2", "4"]
+    tab.click("Thursday, March 4, 2027")
+    expect tab.texts(css(".starts button")) == ["9:00 AM", "10:00 AM", "2:00 PM"]
+    tab.click("2:00 PM")
+    join_by_form(tab, "ann")
+    tab.type(css("textarea"), "Taxes")
+    tab.click("Confirm call")
+    expect tab.is_visible("Your call with ivo") and tab.is_visible("Taxes")
+    expect tab.texts(css("dd"))[..2] == ["Thursday, March 4, 2027", "2:00 PM – 3:00 PM, UTC time"]
+  })
+}
+
+test "the calendar's days and times are the customer's own" with scenarios, test_tabs {
+  play(() => {
+    _ = host_on("hana", [31], [9, 16])
+    tab = tab_in_tokyo(joined("ann"), "/")
+    expect tab.texts(css(".starts button")) == ["6:00 PM"]
+    tab.click("Next month")
+    expect tab.is_visible("Thursday, Apr 1") and tab.texts(css(".starts button")) == ["1:00 AM"]
+  })
+}
+
+test "an open page drops an hour once it has begun" with scenarios, test_tabs {
+  play(() => {
+    _ = host_on("hana", [1], [10])
+    wait(58m)
+    tab = open_tab("/")
+    expect tab.is_visible("10:00 AM")
+    wait(3m)
+    expect tab.is_visible("There are no free times right now. Please check back soon.")
+  })
+}
+
+test "a customer who is overtaken for the last free host is told so" with scenarios, test_tabs {
+  play(() => {
+    (_, bo, tab) = (host_on("hana", [2]), joined("bo"), joined("ann").open_tab("/"))
+    tab.click("10:00 AM")
+    tab.set_network(:late_request(2s))
+    tab.click("Confirm call")
+    _ = book(bo, 2, 10)
+    wait(10s)
+    expect tab.is_visible("That time is no longer free. Please pick another.")
+  })
+}
+
+test "a call is booked once, whatever the network does" with scenarios, test_tabs {
+  play(() => {
+    (hana, ivo, tab) = (host_on("hana", [2]), host_on("ivo", [2]), joined("ann").open_tab("/"))
+    tab.click("10:00 AM")
+    tab.set_network(each(:lost_request(1), :lost_reply(1), :repeat(5s)))
+    tab.click("Confirm call")
+    wait(45s)
+    expect tab.is_visible("Your call with hana")
+    expect booked_hours(hana) == [(2, 10)] and booked_hours(ivo).is_empty()
   })
 }

@@ -5,12 +5,13 @@ import site
 import ./layout { Shell }
 import ./account_screen
 import ./agenda_screen
+import ./booking_screen
 import ./call_screen
 import ./hours_screen
 import ./people_screen
 import ./reset_screens
 import ./settings_screen
-import ./sign_in { SignInForm }
+import ./sign_in { SignInCard }
 
 // The page's settings, which an ordinary app leaves as they are.
 const config = site.Config {}
@@ -21,7 +22,7 @@ view ErrorPage(error: CallError) at else in Shell {
   <main class="flow narrow">
     // If a session has just ended, the layout is already offering a sign-in.
     if error.kind is :signed_out and not Server.session_ended {
-      <SignInForm/>
+      <SignInCard/>
     } else {
       <h1>{error.message}</h1>
       <a href="/">"Back to the start"</a>

@@ -50,6 +50,9 @@ pub view Shell(children: view()) in Layout {
 
 view Links(role: Role) {
   <nav>
+    if role is :customer {
+      <a href="/" aria-current={current("")}><Icon name={icons.calendar_plus}/>"Book"</a>
+    }
     <a href="/calls" aria-current={current("calls")}><Icon name={icons.phone}/>"My calls"</a>
     if role is not :customer {
       <a href="/hours" aria-current={current("hours")}><Icon name={icons.clock}/>"My hours"</a>
