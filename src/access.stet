@@ -71,12 +71,18 @@ pub fn calls_of(
 
 // ## Changing calls
 
-pub type CallAction = cancel
+pub type CallAction = cancel | move | hand_over
 
 // Returns why the user may not do this to a call that they can see, or none if they may. The
 // queries ask this too, so the page offers only what the server would allow.
-pub fn refusal(_user: User, opened: Opened, _action: CallAction, now: Moment) -> Literal? {
+pub fn refusal(user: User, opened: Opened, action: CallAction, now: Moment) -> Literal? {
   if opened.call.is_canceled { return "That call has been canceled." }
   if opened.call.start <= now { return "That call has already begun." }
-  none
+  role_refusal(action, is_its_customer: opened.customer_id == user.id)
+}
+
+table role_refusal(action: CallAction, is_its_customer: Bool) -> Literal? {
+  :move      | false => "Only its customer can move a call."
+  :hand_over | true  => "Only the team can hand a call over."
+  _          | _     => none
 }

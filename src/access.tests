@@ -58,7 +58,7 @@ test "outsiders can't tell who booked a call, or what it's about" with scenarios
 const not_for_hosts = """
   /_calls/* except /_calls/account/* /_calls/reset/* /_calls/session /_calls/sign_out
   /_calls/hours/* /_calls/preferences/* /_calls/team/name /_calls/booking/openings
-  /_calls/appointments/*
+  /_calls/appointments/* /_calls/booking/openings_for_move
   """
 
 // This is called for each of two customers, on one server.

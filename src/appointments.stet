@@ -89,3 +89,16 @@ export mutation cancel(user: User, edit db: State, edit tx: Tx, seen: Seen<Appoi
   opened = to_change(db, user, tx.now, seen, :cancel)
   diary.cancel(edit db, opened)
 }
+
+// Returns the new host's name.
+export mutation hand_over(
+  user: User,
+  edit db: State,
+  edit tx: Tx,
+  seen: Seen<Appointment>,
+) -> Text {
+  opened = to_change(db, user, tx.now, seen, :hand_over)
+  host_id =
+    diary.hand_over(edit db, opened) else fail calls.invalid("Nobody else is free at that time.")
+  name_of(db, host_id)
+}

@@ -1,15 +1,27 @@
 // The team's combined calendar, and booking an hour in it.
-import calls
+import calls { Seen }
 import server/backend { Now, Tx, User }
 import server/private_rows { Private }
 import ./access
+import ./appointments { Appointment }
 import ./diary
 import ./state { Call, State, Topic }
 import ./team_clock { Slot }
 
 // When each hour begins in which at least one host is free, in order. It doesn't say who, or how
 // many.
-export query openings(db: State, now: Now) -> List<Moment> by anyone {
+export query openings(db: State, now: Now) -> List<Moment> by anyone { free_starts(db, now) }
+
+// Moving a call makes room under its host's daily limit, so more hours may be free for it.
+export query openings_for_move(user: User, db: State, now: Now, id: Text) -> List<Moment> {
+  opened = access.call(db, user, id)
+  if access.refusal(user, opened, :move, now) is not none { return [] }
+  var without_it = copy db
+  diary.release(edit without_it, opened.call)
+  free_starts(without_it, now).filter(start => start != opened.call.start)
+}
+
+fn free_starts(db: State, now: Moment) -> List<Moment> {
   clock = db.clock(now)
   var starts = List<Moment>()
   for row in db.days.all().from(clock.today) {
@@ -37,6 +49,21 @@ export mutation confirm(
   customer_email = tx.members.get(user.id)?.name else panic("the caller has an account")
   db.calls.insert(id, Private(user.id, Call { host_id, slot, start, topic, customer_email }))
   id
+}
+
+// If the new time is refused, nothing is saved, so the call keeps its old one.
+export mutation move(
+  user: User,
+  edit db: State,
+  edit tx: Tx,
+  seen: Seen<Appointment>,
+  start: Moment,
+) {
+  opened = appointments.to_change(db, user, tx.now, seen, :move)
+  slot = slot_for(db, user.id, tx.now, start)
+  diary.release(edit db, opened.call)
+  host_id = diary.assign(edit db, opened.id, slot) else fail no_longer_free()
+  db.calls.put(opened.id, Private(user.id, Call { ..opened.call, host_id, slot, start }))
 }
 
 // Refuses a time that this customer couldn't have, whichever hosts were free.

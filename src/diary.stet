@@ -15,7 +15,7 @@ pub fn assign(edit db: State, call_id: Str, slot: Slot, excused: Str? = none) ->
   host_id
 }
 
-fn release(edit db: State, call: Call) {
+pub fn release(edit db: State, call: Call) {
   var shift = db.day(call.slot.date).shifts.get(call.host_id) else panic("a call has a shift")
   shift.remove_call(call.slot.hour)
   db.put_shift(call.slot.date, call.host_id, shift)
@@ -24,4 +24,14 @@ fn release(edit db: State, call: Call) {
 pub fn cancel(edit db: State, opened: Opened) {
   release(edit db, opened.call)
   db.calls.put(opened.id, Private(opened.customer_id, Call { ..opened.call, is_canceled: true }))
+}
+
+// Passes a call to a colleague, and returns their id. If nobody is free, the call is left in no
+// shift, so the caller has to fail or to cancel it.
+pub fn hand_over(edit db: State, opened: Opened) -> Text? {
+  Opened { id, customer_id, call } = opened
+  release(edit db, call)
+  host_id = try assign(edit db, id, call.slot, excused: call.host_id)
+  db.calls.put(id, Private(customer_id, Call { ..call, host_id }))
+  host_id
 }

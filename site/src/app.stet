@@ -8,6 +8,7 @@ import ./agenda_screen
 import ./booking_screen
 import ./call_screen
 import ./hours_screen
+import ./move_screen
 import ./people_screen
 import ./reset_screens
 import ./settings_screen

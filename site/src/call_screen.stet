@@ -2,7 +2,9 @@
 import calls
 import icons { Icon }
 import locale
+import router
 import widgets/dialog
+import widgets/toasts
 import ../../src/appointments { Listed }
 import ./layout { Shell }
 import ./wording { call_hours, own_zone }
@@ -78,7 +80,24 @@ view Actions(listed: Listed) {
     }
   }
 
+  fn hand_over() {
+    detail = "It goes to the free colleague who is furthest below their share."
+    if await dialog.confirm("Hand this call over?", detail: detail, accept: "Yes, hand it over") {
+      new_host = await Server.appointments.hand_over(@decision.seen)
+      toasts.show("{new_host} will take the call.", kind: :success)
+      router.replace("/calls")
+    }
+  }
+
   <div class="row actions">
+    if listed.allowed.has(:move) {
+      <a class="button" href="/calls/{listed.appointment.id}/move">
+        <Icon name={icons.calendar_sync}/>"Move call"
+      </a>
+    }
+    if listed.allowed.has(:hand_over) {
+      <button on.click={await hand_over()}><Icon name={icons.arrow_right_left}/>"Hand over"</button>
+    }
     if listed.allowed.has(:cancel) {
       <button class="ghost end" on.click={await cancel()}>
         <Icon name={icons.x}/>"Cancel call"

@@ -1,0 +1,80 @@
+import calls { Seen }
+import test_tabs { css }
+import server/scenarios { TestClient }
+import ./account { joined, signed_in }
+import ./appointments { appointment }
+import ./booking { book, booked_hours }
+import ./hours { host_on }
+import ./main { play }
+import ./preferences { set_limit }
+import ./team_clock { march_at }
+
+pub fn move_as(person: TestClient, id: Str, day: Int, hour: Int) {
+  person.send(Server.booking.move(Seen.of(appointment(person, id)), march_at(day, hour)))
+}
+
+pub fn hand_over_as(person: TestClient, id: Str) -> Text {
+  person.send(Server.appointments.hand_over(Seen.of(appointment(person, id))))
+}
+
+test "a customer moves a call within a day that it has filled" with scenarios, test_tabs {
+  play(() => {
+    (hana, ann) = (host_on("hana", [2], [9, 10]), joined("ann"))
+    set_limit(hana, 1)
+    tab = ann.open_tab("/calls/{book(ann, 2, 9, "Taxes")}")
+    tab.click("Move call")
+    expect tab.texts(css(".starts button")) == ["10:00 AM"]
+    tab.click("10:00 AM")
+    tab.click("Move it")
+    expect tab.is_visible("10:00 AM – 11:00 AM, UTC time") and tab.is_visible("Taxes")
+    expect booked_hours(hana) == [(2, 10)]
+  })
+}
+
+test "a call stays as it was if nobody is free to take it" with scenarios {
+  play(() => {
+    (hana, ann) = (host_on("hana", [2]), joined("ann"))
+    (id, _) = (book(ann, 2, 9), book(joined("bo"), 2, 10))
+    expect move_as(ann, id, 2, 10) fails e and e.message.contains("no longer free")
+    expect hand_over_as(hana, id) fails e and e.message == "Nobody else is free at that time."
+    expect booked_hours(hana) == [(2, 9), (2, 10)] and appointment(ann, id).start == march_at(2, 9)
+  })
+}
+
+test "a host hands a call over, and can then no longer see it" with scenarios, test_tabs {
+  play(() => {
+    (hana, ivo, ann) = (host_on("hana", [2]), host_on("ivo", [2]), joined("ann"))
+    id = book(ann, 2, 9)
+    tab = hana.open_tab("/calls/{id}")
+    tab.click("Hand over")
+    tab.set_network(each(:ok, :lost_reply(1)))
+    tab.click("Yes, hand it over")
+    expect scenarios.becomes_true(30s, () => tab.is_visible("ivo will take the call."))
+    expect tab.is_visible("You have no calls coming up.")
+    expect booked_hours(hana).is_empty() and booked_hours(ivo) == [(2, 9)]
+    expect appointment(hana, id) fails e and e.kind is :not_found
+  })
+}
+
+test "a customer can't hand a call over, and the team can't move one" with scenarios {
+  play(() => {
+    (hana, _, ann) = (host_on("hana", [2]), host_on("ivo", [2]), joined("ann"))
+    id = book(ann, 2, 9)
+    expect ann.send(Server.appointments.one(id)).allowed == [:cancel, :move]
+    expect hand_over_as(ann, id) fails e and e.kind is :forbidden
+    for person in [hana, signed_in("manager")] {
+      expect person.send(Server.appointments.one(id)).allowed == [:cancel, :hand_over]
+      expect move_as(person, id, 2, 10) fails e and e.kind is :forbidden
+    }
+  })
+}
+
+test "a call isn't canceled from a screen that doesn't show that it has moved" with scenarios {
+  play(() => {
+    (hana, ann) = (host_on("hana", [2]), joined("ann"))
+    id = book(ann, 2, 9)
+    canceling = Server.appointments.cancel(Seen.of(appointment(hana, id)))
+    move_as(ann, id, 2, 10)
+    expect hana.send(canceling) fails e and e.code == "changed_elsewhere"
+  })
+}
