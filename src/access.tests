@@ -4,6 +4,7 @@ import server/two_worlds
 import ./account { joined, signed_in }
 import ./appointments { cancel_as }
 import ./booking { book }
+import ./diary { hand_over_as, move_as }
 import ./hours { host_on, work }
 import ./main { play }
 import ./people { invited }
@@ -49,7 +50,9 @@ test "outsiders can't tell who booked a call, or what it's about" with scenarios
     )
 
     expect book(bo, 2, 10) fails e and e.message.contains("no longer free")
-    cancel_as(bo, book(bo, 3, 10))
+    own_call = book(bo, 3, 10)
+    move_as(bo, own_call, 2, 11)
+    cancel_as(bo, own_call)
     work(ivo, [2])
   })
 }
@@ -65,16 +68,22 @@ const not_for_hosts = """
 fn set_up_users(name: Str) -> Customer {
   (user, signed_out, manager) = (joined(name), joined("old-{name}"), signed_in("manager"))
   expect signed_out.post("/_calls/sign_out", "").status() == 204
+
+  // A host serves both customers, so `name` in theirs would be taken for a leak.
+  initial = name.first_bytes(1)
   ((host, _), (leaver, leaver_id)) =
-    (invited("host-{name}", :host), invited("left-{name}", :manager))
+    (invited("host-{initial}", :host), invited("left-{initial}", :manager))
   work(host, [2, 3])
-  _ = book(user, 2, 10, "A topic of {name}")
+  work(leaver, [2, 3])
+  id = book(user, 2, 10, "A topic of {name}")
+  move_as(user, id, 3, 10)
+  _ = hand_over_as(manager, id)
   Customer {
     people: [user],
     staff: [copy manager, copy host],
     staff_only: [
-      "/_calls/hours/*", "/_calls/people/*", "/_calls/preferences/*", "/_calls/team/details",
-      "/_calls/team/save", "/_calls/team/time_zones",
+      "/_calls/hours/*", "/_calls/people/*", "/_calls/preferences/*", "/_calls/report/*",
+      "/_calls/team/details", "/_calls/team/save", "/_calls/team/time_zones",
     ],
     refused: [(signed_out, "/_calls/account/my_name"), (host, not_for_hosts)],
     leavers: [(leaver, manager.new_call(Server.people.set_disabled(leaver_id, true)))],

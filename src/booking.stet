@@ -17,6 +17,8 @@ export query openings_for_move(user: User, db: State, now: Now, id: Text) -> Lis
   opened = access.call(db, user, id)
   if access.refusal(user, opened, :move, now) is not none { return [] }
   var without_it = copy db
+
+  // allow(lost-edit): The call is only taken out to see what that would free.
   diary.release(edit without_it, opened.call)
   free_starts(without_it, now).filter(start => start != opened.call.start)
 }

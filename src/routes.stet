@@ -8,6 +8,7 @@ import ./booking
 import ./hours
 import ./people
 import ./preferences
+import ./report
 import ./reset
 import ./state { database }
 import ./team
@@ -27,6 +28,7 @@ pub fn add(edit router: backend.Router) {
   hours.add_routes(edit router)
   people.add_routes(edit router)
   preferences.add_routes(edit router)
+  report.add_routes(edit router)
   reset.add_routes(edit router)
   team.add_routes(edit router)
   backend.add_sign_out(edit router, database)

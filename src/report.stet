@@ -1,0 +1,96 @@
+// The manager's view of how calls are shared, and the weights that decide it.
+import calls { Edit }
+import fields
+import time { Date }
+import server/backend { Now, Staff, Tx }
+import ./account { name_of }
+import ./roles
+import ./rota { Day, Weight }
+import ./shares { parts_per_call }
+import ./state { database, Host, State }
+
+pub type Period = all_time | this_week | this_month | last_month
+
+// `weight` and `daily_limit` are today's, and the rest cover the period. `difference` is how far
+// the host's calls are above their target.
+pub data Share {
+  key id: Text,
+  name: Text,
+  is_on_team: Bool,
+  weight: Weight,
+  daily_limit: Int,
+  days_worked: Int,
+  calls: Int,
+  target: F64,
+  difference: F64,
+}
+
+pub Share is fields.Fields
+
+// Lists every host by name, and also any manager or former host who worked in the period.
+export query by_host(_: Staff, now: Now, period: Period) -> List<Share> {
+  db = database.state()
+  days = days_in(db, period, db.clock(now).today)
+  workers = Set.of(days.flat_map(day => day.shifts.keys()))
+  var rows = List<Share>()
+  for member in database.members().list().items {
+    is_on_team = roles.is_on_team(member.role) and not member.disabled
+    if workers.has(member.id) or (is_on_team and not roles.is_manager(member.role)) {
+      rows.push(Share(db, days, member.id, is_on_team))
+    }
+  }
+
+  rows.sorted_by(row => row.name.lower_ascii())
+}
+
+fn Share.new(db: State, days: [Day], id: Str, is_on_team: Bool) -> Share {
+  (host, standing) = (db.host(id), shares.standing(days, id))
+  Share {
+    id,
+    name: name_of(db, id),
+    is_on_team,
+    weight: host.weight,
+    daily_limit: host.daily_limit,
+    days_worked: standing.days_worked,
+    calls: standing.calls,
+    target: F64(standing.target) / F64(parts_per_call),
+    difference: F64(-standing.shortfall()) / F64(parts_per_call),
+  }
+}
+
+fn days_in(db: State, period: Period, today: Date) -> List<Day> {
+  db.days.all().keys().filter(date => period.has(date, today)).map(date => db.day(date))
+}
+
+fn Period.has(self, date: Date, today: Date) -> Bool {
+  match self {
+    :all_time => true
+    :this_week => date.monday() == today.monday()
+    :this_month => date.year_month() == today.year_month()
+    :last_month => date.year_month().months_until(today.year_month()) == 1
+  }
+}
+
+// Earlier days keep the weight that they had, so a higher one brings no backlog with it.
+export mutation set_weight(
+  _: Staff,
+  edit db: State,
+  edit tx: Tx,
+  host_id: Text,
+  change: Edit<Weight>,
+) -> Weight {
+  if not roles.is_on_team(tx.members.get(host_id)?.role else 0) {
+    fail calls.invalid("That person isn't on the team.")
+  }
+
+  host = db.host(host_id)
+  weight = change.over(host.weight)
+  db.hosts.put(host_id, Host { ..host, weight })
+  for (date, saved) in db.shifts_from(host_id, db.clock(tx.now).today) {
+    var shift = saved
+    shift.set_weight(weight)
+    db.put_shift(date, host_id, shift)
+  }
+
+  weight
+}

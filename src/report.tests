@@ -1,0 +1,71 @@
+import server/scenarios { TestClient, wait }
+import ./account { joined, signed_in }
+import ./appointments { appointment, cancel_as }
+import ./booking { book }
+import ./hours { host_on }
+import ./main { play }
+import ./people { invited }
+import ./team_clock { march }
+
+pub fn weigh(manager: TestClient, name: Str, weight: Weight) {
+  row = manager.send(Server.report.by_host(:all_time)).first_where(it => it.name == name) else never
+  _ = manager.send(Server.report.set_weight(row.id, Edit.of(row.weight, weight)))
+}
+
+// Each host's days worked, calls and target.
+fn figures(manager: TestClient) -> List<(Int, Int, F64)> {
+  manager.send(Server.report.by_host(:all_time)).map(it => (it.days_worked, it.calls, it.target))
+}
+
+test "calls follow the weights, and a day away adds nothing to a target" with scenarios {
+  play(() => {
+    (manager, ann) = (signed_in("manager"), joined("ann"))
+    _ = (host_on("hana", [3]), host_on("ivo", [2, 3]))
+    weigh(manager, "hana", 3)
+    for hour in 9..13 { _ = book(ann, 2, hour) }
+    hosts = [9, 10, 11, 12].map(hour => appointment(ann, book(ann, 3, hour)).host)
+    expect hosts == ["hana", "ivo", "hana", "hana"]
+    cancel_as(ann, book(ann, 3, 15))
+    expect figures(manager) == [(1, 3, 3.0), (2, 5, 5.0)]
+  })
+}
+
+test "a host who was busy one day is first in line on the next" with scenarios {
+  play(() => {
+    (_, _, ann) = (host_on("hana", [2, 3]), host_on("ivo", [2, 3], [15]), joined("ann"))
+    _ = book(ann, 2, 9)
+    expect appointment(ann, book(ann, 3, 15)).host == "ivo"
+  })
+}
+
+test "a new weight leaves earlier days' targets alone" with scenarios {
+  play(() => {
+    (manager, ann) = (signed_in("manager"), joined("ann"))
+    _ = (host_on("hana", [1, 2]), host_on("ivo", [1, 2]))
+    _ = (book(ann, 1, 10), book(ann, 1, 11))
+    wait(15h)
+    weigh(manager, "ivo", 3)
+    _ = book(ann, 2, 10)
+    expect figures(manager) == [(2, 1, 1.25), (2, 2, 1.75)]
+  })
+}
+
+test "only a manager sees the shares or sets a weight, and only a host has one" with scenarios {
+  play(() => {
+    ((hana, hana_id), (_, ann_id)) = (invited("hana", :host), invited("ann"))
+    change = Edit.of(Weight(1), Weight(9))
+    expect figures(hana) fails e and e.kind is :forbidden
+    expect hana.send(Server.report.set_weight(hana_id, change)) fails e and e.kind is :forbidden
+    expect signed_in("manager").send(Server.report.set_weight(ann_id, change)) fails e
+      and e.message == "That person isn't on the team."
+  })
+}
+
+test "a week runs from Monday to Sunday, and a month is one of the calendar's" {
+  expect Period.this_week.has(march(each(8, 14)), march(10))
+  expect not Period.this_week.has(march(each(7, 15)), march(10))
+  february = march(1).plus_days(-1) else never
+  expect Period.this_month.has(march(31), march(1))
+    and not Period.this_month.has(february, march(1))
+  expect Period.last_month.has(february, march(1)) and not Period.last_month.has(march(1), february)
+}
