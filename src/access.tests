@@ -82,8 +82,9 @@ fn set_up_users(name: Str) -> Customer {
     people: [user],
     staff: [copy manager, copy host],
     staff_only: [
-      "/_calls/hours/*", "/_calls/people/*", "/_calls/preferences/*", "/_calls/report/*",
-      "/_calls/team/details", "/_calls/team/save", "/_calls/team/time_zones",
+      "/_calls/appointments/hand_over", "/_calls/hours/*", "/_calls/people/*",
+      "/_calls/preferences/*", "/_calls/report/*", "/_calls/team/details", "/_calls/team/save",
+      "/_calls/team/time_zones",
     ],
     refused: [(signed_out, "/_calls/account/my_name"), (host, not_for_hosts)],
     leavers: [(leaver, manager.new_call(Server.people.set_disabled(leaver_id, true)))],

@@ -1,3 +1,4 @@
+import test_tabs { css }
 import server/scenarios { TestClient, wait }
 import ./account { joined, signed_in }
 import ./appointments { appointment, cancel_as }
@@ -68,4 +69,31 @@ test "a week runs from Monday to Sunday, and a month is one of the calendar's" {
   expect Period.this_month.has(march(31), march(1))
     and not Period.this_month.has(february, march(1))
   expect Period.last_month.has(february, march(1)) and not Period.last_month.has(march(1), february)
+}
+
+test "the chart and the table show each host's calls against their target"
+    with scenarios, test_tabs {
+  play(() => {
+    (ann, tab) = (joined("ann"), signed_in("manager").open_tab("/shares"))
+    expect tab.is_visible("There are no hosts to show.")
+    _ = (host_on("hana", [2], [9]), host_on("ivo", [2, 9], [10, 11]), invited("jo", :host))
+    for (day, hour) in [(2, 9), (2, 10), (9, 10), (9, 11)] { _ = book(ann, day, hour) }
+    tab.reload()
+    tab.click("Change hana's weight from 1")
+    tab.type("Weight", "3")
+    tab.click("Save")
+
+    // Hana is due three quarters of the two calls on March 2, and Ivo all the rest.
+    expect tab.texts(css(".name small")) == ["1 day worked", "2 days worked", "0 days worked"]
+    expect tab.texts(css(".score b")) == ["1 of 1.5", "3 of 2.5", "0 of 0"]
+    expect tab.texts(css(".score small")) == ["0.5 below", "0.5 above", "Away"]
+    expect tab.texts(css("td"))[..6] == ["hana", "3", "4", "1", "1", "1.5"]
+    expect tab.texts(css(".axis small")) == ["0", "1", "2", "3", "4"]
+    expect tab.attribute(css("figcaption + .host .bar"), "style") == "width: 25%;"
+    expect tab.attribute(css("figcaption + .host .mark"), "style") == "left: 37.5%;"
+
+    tab.click("This week")
+    wait(1s)
+    expect tab.texts(css(".score b")) == ["1 of 1.5", "1 of 0.5", "0 of 0"]
+  })
 }

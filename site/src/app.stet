@@ -12,6 +12,7 @@ import ./move_screen
 import ./people_screen
 import ./reset_screens
 import ./settings_screen
+import ./shares_screen
 import ./sign_in { SignInCard }
 
 // The page's settings, which an ordinary app leaves as they are.
