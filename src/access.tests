@@ -61,7 +61,8 @@ test "outsiders can't tell who booked a call, or what it's about" with scenarios
 const not_for_hosts = """
   /_calls/* except /_calls/account/* /_calls/reset/* /_calls/session /_calls/sign_out
   /_calls/hours/* /_calls/preferences/* /_calls/team/name /_calls/booking/openings
-  /_calls/appointments/* /_calls/booking/openings_for_move
+  /_calls/appointments/mine /_calls/appointments/one /_calls/appointments/cancel
+  /_calls/appointments/hand_over /_calls/booking/openings_for_move
   """
 
 // This is called for each of two customers, on one server.
@@ -82,9 +83,9 @@ fn set_up_users(name: Str) -> Customer {
     people: [user],
     staff: [copy manager, copy host],
     staff_only: [
-      "/_calls/appointments/hand_over", "/_calls/hours/*", "/_calls/people/*",
-      "/_calls/preferences/*", "/_calls/report/*", "/_calls/team/details", "/_calls/team/save",
-      "/_calls/team/time_zones",
+      "/_calls/appointments/between", "/_calls/appointments/hand_over", "/_calls/hours/*",
+      "/_calls/people/*", "/_calls/preferences/*", "/_calls/report/*", "/_calls/team/details",
+      "/_calls/team/save", "/_calls/team/time_zones",
     ],
     refused: [(signed_out, "/_calls/account/my_name"), (host, not_for_hosts)],
     leavers: [(leaver, manager.new_call(Server.people.set_disabled(leaver_id, true)))],

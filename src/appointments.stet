@@ -1,6 +1,6 @@
 // The calls that have been booked, as their customers and hosts see them.
 import calls { Seen }
-import server/backend { Now, Tx, User }
+import server/backend { Now, Staff, Tx, User }
 import ./access { CallAction, Opened }
 import ./account { name_of }
 import ./diary
@@ -65,6 +65,19 @@ export query mine(user: User, db: State, now: Now) -> Agenda {
     earlier: access.open_all(db, user, earlier).map(opened => Listed(db, user, now, opened)),
     may_book: access.may_book(user),
   }
+}
+
+// Everyone's calls that start at `first` or later, and before `end`.
+export query between(
+  staff: Staff,
+  db: State,
+  now: Now,
+  first: Moment,
+  end: Moment,
+) -> List<Listed> {
+  user = User.of_staff(staff)
+  ids = db.calls.all_by(it => it.start).from(first).before(end).keys()
+  access.open_all(db, user, ids).map(opened => Listed(db, user, now, opened))
 }
 
 export query one(user: User, db: State, now: Now, id: Text) -> Listed {

@@ -117,3 +117,23 @@ test "a customer cancels a call, and the host's open list follows" with scenario
     )
   })
 }
+
+test "only a manager lists everyone's calls, a month at a time" with scenarios, test_tabs {
+  play(() => {
+    (hana, _) = (host_on("hana", [31], [23]), host_on("ivo", [2]))
+    (ann, bo) = (joined("ann"), joined("bo"))
+    _ = book(ann, 31, 23, "Taxes")
+    cancel_as(bo, book(bo, 2, 9, "Debts"))
+    listing = Server.appointments.between(march_at(1, 0), march_at(31, 24))
+    for outsider in [hana, ann] {
+      expect outsider.send(listing) fails e and e.kind is :forbidden
+    }
+
+    tab = signed_in("manager").open_tab("/team-calls")
+    cells = tab.texts(css("td"))
+    expect cells[..5] == ["Mar 2, 2027, 9:00 AM", "bo", "ivo", "Debts", "Canceled"]
+    expect cells[5..] == ["Mar 31, 2027, 11:00 PM", "ann", "hana", "Taxes", "Confirmed"]
+    tab.click("Next month")
+    expect tab.is_visible("There are no calls this month.")
+  })
+}

@@ -46,12 +46,14 @@ pub data Call {
 
 pub data CallIndexes {
   person: store.Index<(Text, Moment)>,  // by customer and start, and by host and start
+  start: store.Index<Moment>,
   booked: store.Index<(Moment, Text)>,  // by start and customer, unless it's canceled
 }
 
 pub CallIndexes is store.Indexes<Text, Private<Call>> {
   fn add_keys(edit self, _id: Text, stored: Private<Call>) {
     call = stored.read_for_index(@person)
+    @start.add(call.start)
     @person.add((stored.owner, call.start))
     @person.add((call.host_id, call.start))
 

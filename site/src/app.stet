@@ -14,6 +14,7 @@ import ./reset_screens
 import ./settings_screen
 import ./shares_screen
 import ./sign_in { SignInCard }
+import ./team_calls_screen
 
 // The page's settings, which an ordinary app leaves as they are.
 const config = site.Config {}

@@ -58,6 +58,9 @@ view Links(role: Role) {
       <a href="/hours" aria-current={current("hours")}><Icon name={icons.clock}/>"My hours"</a>
     }
     if role is :manager {
+      <a href="/team-calls" aria-current={current("team-calls")}>
+        <Icon name={icons.list}/>"Team calls"
+      </a>
       <a href="/shares" aria-current={current("shares")}><Icon name={icons.chart_bar}/>"Shares"</a>
       <a href="/people" aria-current={current("people")}><Icon name={icons.users}/>"People"</a>
       <a href="/settings" aria-current={current("settings")}>
