@@ -53,7 +53,7 @@ export mutation set(
 
 fn last_date(today: Date) -> Date { today.plus_months(12) else today }
 
-fn set_day(edit db: State, host_id: Str, date: Date, hours: [Hour]) {
+pub fn set_day(edit db: State, host_id: Str, date: Date, hours: [Hour]) {
   var day = db.day(date)
   if day.shifts.get(host_id)?.call_outside(hours) is some(hour) {
     when: Text = "{hour}:00 on {date_in_words(date)}"

@@ -3,12 +3,13 @@
 //
 // Nothing here sets a password or an address, since whoever can do that can sign in as anyone, and
 // read what's private to them. People choose their own passwords, by a link that's mailed to them.
-import server/backend { After, Staff, Tx }
+import server/backend { After, Staff, Tx, User }
 import server/members
 import server/password_reset
 import ./account
 import ./account { UserName }
 import ./account_mail
+import ./departures
 import ./roles
 import ./roles { Role }
 import ./state { database, State }
@@ -69,22 +70,30 @@ Invitation is backend.Change {
 export mutation withdraw(staff: Staff, edit db: State, edit tx: Tx, id: Text) {
   members.withdraw_invitation(edit tx, id, members.as_staff(staff), database)
   db.names.remove(id)
+  db.hosts.remove(id)
 }
 
-export mutation set_role(staff: Staff, edit _db: State, edit tx: Tx, id: Text, role: Role) {
+export mutation set_role(staff: Staff, edit db: State, edit tx: Tx, id: Text, role: Role) {
+  was_on_team = roles.is_on_team(tx.members.get(id)?.role else 0)
   members.set_role(edit tx, id, role.rank(), members.as_staff(staff), database)
+  if role is not :customer {
+    departures.check_may_join_team(db, User.of_staff(staff), id, tx.now)
+  } else if was_on_team {
+    departures.clear_diary(edit db, edit tx, User.of_staff(staff), id)
+  }
 }
 
 // For someone who has left. They're signed out and can't sign in, and their rows stay.
 export mutation set_disabled(
   staff: Staff,
-  edit _db: State,
+  edit db: State,
   edit tx: Tx,
   id: Text,
   is_disabled: Bool,
 ) {
   if is_disabled {
     members.disable(edit tx, id, members.as_staff(staff), database)
+    departures.clear_diary(edit db, edit tx, User.of_staff(staff), id)
   } else {
     members.enable(edit tx, id, members.as_staff(staff), database)
   }

@@ -1,0 +1,34 @@
+// What becomes of someone's calls and hours when a manager changes their account.
+import calls
+import server/backend { Tx, User }
+import ./access { Opened }
+import ./account { name_of }
+import ./diary
+import ./hours
+import ./state { State }
+
+// Leaves someone with no hours and no calls to come. This never refuses, since a manager has to be
+// able to shut anyone out at once.
+pub fn clear_diary(edit db: State, edit tx: Tx, manager: User, id: Str) {
+  for opened in calls_to_come(db, manager, id, tx.now) {
+    is_handed_over = opened.call.host_id == id and diary.hand_over(edit db, opened) is not none
+    if not is_handed_over { diary.cancel(edit db, opened) }
+  }
+
+  // The only calls that are left are today's that have begun, and those keep their hours.
+  for (date, shift) in db.shifts_from(id, db.clock(tx.now).today) {
+    hours.set_day(edit db, id, date, shift.hours.filter(hour => shift.calls.has(hour)))
+  }
+}
+
+// Otherwise they could be chosen to host their own call, or another in the same hour.
+pub fn check_may_join_team(db: State, manager: User, id: Str, now: Moment) {
+  if calls_to_come(db, manager, id, now).any(opened => opened.customer_id == id) {
+    fail calls.invalid("{name_of(db, id)} has booked a call as a customer. Cancel that first.")
+  }
+}
+
+fn calls_to_come(db: State, manager: User, id: Str, now: Moment) -> List<Opened> {
+  ids = db.calls.all_by(it => it.person).under(id).after((id, now)).keys()
+  access.open_all(db, manager, ids).filter(opened => not opened.call.is_canceled)
+}

@@ -1,0 +1,62 @@
+import server/scenarios { wait }
+import ./account { joined, signed_in }
+import ./appointments { appointment, cancel_as }
+import ./booking { book, booked_hours, free_times }
+import ./hours { host_on, work }
+import ./main { play }
+import ./people { invited }
+import ./team_clock { march_at }
+
+test "a host who leaves has their calls handed over or canceled, and gets no more" with scenarios {
+  play(() => {
+    ((hana, hana_id), ann) = (invited("hana", :host), joined("ann"))
+    work(hana, [1, 2])
+    (begun, covered, uncovered) = (book(ann, 1, 10), book(ann, 2, 9), book(ann, 2, 10))
+    _ = host_on("ivo", [2], [9, 15])
+    wait(1h)
+
+    manager = signed_in("manager")
+    if each(true, false) {
+      manager.send(Server.people.set_disabled(hana_id, true))
+    } else {
+      manager.send(Server.people.set_role(hana_id, :customer))
+      expect appointment(hana, begun) fails e and e.kind is :not_found
+    }
+
+    outcomes = [begun, covered, uncovered]
+      .map(id => appointment(ann, id))
+      .map(it => (it.host, it.is_canceled))
+    expect outcomes == [("hana", false), ("ivo", false), ("hana", true)]
+    expect free_times() == [march_at(2, 15)]
+  })
+}
+
+test "a host who is made a manager keeps their calls" with scenarios {
+  play(() => {
+    (hana, hana_id) = invited("hana", :host)
+    work(hana, [2])
+    _ = book(joined("ann"), 2, 9)
+    signed_in("manager").send(Server.people.set_role(hana_id, :manager))
+    expect booked_hours(hana) == [(2, 9)]
+  })
+}
+
+test "disabling a customer frees the hours that they held" with scenarios {
+  play(() => {
+    (_, (ann, ann_id)) = (host_on("hana", [2], [9]), invited("ann"))
+    _ = book(ann, 2, 9)
+    signed_in("manager").send(Server.people.set_disabled(ann_id, true))
+    expect free_times() == [march_at(2, 9)]
+  })
+}
+
+test "a customer can't join the team while they have a call to come" with scenarios {
+  play(() => {
+    (_, (ann, ann_id), manager) = (host_on("hana", [2]), invited("ann"), signed_in("manager"))
+    id = book(ann, 2, 9)
+    promoting = Server.people.set_role(ann_id, :host)
+    expect manager.send(promoting) fails e and e.message.contains("Cancel that first")
+    cancel_as(manager, id)
+    manager.send(promoting)
+  })
+}
