@@ -8,6 +8,7 @@ import ./diary { hand_over_as, move_as }
 import ./hours { host_on, work }
 import ./main { play }
 import ./people { invited }
+import ./roles { Role }
 import ./team_clock { march_at }
 
 // This fails if a user can see or change what's another's, or use what's only for staff. It finds
@@ -72,8 +73,9 @@ fn set_up_users(name: Str) -> Customer {
 
   // A host serves both customers, so `name` in theirs would be taken for a leak.
   initial = name.first_bytes(1)
-  ((host, _), (leaver, leaver_id)) =
+  ((host, host_id), (leaver, leaver_id)) =
     (invited("host-{initial}", :host), invited("left-{initial}", :manager))
+  for role in [Role.manager, Role.host] { manager.send(Server.people.set_role(host_id, role)) }
   work(host, [2, 3])
   work(leaver, [2, 3])
   id = book(user, 2, 10, "A topic of {name}")

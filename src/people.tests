@@ -25,6 +25,7 @@ test "a manager invites someone as a host, demotes them, and disables them"
   play(() => {
     (office, since) = (signed_in("manager").open_tab("/account"), checkpoint())
     office.click("People")
+    office.click("Invite someone")
     office.type("Their name", "ann")
     office.type("Their email", "ann@example.com")
     office.type("Their role", "host")
@@ -33,9 +34,9 @@ test "a manager invites someone as a host, demotes them, and disables them"
 
     ann = signed_in("ann")
     expect ann.send(Server.account.me())?.role == :host
-    office.click("Make ann@example.com customer")
+    for label in ["Change ann@example.com", "Make customer", "Go ahead"] { office.click(label) }
     expect ann.send(Server.preferences.mine()) fails e and e.kind is :forbidden
-    office.click("Disable ann@example.com")
+    for label in ["Change ann@example.com", "Disable", "Go ahead"] { office.click(label) }
     expect ann.send(Server.preferences.mine()) fails e and e.kind is :signed_out
   })
 }
@@ -56,5 +57,15 @@ test "a manager can disable another, even the first, but not themselves" with sc
     ann.send(Server.people.set_disabled(id_of(ann, "manager"), true))
     expect first.send(Server.people.list()) fails e and e.kind is :signed_out
     expect ann.send(Server.people.set_disabled(ann_id, true)) fails e and e.kind is :forbidden
+  })
+}
+
+// That would change their role without dealing with their calls.
+test "someone who has an account can't be invited again" with scenarios {
+  play(() => {
+    (ann, _) = invited("ann", :host)
+    inviting = Server.people.invite("ann", "ann@example.com", :customer)
+    expect signed_in("manager").send(inviting) fails _
+    expect ann.send(Server.account.me())?.role == :host
   })
 }
