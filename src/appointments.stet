@@ -100,7 +100,7 @@ pub fn to_change(
 
 export mutation cancel(user: User, edit db: State, edit tx: Tx, seen: Seen<Appointment>) {
   opened = to_change(db, user, tx.now, seen, :cancel)
-  diary.cancel(edit db, opened)
+  diary.cancel(edit db, edit tx, opened)
 }
 
 // Returns the new host's name.
@@ -111,7 +111,7 @@ export mutation hand_over(
   seen: Seen<Appointment>,
 ) -> Text {
   opened = to_change(db, user, tx.now, seen, :hand_over)
-  host_id =
-    diary.hand_over(edit db, opened) else fail calls.invalid("Nobody else is free at that time.")
+  host_id = diary.hand_over(edit db, edit tx, opened)
+    else fail calls.invalid("Nobody else is free at that time.")
   name_of(db, host_id)
 }

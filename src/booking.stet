@@ -2,8 +2,9 @@
 import calls { Seen }
 import server/backend { Now, Tx, User }
 import server/private_rows { Private }
-import ./access
+import ./access { Opened }
 import ./appointments { Appointment }
+import ./call_mail
 import ./diary
 import ./state { Call, State, Topic }
 import ./team_clock { Slot }
@@ -49,7 +50,9 @@ export mutation confirm(
   id = tx.new_id()
   host_id = diary.assign(edit db, id, slot) else fail no_longer_free()
   customer_email = tx.members.get(user.id)?.name else panic("the caller has an account")
-  db.calls.insert(id, Private(user.id, Call { host_id, slot, start, topic, customer_email }))
+  call = Call { host_id, slot, start, topic, customer_email }
+  db.calls.insert(id, Private(tx.user_id, call))
+  call_mail.announce(db, edit tx, :booked, Opened { id, customer_id: user.id, call }, call)
   id
 }
 
@@ -65,7 +68,7 @@ export mutation move(
   slot = slot_for(db, user.id, tx.now, start)
   diary.release(edit db, opened.call)
   host_id = diary.assign(edit db, opened.id, slot) else fail no_longer_free()
-  db.calls.put(opened.id, Private(user.id, Call { ..opened.call, host_id, slot, start }))
+  diary.save(edit db, edit tx, :moved, opened, Call { ..opened.call, host_id, slot, start })
 }
 
 // Refuses a time that this customer couldn't have, whichever hosts were free.

@@ -11,8 +11,9 @@ import ./state { State }
 // able to shut anyone out at once.
 pub fn clear_diary(edit db: State, edit tx: Tx, manager: User, id: Str) {
   for opened in calls_to_come(db, manager, id, tx.now) {
-    is_handed_over = opened.call.host_id == id and diary.hand_over(edit db, opened) is not none
-    if not is_handed_over { diary.cancel(edit db, opened) }
+    is_handed_over =
+      opened.call.host_id == id and diary.hand_over(edit db, edit tx, opened) is not none
+    if not is_handed_over { diary.cancel(edit db, edit tx, opened) }
   }
 
   // The only calls that are left are today's that have begun, and those keep their hours.

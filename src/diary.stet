@@ -1,11 +1,15 @@
-// Puts calls into the hosts' shifts, and takes them out. Every call gets its host here.
+// Each change that can be made to a call. These keep the hosts' shifts in step with it, and tell
+// the people concerned.
+import server/backend { Tx }
 import server/private_rows { Private }
 import ./access { Opened }
+import ./call_mail { News }
 import ./shares
 import ./state { Call, State }
 import ./team_clock { Slot }
 
 // Gives a call to the free host who is furthest below their share, and returns that host's id.
+// Every call gets its host here.
 pub fn assign(edit db: State, call_id: Str, slot: Slot, excused: Str? = none) -> Text? {
   day = db.day(slot.date)
   host_id = try shares.choose_host(db.days.all().values(), day, slot.hour, excused: excused)
@@ -15,23 +19,29 @@ pub fn assign(edit db: State, call_id: Str, slot: Slot, excused: Str? = none) ->
   host_id
 }
 
+// Takes a call out of its host's shift.
 pub fn release(edit db: State, call: Call) {
   var shift = db.day(call.slot.date).shifts.get(call.host_id) else panic("a call has a shift")
   shift.remove_call(call.slot.hour)
   db.put_shift(call.slot.date, call.host_id, shift)
 }
 
-pub fn cancel(edit db: State, opened: Opened) {
+pub fn save(edit db: State, edit tx: Tx, news: News, was: Opened, current: Call) {
+  db.calls.put(was.id, Private(was.customer_id, current))
+  call_mail.announce(db, edit tx, news, was, current)
+}
+
+pub fn cancel(edit db: State, edit tx: Tx, opened: Opened) {
   release(edit db, opened.call)
-  db.calls.put(opened.id, Private(opened.customer_id, Call { ..opened.call, is_canceled: true }))
+  save(edit db, edit tx, :canceled, opened, Call { ..opened.call, is_canceled: true })
 }
 
 // Passes a call to a colleague, and returns their id. If nobody is free, the call is left in no
 // shift, so the caller has to fail or to cancel it.
-pub fn hand_over(edit db: State, opened: Opened) -> Text? {
-  Opened { id, customer_id, call } = opened
+pub fn hand_over(edit db: State, edit tx: Tx, opened: Opened) -> Text? {
+  call = opened.call
   release(edit db, call)
-  host_id = try assign(edit db, id, call.slot, excused: call.host_id)
-  db.calls.put(id, Private(customer_id, Call { ..call, host_id }))
+  host_id = try assign(edit db, opened.id, call.slot, excused: call.host_id)
+  save(edit db, edit tx, :handed_over, opened, Call { ..call, host_id })
   host_id
 }

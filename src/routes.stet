@@ -5,6 +5,7 @@ import ./account
 import ./account_mail
 import ./appointments
 import ./booking
+import ./call_mail
 import ./hours
 import ./people
 import ./preferences
@@ -34,6 +35,7 @@ pub fn add(edit router: backend.Router) {
   backend.add_sign_out(edit router, database)
   router.background(() => account_mail.send_codes(database))
   router.background(() => account_mail.send_links(database))
+  router.background(() => call_mail.send_queued())
 }
 
 // Says who sent each request.
