@@ -17,8 +17,12 @@ import ./people
 import ./routes
 import ./state { database }
 
-// Only access.read_call can look inside a saved call. This doesn't cover a copy of one.
-claim never uses private_rows.read_as except [access.read_call]
+// Only access.read_call and the rules look inside a saved call. This doesn't cover a copy of one.
+claim never uses private_rows.read_as except [
+  access.read_call,
+  state.State.rules,
+  state.State.invariants,
+]
 
 fn main() {
   system.private_file_modes()  // so that this machine's other users can't read what it saves

@@ -1,6 +1,6 @@
 // What each host decides about their own calls.
 import calls { Edit }
-import server/backend { Now, User }
+import server/backend { Tx, User }
 import ./access
 import ./rota { DailyLimit }
 import ./state { Host, MeetingLink, State }
@@ -17,13 +17,14 @@ export query mine(user: User, db: State) -> Preferences { Preferences(access.own
 export mutation save(
   user: User,
   edit db: State,
-  now: Now,
+  edit tx: Tx,
   change: Edit<Preferences>,
 ) -> Preferences {
-  saved = access.own_host(db, user)
+  access.check_on_team(user)
+  saved = db.host(tx.user_id)
   Preferences { daily_limit, meeting_link } = change.over(Preferences(saved))
-  if daily_limit != saved.daily_limit { apply_limit(edit db, user.id, daily_limit, now) }
-  db.hosts.put(user.id, Host { ..saved, daily_limit, meeting_link })
+  if daily_limit != saved.daily_limit { apply_limit(edit db, tx.user_id, daily_limit, tx.now) }
+  db.hosts.put(tx.user_id, Host { ..saved, daily_limit, meeting_link })
   Preferences { daily_limit, meeting_link }
 }
 

@@ -1,5 +1,7 @@
 // What the server saves, and the rules that it follows. Rows are held in memory, and each change is
 // synced to a log on disk before the reply is sent.
+part rules
+
 import time { Date }
 import server/members
 import server/private_rows { Private }
@@ -106,57 +108,4 @@ pub const store_options: saved_state.Options = saved_state.Options {
     // This lets a manager who leaves be removed by another.
     top_role: Role.manager.rank(),
   },
-}
-
-pub State is saved_state.Stored {
-  keeps_members = true
-  keeps_jobs = true
-  staff_role = Role.manager.rank()  // The lowest rank for an export that takes `Staff`.
-
-  // This runs after every change, whichever mutation, job or sign-up made it. If a rule is broken,
-  // nothing is saved.
-  fn rules(before: State, after: State, edit tx: saved_state.Tx) {
-    State { settings, names, hosts, days, calls } = after
-    is_manager = roles.is_manager(tx.role)
-
-    tx.guard_rule("only a manager changes the settings", settings == before.settings or is_manager)
-
-    only_own_name = names.all_changes(before.names, (id, _, _) => id == tx.user_id)
-    tx.guard_rule("only a manager sets someone else's name", only_own_name or is_manager)
-
-    same_weights =
-      hosts.all_changes(before.hosts, (id, _, _) => before.host(id).weight == after.host(id).weight)
-    tx.guard_rule("only a manager sets a weight", same_weights or is_manager)
-
-    only_own_preferences = hosts.all_changes(before.hosts, (id, _, _) => {
-      (was, now) = (before.host(id), after.host(id))
-      id == tx.user_id
-        or (was.daily_limit == now.daily_limit and was.meeting_link == now.meeting_link)
-    })
-
-    tx.guard_rule("only a host sets their daily limit and their link", only_own_preferences)
-
-    only_own_hours = days.all_changes(before.days, (date, _, _) => {
-      may_change_hours(tx.user_id, tx.role, before.day(date), after.day(date))
-    })
-
-    tx.guard_rule("only a host enters their hours", only_own_hours)
-
-    past_is_fixed =
-      days.all_changes(before.days, (date, _, _) => date >= before.clock(tx.now).today)
-    tx.guard_rule("a day that's over can't be changed", past_is_fixed)
-
-    in_own_name = calls.all_new_values(before.calls, call => call.owner, id => id == tx.user_id)
-    tx.guard_rule("nobody books in someone else's name", in_own_name)
-  }
-}
-
-// A manager may take hours away from someone else, as happens when they leave the team.
-fn may_change_hours(user_id: Str, rank: Int, was: Day, now: Day) -> Bool {
-  (was.shifts.keys() + now.shifts.keys()).all(id => {
-    (old_hours, new_hours) = (was.hours_of(id), now.hours_of(id))
-    new_hours == old_hours
-      or (id == user_id and roles.is_on_team(rank))
-      or (roles.is_manager(rank) and new_hours.all(hour => old_hours.has(hour)))
-  })
 }

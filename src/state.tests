@@ -4,16 +4,22 @@ import ./diary
 import ./rota { office_shift }
 import ./team_clock { march, march_at }
 
-// It's noon on March 2, and Hana works tomorrow.
+// It's noon on March 2, and Hana has a call with Ann at 9:00 tomorrow.
 fn sample_state() -> State {
   var db = State {}
   db.put_shift(march(3), "hana", office_shift())
+  add_call(edit db, "anns", "ann", 9)
   db
 }
 
-fn is_allowed(user_id: Str, role: Role, make_edit: fn(edit State)) -> Bool {
+fn is_allowed(
+  user_id: Str,
+  role: Role,
+  now: Moment = march_at(2, 12),
+  make_edit: fn(edit State),
+) -> Bool {
   before = sample_state()
-  var after = copy before, tx = saved_state.fake_tx(user_id, march_at(2, 12), role.rank())
+  var after = copy before, tx = saved_state.fake_tx(user_id, now, role.rank())
   make_edit(edit after)
   saved_state.run_rules(before, after, edit tx)
   tx.broken_rule is none
@@ -41,6 +47,12 @@ test "only a manager changes the settings" {
   expect not is_allowed("hana", :host, db => { db.settings.notice_hours = 2 })
 }
 
+fn shorten_shift(edit db: State) {
+  var shift = db.day(march(3)).shifts.get("hana") else never
+  shift.set_hours([9])
+  db.put_shift(march(3), "hana", shift)
+}
+
 test "only a host enters their hours" {
   expect is_allowed("ivo", :host, db => db.put_shift(march(2), "ivo", office_shift()))
   expect not is_allowed("ivo", :customer, db => db.put_shift(march(2), "ivo", office_shift()))
@@ -49,8 +61,8 @@ test "only a host enters their hours" {
     each(Role.host, Role.manager),
     db => db.put_shift(march(2), "ivo", office_shift()),
   )
-  expect not is_allowed("ivo", :host, db => db.days.remove(march(3)))
-  expect is_allowed("max", :manager, db => db.days.remove(march(3)))
+  expect not is_allowed("ivo", :host, db => shorten_shift(edit db))
+  expect is_allowed("max", :manager, db => shorten_shift(edit db))
 }
 
 test "a day that's over can't be changed" {
@@ -68,4 +80,43 @@ fn add_call(edit db: State, id: Str, customer_id: Str, hour: rota.Hour) {
 test "nobody books in someone else's name" {
   expect is_allowed("bo", :customer, db => add_call(edit db, "new", "bo", 11))
   expect not is_allowed("bo", :customer, db => add_call(edit db, "new", "ann", 11))
+}
+
+fn edit_anns_call(edit db: State, change: fn(edit Call)) {
+  var call = db.booked_call("anns") else never
+  change(edit call)
+  db.calls.put("anns", Private("ann", call))
+}
+
+fn retitle(edit db: State) {
+  edit_anns_call(edit db, call => { call.topic = "Taxes" })
+}
+
+test "only its customer, its host or a manager changes a call" {
+  expect is_allowed("ann", :customer, retitle) and is_allowed("hana", :host, retitle)
+  expect is_allowed("max", :manager, retitle)
+  expect not is_allowed("bo", :customer, retitle) and not is_allowed("ivo", :host, retitle)
+}
+
+test "no call is booked or changed once it has begun" {
+  late = march_at(3, 11)
+  expect not is_allowed("ann", :customer, now: late, retitle)
+  expect not is_allowed("bo", :customer, now: late, db => add_call(edit db, "new", "bo", 11))
+}
+
+test "a second call can't be saved for a host's hour, or one for an hour that they don't work" {
+  expect not is_allowed("bo", :customer, db => add_call(edit db, "new", "bo", each(9, 20)))
+  expect not is_allowed("ann", :customer, db => edit_anns_call(edit db, call => {
+    call.slot.hour = 10
+  }))
+}
+
+test "a shift doesn't lose a call that's still booked" {
+  expect not is_allowed("hana", :host, db => db.put_shift(march(3), "hana", office_shift(calls: 1)))
+}
+
+test "shifts hold only the calls that are booked" {
+  expect not is_allowed("ann", :customer, db => edit_anns_call(edit db, call => {
+    call.is_canceled = true
+  }))
 }

@@ -36,6 +36,8 @@ view HoursScreen() at "/hours" in Shell {
 
   fn save(new_hours: List<Hour>) {
     seen = @selected.map(date => DayHours { date, hours: workday(date)?.hours else [] })
+
+    // allow(unchecked-edit): This changes with each day that they select, and the calendar shows it.
     await Server.hours.set(Seen.of(seen), new_hours)
     @selected.retain(date => not seen.any(day => day.date == date))
     toasts.show("Saved {seen.size.with_noun("day", "days")}.", kind: :success)
@@ -128,7 +130,7 @@ view HoursEditor(dates: List<Date>, time_zone: Str, edit chosen: List<Hour>, on.
     </hgroup>
     <div class="hours" role="group" aria-label="Hours">
       for hour in 0..24 {
-        <button class="choice" aria-pressed={@chosen.has(hour)} on.click={toggle(hour)}>
+        <button class="choice" aria-pressed={@chosen.has(Hour(hour))} on.click={toggle(hour)}>
           "{hour}:00"
         </button>
       }

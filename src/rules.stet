@@ -1,0 +1,146 @@
+// The rules that every change has to follow. Those about one shift, such as its daily limit, are on
+// its type in rota.stet.
+part of state
+
+pub State is saved_state.Stored {
+  keeps_members = true
+  keeps_jobs = true
+  staff_role = Role.manager.rank()  // The lowest rank for an export that takes `Staff`.
+
+  // This runs after every change, whichever mutation, job or sign-up made it. If a rule is broken,
+  // nothing is saved.
+  fn rules(before: State, after: State, edit tx: saved_state.Tx) {
+    State { settings, names, hosts, days, calls } = after
+    is_manager = roles.is_manager(tx.role)
+
+    kept_settings = tx.keeps_rule(
+      "only a manager changes the settings",
+      settings == before.settings or is_manager,
+    )
+    proved require kept_settings
+
+    only_own_name = names.all_changes(before.names, (id, _, _) => id == tx.user_id)
+    tx.guard_rule("only a manager sets someone else's name", only_own_name or is_manager)
+
+    same_weights =
+      hosts.all_changes(before.hosts, (id, _, _) => before.host(id).weight == after.host(id).weight)
+    kept_weights = tx.keeps_rule("only a manager sets a weight", same_weights or is_manager)
+    proved require kept_weights
+
+    only_own_preferences = hosts.all_changes(before.hosts, (id, _, _) => {
+      (was, now) = (before.host(id), after.host(id))
+      id == tx.user_id
+        or (was.daily_limit == now.daily_limit and was.meeting_link == now.meeting_link)
+    })
+
+    kept_preferences =
+      tx.keeps_rule("only a host sets their daily limit and their link", only_own_preferences)
+    proved require kept_preferences
+
+    only_own_hours = days.all_changes(before.days, (date, _, _) => {
+      may_change_hours(tx.user_id, tx.role, before.day(date), after.day(date))
+    })
+
+    tx.guard_rule("only a host enters their hours", only_own_hours)
+
+    past_is_fixed =
+      days.all_changes(before.days, (date, _, _) => date >= before.clock(tx.now).today)
+    tx.guard_rule("a day that's over can't be changed", past_is_fixed)
+
+    in_own_name = calls.all_new_values(before.calls, call => call.owner, id => id == tx.user_id)
+    tx.guard_rule("nobody books in someone else's name", in_own_name)
+
+    only_own_calls = calls.all_old_rows(before.calls, stored => {
+      stored.owner == tx.user_id or unsealed(stored).host_id == tx.user_id
+    })
+
+    tx.guard_rule(
+      "only its customer, its host or a manager changes a call",
+      only_own_calls or is_manager,
+    )
+
+    only_calls_to_come = calls.all_old_rows(before.calls, stored => unsealed(stored).start > tx.now)
+      and calls.all_new_values(
+        before.calls,
+        stored => unsealed(stored).start,
+        start => start > tx.now,
+      )
+    tx.guard_rule("no call is booked or changed once it has begun", only_calls_to_come)
+  }
+
+  // A shift has room for one call in each hour, up to its limit. These make that true of the calls
+  // that customers see, by keeping the two tables in step.
+  fn invariants(before: State, after: State, edit checks: saved_state.Checks) {
+    State { days, calls, .. } = after
+
+    calls_are_held = calls.all_changes(before.calls, (id, _, _) => after.is_held_if_booked(id))
+    checks.guard_rule("a booked call has its hour in its host's shift", calls_are_held)
+
+    none_dropped =
+      days.all_changes(before.days, (date, _, _) => after.still_holds(before.day(date)))
+    checks.guard_rule("a shift doesn't lose a call that's still booked", none_dropped)
+
+    booked_change =
+      calls.total_change(before.calls, stored => if unsealed(stored).is_canceled { 0 } else { 1 })
+    held_change = days.total_change(before.days, day => day.call_count())
+    checks.guard_rule("shifts hold only the calls that are booked", held_change == booked_change)
+  }
+}
+
+// A manager may take hours away from someone else, as happens when they leave the team.
+fn may_change_hours(user_id: Str, rank: Int, was: Day, now: Day) -> Bool {
+  (was.shifts.keys() + now.shifts.keys()).all(id => {
+    (old_hours, new_hours) = (was.hours_of(id), now.hours_of(id))
+    new_hours == old_hours
+      or (id == user_id and roles.is_on_team(rank))
+      or (roles.is_manager(rank) and new_hours.all(hour => old_hours.has(hour)))
+  })
+}
+
+// Only the rules may call this, which main.stet claims.
+fn unsealed(stored: Private<Call>) -> Call {
+  stored.read(private_rows.read_as(stored.owner)) else panic("its owner can read it")
+}
+
+fn State.booked_call(self, id: Str) -> Call? {
+  call = unsealed(try @calls.get(id))
+  if call.is_canceled { none } else { call }
+}
+
+fn State.is_held_if_booked(self, id: Str) -> Bool {
+  call = @booked_call(id) else return true
+  @day(call.slot.date).shifts.get(call.host_id) is some(shift)
+    and shift.calls.get(call.slot.hour) == id
+}
+
+fn State.still_holds(self, old_day: Day) -> Bool {
+  old_day.shifts.all((_, shift) => shift.calls.all((_, id) => @is_held_if_booked(id)))
+}
+
+// ## Proofs that the invariants are enough
+
+pub spec fn State.holds_every_call(self) -> Bool {
+  every id: Text { @is_held_if_booked(id) }
+}
+
+pub proof fn a_new_state_holds_every_call() { claim State {}.holds_every_call() }
+
+pub proof fn no_host_is_booked_twice(db: State, first_id: Text, second_id: Text) {
+  require db.holds_every_call() and first_id != second_id
+  claim if db.booked_call(first_id) is some(first) and db.booked_call(second_id) is some(second) {
+    first.host_id != second.host_id or first.slot != second.slot
+  }
+}
+
+// The invariants look only at the rows that a change edits. This shows that they miss nothing.
+pub proof fn checking_changes_is_enough(before: State, after: State) {
+  spec calls_pass = every id: Text {
+    identical(before.calls.row(id), after.calls.row(id)) or after.is_held_if_booked(id)
+  }
+
+  spec days_pass = every date: Date {
+    identical(before.days.row(date), after.days.row(date)) or after.still_holds(before.day(date))
+  }
+
+  claim if before.holds_every_call() and calls_pass and days_pass { after.holds_every_call() }
+}
