@@ -137,3 +137,14 @@ test "only a manager lists everyone's calls, a month at a time" with scenarios, 
     expect tab.is_visible("There are no calls this month.")
   })
 }
+
+test "a customer downloads a call for their own calendar" with scenarios, test_tabs {
+  play(() => {
+    (_, ann) = (host_on("hana", [2]), joined("ann"))
+    tab = ann.open_tab("/calls/{book(ann, 2, 9)}")
+    tab.click("Add to calendar")
+    text = tab.downloads()[0].text()
+    expect text.lines()[6..9]
+      == ["DTSTART:20270302T090000Z", "DTEND:20270302T100000Z", "SUMMARY:Your call with hana"]
+  })
+}

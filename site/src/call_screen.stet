@@ -1,4 +1,5 @@
 // One call, and what its customer, its host or a manager can do with it.
+import browser
 import calls
 import icons { Icon }
 import locale
@@ -6,6 +7,7 @@ import router
 import widgets/dialog
 import widgets/toasts
 import ../../src/appointments { Listed }
+import ./calendar_file { calendar_file }
 import ./layout { Shell }
 import ./wording { call_hours, own_zone }
 
@@ -29,7 +31,7 @@ view CallScreen(id: Text) at "/calls/{id}" in Shell {
       }
     </header>
     <Facts listed={@listed}/>
-    <Actions listed={@listed}/>
+    <Actions listed={@listed} heading={@heading}/>
   </main>
 }
 
@@ -65,7 +67,7 @@ view Facts(listed: Listed) {
   </dl>
 }
 
-view Actions(listed: Listed) {
+view Actions(listed: Listed, heading: Str) {
   live decision = calls.deciding_on(listed.appointment)
 
   fn cancel() {
@@ -89,7 +91,18 @@ view Actions(listed: Listed) {
     }
   }
 
-  <div class="row actions">
+  fn download() {
+    call = listed.appointment
+    text = calendar_file(call.id, call.start, heading, listed.meeting_link, Clock.now())
+    Files.download(File([text], "call.ics"))
+  }
+
+  <div class="row">
+    if not listed.allowed.is_empty() {
+      <button class="primary" on.click={download()}>
+        <Icon name={icons.calendar_plus}/>"Add to calendar"
+      </button>
+    }
     if listed.allowed.has(:move) {
       <a class="button" href="/calls/{listed.appointment.id}/move">
         <Icon name={icons.calendar_sync}/>"Move call"
