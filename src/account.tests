@@ -80,3 +80,13 @@ test "nobody joins without the code that was mailed to their address" with scena
     expect anonymous().send(Server.account.sign_in("bo@example.com", "a-password")) fails _
   })
 }
+
+test "the first manager gives themselves a name" with scenarios, test_tabs {
+  play(() => {
+    manager = signed_in("manager")
+    tab = manager.open_tab("/account")
+    tab.type("Name", "Max")
+    tab.click("Save name")
+    expect manager.send(Server.account.me())?.name == "Max"
+  })
+}

@@ -1,4 +1,6 @@
 // A user's own account.
+import editing { Draft }
+import widgets/toasts
 import ../../src/account
 import ./layout { Field, Shell }
 
@@ -8,7 +10,8 @@ view AccountScreen() at "/account" in Shell {
 
   <title>"Your account"</title>
   <main class="flow narrow">
-    <hgroup><h1>"Your account"</h1><p>{@name}</p></hgroup>
+    <h1>"Your account"</h1>
+    <NameForm name={@name}/>
     <form
       class="card"
       on.submit={
@@ -32,10 +35,27 @@ view AccountScreen() at "/account" in Shell {
         required
         autocomplete="new-password"
       />
-      <button class="primary">"Change password"</button>
+      <button>"Change password"</button>
       <p role="status">
         if @is_changed { "Your password has been changed." }
       </p>
     </form>
   </main>
+}
+
+view NameForm(name: account.UserName) {
+  var draft = Draft.of(name)
+
+  <form
+    class="card"
+    edits={edit @draft}
+    key={1}
+    on.submit={
+      await Server.account.rename(form)
+      toasts.show("Your name is saved.", kind: :success)
+    }
+  >
+    <Field label="Name" hint="The people in your calls see this." value={edit @draft} required/>
+    <button>"Save name"</button>
+  </form>
 }
