@@ -20,11 +20,14 @@ view BookingScreen(edit picked: Int? = none) at "/" in Shell {
 
   <title>"Book a call · {@team_name}"</title>
   <main class="flow">
+    if @openings.is_empty() { <FirstSteps role={@me?.role else :customer}/> }
     <div class="booking">
       <div class="intro">
-        <p class="team">{@team_name}</p>
+        <p class="team wide-only">{@team_name}</p>
         <h1>"Book a call"</h1>
-        <p>"Pick a time that suits you, and we'll match you with someone who's free."</p>
+        <p class="wide-only">
+          "Pick a time that suits you, and we'll match you with someone who's free."
+        </p>
         <ul>
           <li><Icon name={icons.clock}/>"One hour"</li>
           <li><Icon name={icons.globe}/>"Shown in {own_zone()}"</li>
@@ -42,6 +45,20 @@ view BookingScreen(edit picked: Int? = none) at "/" in Shell {
       />
     }
   </main>
+}
+
+// Tells the team why their calendar is empty.
+view FirstSteps(role: Role) {
+  if role is :manager {
+    <div class="alert">
+      <p>
+        "To offer times, " <a href="/settings">"set your time zone"</a> " and "
+        <a href="/people">"invite your hosts"</a> ", who each enter their hours."
+      </p>
+    </div>
+  } else if role is :host {
+    <div class="alert"><p>"To offer times, " <a href="/hours">"enter your hours"</a> "."</p></div>
+  }
 }
 
 view Confirmation(start: Moment, role: Role?, is_free: Bool, on.close) {

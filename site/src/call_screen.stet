@@ -112,7 +112,7 @@ view Actions(listed: Listed, heading: Str) {
       <button on.click={await hand_over()}><Icon name={icons.arrow_right_left}/>"Hand over"</button>
     }
     if listed.allowed.has(:cancel) {
-      <button class="ghost end" on.click={await cancel()}>
+      <button class="ghost" on.click={await cancel()}>
         <Icon name={icons.x}/>"Cancel call"
       </button>
     }

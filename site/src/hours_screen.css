@@ -1,5 +1,6 @@
 .planner { display: grid; gap: 1.25rem; align-items: start }
 .hours { display: grid; grid-template-columns: repeat(4, 1fr); gap: 0.3rem }
+.choice[aria-pressed=true] { background: var(--primary); color: var(--primary-foreground) }
 
 .day {
   display: flex; flex-direction: column; align-items: stretch; justify-content: start; gap: 0.1rem;

@@ -76,14 +76,16 @@ view HoursScreen() at "/hours" in Shell {
           </button>
         </div>
       </div>
-      <HoursEditor
-        dates={@selected}
-        time_zone={@schedule.time_zone}
-        chosen={edit @chosen_hours}
-        on.save={await save(value)}
-      />
+      <div class="stack">
+        <HoursEditor
+          dates={@selected}
+          time_zone={@schedule.time_zone}
+          chosen={edit @chosen_hours}
+          on.save={await save(value)}
+        />
+        <PreferencesForm saved={@saved}/>
+      </div>
     </div>
-    <PreferencesForm saved={@saved}/>
   </main>
 }
 
@@ -135,13 +137,15 @@ view HoursEditor(dates: List<Date>, time_zone: Str, edit chosen: List<Hour>, on.
         </button>
       }
     </div>
-    <button
-      class="primary"
-      disabled={dates.is_empty() or @chosen.is_empty()}
-      on.click={await on.save(@chosen)}
-    >
-      "Save hours"
-    </button>
-    <button disabled={dates.is_empty()} on.click={await on.save([])}>"Mark as away"</button>
+    <div class="row">
+      <button
+        class="primary"
+        disabled={dates.is_empty() or @chosen.is_empty()}
+        on.click={await on.save(@chosen)}
+      >
+        "Save hours"
+      </button>
+      <button disabled={dates.is_empty()} on.click={await on.save([])}>"Mark as away"</button>
+    </div>
   </div>
 }

@@ -34,7 +34,7 @@ pub view Shell(children: view()) in Layout {
 
   <div class="shell">
     <header>
-      <a class="brand" href="/"><Icon name={icons.calendar_clock}/>{@team_name}</a>
+      <a class="brand" href="/"><Icon name={icons.calendar_clock}/><span>{@team_name}</span></a>
       <Links role={@me?.role else :customer}/>
       <div class="row">
         if @me is some(me) {
@@ -78,7 +78,7 @@ view AccountMenu(name: Str) {
   <menus.Menu class="ghost" aria-label="Account menu">
     view label() {
       <Avatar name={name}/>
-      <span class="wide-only">{name}</span>
+      <span class="user-name">{name}</span>
     }
     <menus.MenuLink href="/account">"Your account"</menus.MenuLink>
     <menus.MenuItem on.click={Server.sign_out("/")}>"Sign out"</menus.MenuItem>

@@ -16,22 +16,20 @@ pub view PreferencesForm(saved: Preferences) {
     }
   >
     <h2>"Preferences"</h2>
-    <div class="columns">
-      <Field
-        label="Daily limit"
-        hint="The most calls that you'll take in one day."
-        inputmode="numeric"
-        value={edit @draft.daily_limit}
-        required
-      />
-      <Field
-        label="Meeting link"
-        hint="Customers see this once they've booked with you."
-        inputmode="url"
-        placeholder="https://"
-        value={edit @draft.meeting_link}
-      />
-    </div>
+    <Field
+      label="Daily limit"
+      hint="The most calls that you'll take in one day."
+      inputmode="numeric"
+      value={edit @draft.daily_limit}
+      required
+    />
+    <Field
+      label="Meeting link"
+      hint="Customers see this once they've booked with you."
+      inputmode="url"
+      placeholder="https://"
+      value={edit @draft.meeting_link}
+    />
     <footer><button>"Save preferences"</button></footer>
   </form>
 }

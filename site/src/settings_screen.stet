@@ -37,6 +37,7 @@ view SettingsScreen() at "/settings" in Shell {
           "Time zone"
           <combobox.SelectField
             aria-label="Time zone"
+            style.width="100%"
             value={edit @draft.time_zone}
             options={@matches}
             saved={@saved.time_zone.map(zone_option)}

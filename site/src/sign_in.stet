@@ -14,7 +14,7 @@ pub view SignInCard() {
 pub view SignInForm(purpose: Str) {
   var is_joining = false
 
-  <div class="stack">
+  <div class="stack sign-in-form">
     <p class="muted">{purpose}</p>
     if @is_joining {
       <JoinForm/>

@@ -9,7 +9,15 @@ import ../../src/team
 import ./layout { Shell }
 import ./wording { own_zone }
 
-data Row { id: Text, start: Moment, customer: Text, host: Text, topic: Text, status: Text }
+data Row {
+  id: Text,
+  start: Moment,
+  customer: Text,
+  host: Text,
+  topic: Text,
+  status: Text,
+  is_canceled: Bool,
+}
 
 Row is fields.Fields
 
@@ -23,6 +31,7 @@ fn Row.new(listed: Listed) -> Row {
     host: call.host,
     topic: listed.topic,
     status,
+    is_canceled: call.is_canceled,
   }
 }
 
@@ -64,6 +73,7 @@ view TeamCallsScreen(edit day: Date? = none) at "/team-calls" in Shell {
       view cell(row, field) {
         match field {
           "start" => <a class="row-link" href="/calls/{row.id}">{locale.date_time(row.start)}</a>
+          "status" => <span class="badge" class.success={not row.is_canceled}>{row.status}</span>
           else => "{@table.cell_text(row, field)}"
         }
       }
