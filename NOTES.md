@@ -5,6 +5,8 @@
   upcoming. A host whose daily limit keeps them under their share therefore stays first in line.
 - **Is a short day a whole day?** The brief counts days, so one hour makes a day worked, with a
   full share of that day's calls. The manager can give a part-timer a lower weight.
+- **Does a day count if its hours were entered late?** It does. The host works that day, so their
+  target includes their part of the calls that were already booked on it.
 - **May a customer hold any number of calls?** The brief sets no limit, so there's none. The
   manager can disable someone who hoards them.
 
@@ -48,4 +50,7 @@ Calls:
   the team while they have a call to come.
 - When a host is disabled or made a customer, their hours go, and each of their upcoming calls is
   handed over, or canceled if nobody is free. Disabling a customer cancels their upcoming calls.
+- The chart counts upcoming calls and planned days too, and its week begins on Monday.
+- A call's host and the managers see its customer's name, email address and topic.
+- My calls shows all that are upcoming, and the latest 50 before those.
 - The customer and the host get an email when a call is booked, moved, handed over or canceled.

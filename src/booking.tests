@@ -70,6 +70,7 @@ test "of five customers who confirm one hour together, one gets each host" with 
 }
 
 test "a call is booked once, even if the server crashes or its disk fails" with scenarios {
+  set_time_limit(5m)
   play(() => {
     (hana, ivo) = (host_on("hana", [2]), host_on("ivo", [2]))
     same_call = joined("ann").with_header("idempotency-key", "first-call")

@@ -1,5 +1,5 @@
-// What the server saves, and the rules that it follows. Rows are held in memory, and each change is
-// synced to a log on disk before the reply is sent.
+// What the server saves. Rows are held in memory, and each change that passes rules.stet is synced
+// to a log on disk before the reply is sent.
 part rules
 
 import time { Date }
