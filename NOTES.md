@@ -53,4 +53,5 @@ Calls:
 - The chart counts upcoming calls and planned days too, and its week begins on Monday.
 - A call's host and the managers see its customer's name, email address and topic.
 - My calls shows all that are upcoming, and the latest 50 before those.
-- The customer and the host get an email when a call is booked, moved, handed over or canceled.
+- The customer and the host get an email when a call is booked, moved, handed over or canceled,
+  unless their account is disabled.

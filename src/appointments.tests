@@ -4,6 +4,7 @@ import ./account { joined, signed_in }
 import ./booking { book, booked_hours, free_times }
 import ./hours { host_on }
 import ./main { play }
+import ./preferences { Preferences }
 import ./team_clock { march_at }
 
 pub fn appointment(viewer: TestClient, id: Str) -> Appointment {
@@ -146,5 +147,24 @@ test "a customer downloads a call for their own calendar" with scenarios, test_t
     text = tab.downloads()[0].text()
     expect text.lines()[6..9]
       == ["DTSTART:20270302T090000Z", "DTEND:20270302T100000Z", "SUMMARY:Your call with hana"]
+  })
+}
+
+test "a call shows its host's link until it's over, and then joins the recent ones"
+    with scenarios, test_tabs {
+  play(() => {
+    (hana, ann) = (host_on("hana", [1]), joined("ann"))
+    saved = hana.send(Server.preferences.mine())
+    linked = Preferences { ..saved, meeting_link: "https://meet.example/hana" }
+    _ = hana.send(Server.preferences.save(calls.Edit.of(saved, linked)))
+    _ = book(ann, 1, 11)
+    tab = ann.open_tab("/calls/{book(ann, 1, 10)}")
+    expect tab.attribute(css("dd a"), "href") == "https://meet.example/hana"
+
+    wait(3h)
+    tab.reload()
+    expect tab.count(css("dd a")) == 0 and not tab.is_visible("Cancel call")
+    tab.click("My calls")
+    expect tab.texts(css("section strong")) == ["11:00 AM – 12:00 PM", "10:00 AM – 11:00 AM"]
   })
 }

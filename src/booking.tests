@@ -169,3 +169,14 @@ test "a call is booked once, whatever the network does" with scenarios, test_tab
     expect booked_hours(hana) == [(2, 10)] and booked_hours(ivo).is_empty()
   })
 }
+
+test "a visitor who is signing in is warned when their hour is taken" with scenarios, test_tabs {
+  play(() => {
+    (_, bo, tab) = (host_on("hana", [2]), joined("bo"), open_tab("/"))
+    warning = "That time is no longer free. Please pick another."
+    tab.click("10:00 AM")
+    expect not tab.is_visible(warning)
+    _ = book(bo, 2, 10)
+    expect scenarios.becomes_true(15s, () => tab.is_visible(warning))
+  })
+}

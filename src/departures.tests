@@ -5,6 +5,7 @@ import ./booking { book, booked_hours, free_times }
 import ./hours { host_on, work }
 import ./main { play }
 import ./people { invited }
+import ./report
 import ./team_clock { march_at }
 
 test "a host who leaves has their calls handed over or canceled, and gets no more" with scenarios {
@@ -28,6 +29,11 @@ test "a host who leaves has their calls handed over or canceled, and gets no mor
       .map(it => (it.host, it.is_canceled))
     expect outcomes == [("hana", false), ("ivo", false), ("hana", true)]
     expect free_times() == [march_at(2, 15)]
+
+    // The chart still has the call that she took.
+    rows = manager.send(Server.report.by_host(:all_time))
+    expect rows.map(it => (it.name, it.is_on_team, it.calls))
+      == [("hana", false, 1), ("ivo", true, 1)]
   })
 }
 
