@@ -88,6 +88,11 @@ pub fn State.shifts_from(self, host_id: Str, first: Date) -> List<(Date, Shift)>
   shifts
 }
 
+// Whether anyone works on `first` or later, and before `end`.
+pub fn State.has_shifts_between(self, first: Date, end: Date) -> Bool {
+  @days.all().from(first).before(end).keys().any(date => not @day(date).shifts.is_empty())
+}
+
 pub fn State.put_shift(edit self, date: Date, host_id: Str, take shift: Shift) {
   var day = @day(date)
   day.shifts[host_id] = shift

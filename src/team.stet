@@ -3,6 +3,7 @@ import calls { Edit }
 import tzdata
 import server/backend { Now, Staff }
 import ./state { NoticeHours, Settings, State, TeamName }
+import ./team_clock { date_in_words, TeamClock }
 
 // The settings as their form has them, where the time zone can be left blank.
 pub data Details { name: TeamName, time_zone: Text?, notice_hours: NoticeHours }
@@ -28,6 +29,14 @@ export mutation save(_: Staff, edit db: State, now: Now, change: Edit<Details>) 
   if time_zone != db.settings.time_zone
       and db.calls.all_by(it => it.booked).after(now - 1h).count() > 0 {
     fail calls.invalid("The time zone can't change while calls are booked.", field: "time_zone")
+  }
+
+  // A day that's over has missed any later change of limit or weight, and its hosts may have left.
+  new_today = TeamClock(time_zone, now).today
+  if db.has_shifts_between(new_today, db.clock(now).today) {
+    message: Text =
+      "It's still {date_in_words(new_today)} there, which is over for the team. Try again later."
+    fail calls.invalid(message, field: "time_zone")
   }
 
   db.settings = Settings { name: wanted.name, time_zone, notice_hours: wanted.notice_hours }
