@@ -9,6 +9,8 @@
   target includes their part of the calls that were already booked on it.
 - **May a customer hold any number of calls?** The brief sets no limit, so there's none. The
   manager can disable someone who hoards them.
+- **May a host lower their limit below the calls that they have today?** They may, since those may
+  have happened already. It's the only way for a day to have more calls than the host's limit.
 
 ## Rules that always hold
 Who may see and do what:
@@ -21,7 +23,7 @@ Who may see and do what:
 
 Calls:
 - No host has two calls in the same hour, even when customers confirm together.
-- No host has more calls in a day than their daily limit.
+- No host is given a call on a day when they have reached the daily limit that they set.
 - A call is always in an hour that its host works.
 - A call goes to the free host who is furthest below their share.
 - Days away never create calls to catch up on.
@@ -36,11 +38,13 @@ Calls:
 - A weight is from 1 to 100, and starts at 1. A new one counts from today, and earlier days keep
   the weight that they had.
 - A daily limit is from 1 to 24, and starts at 4. It can't go below the calls that are booked on a
-  later day. If today already has more, today keeps that number as its limit.
+  later day. If today already has more, those calls stay, and the host gets no other today until
+  they're under the new limit.
 - Calls begin on the hour in the team's time zone, in which hosts enter their hours and a day is
   counted. Lists of calls and the booking page show the reader's own time. Mail shows the team's.
 - An hour that the clocks skip isn't offered, and one that they repeat is offered once.
-- The time zone starts as UTC, and can't change while a call is upcoming or under way.
+- The time zone starts as UTC, and can't change while a call is upcoming or under way. Nor can
+  it change to one that's still on a day that's over for the team, if anyone had hours on that day.
 - Hours can be entered up to a year ahead. An hour that has a call can't be taken away until the
   call is handed over or canceled.
 - The manager may ask for some hours' notice of a booking. There's none at first.

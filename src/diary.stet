@@ -23,6 +23,9 @@ pub fn assign(edit db: State, call_id: Str, slot: Slot, excused: Str? = none) ->
 pub fn release(edit db: State, call: Call) {
   var shift = db.day(call.slot.date).shifts.get(call.host_id) else panic("a call has a shift")
   shift.remove_call(call.slot.hour)
+
+  // Today's shift may be over a limit that was lowered, and its room mustn't go to a new call.
+  shift.set_limit(max(db.host(call.host_id).daily_limit, shift.calls.size))
   db.put_shift(call.slot.date, call.host_id, shift)
 }
 

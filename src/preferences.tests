@@ -2,6 +2,7 @@ import tasks
 import test_tabs { css }
 import server/scenarios { TestClient }
 import ./account { joined }
+import ./appointments { cancel_as }
 import ./booking { book, booked_hours, free_times }
 import ./hours { host_on, work }
 import ./main { play }
@@ -83,5 +84,20 @@ test "a limit can go below today's calls, but not below a later day's" with scen
     tab.type("Daily limit", "2")
     tab.click("Save preferences")
     expect tab.texts(css(".load")) == ["3/3 calls", "2/2 calls"] and free_times().is_empty()
+  })
+}
+
+test "a host who lowers their limit gets no call today until they're under it" with scenarios {
+  play(() => {
+    (hana, ann) = (host_on("hana", [1]), joined("ann"))
+    ids = [10, 11, 12].map(hour => book(ann, 1, hour))
+    set_limit(hana, 1)
+    for id in ids {
+      expect book(ann, 1, 15) fails e and e.message.contains("no longer free")
+      cancel_as(ann, id)
+    }
+
+    _ = book(ann, 1, 15)
+    expect free_times().is_empty()
   })
 }
