@@ -30,6 +30,10 @@ pub fn check_customer(user: User) {
 // A call that the user is allowed to see.
 pub data Opened { id: Text, customer_id: Text, call: Call }
 
+pub spec fn Opened.is_booked_in(self, db: State) -> Bool {
+  identical(db.saved_call(@id), some(@call)) and not @call.is_canceled
+}
+
 // This is the only way for a query or a mutation to look inside a saved call.
 pub fn read_call(user: User, stored: Private<Call>) -> Call? {
   // A customer sees only their own calls, and a host only theirs and those that they host.
@@ -43,7 +47,11 @@ pub fn read_call(user: User, stored: Private<Call>) -> Call? {
   if stored.owner == user.id or is_its_host or roles.is_manager(user.role) { saved } else { none }
 }
 
-fn open(db: State, user: User, id: Str) -> Opened? {
+pub fn open(db: State, user: User, id: Str) -> Opened? {
+  claim if result is some(opened) {
+    opened.id == id and identical(db.saved_call(id), some(opened.call))
+  }
+
   stored = try db.calls.get(id)
   Opened { id, customer_id: stored.owner, call: try read_call(user, stored) }
 }

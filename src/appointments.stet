@@ -92,6 +92,8 @@ pub fn to_change(
   seen: Seen<Appointment>,
   action: CallAction,
 ) -> Opened {
+  claim if succeeds { result.is_booked_in(db) }
+
   opened = access.call(db, user, seen.value.id)
   if access.refusal(user, opened, action, now) is some(reason) { fail calls.forbidden(reason) }
   seen.check_unchanged(Appointment(db, opened))

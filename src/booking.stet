@@ -45,6 +45,8 @@ export mutation confirm(
   start: Moment,
   topic: Topic,
 ) -> Text {
+  claim if succeeds and (old db).is_in_step() { db.is_in_step() }
+
   access.check_customer(user)
   slot = slot_for(db, user.id, tx.now, start)
   id = tx.new_id()
@@ -53,6 +55,7 @@ export mutation confirm(
   call = Call { host_id, slot, start, topic, customer_email }
   db.calls.insert(id, Private(tx.user_id, call))
   call_mail.announce(db, edit tx, :booked, Opened { id, customer_id: user.id, call }, call)
+  proof state.seating_a_call(old db, db, id, call.seat())
   id
 }
 

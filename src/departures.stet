@@ -10,16 +10,31 @@ import ./state { State }
 // Leaves someone with no hours and no calls to come. This never refuses, since a manager has to be
 // able to shut anyone out at once.
 pub fn clear_diary(edit db: State, edit tx: Tx, manager: User, id: Str) {
-  for opened in calls_to_come(db, manager, id, tx.now) {
-    is_handed_over =
-      opened.call.host_id == id and diary.hand_over(edit db, edit tx, opened) is not none
-    if not is_handed_over { diary.cancel(edit db, edit tx, opened) }
+  claim if (old db).is_in_step() { db.is_in_step() }
+
+  for listed in calls_to_come(db, manager, id, tx.now) {
+    invariant if (old db).is_in_step() { db.is_in_step() }
+
+    give_up_call(edit db, edit tx, manager, id, listed.id)
   }
 
   // The only calls that are left are today's that have begun, and those keep their hours.
   for (date, shift) in db.shifts_from(id, db.clock(tx.now).today) {
+    invariant if (old db).is_in_step() { db.is_in_step() }
+
     hours.set_day(edit db, id, date, shift.hours.filter(hour => shift.calls.has(hour)))
   }
+}
+
+// This reads the call afresh, so that it doesn't depend on what was done with the others.
+fn give_up_call(edit db: State, edit tx: Tx, manager: User, leaver_id: Str, call_id: Str) {
+  claim if (old db).is_in_step() { db.is_in_step() }
+
+  opened = access.open(db, manager, call_id) else return
+  if opened.call.is_canceled { return }
+  is_handed_over =
+    opened.call.host_id == leaver_id and diary.hand_over(edit db, edit tx, opened) is not none
+  if not is_handed_over { diary.cancel(edit db, edit tx, opened) }
 }
 
 // Otherwise they could be chosen to host their own call, or another in the same hour.

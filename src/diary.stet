@@ -5,12 +5,24 @@ import server/private_rows { Private }
 import ./access { Opened }
 import ./call_mail { News }
 import ./shares
-import ./state { Call, State }
+import ./state { Call, Seat, State }
 import ./team_clock { Slot }
 
 // Gives a call to the free host who is furthest below their share, and returns that host's id.
 // Every call gets its host here.
 pub fn assign(edit db: State, call_id: Str, slot: Slot, excused: Str? = none) -> Text? {
+  claim db.differs_only_in_days(old db)
+  claim if result is none { identical(db, old db) }
+
+  // The call goes in a seat that was empty, and no other seat changes.
+  claim if result is some(chosen) {
+    (old db).call_in(Seat { host_id: chosen, slot }) is none
+      and db.call_in(Seat { host_id: chosen, slot }) == call_id
+      and every seat: Seat {
+        seat == Seat { host_id: chosen, slot } or db.call_in(seat) == (old db).call_in(seat)
+      }
+  }
+
   day = db.day(slot.date)
   host_id = try shares.choose_host(db.days.all().values(), day, slot.hour, excused: excused)
   var shift = day.shifts.get(host_id) else panic("the chosen host works that day")
@@ -21,6 +33,12 @@ pub fn assign(edit db: State, call_id: Str, slot: Slot, excused: Str? = none) ->
 
 // Takes a call out of its host's shift.
 pub fn release(edit db: State, call: Call) {
+  claim db.differs_only_in_days(old db)
+  claim db.call_in(call.seat()) is none
+  claim every seat: Seat {
+    seat == call.seat() or db.call_in(seat) == (old db).call_in(seat)
+  }
+
   var shift = db.day(call.slot.date).shifts.get(call.host_id) else panic("a call has a shift")
   shift.remove_call(call.slot.hour)
 
@@ -30,11 +48,21 @@ pub fn release(edit db: State, call: Call) {
 }
 
 pub fn save(edit db: State, edit tx: Tx, news: News, was: Opened, current: Call) {
+  claim identical(db, State { ..old db, calls: db.calls })
+  claim identical(db.saved_call(was.id), some(current))
+  claim db.calls.differs_only_at((old db).calls, was.id)
+
   db.calls.put(was.id, Private(was.customer_id, current))
   call_mail.announce(db, edit tx, news, was, current)
 }
 
 pub fn cancel(edit db: State, edit tx: Tx, opened: Opened) {
+  claim db.calls.differs_only_at((old db).calls, opened.id) and db.seat_of(opened.id) is none
+  claim db.call_in(opened.call.seat()) is none
+  claim every seat: Seat {
+    seat == opened.call.seat() or db.call_in(seat) == (old db).call_in(seat)
+  }
+
   release(edit db, opened.call)
   save(edit db, edit tx, :canceled, opened, Call { ..opened.call, is_canceled: true })
 }
@@ -42,9 +70,23 @@ pub fn cancel(edit db: State, edit tx: Tx, opened: Opened) {
 // Passes a call to a colleague, and returns their id. If nobody is free, the call is left in no
 // shift, so the caller has to fail or to cancel it.
 pub fn hand_over(edit db: State, edit tx: Tx, opened: Opened) -> Text? {
+  claim if result is not none and (old db).is_in_step() and opened.is_booked_in(old db) {
+    db.is_in_step()
+  }
+
+  claim if result is none {
+    db.differs_only_in_days(old db) and every seat: Seat {
+      seat == opened.call.seat() or db.call_in(seat) == (old db).call_in(seat)
+    }
+  }
+
   call = opened.call
   release(edit db, call)
   host_id = try assign(edit db, opened.id, call.slot, excused: call.host_id)
   save(edit db, edit tx, :handed_over, opened, Call { ..call, host_id })
+  proof if opened.is_booked_in(old db) {
+    state.seating_a_call(old db, db, opened.id, Seat { host_id, slot: call.slot })
+  }
+
   host_id
 }

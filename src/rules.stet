@@ -66,6 +66,11 @@ pub State is saved_state.Stored {
         start => start > tx.now,
       )
     tx.guard_rule("no call is booked or changed once it has begun", only_calls_to_come)
+
+    // These never run. Each change has to prove them, including any that's added later.
+    if not tx.skips_proof {
+      proved require if before.is_in_step() { after.is_in_step() }
+    }
   }
 
   // A shift has room for one call in each hour, up to its limit. These make that true of the calls

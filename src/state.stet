@@ -1,5 +1,6 @@
 // What the server saves. Rows are held in memory, and each change that passes rules.stet is synced
 // to a log on disk before the reply is sent.
+part promises
 part rules
 
 import time { Date }
@@ -80,6 +81,8 @@ pub fn State.host(self, id: Str) -> Host { @hosts.get(id) else Host {} }
 pub fn State.day(self, date: Date) -> Day { @days.get(date) else Day {} }
 
 pub fn State.shifts_from(self, host_id: Str, first: Date) -> List<(Date, Shift)> {
+  claim every (date, shift) in result { identical(@shift_on(date, host_id), some(shift)) }
+
   var shifts = List<(Date, Shift)>()
   for row in @days.all().from(first) {
     if row.value().shifts.get(host_id) is some(shift) { shifts.push((row.key(), shift)) }
@@ -94,6 +97,15 @@ pub fn State.has_shifts_between(self, first: Date, end: Date) -> Bool {
 }
 
 pub fn State.put_shift(edit self, date: Date, host_id: Str, take shift: Shift) {
+  claim @differs_only_in_days(old self)
+  claim identical(@shift_on(date, host_id), some(shift))
+  claim every other_date: Date {
+    every other_id: Text {
+      (other_date == date and other_id == host_id)
+        or identical(@shift_on(other_date, other_id), (old self).shift_on(other_date, other_id))
+    }
+  }
+
   var day = @day(date)
   day.shifts[host_id] = shift
   @days.put(date, day)

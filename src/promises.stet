@@ -1,0 +1,72 @@
+// What's promised of the saved data, in words that claims can use. None of this runs, and
+// rules.stet has each change prove it.
+part of state
+
+pub spec fn State.shift_on(self, date: Date, host_id: Text) -> Shift? {
+  (try @days.row(date)).shifts.get(host_id)
+}
+
+pub spec fn State.differs_only_in_days(self, was: State) -> Bool {
+  identical(self, State { ..was, days: @days })
+}
+
+// ## Calls and shifts are in step
+
+// One hour of one host's time.
+pub data Seat { host_id: Text, slot: Slot }
+
+pub spec fn Call.seat(self) -> Seat { Seat { host_id: @host_id, slot: @slot } }
+
+pub spec fn State.saved_call(self, id: Text) -> Call? { unsealed(try @calls.row(id)) }
+
+// Where a call's own row puts it, which is what its customer sees. A canceled call is nowhere.
+pub spec fn State.seat_of(self, id: Text) -> Seat? {
+  call = try @saved_call(id)
+  if call.is_canceled { none } else { call.seat() }
+}
+
+// The call that a host's shift has in that hour, which is what a booking goes by.
+pub spec fn State.call_in(self, seat: Seat) -> Text? {
+  (try @shift_on(seat.slot.date, seat.host_id)).calls.get(seat.slot.hour)
+}
+
+pub spec fn State.is_in_step(self) -> Bool {
+  (every id: Text {
+    if @seat_of(id) is some(seat) { @call_in(seat) == id }
+  })
+    and (every seat: Seat {
+      if @call_in(seat) is some(id) { @seat_of(id) == seat }
+    })
+}
+
+pub spec fn State.has_same_seating(self, was: State) -> Bool {
+  every seat: Seat { @call_in(seat) == was.call_in(seat) }
+}
+
+pub proof fn a_new_state_is_in_step() { claim State {}.is_in_step() }
+
+// A change keeps them in step if it puts one call in a free seat, and empties any that it had.
+pub proof fn seating_a_call(before: State, after: State, id: Text, new_seat: Seat) {
+  require after.seat_of(id) == new_seat and after.call_in(new_seat) == id
+  require before.call_in(new_seat) is none or before.seat_of(id) == new_seat
+  require every other: Text { other == id or after.seat_of(other) == before.seat_of(other) }
+  require every seat: Seat {
+    seat == new_seat
+      or after.call_in(seat)
+        == (if before.seat_of(id) == seat { none } else { before.call_in(seat) })
+  }
+
+  claim if before.is_in_step() { after.is_in_step() }
+}
+
+pub proof fn no_seat_has_two_calls(db: State, first_id: Text, second_id: Text) {
+  require db.is_in_step() and first_id != second_id
+  claim if db.seat_of(first_id) is some(seat) { db.seat_of(second_id) != seat }
+}
+
+pub proof fn a_call_is_in_its_hosts_hours(db: State, id: Text) {
+  require db.is_in_step()
+  claim if db.seat_of(id) is some(seat) {
+    db.shift_on(seat.slot.date, seat.host_id) is some(shift) and shift.hours.has(seat.slot.hour)
+  }
+}
