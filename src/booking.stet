@@ -45,6 +45,7 @@ export mutation confirm(
   start: Moment,
   topic: Topic,
 ) -> Text {
+  claim db.edits_follow_hosts(old db)
   claim if succeeds and (old db).is_in_step() { db.is_in_step() }
 
   access.check_customer(user)

@@ -10,9 +10,11 @@ import ./state { State }
 // Leaves someone with no hours and no calls to come. This never refuses, since a manager has to be
 // able to shut anyone out at once.
 pub fn clear_diary(edit db: State, edit tx: Tx, manager: User, id: Str) {
+  claim db.edits_follow_hosts(old db)
   claim if (old db).is_in_step() { db.is_in_step() }
 
   for listed in calls_to_come(db, manager, id, tx.now) {
+    invariant db.edits_follow_hosts(old db)
     invariant if (old db).is_in_step() { db.is_in_step() }
 
     give_up_call(edit db, edit tx, manager, id, listed.id)
@@ -20,6 +22,7 @@ pub fn clear_diary(edit db: State, edit tx: Tx, manager: User, id: Str) {
 
   // The only calls that are left are today's that have begun, and those keep their hours.
   for (date, shift) in db.shifts_from(id, db.clock(tx.now).today) {
+    invariant db.edits_follow_hosts(old db)
     invariant if (old db).is_in_step() { db.is_in_step() }
 
     hours.set_day(edit db, id, date, shift.hours.filter(hour => shift.calls.has(hour)))
@@ -28,6 +31,7 @@ pub fn clear_diary(edit db: State, edit tx: Tx, manager: User, id: Str) {
 
 // This reads the call afresh, so that it doesn't depend on what was done with the others.
 fn give_up_call(edit db: State, edit tx: Tx, manager: User, leaver_id: Str, call_id: Str) {
+  claim db.edits_follow_hosts(old db)
   claim if (old db).is_in_step() { db.is_in_step() }
 
   opened = access.open(db, manager, call_id) else return

@@ -11,7 +11,7 @@ import ./team_clock { Slot }
 // Gives a call to the free host who is furthest below their share, and returns that host's id.
 // Every call gets its host here.
 pub fn assign(edit db: State, call_id: Str, slot: Slot, excused: Str? = none) -> Text? {
-  claim db.differs_only_in_days(old db)
+  claim db.differs_only_in_days(old db) and db.edits_follow_hosts(old db)
   claim if result is none { identical(db, old db) }
 
   // The call goes in a seat that was empty, and no other seat changes.
@@ -21,6 +21,12 @@ pub fn assign(edit db: State, call_id: Str, slot: Slot, excused: Str? = none) ->
       and every seat: Seat {
         seat == Seat { host_id: chosen, slot } or db.call_in(seat) == (old db).call_in(seat)
       }
+  }
+
+  // It never takes a host past the limit that they set.
+  claim if result is some(chosen) and (old db).follows_hosts_from(slot.date) {
+    db.shift_on(slot.date, chosen) is some(filled)
+      and filled.calls.size <= db.host(chosen).daily_limit
   }
 
   day = db.day(slot.date)
@@ -33,7 +39,7 @@ pub fn assign(edit db: State, call_id: Str, slot: Slot, excused: Str? = none) ->
 
 // Takes a call out of its host's shift.
 pub fn release(edit db: State, call: Call) {
-  claim db.differs_only_in_days(old db)
+  claim db.differs_only_in_days(old db) and db.edits_follow_hosts(old db)
   claim db.call_in(call.seat()) is none
   claim every seat: Seat {
     seat == call.seat() or db.call_in(seat) == (old db).call_in(seat)
@@ -57,6 +63,7 @@ pub fn save(edit db: State, edit tx: Tx, news: News, was: Opened, current: Call)
 }
 
 pub fn cancel(edit db: State, edit tx: Tx, opened: Opened) {
+  claim db.edits_follow_hosts(old db)
   claim db.calls.differs_only_at((old db).calls, opened.id) and db.seat_of(opened.id) is none
   claim db.call_in(opened.call.seat()) is none
   claim every seat: Seat {
@@ -70,6 +77,7 @@ pub fn cancel(edit db: State, edit tx: Tx, opened: Opened) {
 // Passes a call to a colleague, and returns their id. If nobody is free, the call is left in no
 // shift, so the caller has to fail or to cancel it.
 pub fn hand_over(edit db: State, edit tx: Tx, opened: Opened) -> Text? {
+  claim db.edits_follow_hosts(old db)
   claim if result is not none and (old db).is_in_step() and opened.is_booked_in(old db) {
     db.is_in_step()
   }

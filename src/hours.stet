@@ -42,6 +42,7 @@ export mutation set(
   today = db.clock(now).today
   in_order = rota.every_hour().filter(hour => hours.has(hour))
   for date in dates {
+    invariant db.edits_follow_hosts(old db)
     invariant db.differs_only_in_days(old db) and db.has_same_seating(old db)
 
     if date < today { fail calls.invalid("{date_in_words(date)} has passed.") }
@@ -56,6 +57,7 @@ export mutation set(
 fn last_date(today: Date) -> Date { today.plus_months(12) else today }
 
 pub fn set_day(edit db: State, host_id: Str, date: Date, hours: [Hour]) {
+  claim db.edits_follow_hosts(old db)
   claim db.differs_only_in_days(old db) and db.has_same_seating(old db)
 
   var day = db.day(date)

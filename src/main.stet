@@ -13,7 +13,9 @@ import server/http
 import server/private_rows
 import server/saved_state
 import ./access
+import ./diary
 import ./people
+import ./rota
 import ./routes
 import ./state { database }
 
@@ -23,6 +25,9 @@ claim never uses private_rows.read_as except [
   state.State.rules,
   state.State.invariants,
 ]
+
+// Every call gets its host from diary.assign, so that function's claims cover them all.
+claim never uses rota.Shift.add_call except [diary.assign]
 
 fn main() {
   system.private_file_modes()  // so that this machine's other users can't read what it saves

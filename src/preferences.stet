@@ -1,5 +1,6 @@
 // What each host decides about their own calls.
 import calls { Edit }
+import time { Date }
 import server/backend { Tx, User }
 import ./access
 import ./rota { DailyLimit }
@@ -20,26 +21,27 @@ export mutation save(
   edit tx: Tx,
   change: Edit<Preferences>,
 ) -> Preferences {
+  claim if succeeds {
+    db.host(tx.user_id).daily_limit
+      == change.over(Preferences((old db).host(tx.user_id))).daily_limit
+  }
+
   access.check_on_team(user)
   saved = db.host(tx.user_id)
   Preferences { daily_limit, meeting_link } = change.over(Preferences(saved))
-  if daily_limit != saved.daily_limit { apply_limit(edit db, tx.user_id, daily_limit, tx.now) }
-  db.hosts.put(tx.user_id, Host { ..saved, daily_limit, meeting_link })
+  today = db.clock(tx.now).today
+  if daily_limit != saved.daily_limit { check_limit(db, tx.user_id, daily_limit, today) }
+  db.put_host(tx.user_id, Host { ..saved, daily_limit, meeting_link }, today)
   Preferences { daily_limit, meeting_link }
 }
 
 // Today's calls may already have happened, so they don't stand in the way of a lower limit.
-fn apply_limit(edit db: State, host_id: Str, limit: DailyLimit, now: Moment) {
-  today = db.clock(now).today
-  for (date, saved) in db.shifts_from(host_id, today) {
-    booked = saved.calls.size
+fn check_limit(db: State, host_id: Str, limit: DailyLimit, today: Date) {
+  for (date, shift) in db.shifts_from(host_id, today) {
+    booked = shift.calls.size
     if booked > limit and date > today {
       message: Text = "You have {booked} calls on {date_in_words(date)}. Hand some over first."
       fail calls.invalid(message, field: "daily_limit")
     }
-
-    var shift = saved
-    shift.set_limit(max(limit, booked))
-    db.put_shift(date, host_id, shift)
   }
 }

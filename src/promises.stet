@@ -70,3 +70,58 @@ pub proof fn a_call_is_in_its_hosts_hours(db: State, id: Text) {
     db.shift_on(seat.slot.date, seat.host_id) is some(shift) and shift.hours.has(seat.slot.hour)
   }
 }
+
+// So a shift's limit holds of the calls that customers have, and not just of its own ids.
+pub proof fn a_shift_counts_all_its_calls(db: State, date: Date, host_id: Text, ids: [Text]) {
+  require db.is_in_step()
+  require ids.all_distinct(id => id)
+  require every id in ids {
+    db.seat_of(id) is some(seat) and seat.host_id == host_id and seat.slot.date == date
+  }
+
+  claim ids.size <= (db.shift_on(date, host_id)?.calls.size else 0)
+
+  if db.shift_on(date, host_id) is some(shift) {
+    pigeonhole(ids, id => id, shift.calls.values())
+  } else {
+    prove if ids.size > 0 { db.seat_of(ids[0]) is none }
+  }
+}
+
+// ## Shifts follow their hosts
+
+// A shift has its host's weight and limit. If the limit was lowered below the calls that the shift
+// already had, it has room for just those.
+pub spec fn is_up_to_date(shift: Shift, host: Host) -> Bool {
+  shift.weight == host.weight and shift.limit == max(Int(host.daily_limit), shift.calls.size)
+}
+
+pub spec fn State.follows_hosts_from(self, first: Date) -> Bool {
+  every date: Date {
+    every host_id: Text {
+      if date >= first and @shift_on(date, host_id) is some(shift) {
+        is_up_to_date(shift, @host(host_id))
+      }
+    }
+  }
+}
+
+// No host or setting has changed, and no shift has gone out of date.
+pub spec fn State.edits_follow_hosts(self, was: State) -> Bool {
+  identical(@hosts, was.hosts) and identical(@settings, was.settings) and every date: Date {
+    every host_id: Text {
+      if @shift_on(date, host_id) is some(shift) {
+        is_up_to_date(shift, @host(host_id))
+          or (was.shift_on(date, host_id) is some(earlier)
+            and not is_up_to_date(earlier, @host(host_id)))
+      }
+    }
+  }
+}
+
+pub proof fn a_new_state_follows_hosts(today: Date) { claim State {}.follows_hosts_from(today) }
+
+pub proof fn shifts_still_follow_on_a_later_day(db: State, today: Date, later: Date) {
+  require db.follows_hosts_from(today) and later >= today
+  claim db.follows_hosts_from(later)
+}

@@ -79,18 +79,16 @@ export mutation set_weight(
   host_id: Text,
   change: Edit<Weight>,
 ) -> Weight {
+  claim if succeeds {
+    db.host(host_id).weight == change.over((old db).host(host_id).weight)
+  }
+
   if not roles.is_on_team(tx.members.get(host_id)?.role else 0) {
     fail calls.invalid("That person isn't on the team.")
   }
 
   host = db.host(host_id)
   weight = change.over(host.weight)
-  db.hosts.put(host_id, Host { ..host, weight })
-  for (date, saved) in db.shifts_from(host_id, db.clock(tx.now).today) {
-    var shift = saved
-    shift.set_weight(weight)
-    db.put_shift(date, host_id, shift)
-  }
-
+  db.put_host(host_id, Host { ..host, weight }, db.clock(tx.now).today)
   weight
 }

@@ -12,6 +12,8 @@ pub State is saved_state.Stored {
   fn rules(before: State, after: State, edit tx: saved_state.Tx) {
     State { settings, names, hosts, days, calls } = after
     is_manager = roles.is_manager(tx.role)
+    today = before.clock(tx.now).today
+    new_today = if settings == before.settings { today } else { after.clock(tx.now).today }
 
     kept_settings = tx.keeps_rule(
       "only a manager changes the settings",
@@ -43,8 +45,7 @@ pub State is saved_state.Stored {
 
     tx.guard_rule("only a host enters their hours", only_own_hours)
 
-    past_is_fixed =
-      days.all_changes(before.days, (date, _, _) => date >= before.clock(tx.now).today)
+    past_is_fixed = days.all_changes(before.days, (date, _, _) => date >= today)
     tx.guard_rule("a day that's over can't be changed", past_is_fixed)
 
     in_own_name = calls.all_new_values(before.calls, call => call.owner, id => id == tx.user_id)
@@ -70,6 +71,7 @@ pub State is saved_state.Stored {
     // These never run. Each change has to prove them, including any that's added later.
     if not tx.skips_proof {
       proved require if before.is_in_step() { after.is_in_step() }
+      proved require if before.follows_hosts_from(today) { after.follows_hosts_from(new_today) }
     }
   }
 

@@ -80,12 +80,31 @@ pub fn State.host(self, id: Str) -> Host { @hosts.get(id) else Host {} }
 
 pub fn State.day(self, date: Date) -> Day { @days.get(date) else Day {} }
 
+// This filters the keys, since a proof can't tell which dates a walk's `from` leaves out.
+pub fn State.dates_from(self, first: Date) -> List<Date> {
+  claim every date: Date {
+    result.has(date) == (date >= first and @days.row(date) is not none)
+  }
+
+  @days.all().keys().filter(date => date >= first)
+}
+
 pub fn State.shifts_from(self, host_id: Str, first: Date) -> List<(Date, Shift)> {
   claim every (date, shift) in result { identical(@shift_on(date, host_id), some(shift)) }
+  claim every date: Date {
+    if date >= first and @shift_on(date, host_id) is not none {
+      any (listed, _) in result { listed == date }
+    }
+  }
 
+  dates = @dates_from(first)
   var shifts = List<(Date, Shift)>()
-  for row in @days.all().from(first) {
-    if row.value().shifts.get(host_id) is some(shift) { shifts.push((row.key(), shift)) }
+  for done, date in dates {
+    invariant every at in 0..done {
+      @shift_on(dates[at], host_id) is none or any (listed, _) in shifts { listed == dates[at] }
+    }
+
+    if @day(date).shifts.get(host_id) is some(shift) { shifts.push((date, shift)) }
   }
 
   shifts
@@ -93,7 +112,13 @@ pub fn State.shifts_from(self, host_id: Str, first: Date) -> List<(Date, Shift)>
 
 // Whether anyone works on `first` or later, and before `end`.
 pub fn State.has_shifts_between(self, first: Date, end: Date) -> Bool {
-  @days.all().from(first).before(end).keys().any(date => not @day(date).shifts.is_empty())
+  claim every date: Date {
+    every host_id: Text {
+      if first <= date < end and @shift_on(date, host_id) is not none { result }
+    }
+  }
+
+  @dates_from(first).any(date => date < end and not @day(date).shifts.is_empty())
 }
 
 pub fn State.put_shift(edit self, date: Date, host_id: Str, take shift: Shift) {
@@ -109,6 +134,33 @@ pub fn State.put_shift(edit self, date: Date, host_id: Str, take shift: Shift) {
   var day = @day(date)
   day.shifts[host_id] = shift
   @days.put(date, day)
+}
+
+// Saves a host's row, and copies its weight and limit to their shifts from `today` on.
+pub fn State.put_host(edit self, id: Str, host: Host, today: Date) {
+  claim identical(self, State { ..old self, hosts: @hosts, days: @days })
+  claim identical(@hosts.row(id), some(host)) and @hosts.differs_only_at(old @hosts, id)
+  claim @has_same_seating(old self)
+  claim if (old self).follows_hosts_from(today) { @follows_hosts_from(today) }
+
+  @hosts.put(id, host)
+  spec with_host = self
+  shifts = @shifts_from(id, today)
+  for done, (date, saved) in shifts {
+    invariant @differs_only_in_days(with_host) and @has_same_seating(with_host)
+    invariant @edits_follow_hosts(with_host)
+    invariant every (listed, _) in shifts { @shift_on(listed, id) is not none }
+    invariant every at in 0..done {
+      @shift_on(shifts[at].0, id) is some(copied) and is_up_to_date(copied, host)
+    }
+
+    limit = max(host.daily_limit, saved.calls.size)
+    if saved.weight == host.weight and saved.limit == limit { continue }
+    var shift = saved
+    shift.set_weight(host.weight)
+    shift.set_limit(limit)
+    @put_shift(date, id, shift)
+  }
 }
 
 pub fn State.clock(self, now: Moment) -> TeamClock { TeamClock(@settings.time_zone, now) }

@@ -1,7 +1,7 @@
 // What the manager decides for the whole team.
 import calls { Edit }
 import tzdata
-import server/backend { Now, Staff }
+import server/backend { Staff, Tx }
 import ./state { NoticeHours, Settings, State, TeamName }
 import ./team_clock { date_in_words, TeamClock }
 
@@ -18,7 +18,8 @@ export query details(_: Staff, db: State) -> Details { Details(db.settings) }
 
 export query time_zones(_: Staff) -> List<Text> { tzdata.names() }
 
-export mutation save(_: Staff, edit db: State, now: Now, change: Edit<Details>) -> Details {
+export mutation save(_: Staff, edit db: State, edit tx: Tx, change: Edit<Details>) -> Details {
+  now = tx.now
   wanted = change.over(Details(db.settings))
   time_zone = wanted.time_zone else ""
   if tzdata.load(time_zone) is none {
