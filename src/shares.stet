@@ -1,5 +1,6 @@
 // How calls are shared. Each day's calls are divided by weight among the hosts who work that day,
 // and a host's target is the sum of their parts.
+import ./fairness { calls_taken, can_take, due_on, is_first_in_line, owed, weight_on }
 import ./rota { Day, Hour, Weight }
 
 // A target is counted in whole parts of a call, so that equal targets compare as equal. This
@@ -10,6 +11,9 @@ pub const parts_per_call = 72_072_000
 pub data Standing { days_worked: Int, calls: Int, target: Int }
 
 pub fn standing(days: [Day], host_id: Str) -> Standing {
+  claim result.target == days.sum(day => due_on(day, host_id))
+  claim result.calls == days.sum(day => calls_taken(day, host_id))
+
   Standing {
     days_worked: days.count(day => day.shifts.has(host_id)),
     calls: days.sum(day => calls_on(day, host_id)),
@@ -23,6 +27,8 @@ pub fn Standing.shortfall(self) -> Int { @target - @calls * parts_per_call }
 fn calls_on(day: Day, host_id: Str) -> Int { day.shifts.get(host_id)?.calls.size else 0 }
 
 fn target_on(day: Day, host_id: Str) -> Int {
+  claim result == due_on(day, host_id)
+
   shift = day.shifts.get(host_id) else return 0
   total_weight = day.shifts.map((_, other) => Int(other.weight)).sum()
   day.call_count() * parts_per_call * shift.weight / total_weight
@@ -40,24 +46,32 @@ pub fn choose_host(all_days: [Day], day: Day, hour: Hour, excused: Str? = none) 
     every id, shift in day.shifts { excused == id or not shift.is_free(hour) }
   }
 
-  // No free host is further below their share than the one who is chosen.
-  claim if result is some(chosen) {
-    every id, shift in day.shifts {
-      if excused != id and shift.is_free(hour) {
-        standing(all_days, id).shortfall() <= standing(all_days, chosen).shortfall()
-      }
-    }
-  }
+  // No free host is further below their share, and ties go as NOTES.md says.
+  claim if result is some(chosen) { is_first_in_line(all_days, day, hour, excused, chosen) }
 
+  ids = day.shifts.keys()
   var leader: Candidate? = none
-  for id, shift in day.shifts {
-    invariant if leader is some(best) { best.shortfall == standing(all_days, best.id).shortfall() }
-    invariant every seen, seen_shift in day.shifts {
-      if not _rest.has(seen) and excused != seen and seen_shift.is_free(hour) {
-        leader is some(best) and standing(all_days, seen).shortfall() <= best.shortfall
+  for done, id in ids {
+    invariant if leader is some(best) {
+      best.shortfall == owed(all_days, best.id)
+        and best.weight == weight_on(day, best.id)
+        and ids[..done].has(best.id)
+        and excused != best.id
+        and can_take(day, hour, best.id)
+    }
+
+    invariant every place in 0..done {
+      if excused != ids[place] and can_take(day, hour, ids[place]) {
+        leader is some(best)
+          and owed(all_days, ids[place]) <= best.shortfall
+          and if owed(all_days, ids[place]) == best.shortfall and ids[place] != best.id {
+            weight_on(day, ids[place]) < best.weight
+              or (weight_on(day, ids[place]) == best.weight and ids[..place].has(best.id))
+          }
       }
     }
 
+    shift = day.shifts.get(id) else panic("it's one of the keys")
     if excused == id or not shift.is_free(hour) { continue }
     candidate = Candidate {
       id,
