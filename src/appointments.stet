@@ -92,7 +92,7 @@ pub fn to_change(
   seen: Seen<Appointment>,
   action: CallAction,
 ) -> Opened {
-  claim if succeeds { result.is_booked_in(db) }
+  claim if succeeds { result.id == seen.value.id and result.is_booked_in(db) }
 
   opened = access.call(db, user, seen.value.id)
   if access.refusal(user, opened, action, now) is some(reason) { fail calls.forbidden(reason) }
@@ -112,6 +112,13 @@ export mutation hand_over(
   edit tx: Tx,
   seen: Seen<Appointment>,
 ) -> Text {
+  claim if succeeds {
+    (old db).saved_call(seen.value.id) is some(was)
+      and db.seat_of(seen.value.id) is some(seat)
+      and seat.slot == was.slot
+      and diary.without(old db, was).is_next_for(was.slot, was.host_id, seat.host_id)
+  }
+
   opened = to_change(db, user, tx.now, seen, :hand_over)
   host_id = diary.hand_over(edit db, edit tx, opened)
     else fail calls.invalid("Nobody else is free at that time.")

@@ -17,11 +17,7 @@ export query openings(db: State, now: Now) -> List<Moment> by anyone { free_star
 export query openings_for_move(user: User, db: State, now: Now, id: Text) -> List<Moment> {
   opened = access.call(db, user, id)
   if access.refusal(user, opened, :move, now) is not none { return [] }
-  var without_it = copy db
-
-  // allow(lost-edit): The call is only taken out to see what that would free.
-  diary.release(edit without_it, opened.call)
-  free_starts(without_it, now).filter(start => start != opened.call.start)
+  free_starts(diary.without(db, opened.call), now).filter(start => start != opened.call.start)
 }
 
 fn free_starts(db: State, now: Moment) -> List<Moment> {
@@ -45,6 +41,20 @@ export mutation confirm(
   start: Moment,
   topic: Topic,
 ) -> Text {
+  claim if succeeds {
+    db.saved_call(result) is some(saved)
+      and saved.start == start
+      and not saved.is_canceled
+      and (old db).is_next_for(saved.slot, none, saved.host_id)
+  }
+
+  // A customer who asks for a time that they may have is refused only if nobody is free.
+  claim if fails
+      and access.may_book(user)
+      and slot_for(old db, user.id, tx.now, start) returns wanted {
+    (old db).has_nobody_for(wanted, none)
+  }
+
   claim db.edits_follow_hosts(old db)
   claim if succeeds and (old db).is_in_step() { db.is_in_step() }
 
@@ -68,6 +78,14 @@ export mutation move(
   seen: Seen<Appointment>,
   start: Moment,
 ) {
+  claim if succeeds {
+    (old db).saved_call(seen.value.id) is some(was)
+      and db.saved_call(seen.value.id) is some(saved)
+      and saved.start == start
+      and not saved.is_canceled
+      and diary.without(old db, was).is_next_for(saved.slot, none, saved.host_id)
+  }
+
   opened = appointments.to_change(db, user, tx.now, seen, :move)
   slot = slot_for(db, user.id, tx.now, start)
   diary.release(edit db, opened.call)

@@ -5,6 +5,7 @@ import ./access { Opened }
 import ./account { name_of }
 import ./diary
 import ./hours
+import ./roles
 import ./state { State }
 
 // Leaves someone with no hours and no calls to come. This never refuses, since a manager has to be
@@ -31,6 +32,19 @@ pub fn clear_diary(edit db: State, edit tx: Tx, manager: User, id: Str) {
 
 // This reads the call afresh, so that it doesn't depend on what was done with the others.
 fn give_up_call(edit db: State, edit tx: Tx, manager: User, leaver_id: Str, call_id: Str) {
+  // A call that they host goes to whoever is next, and is canceled only if nobody is free.
+  claim if roles.is_manager(manager.role)
+      and (old db).saved_call(call_id) is some(was)
+      and not was.is_canceled
+      and was.host_id == leaver_id {
+    if db.seat_of(call_id) is some(seat) {
+      seat.slot == was.slot
+        and diary.without(old db, was).is_next_for(was.slot, was.host_id, seat.host_id)
+    } else {
+      diary.without(old db, was).has_nobody_for(was.slot, was.host_id)
+    }
+  }
+
   claim db.edits_follow_hosts(old db)
   claim if (old db).is_in_step() { db.is_in_step() }
 

@@ -14,6 +14,12 @@ pub fn assign(edit db: State, call_id: Str, slot: Slot, excused: Str? = none) ->
   claim db.differs_only_in_days(old db) and db.edits_follow_hosts(old db)
   claim if result is none { identical(db, old db) }
 
+  claim if result is some(chosen) {
+    (old db).is_next_for(slot, excused, chosen)
+  } else {
+    (old db).has_nobody_for(slot, excused)
+  }
+
   // The call goes in a seat that was empty, and no other seat changes.
   claim if result is some(chosen) {
     (old db).call_in(Seat { host_id: chosen, slot }) is none
@@ -40,6 +46,7 @@ pub fn assign(edit db: State, call_id: Str, slot: Slot, excused: Str? = none) ->
 // Takes a call out of its host's shift.
 pub fn release(edit db: State, call: Call) {
   claim db.differs_only_in_days(old db) and db.edits_follow_hosts(old db)
+  claim db.has_same_rota(old db)
   claim db.call_in(call.seat()) is none
   claim every seat: Seat {
     seat == call.seat() or db.call_in(seat) == (old db).call_in(seat)
@@ -51,6 +58,18 @@ pub fn release(edit db: State, call: Call) {
   // Today's shift may be over a limit that was lowered, and its room mustn't go to a new call.
   shift.set_limit(max(db.host(call.host_id).daily_limit, shift.calls.size))
   db.put_shift(call.slot.date, call.host_id, shift)
+}
+
+// The data as it would be if this call weren't in its host's shift.
+pub fn without(db: State, call: Call) -> State {
+  claim result.has_same_rota(db) and result.edits_follow_hosts(db)
+  claim every seat: Seat {
+    result.call_in(seat) == (if seat == call.seat() { none } else { db.call_in(seat) })
+  }
+
+  var rest = copy db
+  release(edit rest, call)
+  rest
 }
 
 pub fn save(edit db: State, edit tx: Tx, news: News, was: Opened, current: Call) {
@@ -77,6 +96,14 @@ pub fn cancel(edit db: State, edit tx: Tx, opened: Opened) {
 // Passes a call to a colleague, and returns their id. If nobody is free, the call is left in no
 // shift, so the caller has to fail or to cancel it.
 pub fn hand_over(edit db: State, edit tx: Tx, opened: Opened) -> Text? {
+  spec was = opened.call
+  claim if result is some(chosen) {
+    without(old db, was).is_next_for(was.slot, was.host_id, chosen)
+      and identical(db.saved_call(opened.id), some(Call { ..was, host_id: chosen }))
+  } else {
+    without(old db, was).has_nobody_for(was.slot, was.host_id)
+  }
+
   claim db.edits_follow_hosts(old db)
   claim if result is not none and (old db).is_in_step() and opened.is_booked_in(old db) {
     db.is_in_step()

@@ -57,8 +57,22 @@ export mutation set(
 fn last_date(today: Date) -> Date { today.plus_months(12) else today }
 
 pub fn set_day(edit db: State, host_id: Str, date: Date, hours: [Hour]) {
+  spec entered = (old db).day(date).shifts
   claim db.edits_follow_hosts(old db)
   claim db.differs_only_in_days(old db) and db.has_same_seating(old db)
+
+  // A day lists its hosts in the order in which they entered their hours, which settles a tie.
+  claim if succeeds and hours.is_empty() {
+    identical(
+      db.day(date).shifts.entry_list(),
+      entered.entry_list().filter(entry => entry.key != host_id),
+    )
+  }
+
+  claim if succeeds and not hours.is_empty() {
+    db.day(date).shifts.keys()
+      == entered.keys() + if entered.has(host_id) { [] } else { [Text(host_id)] }
+  }
 
   var day = db.day(date)
   if day.shifts.get(host_id)?.call_outside(hours) is some(hour) {

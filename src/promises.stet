@@ -125,3 +125,30 @@ pub proof fn shifts_still_follow_on_a_later_day(db: State, today: Date, later: D
   require db.follows_hosts_from(today) and later >= today
   claim db.follows_hosts_from(later)
 }
+
+// ## Who gets a call
+
+// Whether the host is first in line for this hour, going by every day that's saved.
+pub spec fn State.is_next_for(self, slot: Slot, excused: Str?, host_id: Text) -> Bool {
+  all_days = @days.entries().map(entry => entry.1)
+  fairness.is_first_in_line(all_days, @day(slot.date), slot.hour, excused, host_id)
+}
+
+pub spec fn State.has_nobody_for(self, slot: Slot, excused: Str?) -> Bool {
+  every host_id: Text {
+    excused == host_id or not fairness.can_take(@day(slot.date), slot.hour, host_id)
+  }
+}
+
+// Each day has the same hosts, in the same order, with the same hours and weights.
+pub spec fn State.has_same_rota(self, was: State) -> Bool {
+  every date: Date {
+    @day(date).shifts.keys() == was.day(date).shifts.keys() and every host_id: Text {
+      if @shift_on(date, host_id) is some(shift) {
+        was.shift_on(date, host_id) is some(earlier)
+          and shift.hours == earlier.hours
+          and shift.weight == earlier.weight
+      }
+    }
+  }
+}

@@ -8,6 +8,7 @@ import server/members
 import server/private_rows { Private }
 import server/saved_state
 import server/store
+import ./fairness
 import ./roles
 import ./roles { Role }
 import ./rota { DailyLimit, Day, Shift, Weight }
@@ -128,6 +129,12 @@ pub fn State.put_shift(edit self, date: Date, host_id: Str, take shift: Shift) {
     every other_id: Text {
       (other_date == date and other_id == host_id)
         or identical(@shift_on(other_date, other_id), (old self).shift_on(other_date, other_id))
+    }
+  }
+
+  claim if (old self).shift_on(date, host_id) is not none {
+    every any_date: Date {
+      @day(any_date).shifts.keys() == (old self).day(any_date).shifts.keys()
     }
   }
 
