@@ -44,6 +44,7 @@ export mutation confirm(
   claim if succeeds {
     db.saved_call(result) is some(saved)
       and saved.start == start
+      and (old db).clock(tx.now).start_of(saved.slot) == start
       and not saved.is_canceled
       and (old db).is_next_for(saved.slot, none, saved.host_id)
   }
@@ -82,6 +83,7 @@ export mutation move(
     (old db).saved_call(seen.value.id) is some(was)
       and db.saved_call(seen.value.id) is some(saved)
       and saved.start == start
+      and (old db).clock(tx.now).start_of(saved.slot) == start
       and not saved.is_canceled
       and diary.without(old db, was).is_next_for(saved.slot, none, saved.host_id)
   }
@@ -95,6 +97,8 @@ export mutation move(
 
 // Refuses a time that this customer couldn't have, whichever hosts were free.
 fn slot_for(db: State, customer_id: Str, now: Moment, start: Moment) -> Slot {
+  claim if succeeds { db.clock(now).start_of(result) == start }
+
   if start <= now {
     fail calls.invalid("That time has passed. Please pick a later one.")
   }

@@ -12,7 +12,8 @@ pub State is saved_state.Stored {
   fn rules(before: State, after: State, edit tx: saved_state.Tx) {
     State { settings, names, hosts, days, calls } = after
     is_manager = roles.is_manager(tx.role)
-    today = before.clock(tx.now).today
+    clock = before.clock(tx.now)
+    today = clock.today
     new_today = if settings == before.settings { today } else { after.clock(tx.now).today }
 
     kept_settings = tx.keeps_rule(
@@ -67,6 +68,18 @@ pub State is saved_state.Stored {
         start => start > tx.now,
       )
     tx.guard_rule("no call is booked or changed once it has begun", only_calls_to_come)
+
+    // Shifts go by the team's dates and hours, and people turn up at an instant.
+    starts_on_its_hour = calls.all_new_values(
+      before.calls,
+      stored => (unsealed(stored).slot, unsealed(stored).start),
+      ((slot, start)) => clock.start_of(slot) == start,
+    )
+    tx.guard_rule("a call starts when its hour does", starts_on_its_hour)
+
+    zone_is_kept = settings.time_zone == before.settings.time_zone
+      or calls.all_by(it => it.booked).after(tx.now - 1h).count() == 0
+    tx.guard_rule("the time zone stays until every call has ended", zone_is_kept)
 
     // These never run. Each change has to prove them, including any that's added later.
     if not tx.skips_proof {

@@ -104,10 +104,28 @@ test "no call is booked or changed once it has begun" {
   expect not is_allowed("bo", :customer, now: late, db => add_call(edit db, "new", "bo", 11))
 }
 
+test "a call starts when its hour does" {
+  expect not is_allowed("ann", :customer, db => edit_anns_call(edit db, call => {
+    call.start = march_at(3, 10)
+  }))
+}
+
+fn move_to_tokyo(edit db: State) { db.settings.time_zone = "Asia/Tokyo" }
+
+test "the time zone stays until every call has ended" {
+  expect not is_allowed(
+    "max",
+    :manager,
+    now: each(march_at(2, 12), march_at(3, 9) + 59m),
+    move_to_tokyo,
+  )
+  expect is_allowed("max", :manager, now: march_at(3, 10), move_to_tokyo)
+}
+
 test "a second call can't be saved for a host's hour, or one for an hour that they don't work" {
   expect not is_allowed("bo", :customer, db => add_call(edit db, "new", "bo", each(9, 20)))
   expect not is_allowed("ann", :customer, db => edit_anns_call(edit db, call => {
-    call.slot.hour = 10
+    (call.slot.hour, call.start) = (10, march_at(3, 10))
   }))
 }
 
