@@ -53,7 +53,33 @@ fn Listed.new(db: State, user: User, now: Moment, opened: Opened) -> Listed {
   }
 }
 
+// Whether all of this comes from one saved call, which is the user's to see. Ranks are written as
+// numbers, so that a mistake in roles.stet doesn't change this too.
+spec fn Listed.is_for(self, user: User, db: State) -> Bool {
+  id = @appointment.id
+  owner = db.calls.row(id)?.owner else return false
+  call = db.saved_call(id) else return false
+  (owner == user.id or (user.role >= 1 and call.host_id == user.id) or user.role >= 5)
+    and self == Listed {
+      appointment: Appointment {
+        id,
+        start: call.start,
+        host: name_of(db, call.host_id),
+        is_canceled: call.is_canceled,
+      },
+      customer: name_of(db, owner),
+      customer_email: call.customer_email,
+      topic: call.topic,
+      meeting_link: if @meeting_link.is_empty() { "" } else { db.host(call.host_id).meeting_link },
+      is_own_booking: owner == user.id,
+      allowed: @allowed,
+    }
+}
+
 export query mine(user: User, db: State, now: Now) -> Agenda {
+  claim succeeds and every listed in result.upcoming { listed.is_for(user, db) }
+  claim succeeds and every listed in result.earlier { listed.is_for(user, db) }
+
   upcoming = access.calls_of(db, user).after((user.id, now - 1h)).keys()
   earlier = access.calls_of(db, user)
     .through((user.id, now - 1h))
@@ -81,6 +107,9 @@ export query between(
 }
 
 export query one(user: User, db: State, now: Now, id: Text) -> Listed {
+  claim if succeeds { result.appointment.id == id and result.is_for(user, db) }
+  claim if db.calls.row(id)?.owner == user.id { succeeds }
+
   Listed(db, user, now, access.call(db, user, id))
 }
 

@@ -1,5 +1,6 @@
 // The team's combined calendar, and booking an hour in it.
 import calls { Seen }
+import time { Date }
 import server/backend { Now, Tx, User }
 import server/private_rows { Private }
 import ./access { Opened }
@@ -11,7 +12,19 @@ import ./team_clock { Slot }
 
 // When each hour begins in which at least one host is free, in order. It doesn't say who, or how
 // many.
-export query openings(db: State, now: Now) -> List<Moment> by anyone { free_starts(db, now) }
+export query openings(db: State, now: Now) -> List<Moment> by anyone {
+  claim succeeds and every start: Moment { result.has(start) == is_offered(db, now, start) }
+
+  free_starts(db, now)
+}
+
+// This asks only whether anyone is free.
+spec fn is_offered(db: State, now: Moment, start: Moment) -> Bool {
+  clock = db.clock(now)
+  start > now + 1h * db.settings.notice_hours and any slot: Slot {
+    slot.date >= clock.today and clock.start_of(slot) == start and not db.has_nobody_for(slot, none)
+  }
+}
 
 // Moving a call makes room under its host's daily limit, so more hours may be free for it.
 export query openings_for_move(user: User, db: State, now: Now, id: Text) -> List<Moment> {
@@ -22,15 +35,35 @@ export query openings_for_move(user: User, db: State, now: Now, id: Text) -> Lis
 
 fn free_starts(db: State, now: Moment) -> List<Moment> {
   clock = db.clock(now)
-  var starts = List<Moment>()
-  for row in db.days.all().from(clock.today) {
-    for hour in row.value().free_hours() {
-      start = clock.start_of(Slot { date: row.key(), hour }) else continue
-      if gives_notice(db, now, start) { starts.push(start) }
-    }
+  free_slots(db, clock.today)
+    .filter_map(slot => clock.start_of(slot))
+    .filter(start => gives_notice(db, now, start))
+}
+
+fn free_slots(db: State, first: Date) -> List<Slot> {
+  claim every slot: Slot {
+    result.has(slot) == (slot.date >= first and not db.has_nobody_for(slot, none))
   }
 
-  starts
+  dates = db.dates_from(first)
+  var slots = List<Slot>()
+  for done, date in dates {
+    invariant every slot: Slot {
+      slots.has(slot) == (dates[..done].has(slot.date) and not db.has_nobody_for(slot, none))
+    }
+
+    slots.extend(free_slots_on(db, date))
+  }
+
+  slots
+}
+
+fn free_slots_on(db: State, date: Date) -> List<Slot> {
+  claim every slot: Slot {
+    result.has(slot) == (slot.date == date and not db.has_nobody_for(slot, none))
+  }
+
+  db.day(date).free_hours().map(hour => Slot { date, hour })
 }
 
 // Returns the call's id. Changes are saved one at a time, so the host is still free when this is.

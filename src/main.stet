@@ -15,6 +15,7 @@ import server/saved_state
 import ./access
 import ./diary
 import ./people
+import ./privacy
 import ./rota
 import ./routes
 import ./state { database }
