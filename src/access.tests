@@ -1,14 +1,18 @@
+import calls { Edit }
 import server/access_test { Customer }
-import server/scenarios { anonymous }
+import server/scenarios { TestClient, anonymous }
 import server/two_worlds
 import ./account { joined, signed_in }
 import ./appointments { cancel_as }
-import ./booking { book }
+import ./booking { book, free_times }
 import ./diary { hand_over_as, move_as }
-import ./hours { host_on, work }
+import ./hours { host_on, post_hours, work }
 import ./main { play }
 import ./people { invited }
+import ./preferences { set_limit }
+import ./report { weigh }
 import ./roles { Role }
+import ./rota { Weight }
 import ./team_clock { march_at }
 
 // This fails if a user can see or change what's another's, or use what's only for staff. It finds
@@ -28,13 +32,16 @@ test "each route keeps users apart" with scenarios {
 test "other customers can't tell what someone's email address is" with scenarios {
   set_time_limit(5m)
   two_worlds.run(play, worlds => {
-    (manager, (bo, _)) = (signed_in("manager"), invited("bo"))
+    (manager, (bo, bo_id)) = (signed_in("manager"), invited("bo"))
+    _ = host_on("jo", [2], [15])
     _ = worlds.secretly_either(
       owner: manager,
       outsiders: [bo, anonymous()],
       () => manager.post_call(Server.people.invite("Ann", "ann@example.com", :customer)),
       () => manager.post_call(Server.people.invite("Ann", "amy@example.com", :customer)),
     )
+
+    try_writes(bo, bo_id)
   })
 }
 
@@ -55,6 +62,53 @@ test "outsiders can't tell who booked a call, or what it's about" with scenarios
     move_as(bo, own_call, 2, 11)
     cancel_as(bo, own_call)
     work(ivo, [2])
+  })
+}
+
+// two_worlds can't make up the arguments of these, so it starts from the ones that it sees here.
+fn try_writes(customer: TestClient, host_id: Str) {
+  for outsider in [copy customer, anonymous()] {
+    _ = outsider.post_call(Server.booking.confirm(march_at(2, 15), ""))
+    _ = post_hours(outsider, 2, [9])
+    _ = outsider.post_call(Server.report.set_weight(host_id, Edit.of(Weight(1), Weight(2))))
+  }
+}
+
+test "visitors and customers can't tell who works" with scenarios {
+  set_time_limit(5m)
+  two_worlds.run(play, worlds => {
+    ((hana, hana_id), (ivo, _), bo) = (invited("hana", :host), invited("ivo", :host), joined("bo"))
+    (manager, _) = (signed_in("manager"), host_on("jo", [2], [15]))
+    set_limit(hana, 1)
+    weigh(manager, "ivo", 3)
+    _ = worlds.secretly_either(
+      owner: manager,
+      outsiders: [bo, anonymous()],
+      () => post_hours(hana, 2, [9, 10]),
+      () => post_hours(ivo, 2, [9, 10]),
+    )
+
+    expect free_times() == [march_at(2, 9), march_at(2, 10), march_at(2, 15)]
+    try_writes(bo, hana_id)
+    for outsider in [copy bo, anonymous()] {
+      _ = outsider.post_call(Server.appointments.between(march_at(1, 0), march_at(3, 0)))
+    }
+  })
+}
+
+test "nobody else can tell how many hosts work, even by booking an hour" with scenarios {
+  set_time_limit(5m)
+  two_worlds.run(play, worlds => {
+    (hana, _, bo) = (host_on("hana", [2], [9, 10, 11]), host_on("ivo", [2], [10]), joined("bo"))
+    (jo, jo_id) = invited("jo", :host)
+    _ = worlds.secretly(owner: jo, outsiders: [bo, hana, anonymous()], () => post_hours(jo, 2, [
+      10,
+    ]))
+
+    own_call = book(bo, 2, 10)
+    expect free_times() == [march_at(2, 9), march_at(2, 10), march_at(2, 11)]
+    move_as(bo, own_call, 2, 11)
+    try_writes(bo, jo_id)
   })
 }
 

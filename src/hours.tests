@@ -8,6 +8,12 @@ import ./team_clock { march }
 
 pub const office_hours: List<Hour> = [9, 10, 11, 12, 13, 14, 15, 16]
 
+// Enters hours on a day of March that has none yet.
+pub fn post_hours(host: TestClient, day: Int, hours: [Hour]) -> scenarios.Reply {
+  seen: List<DayHours> = [DayHours { date: march(day), hours: [] }]
+  host.post_call(Server.hours.set(Seen.of(seen), hours))
+}
+
 // Sets a host's hours on these days of March.
 pub fn work(host: TestClient, days: [Int], hours: [Hour] = office_hours) {
   saved = host.send(Server.hours.mine()).days
