@@ -1,12 +1,19 @@
 // Scenes run the real main on a simulated network, disk and clock.
-import server/scenarios { TestClient }
-import ./account { joined, signed_in }
-import ./appointments { appointment, cancel_as }
-import ./booking { book, free_times }
+import calls { CallError }
+import random
+import server/scenarios { TestClient, kill, start, wait }
+import ./account { signed_in }
+import ./appointments { cancel_as }
+import ./booking { free_times }
 import ./diary { hand_over_as, move_as }
-import ./hours { host_on, work }
+import ./hours { work }
+import ./model { Model, ModelCall, When, parts }
+import ./people { invited }
 import ./preferences { set_limit }
 import ./report { weigh }
+import ./rota { DailyLimit, Hour, Weight }
+import ./state { NoticeHours }
+import ./team { configure }
 import ./team_clock { march_at }
 
 // Starts the server and runs a scene. Put any settings that the server needs here, as in "LIMIT=5".
@@ -25,155 +32,249 @@ pub fn play(scene: fn()) {
 // ## The whole server, against a plain model
 
 const host_names: List<Text> = ["hana", "ivo", "jo"]
+const customer_names: List<Text> = ["ann", "bo", "cy"]
 
-type HostNumber = Int where 0 <= it <= 2
-type MarchDay = Int where 2 <= it <= 3
-type OfficeHour = Int where 9 <= it <= 11
-type Small = Int where 1 <= it <= 3
+// With only a few hours, calls often compete. The first and the last lie on either side of
+// midnight.
+const usual_hours: List<Int> = [0, 10, 11, 12, 23]
 
-data When { day: MarchDay, hour: OfficeHour }
+// Each has how many hours it's ahead of UTC.
+const zones: List<(Text, Int)> = [("UTC", 0), ("Pacific/Auckland", 13), ("Pacific/Honolulu", -10)]
 
-// Those that change a call take the oldest that's still booked.
-type Change =
-  | cancel
-  | hand_over
-  | move(When)
-  | work(HostNumber, MarchDay, Bool)
-  | weigh(HostNumber, Small)
-  | limit(HostNumber, Small)
+data Person { client: TestClient, id: Text }
 
-data ModelCall { id: Text, host: Int, when: When }
-
-// This keeps only a list of calls, and works out everything else each time.
-data Model {
-  calls: List<ModelCall> = [],
-  away: Set<(Int, Int)> = Set(),
-  weights: List<Int> = [1, 1, 1],
-  limits: List<Int> = [4, 4, 4],
+// The server's people and the model, which take each step together.
+data History {
+  model: Model = Model {},
+  manager: TestClient,
+  hosts: List<Person>,
+  customers: List<Person>,
+  dice: random.Rng,
 }
 
-fn Model.load(self, host: Int, day: Int) -> Int {
-  @calls.count(it => it.host == host and it.when.day == day)
+fn History.new(seed: u64) -> History {
+  History {
+    manager: signed_in("manager"),
+    hosts: host_names
+      .map(name => invited(name, :host))
+      .map(((client, id)) => Person { client, id }),
+    customers: customer_names
+      .map(name => invited(name))
+      .map(((client, id)) => Person { client, id }),
+    dice: random.new(seed),
+  }
 }
 
-fn Model.working(self, day: Int) -> List<Int> {
-  [0, 1, 2].filter(host => not @away.has((host, day)))
+fn History.pick<T: Copy + Owned>(edit self, choices: [T]) -> T {
+  choices[@dice.below(choices.size)]
 }
 
-fn Model.free_hosts(self, when: When) -> List<Int> {
-  @working(when.day).filter(host => {
-    @load(host, when.day) < @limits[host]
-      and not @calls.any(it => it.host == host and it.when == when)
-  })
+// This is sometimes yesterday.
+fn History.pick_day(edit self) -> Int { max(1, @model.today() + @pick([-1, 0, 0, 0, 1, 1, 2])) }
+
+fn History.pick_time(edit self) -> When {
+  offered = @model.openings()
+  if not offered.is_empty() and @dice.below(4) > 0 { return @pick(offered[..min(offered.size, 6)]) }
+  When { day: @pick_day(), hour: @pick(usual_hours) }
 }
 
-// In 2,520ths of a call, which every total of the weights divides.
-fn Model.owed(self, host: Int) -> Int {
-  @calls.sum(call => {
-    working = @working(call.when.day)
-    due = if working.has(host) {
-      2_520 * @weights[host] / working.sum(it => @weights[it])
-    } else {
-      0
-    }
-
-    if call.host == host { due - 2_520 } else { due }
-  })
+// One of the latest calls, which may have begun or been canceled.
+fn History.pick_call(edit self) -> Int? {
+  count = @model.calls.size
+  if count == 0 { none } else { count - 1 - @dice.below(min(count, 5)) }
 }
 
-// Checks the host whom the server chose, or "" if it refused, and records the call.
-fn Model.check_choice(edit self, chosen: Str, id: Str, when: When, excused: Int? = none) {
-  free = @free_hosts(when).filter(host => excused != host)
-  expect free.is_empty() == chosen.is_empty()
-  host = host_names.find(chosen) else return
-  expect free.has(host) and free.all(other => @owed(other) <= @owed(host))
-  @calls.push(ModelCall { id, host, when })
-}
+fn moment(model_hour: Int) -> Moment { march_at(1, model_hour - 24) }
 
-data Cast { manager: TestClient, hosts: List<TestClient>, customers: List<TestClient> }
-
-fn try_booking(edit model: Model, customer: TestClient, when: When) {
-  id = book(customer, when.day, when.hour) catch e {
-    if not e.message.contains("already have") { model.check_choice("", "", when) }
-    expect e.kind is :invalid
-    return
+// A broken rule or a panic isn't a refusal, so it fails the test.
+fn is_accepted(request: fn() fails CallError) -> Bool {
+  request() catch e {
+    expect e.kind is :invalid or e.kind is :forbidden
+    return false
   }
 
-  model.check_choice(appointment(customer, id).host, id, when)
+  true
 }
 
-// Moves the oldest call, or hands it over if it has no new time.
-fn try_reassigning(edit model: Model, cast: Cast, new_time: When?) {
-  if model.calls.is_empty() { return }
-  call = model.calls.remove(0)
-  reassign(cast, call.id, new_time) catch e {
-    expect e.kind is :invalid
-    others = model.free_hosts(new_time else call.when)
-      .filter(it => new_time is not none or it != call.host)
-    expect others.is_empty() or e.message.contains("already have")
-    return model.calls.push(call)
-  }
-
-  chosen = appointment(cast.manager, call.id).host
-  excused = if new_time is none { some(call.host) } else { none }
-  model.check_choice(chosen, call.id, new_time else call.when, excused: excused)
+fn History.book(edit self) {
+  (customer, when) = (@dice.below(3), @pick_time())
+  confirming = Server.booking.confirm(moment(@model.start_of(when)), "")
+  var id = ""
+  is_booked = is_accepted(() => { id = @customers[customer].client.send(confirming) })
+  expect is_booked == @model.book(id, customer, when)
 }
 
-fn reassign(cast: Cast, id: Str, new_time: When?) {
-  if new_time is some(when) {
-    owner = cast.customers.first_where(it => not (appointment(it, id) fails _)) else never
-    move_as(owner, id, when.day, when.hour)
+fn History.move(edit self) {
+  (call, when) = (@pick_call() else return, @pick_time())
+  ModelCall { id, customer, .. } = copy @model.calls[call]
+  is_moved =
+    is_accepted(() => move_as(@customers[customer].client, id, 1, @model.start_of(when) - 24))
+  expect is_moved == @model.move(call, when)
+}
+
+fn History.cancel(edit self) {
+  call = @pick_call() else return
+  ModelCall { id, customer, host, .. } = copy @model.calls[call]
+  canceler = @pick([@customers[customer].client, @hosts[host].client, @manager])
+  expect is_accepted(() => cancel_as(canceler, id)) == @model.cancel(call)
+}
+
+fn History.hand_over(edit self) {
+  call = @pick_call() else return
+  ModelCall { id, host, .. } = copy @model.calls[call]
+  giver = @pick([@hosts[host].client, @manager])
+  expect is_accepted(() => { _ = hand_over_as(giver, id) }) == @model.hand_over(call)
+}
+
+fn History.enter_hours(edit self, host: Int, day: Int) {
+  is_away = @dice.below(5) == 0
+  hours = usual_hours.filter(_ => not is_away and @dice.below(4) > 0)
+  is_saved = is_accepted(() => work(@hosts[host].client, [day], hours.map(hour => Hour(hour))))
+  expect is_saved == @model.work(host, day, hours)
+}
+
+fn History.set_limit(edit self, host: Int) {
+  limit = @pick([1, 2, 3])
+  is_saved = is_accepted(() => set_limit(@hosts[host].client, DailyLimit(limit)))
+  expect is_saved == @model.set_limit(host, limit)
+}
+
+fn History.weigh(edit self, host: Int) {
+  weight = @pick([1, 2, 3])
+  weigh(@manager, host_names[host], Weight(weight))
+  @model.weigh(host, weight)
+}
+
+fn History.configure(edit self) {
+  ((zone, hours_ahead), notice) = (@pick(zones), @pick([0, 0, 0, 2]))
+  if @model.now + hours_ahead < 24 { return }  // The model knows only March.
+  is_saved = is_accepted(() => configure(time_zone: zone, notice_hours: NoticeHours(notice)))
+  expect is_saved == @model.configure(hours_ahead, notice)
+  @manager = signed_in("manager")  // Each sign-in brings their oldest session nearer its end.
+}
+
+// They're then let back in, so that they can take later steps.
+fn History.remove_host(edit self, host: Int) {
+  id = copy @hosts[host].id
+  if @dice.below(2) == 0 {
+    @manager.send(Server.people.set_role(id, :customer))
+    @manager.send(Server.people.set_role(id, :host))
   } else {
-    _ = hand_over_as(cast.manager, id)
+    for is_disabled in [true, false] { @manager.send(Server.people.set_disabled(id, is_disabled)) }
+  }
+
+  @hosts[host].client = signed_in(host_names[host])
+  @model.remove_host(host)
+}
+
+fn History.remove_customer(edit self, customer: Int) {
+  for is_disabled in [true, false] {
+    @manager.send(Server.people.set_disabled(@customers[customer].id, is_disabled))
+  }
+
+  @customers[customer].client = signed_in(customer_names[customer])
+  @model.remove_customer(customer)
+}
+
+fn History.let_time_pass(edit self) {
+  (hours, first_day) = (@pick([1, 1, 2, 11, 24]), @model.today())
+  wait(1h * hours)
+  @model.now += hours
+  if @model.today() > first_day { @plan_day(@model.today() + 1) }
+}
+
+fn History.plan_day(edit self, day: Int) {
+  first = @dice.below(3)
+  for turn in 0..3 { @enter_hours((first + turn) % 3, day) }
+}
+
+fn History.take_step(edit self) {
+  person = @dice.below(3)
+  match @dice.below(30) {
+    0..=2 => @move()
+    3..=4 => @cancel()
+    5..=7 => @hand_over()
+    8..=10 => @enter_hours(person, @pick_day())
+    11..=12 => @set_limit(person)
+    13..=14 => @weigh(person)
+    15..=16 => @let_time_pass()
+    17 => @configure()
+    18 => @remove_host(person)
+    19 if @dice.below(3) == 0 => @remove_customer(person)
+    else => @book()
   }
 }
 
-fn try_change(edit model: Model, cast: Cast, change: Change) {
-  match change {
-    :cancel => if not model.calls.is_empty() { cancel_as(cast.manager, model.calls.remove(0).id) }
-    :hand_over => try_reassigning(edit model, cast, none)
-    :move(when) => try_reassigning(edit model, cast, when)
-    :work(host, day, true) => {
-      work(cast.hosts[host], [day])
-      _ = model.away.swap_remove((host, day))
+fn expect_agenda(person: Person, calls: [ModelCall]) {
+  agenda = person.client.send(Server.appointments.mine())
+  listed = (agenda.earlier.reversed() + agenda.upcoming).map(it => it.appointment)
+  expect listed.map(it => (it.id, it.start, it.host, it.is_canceled))
+    == calls
+      .sorted_by(it => it.start)
+      .map(it => (it.id, moment(it.start), host_names[it.host], it.is_canceled))
+}
+
+fn History.expect_same_calendar_and_chart(self) {
+  expect free_times() == @model.openings().map(when => moment(@model.start_of(when)))
+  chart = @manager.send(Server.report.by_host(:all_time))
+  expect chart.map(it => (it.days_worked, it.calls, (it.target * F64(parts)).round()))
+    == [0, 1, 2].map(
+      host => (
+        @model.entries.count(it => it.host == host),
+        Int(@model.hosted_by(host).size),
+        F64(@model.target(host)),
+      )
+    )
+}
+
+fn History.expect_same_diaries(self) {
+  for customer, person in @customers {
+    expect_agenda(person, @model.calls.filter(it => it.customer == customer))
+  }
+
+  for host, person in @hosts {
+    expect_agenda(person, @model.calls.filter(it => it.host == host))
+    for workday in person.client.send(Server.hours.mine()).days {
+      expect workday.hours.map(hour => Int(hour)) == @model.hours_of(host, workday.date.day)
+      expect workday.booked.map(hour => Int(hour)).sorted()
+        == @model.booked_hours(host, workday.date.day)
     }
-    :work(host, day, false) => {
-      is_refused = work(cast.hosts[host], [day], []) fails e and e.kind is :invalid
-      expect is_refused == (model.load(host, day) > 0)
-      if not is_refused { _ = model.away.add((host, day)) }
-    }
-    :weigh(host, weight) => {
-      weigh(cast.manager, host_names[host], weight)
-      model.weights[host] = weight
-    }
-    :limit(host, limit) => {
-      is_refused = set_limit(cast.hosts[host], limit) fails e and e.kind is :invalid
-      expect is_refused == [2, 3].any(day => model.load(host, day) > limit)
-      if not is_refused { model.limits[host] = limit }
-    }
+  }
+
+  for place, call in @model.calls {
+    if not @model.is_to_come(place) { continue }
+    starts = @model.without(place).openings().map(when => @model.start_of(when))
+    expect @customers[call.customer].client.send(Server.booking.openings_for_move(call.id))
+      == starts.filter(it => it != call.start).map(moment)
   }
 }
 
-test "whatever people do, calls go where a plain model says" (rounds: [(Bool, When, Change); 16])
-    with scenarios {
-  set_time_limit(5m)
+// The steps come from a seed, since most have to suit the calls and the hours that exist by then.
+fn play_history(seed: u64, steps: Int) {
   play(() => {
-    var model = Model {}
-    cast = Cast {
-      manager: signed_in("manager"),
-      hosts: host_names.map(name => host_on(name, [2, 3])),
-      customers: [joined("ann"), joined("bo")],
-    }
+    var history = History(seed)
+    history.configure()
+    for day in [1, 2] { history.plan_day(day) }
+    for step in 1..=steps {
+      history.take_step()
+      history.expect_same_calendar_and_chart()
+      if step % 10 == 0 { history.expect_same_diaries() }
 
-    for (is_ann, when, change) in rounds {
-      try_booking(edit model, cast.customers[if is_ann { 0 } else { 1 }], when)
-      try_change(edit model, cast, change)
-      expect free_times().has(march_at(when.day, when.hour)) != model.free_hosts(when).is_empty()
-    }
-
-    for host, share in cast.manager.send(Server.report.by_host(:all_time)) {
-      expect share.calls == model.calls.count(it => it.host == host)
-      expect (share.target * 2520.0).round() == F64(model.owed(host) + share.calls * 2_520)
+      // Ties go by the order of a day's shifts, which has to survive being read back.
+      if step == steps / 2 {
+        kill()
+        start([])
+      }
     }
   })
+}
+
+test "whatever people do, calls go where a plain model says" (seed: u64) with scenarios {
+  set_time_limit(5m)
+  play_history(seed, 40)
+}
+
+test "calls go where the model says as the days pass" with scenarios {
+  set_time_limit(5m)
+  play_history(u64(each(1000..1016)), 100)
 }

@@ -1,0 +1,169 @@
+// A plain version of the app, written from SPEC.md and NOTES.md, for main.tests to compare it with.
+// It keeps only what people have entered, works out the rest each time, and calls none of the app.
+
+// A day of March and an hour, on the team's clock.
+pub data When { day: Int, hour: Int }
+
+// `start` and `Model.now` count hours of UTC, where 24 is the beginning of March 1.
+pub data ModelCall { id: Text, customer: Int, host: Int, when: When, start: Int, is_canceled: Bool = false }
+
+pub data Entry { host: Int, day: Int, hours: List<Int> }
+pub data Weighing { host: Int, first_day: Int, weight: Int }
+
+pub data Model {
+  now: Int = 24 + 9,  // It's always just after the hour.
+  hours_ahead: Int = 0,  // of UTC, in the team's time zone
+  notice: Int = 0,
+  entries: List<Entry> = [],  // in the order in which they were made
+  weighings: List<Weighing> = [],
+  limits: List<Int> = [4, 4, 4],
+  calls: List<ModelCall> = [],
+}
+
+// Every total of three weights up to 3 divides this, so nothing is rounded.
+pub const parts = 2_520
+
+pub fn Model.today(self) -> Int { (@now + @hours_ahead) / 24 }
+
+pub fn Model.start_of(self, when: When) -> Int { when.day * 24 + when.hour - @hours_ahead }
+
+pub fn Model.hours_of(self, host: Int, day: Int) -> List<Int> {
+  @entries.first_where(it => it.host == host and it.day == day)?.hours else []
+}
+
+pub fn Model.hosted_by(self, host: Int) -> List<ModelCall> {
+  @calls.filter(it => not it.is_canceled and it.host == host)
+}
+
+pub fn Model.booked_hours(self, host: Int, day: Int) -> List<Int> {
+  @hosted_by(host).filter(it => it.when.day == day).map(it => it.when.hour).sorted()
+}
+
+pub fn Model.weight(self, host: Int, day: Int) -> Int {
+  @weighings.last_where(it => it.host == host and it.first_day <= day)?.weight else 1
+}
+
+fn Model.working(self, day: Int) -> List<Int> { @entries.filter(it => it.day == day).map(it => it.host) }
+
+pub fn Model.target(self, host: Int) -> Int {
+  @calls.filter(call => not call.is_canceled and @working(call.when.day).has(host)).sum(call => {
+    day = call.when.day
+    parts * @weight(host, day) / @working(day).sum(it => @weight(it, day))
+  })
+}
+
+// The sort is stable, so the last ties go by the order of the entries.
+fn Model.next_host(self, when: When, excused: Int? = none) -> Int? {
+  free = @working(when.day).filter(host => {
+    booked = @booked_hours(host, when.day)
+    excused != host and @hours_of(host, when.day).has(when.hour) and not booked.has(when.hour) and booked.size < @limits[host]
+  })
+
+  line = free.sorted_by(host => (@hosted_by(host).size * parts - @target(host), -@weight(host, when.day)))
+  line.first()
+}
+
+pub fn Model.openings(self) -> List<When> {
+  var found = List<When>()
+  for day in @today()..=31 {
+    if @working(day).is_empty() { continue }
+    for hour in 0..24 {
+      when = When { day, hour }
+      if @start_of(when) > @now + @notice and @next_host(when) is not none { found.push(when) }
+    }
+  }
+
+  found
+}
+
+pub fn Model.without(self, call: Int) -> Model {
+  var rest = copy self
+  rest.calls[call].is_canceled = true
+  rest
+}
+
+pub fn Model.is_to_come(self, call: Int) -> Bool {
+  not @calls[call].is_canceled and @calls[call].start > @now
+}
+
+fn Model.may_ask_for(self, customer: Int, when: When) -> Bool {
+  start = @start_of(when)
+  start > @now + @notice and not @calls.any(it => not it.is_canceled and it.customer == customer and it.start == start)
+}
+
+// ## Changes, which return false if they're refused
+
+pub fn Model.book(edit self, id: Str, customer: Int, when: When) -> Bool {
+  if not @may_ask_for(customer, when) { return false }
+  host = @next_host(when) else return false
+  @calls.push(ModelCall { id, customer, host, when, start: @start_of(when) })
+  true
+}
+
+pub fn Model.cancel(edit self, call: Int) -> Bool {
+  if not @is_to_come(call) { return false }
+  @calls[call].is_canceled = true
+  true
+}
+
+pub fn Model.move(edit self, call: Int, when: When) -> Bool {
+  if not @is_to_come(call) or not @may_ask_for(@calls[call].customer, when) { return false }
+  host = @without(call).next_host(when) else return false
+  @calls[call] = ModelCall { ..@calls[call], host, when, start: @start_of(when) }
+  true
+}
+
+pub fn Model.hand_over(edit self, call: Int) -> Bool {
+  if not @is_to_come(call) { return false }
+  host = @without(call).next_host(@calls[call].when, excused: @calls[call].host) else return false
+  @calls[call].host = host
+  true
+}
+
+pub fn Model.work(edit self, host: Int, day: Int, hours: [Int]) -> Bool {
+  if day < @today() or @booked_hours(host, day).any(hour => not hours.has(hour)) { return false }
+  if @entries.find_where(it => it.host == host and it.day == day) is some(place) {
+    @entries[place].hours = hours
+  } else {
+    @entries.push(Entry { host, day, hours })
+  }
+
+  @entries.retain(it => not it.hours.is_empty())
+  true
+}
+
+pub fn Model.weigh(edit self, host: Int, weight: Int) {
+  @weighings.push(Weighing { host, first_day: @today(), weight })
+}
+
+pub fn Model.set_limit(edit self, host: Int, limit: Int) -> Bool {
+  if @entries.any(it => it.day > @today() and @booked_hours(host, it.day).size > limit) { return false }
+  @limits[host] = limit
+  true
+}
+
+pub fn Model.configure(edit self, hours_ahead: Int, notice: Int) -> Bool {
+  new_today = (@now + hours_ahead) / 24
+  if hours_ahead != @hours_ahead and @calls.any(it => not it.is_canceled and it.start >= @now) { return false }
+  if @entries.any(it => new_today <= it.day < @today()) { return false }
+  (@hours_ahead, @notice) = (hours_ahead, notice)
+
+  // A day that comes back has no hours yet, so it gets the latest weights.
+  for edit weighing in @weighings { weighing.first_day = min(weighing.first_day, new_today) }
+  true
+}
+
+pub fn Model.remove_host(edit self, host: Int) {
+  soonest_first = List.filled_by(@calls.size, call => Int(call)).sorted_by(call => @calls[call].start)
+  for call in soonest_first {
+    if @calls[call].host == host and not @hand_over(call) { _ = @cancel(call) }
+  }
+
+  for day in @today()..=31 { _ = @work(host, day, @booked_hours(host, day)) }
+}
+
+pub fn Model.remove_customer(edit self, customer: Int) {
+  for call in 0..@calls.size {
+    if @calls[call].customer == customer { _ = @cancel(call) }
+  }
+}
