@@ -41,7 +41,7 @@ test "other customers can't tell what someone's email address is" with scenarios
       () => manager.post_call(Server.people.invite("Ann", "amy@example.com", :customer)),
     )
 
-    try_writes(bo, bo_id)
+    pry(bo, bo_id)
   })
 }
 
@@ -66,9 +66,10 @@ test "outsiders can't tell who booked a call, or what it's about" with scenarios
 }
 
 // two_worlds can't make up the arguments of these, so it starts from the ones that it sees here.
-fn try_writes(customer: TestClient, host_id: Str) {
+fn pry(customer: TestClient, host_id: Str) {
   for outsider in [copy customer, anonymous()] {
     _ = outsider.post_call(Server.booking.confirm(march_at(2, 15), ""))
+    _ = outsider.post_call(Server.appointments.between(march_at(1, 0), march_at(3, 0)))
     _ = post_hours(outsider, 2, [9])
     _ = outsider.post_call(Server.report.set_weight(host_id, Edit.of(Weight(1), Weight(2))))
   }
@@ -89,10 +90,7 @@ test "visitors and customers can't tell who works" with scenarios {
     )
 
     expect free_times() == [march_at(2, 9), march_at(2, 10), march_at(2, 15)]
-    try_writes(bo, hana_id)
-    for outsider in [copy bo, anonymous()] {
-      _ = outsider.post_call(Server.appointments.between(march_at(1, 0), march_at(3, 0)))
-    }
+    pry(bo, hana_id)
   })
 }
 
@@ -108,7 +106,7 @@ test "nobody else can tell how many hosts work, even by booking an hour" with sc
     own_call = book(bo, 2, 10)
     expect free_times() == [march_at(2, 9), march_at(2, 10), march_at(2, 11)]
     move_as(bo, own_call, 2, 11)
-    try_writes(bo, jo_id)
+    pry(bo, jo_id)
   })
 }
 
