@@ -1,4 +1,5 @@
 import calls { Seen }
+import tasks
 import test_tabs { css }
 import server/scenarios { TestClient }
 import ./account { joined, signed_in }
@@ -76,5 +77,35 @@ test "a call isn't canceled from a screen that doesn't show that it has moved" w
     canceling = Server.appointments.cancel(Seen.of(appointment(hana, id)))
     move_as(ann, id, 2, 10)
     expect hana.send(canceling) fails e and e.code == "changed_elsewhere"
+  })
+}
+
+test "a booking, a move and a handover that race for an hour leave each host one call in it"
+    with scenarios {
+  play(() => {
+    (hana, ann, bo, cy) = (host_on("hana", [2]), joined("ann"), joined("bo"), joined("cy"))
+    (anns, bos) = (appointment(ann, book(ann, 2, 9)), appointment(bo, book(bo, 2, 10)))
+    ivo = host_on("ivo", [2], [10])
+    first = each(0, 1, 2)
+    simulate(only: [], () => {
+      replies = tasks.map_index(3, i => match (first + i) % 3 {
+        0 => cy.post_call(Server.booking.confirm(march_at(2, 10), ""))
+        1 => ann.post_call(Server.booking.move(Seen.of(anns), march_at(2, 10)))
+        else => hana.post_call(Server.appointments.hand_over(Seen.of(bos)))
+      })
+
+      customers_replies = [0, 1].map(request => replies[(request + 3 - first) % 3])
+      expect customers_replies.count(reply => reply.status() < 300) == 1
+      expect customers_replies.count(reply => reply.contains("no longer free")) == 1
+      hanas_reply = replies[2 - first]
+      expect hanas_reply.status() == 200 or hanas_reply.contains("Nobody else is free")
+      expect appointment(bo, bos.id).host
+        == if hanas_reply.status() == 200 { "ivo" } else { "hana" }
+    })
+
+    at_ten =
+      signed_in("manager").send(Server.appointments.between(march_at(2, 10), march_at(2, 11)))
+    expect at_ten.map(it => it.appointment.host).sorted() == ["hana", "ivo"]
+    expect booked_hours(ivo) == [(2, 10)]
   })
 }

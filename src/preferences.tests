@@ -101,3 +101,30 @@ test "a host who lowers their limit gets no call today until they're under it" w
     expect free_times().is_empty()
   })
 }
+
+test "of a lower limit and a call that would pass it, sent together, just one is saved"
+    with scenarios {
+  play(() => {
+    (hana, ann) = (host_on("hana", [2]), joined("ann"))
+    _ = book(ann, 2, 9)
+    saved = hana.send(Server.preferences.mine())
+    lowering = Server.preferences.save(Edit.of(saved, Preferences { ..saved, daily_limit: 1 }))
+    confirming = Server.booking.confirm(march_at(2, 10), "")
+    hanas_turn = each(0, 1)
+    simulate(only: [], () => {
+      replies = tasks.map_index(2, i => if i == hanas_turn {
+        hana.post_call(lowering)
+      } else {
+        ann.post_call(confirming)
+      })
+
+      expect replies.count(reply => reply.status() == 200) == 1
+      expect replies.any(
+        reply => reply.contains("no longer free") or reply.contains("You have 2 calls")
+      )
+    })
+
+    outcome = (booked_hours(hana).size, hana.send(Server.preferences.mine()).daily_limit)
+    expect outcome is (1, 1) | (2, 4)
+  })
+}
