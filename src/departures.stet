@@ -15,15 +15,11 @@ pub fn clear_diary(edit db: State, edit tx: Tx, manager: User, id: Str) {
   claim if (old db).is_in_step() { db.is_in_step() }
 
   for listed in calls_to_come(db, manager, id, tx.now) {
-    invariant db.edits_follow_hosts(old db)
-    invariant if (old db).is_in_step() { db.is_in_step() }
-
     give_up_call(edit db, edit tx, manager, id, listed.id)
   }
 
   // The only calls that are left are today's that have begun, and those keep their hours.
   for (date, shift) in db.shifts_from(id, db.clock(tx.now).today) {
-    invariant db.edits_follow_hosts(old db)
     invariant if (old db).is_in_step() { db.is_in_step() }
 
     hours.set_day(edit db, id, date, shift.hours.filter(hour => shift.calls.has(hour)))

@@ -5,13 +5,20 @@
 pub data When { day: Int, hour: Int }
 
 // `start` and `Model.now` count hours of UTC, where 24 is the beginning of March 1.
-pub data ModelCall { id: Text, customer: Int, host: Int, when: When, start: Int, is_canceled: Bool = false }
+pub data ModelCall {
+  id: Text,
+  customer: Int,
+  host: Int,
+  when: When,
+  start: Int,
+  is_canceled: Bool = false,
+}
 
 pub data Entry { host: Int, day: Int, hours: List<Int> }
 pub data Weighing { host: Int, first_day: Int, weight: Int }
 
 pub data Model {
-  now: Int = 24 + 9,  // It's always just after the hour.
+  now: Int = 24 + 9,     // It's always just after the hour.
   hours_ahead: Int = 0,  // of UTC, in the team's time zone
   notice: Int = 0,
   entries: List<Entry> = [],  // in the order in which they were made
@@ -43,7 +50,9 @@ pub fn Model.weight(self, host: Int, day: Int) -> Int {
   @weighings.last_where(it => it.host == host and it.first_day <= day)?.weight else 1
 }
 
-fn Model.working(self, day: Int) -> List<Int> { @entries.filter(it => it.day == day).map(it => it.host) }
+fn Model.working(self, day: Int) -> List<Int> {
+  @entries.filter(it => it.day == day).map(it => it.host)
+}
 
 pub fn Model.target(self, host: Int) -> Int {
   @calls.filter(call => not call.is_canceled and @working(call.when.day).has(host)).sum(call => {
@@ -56,10 +65,15 @@ pub fn Model.target(self, host: Int) -> Int {
 fn Model.next_host(self, when: When, excused: Int? = none) -> Int? {
   free = @working(when.day).filter(host => {
     booked = @booked_hours(host, when.day)
-    excused != host and @hours_of(host, when.day).has(when.hour) and not booked.has(when.hour) and booked.size < @limits[host]
+    excused != host
+      and @hours_of(host, when.day).has(when.hour)
+      and not booked.has(when.hour)
+      and booked.size < @limits[host]
   })
 
-  line = free.sorted_by(host => (@hosted_by(host).size * parts - @target(host), -@weight(host, when.day)))
+  line = free.sorted_by(
+    host => (@hosted_by(host).size * parts - @target(host), -@weight(host, when.day))
+  )
   line.first()
 }
 
@@ -88,7 +102,8 @@ pub fn Model.is_to_come(self, call: Int) -> Bool {
 
 fn Model.may_ask_for(self, customer: Int, when: When) -> Bool {
   start = @start_of(when)
-  start > @now + @notice and not @calls.any(it => not it.is_canceled and it.customer == customer and it.start == start)
+  start > @now + @notice
+    and not @calls.any(it => not it.is_canceled and it.customer == customer and it.start == start)
 }
 
 // ## Changes, which return false if they're refused
@@ -137,14 +152,20 @@ pub fn Model.weigh(edit self, host: Int, weight: Int) {
 }
 
 pub fn Model.set_limit(edit self, host: Int, limit: Int) -> Bool {
-  if @entries.any(it => it.day > @today() and @booked_hours(host, it.day).size > limit) { return false }
+  if @entries.any(it => it.day > @today() and @booked_hours(host, it.day).size > limit) {
+    return false
+  }
+
   @limits[host] = limit
   true
 }
 
 pub fn Model.configure(edit self, hours_ahead: Int, notice: Int) -> Bool {
   new_today = (@now + hours_ahead) / 24
-  if hours_ahead != @hours_ahead and @calls.any(it => not it.is_canceled and it.start >= @now) { return false }
+  if hours_ahead != @hours_ahead and @calls.any(it => not it.is_canceled and it.start >= @now) {
+    return false
+  }
+
   if @entries.any(it => new_today <= it.day < @today()) { return false }
   (@hours_ahead, @notice) = (hours_ahead, notice)
 
@@ -154,7 +175,8 @@ pub fn Model.configure(edit self, hours_ahead: Int, notice: Int) -> Bool {
 }
 
 pub fn Model.remove_host(edit self, host: Int) {
-  soonest_first = List.filled_by(@calls.size, call => Int(call)).sorted_by(call => @calls[call].start)
+  soonest_first =
+    List.filled_by(@calls.size, call => Int(call)).sorted_by(call => @calls[call].start)
   for call in soonest_first {
     if @calls[call].host == host and not @hand_over(call) { _ = @cancel(call) }
   }

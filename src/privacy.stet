@@ -50,5 +50,8 @@ pub fn others_calls_change_no_reply(
   before = outcome(() => reply_to(question, customer, db, now))
   if other_row is some(row) { db.calls.put(id, row) } else { db.calls.remove(id) }
   after = outcome(() => reply_to(question, customer, db, now))
+
+  // Taking the questions one at a time keeps the search short.
+  prove identical(before, after) by { cases question }
   proof_only(identical(before, after))
 }

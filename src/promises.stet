@@ -81,11 +81,7 @@ pub proof fn a_shift_counts_all_its_calls(db: State, date: Date, host_id: Text, 
 
   claim ids.size <= (db.shift_on(date, host_id)?.calls.size else 0)
 
-  if db.shift_on(date, host_id) is some(shift) {
-    pigeonhole(ids, id => id, shift.calls.values())
-  } else {
-    prove if ids.size > 0 { db.seat_of(ids[0]) is none }
-  }
+  if db.shift_on(date, host_id) is some(shift) { pigeonhole(ids, id => id, shift.calls.values()) }
 }
 
 // ## Shifts follow their hosts

@@ -154,6 +154,7 @@ pub fn State.put_host(edit self, id: Str, host: Host, today: Date) {
   spec with_host = self
   shifts = @shifts_from(id, today)
   for done, (date, saved) in shifts {
+    // The loop moves no call, and the shifts that it has passed are up to date.
     invariant @differs_only_in_days(with_host) and @has_same_seating(with_host)
     invariant @edits_follow_hosts(with_host)
     invariant every (listed, _) in shifts { @shift_on(listed, id) is not none }
