@@ -14,7 +14,7 @@
 
 ## Rules that always hold
 Who may see and do what:
-- A visitor sees which hours are free, and nothing about who works or who has booked.
+- A visitor sees which hours are free, and nothing about who works, how many do or who has booked.
 - A customer books, moves and cancels their own calls, and sees nobody else's.
 - A customer never chooses the host. The app does, when they confirm.
 - A host sets their own hours and daily limit, and nobody else's. They see only the calls that they
@@ -32,7 +32,8 @@ Calls:
 
 ## Other rules
 - Each day's calls are divided by weight among the hosts who work that day. A host's target is the
-  sum of their parts. A canceled call counts for nobody.
+  sum of their parts. A canceled call counts for nobody. Each day's part is rounded down to a
+  72,072,000th of a call, which can settle what would have been a tie.
 - Of hosts who are equally far below their share, the greater weight goes first, and then whoever
   entered that day's hours first.
 - A weight is from 1 to 100, and starts at 1. A new one counts from today, and earlier days keep
@@ -54,6 +55,7 @@ Calls:
   the team while they have a call to come.
 - When a host is disabled or made a customer, their hours go, and each of their upcoming calls is
   handed over, or canceled if nobody is free. Disabling a customer cancels their upcoming calls.
+- A leaver's calls are handed over soonest first.
 - The chart counts upcoming calls and planned days too, and its week begins on Monday.
 - A call's host and the managers see its customer's name, email address and topic.
 - My calls shows all that are upcoming, and the latest 50 before those.

@@ -19,23 +19,36 @@ Open http://127.0.0.1:8081 and sign in as that first manager. Set the time zone 
 
 ## What's proved and what's tested
 
-Proved:
-- A host's shift never holds more calls than its limit, or a call in an hour that they don't work, and adding a call never replaces another. Copying a host's new limit to their shifts is only tested.
-- The host who is chosen is free, no free host is further below their target, and a call is turned away only if nobody is free. The sum that gives a target, and passing it the right days, are only tested.
-- A day away changes nothing in a host's standing, however busy it was.
-- The one function through which queries and mutations read a call gives a customer exactly their own, and a host none but their own and those that they host. That replies leak nothing in other ways is only tested.
-- Only a manager changes a weight or the settings, and nobody changes another's preferences.
+Each rule here is proved, and is followed by where its proof stops.
+
+- **No host is booked twice, or in an hour that they don't work.** Every change keeps each booked call in its host's shift, and nothing else there. That includes any mutation that's added later.
+  - The hours are those on the team's clock. That a call starts when its hour does is checked at run time, and time zones are only tested.
+- **No host is given a call beyond the daily limit that they set.** Every change keeps today's shifts and later ones at the host's limit and the manager's weight. Only a manager changes a weight or the settings, and nobody changes another's limit or link.
+  - That earlier days aren't changed is checked at run time. Refusing a limit that's below a later day's calls is only tested. The proof supposes that the machine's date never goes back.
+- **A call that's booked, moved or handed over is saved with the free host who is furthest below their share,** over all the saved days, leaving out that call. A tie goes to the greater weight, and then to the day's earlier shift. Newly entered hours come last in their day.
+  - Each of a leaver's calls follows that rule, and is canceled only if nobody is free. Finding those calls, and taking away the leaver's hours, are only tested. So is that a day's order survives other changes and restarts.
+- **A target is the host's part, by weight, of the calls on each day that they work.** A day's parts add up to its calls, apart from rounding, and a day away changes nothing, however busy it was.
+  - The chart uses the same sums, but the days that it picks and the figures that it sends are only tested.
+- **An hour is offered exactly when a host is free in it** and it gives the team's notice. Once a customer's time has been accepted as valid, their booking is refused only if nobody is free.
+  - Which times are valid, the order of the list, and the hours that are offered for a move are only tested.
+- **Customers see only their own calls.** My calls and a call's page reply only with calls that the reader booked, hosts or manages, and a customer can always open their own. Someone else's saved call makes no difference to what a customer is told on a call's page, in either calendar, or about whether they may change a call, even in a refusal. The hour that it takes up does show.
+  - That My calls leaves none out, and that its length and order give nothing away, are only tested, as are all other replies.
+
+The first two rules are proved of a new server and of each change, and not of data that another release saved. A start checks that such data's calls and shifts agree, but not its shifts' limits and weights. All the proofs trust Stet's store, which saves changes one at a time, and its sign-in.
 
 Checked on every change, which isn't saved if it fails:
-- Each booked call has its hour in its host's shift. It's proved that, given this, no host is booked twice.
 - No customer has two calls in an hour, and the past isn't changed.
-- Only a call's customer, its host or a manager changes it, and only a host adds to their hours.
+- A call starts when its hour does, and the time zone stays until every call has ended.
+- Nobody books in another's name, only a call's customer, its host or a manager changes it, and only a host adds to their hours.
 
-Only tested: customers confirming together, crashes and lost replies, screens that are out of date, time zones, people leaving, mail, and all that the page shows. src/main.tests compares the whole server with a plain model, on generated histories.
+Only tested:
+- That outsiders can't tell who works, how many do, who booked a call or what it's about. src/access.tests plays each scene with two secrets, and compares the replies. It doesn't compare their timing, and an open page can tell when something was saved.
+- Requests that race, crashes and lost replies, screens that are out of date, mail, and all that the page shows.
+- The whole server against a plain model (src/main.tests and src/model.tests), on generated histories in which hosts have their own hours, days pass, people leave and the server restarts.
 
 ## Finding your way
 
-src/ is the server. Start with rota.stet (shifts) and shares.stet (who gets a call), and then read state.stet, rules.stet and access.stet. site/src/ has a file for each screen.
+src/ is the server. Start with rota.stet (shifts) and shares.stet (who gets a call), and then read state.stet, rules.stet and access.stet. fairness.stet, promises.stet and privacy.stet state what's proved, and never run. site/src/ has a file for each screen.
 
 The page uses Stet's look, data table, dialogs, toasts, tabs, menus and combobox. The chart and the month calendar are drawn by hand, since this copy of Stet has no part for them. Tooltips aren't used, since the chart prints each figure beside its bar.
 

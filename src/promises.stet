@@ -1,5 +1,5 @@
-// What's promised of the saved data, in words that claims can use. None of this runs, and
-// rules.stet has each change prove it.
+// What's promised of the saved data, in words that claims can use. None of this runs. rules.stet
+// has each change prove `is_in_step` and `follows_hosts_from`.
 part of state
 
 pub spec fn State.shift_on(self, date: Date, host_id: Text) -> Shift? {
