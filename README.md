@@ -31,12 +31,13 @@ Each rule here is proved, and is followed by where its proof stops.
   - The chart uses the same sums, but the days that it picks and the figures that it sends are only tested.
 - **An hour is offered exactly when a host is free in it** and it gives the team's notice. Once a customer's time has been accepted as valid, their booking is refused only if nobody is free.
   - Which times are valid, the order of the list, and the hours that are offered for a move are only tested.
-- **Customers see only their own calls.** My calls and a call's page reply only with calls that the reader booked, hosts or manages, and a customer can always open their own. Someone else's saved call makes no difference to what a customer is told on a call's page, in either calendar, or about whether they may change a call, even in a refusal. The hour that it takes up does show.
-  - That My calls leaves none out, and that its length and order give nothing away, are only tested, as are all other replies.
+- **Customers see only their own calls.** My calls and a call's page reply only with calls that the reader booked, hosts or manages, and a customer can always open their own. Someone else's saved call makes no difference to what a customer is told on a call's page, in either calendar, or about whether they may change a call, even in a refusal.
+  - That proof changes the call's row and not its shift, since the hour that it takes up does show. That My calls leaves none out, and that its length and order give nothing away, are only tested, as are all other replies.
 
 The first two rules are proved of a new server and of each change, and not of data that another release saved. A start checks that such data's calls and shifts agree, but not its shifts' limits and weights. All the proofs trust Stet's store, which saves changes one at a time, and its sign-in.
 
 Checked on every change, which isn't saved if it fails:
+- Calls and shifts agree, as is also proved above.
 - No customer has two calls in an hour, and the past isn't changed.
 - A call starts when its hour does, and the time zone stays until every call has ended.
 - Nobody books in another's name, only a call's customer, its host or a manager changes it, and only a host adds to their hours.
