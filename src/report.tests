@@ -3,7 +3,7 @@ import server/scenarios { TestClient, wait }
 import ./account { joined, signed_in }
 import ./appointments { appointment, cancel_as }
 import ./booking { book }
-import ./hours { host_on }
+import ./hours { host_on, post_hours }
 import ./main { play }
 import ./people { invited }
 import ./team_clock { march }
@@ -36,6 +36,20 @@ test "a host who was busy one day is first in line on the next" with scenarios {
     (_, _, ann) = (host_on("hana", [2, 3]), host_on("ivo", [2, 3], [15]), joined("ann"))
     _ = book(ann, 2, 9)
     expect appointment(ann, book(ann, 3, 15)).host == "ivo"
+  })
+}
+
+test "a day away doesn't become one to catch up on through hours that are over" with scenarios {
+  play(() => {
+    (_, hana, ann) = (host_on("ivo", [1, 2]), host_on("hana", [2]), joined("ann"))
+    for hour in 10..14 { _ = book(ann, 1, hour) }
+    wait(11h)
+    reply = post_hours(hana, 1, [9, 10, 20])
+
+    hosts = [9, 10, 11, 12].map(hour => appointment(ann, book(ann, 2, hour)).host)
+    expect hosts == ["ivo", "hana", "ivo", "hana"]
+    expect reply.contains("None of those hours is still to come on Monday, March 1.")
+    expect post_hours(hana, 1, [9, 10, 21]).status() == 200
   })
 }
 
