@@ -49,6 +49,16 @@ pub State is saved_state.Stored {
     past_is_fixed = days.all_changes(before.days, (date, _, _) => date >= today)
     tx.guard_rule("a day that's over can't be changed", past_is_fixed)
 
+    not_in_hindsight = days.all_changes(before.days, (date, _, _) => {
+      was = before.day(date)
+      after.day(date).shifts.all((id, shift) => {
+        old_hours = was.hours_of(id)
+        shift.hours.any(hour => old_hours.has(hour) or clock.is_to_come(Slot { date, hour }))
+      })
+    })
+
+    tx.guard_rule("a shift keeps one of its hours, or has one to come", not_in_hindsight)
+
     in_own_name = calls.all_new_values(before.calls, call => call.owner, id => id == tx.user_id)
     tx.guard_rule("nobody books in someone else's name", in_own_name)
 

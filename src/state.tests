@@ -69,6 +69,13 @@ test "a day that's over can't be changed" {
   expect not is_allowed("ivo", :host, db => db.put_shift(march(1), "ivo", office_shift()))
 }
 
+test "a shift keeps one of its hours, or has one to come" {
+  for (now, is_in_time) in [(march_at(2, 16) - 1ms, true), (march_at(2, 16), false)] {
+    expect is_in_time
+      == is_allowed("ivo", :host, now: now, db => db.put_shift(march(2), "ivo", office_shift()))
+  }
+}
+
 // Saves a call with Hana tomorrow, without any of a mutation's checks.
 fn add_call(edit db: State, id: Str, customer_id: Str, hour: rota.Hour) {
   slot = Slot { date: march(3), hour }

@@ -22,6 +22,10 @@ pub fn TeamClock.start_of(self, slot: Slot) -> Moment? {
   }
 }
 
+pub fn TeamClock.is_to_come(self, slot: Slot) -> Bool {
+  @start_of(slot) is some(start) and start > @now
+}
+
 // Returns the slot that starts at exactly this instant, if there is one.
 pub fn TeamClock.slot_at(self, start: Moment) -> Slot? {
   local = @zone.to_local(start)
