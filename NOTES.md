@@ -5,8 +5,8 @@
   upcoming. A host whose daily limit keeps them under their share therefore stays first in line.
 - **Is a short day a whole day?** The brief counts days, so one hour makes a day worked, with a
   full share of that day's calls. The manager can give a part-timer a lower weight.
-- **Does a day count if its hours were entered late?** It does. The host works that day, so their
-  target includes their part of the calls that were already booked on it.
+- **Does a day count if its hours were entered late?** It does, if one of them is still to come.
+  The host's target then includes their part of the calls that were already booked on that day.
 - **May a customer hold any number of calls?** The brief sets no limit, so there's none. The
   manager can disable someone who hoards them.
 - **May a host lower their limit below the calls that they have today?** They may, since those may
@@ -48,6 +48,7 @@ Calls:
   it change to one that's still on a day that's over for the team, if anyone had hours on that day.
 - Hours can be entered up to a year ahead. An hour that has a call can't be taken away until the
   call is handed over or canceled.
+- Hours for today are refused if they have all begun and the host had none of them already.
 - The manager may ask for some hours' notice of a booking. There's none at first.
 - A call that's moved or handed over gets its host by the same rule as a new one. If nobody is free,
   it stays as it was.

@@ -5,7 +5,7 @@ import server/backend { Now, User }
 import ./access
 import ./rota { Hour, Shift }
 import ./state { State }
-import ./team_clock { date_in_words }
+import ./team_clock { date_in_words, Slot, TeamClock }
 
 // A day that the host works. `booked` is the hours that have calls.
 pub data Workday { key date: Date, hours: List<Hour>, booked: List<Hour>, limit: Int }
@@ -39,7 +39,8 @@ export mutation set(
   dates = seen.value.map(day => day.date)
   seen.check_unchanged(dates.map(date => DayHours { date, hours: db.day(date).hours_of(user.id) }))
 
-  today = db.clock(now).today
+  clock = db.clock(now)
+  today = clock.today
   in_order = rota.every_hour().filter(hour => hours.has(hour))
   for date in dates {
     invariant db.edits_follow_hosts(old db)
@@ -50,7 +51,17 @@ export mutation set(
       fail calls.invalid("You can enter hours up to a year ahead.")
     }
 
+    check_not_too_late(clock, date, db.day(date).hours_of(user.id), in_order)
     set_day(edit db, user.id, date, in_order)
+  }
+}
+
+// Hours that nobody could ever book would give a host their share of a day that they were away.
+fn check_not_too_late(clock: TeamClock, date: Date, old_hours: [Hour], hours: [Hour]) {
+  is_in_time = hours.any(hour => old_hours.has(hour) or clock.is_to_come(Slot { date, hour }))
+  if not is_in_time and not hours.is_empty() {
+    day = date_in_words(date)
+    fail calls.invalid("None of those hours is still to come on {day}. Leave that day out.")
   }
 }
 
