@@ -1,4 +1,4 @@
-import server/scenarios { checkpoint, last_as_reply, wait }
+import server/scenarios { checkpoint, last_as_reply, set_peer, wait }
 import ./account { joined }
 import ./appointments { cancel_as }
 import ./booking { book }
@@ -40,6 +40,20 @@ test "the customer and the hosts are mailed about each change to a call" with sc
       "Your call is canceled: Tuesday, March 2 at 10:00 (UTC time), with ivo.",
       "",
       "Your call is canceled: Tuesday, March 2 at 10:00 (UTC time), with ann.",
+    ]
+  })
+}
+
+test "mail that was held up doesn't come after the news that the call is canceled" with scenarios {
+  play(() => {
+    (hana, ann) = (host_on("hana", [2]), joined("ann"))
+    set_peer("smtp", :down)
+    id = book(ann, 2, 9)
+    wait(10s)
+    set_peer("smtp", :ok)
+    expect mail_after(() => cancel_as(hana, id))[..2] == [
+      "Your call is canceled: Tuesday, March 2 at 9:00 (UTC time), with hana.",
+      "Your call is canceled: Tuesday, March 2 at 9:00 (UTC time), with ann.",
     ]
   })
 }
