@@ -1,10 +1,11 @@
-import server/scenarios { checkpoint, last_as_reply, set_peer, wait }
-import ./account { joined }
-import ./appointments { cancel_as }
+import server/scenarios { PeerResponse, checkpoint, last_as_reply, set_peer, wait }
+import ./account { joined, signed_in }
+import ./appointments { appointment, cancel_as }
 import ./booking { book }
 import ./diary { hand_over_as, move_as }
 import ./hours { host_on }
 import ./main { play }
+import ./team_clock { march_at }
 
 // The first line of the mail that `change` sends to each of Ann, Hana and Ivo.
 fn mail_after(change: fn()) -> List<Text> {
@@ -55,5 +56,56 @@ test "mail that was held up doesn't come after the news that the call is cancele
       "Your call is canceled: Tuesday, March 2 at 9:00 (UTC time), with hana.",
       "Your call is canceled: Tuesday, March 2 at 9:00 (UTC time), with ann.",
     ]
+  })
+}
+
+type Change = move | hand_over | cancel
+
+table Relay | response: PeerResponse {
+  up        | :ok
+  down      | :down
+  slow      | :slow(3s)
+  flaky     | :flaky(50)
+}
+
+data Step { relay: Relay, is_first_call: Bool, change: Change, seconds_after: u8 }
+
+test "each person's last mail about a call is true, whatever the relay does" (steps: [Step; 5])
+    with scenarios {
+  set_time_limit(5m)
+  play(() => {
+    _ = (host_on("hana", [2, 3]), host_on("ivo", [2, 3]))
+    (ann, manager, since) = (joined("ann"), signed_in("manager"), checkpoint())
+    ids = [book(ann, 2, 9), book(ann, 3, 9)]
+    for turn, step in steps {
+      which = if step.is_first_call { 0 } else { 1 }
+      if appointment(ann, ids[which]).is_canceled { continue }
+      set_peer("smtp", step.relay.response, optional: true)
+      match step.change {
+        :move => move_as(ann, ids[which], 2 + which, 10 + turn)
+        :hand_over => _ = hand_over_as(manager, ids[which])
+        :cancel => cancel_as(manager, ids[which])
+      }
+
+      wait(1s * (step.seconds_after % 16))
+    }
+
+    set_peer("smtp", :ok)
+    wait(5m)
+    for which, id in ids {
+      call = appointment(ann, id)
+      hour = (call.start - march_at(2 + which, 0)).ms() / 1h.ms()
+      for name in ["ann", "hana", "ivo"] {
+        sent = since.outgoing_calls("MAIL {name}@example.com")
+        last = sent.last_where(it => it.body.contains("March {2 + which} at"))?.body else ""
+        if name == "ann" or name == call.host {
+          other = if name == "ann" { call.host } else { "ann" }
+          expect last.contains("at {hour}:00 (UTC time), with {other}.")
+          expect last.starts_with("Your call") and last.contains("canceled") == call.is_canceled
+        } else {
+          expect last.is_empty() or last.starts_with("A colleague has taken your call")
+        }
+      }
+    }
   })
 }
