@@ -61,4 +61,4 @@ Calls:
 - A call's host and the managers see its customer's name, email address and topic.
 - My calls shows all that are upcoming, and the latest 50 before those.
 - The customer and the host get an email when a call is booked, moved, handed over or canceled,
-  unless their account is disabled.
+  unless their account is disabled. If mail is held up, they get only the latest about each call.

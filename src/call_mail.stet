@@ -36,23 +36,36 @@ Letters is jobs.Queue {
 // Queues the mail about a change, given the call as it was and as it now is.
 pub fn announce(db: State, edit tx: Tx, news: News, was: Opened, current: state.Call) {
   (id, customer_id) = (was.id, was.customer_id)
-  queue(edit tx, customer_id, news.subject(), describe(db, current, current.host_id), id)
-  if current.host_id == was.call.host_id {
-    queue(edit tx, current.host_id, news.subject(), describe(db, current, customer_id), id)
-  } else {
-    queue(edit tx, current.host_id, News.booked.subject(), describe(db, current, customer_id), id)
-    queue(
-      edit tx,
-      was.call.host_id,
-      "A colleague has taken your call",
-      describe(db, was.call, customer_id),
-      none,
-    )
+  queue(edit tx, id, Letter {
+    reader_id: customer_id,
+    subject: news.subject(),
+    text: describe(db, current, current.host_id),
+    call_id: id,
+  })
+
+  has_new_host = current.host_id != was.call.host_id
+  queue(edit tx, id, Letter {
+    reader_id: current.host_id,
+    subject: if has_new_host { News.booked.subject() } else { news.subject() },
+    text: describe(db, current, customer_id),
+    call_id: id,
+  })
+
+  if has_new_host {
+    queue(edit tx, id, Letter {
+      reader_id: was.call.host_id,
+      subject: "A colleague has taken your call",
+      text: describe(db, was.call, customer_id),
+      call_id: none,
+    })
   }
 }
 
-fn queue(edit tx: Tx, reader_id: Str, subject: Str, text: Str, call_id: Text?) {
-  Letters {}.add(edit tx, reader_id, Letter { reader_id, subject, text, call_id })
+// Jobs are tried again in any order, so a letter replaces one about the same call that's waiting.
+fn queue(edit tx: Tx, call_id: Str, letter: Letter) {
+  owner: Text = "{letter.reader_id} {call_id}"
+  Letters {}.remove_for(edit tx, owner)
+  Letters {}.add(edit tx, owner, letter)
 }
 
 // This leaves out the topic, which may be private.
@@ -61,8 +74,12 @@ fn describe(db: State, call: state.Call, other_id: Str) -> Text {
   "{when} ({db.settings.time_zone} time), with {name_of(db, other_id)}."
 }
 
-// Sends the queued mail until the server stops.
-pub fn send_queued() { Letters {}.run_calls(database, :one_peer, job => send(job)) }
+// Sends the queued mail until the server stops. A letter waits if the one that it replaced is
+// already on its way.
+pub fn send_queued() {
+  one_at_a_time = jobs.Options { max_concurrent_per_owner: 1 }
+  Letters {}.run_calls(database, :one_peer, job => send(job), options: one_at_a_time)
+}
 
 fn send(job: jobs.Job<Letter>) {
   letter = job.value

@@ -59,13 +59,30 @@ test "mail that was held up doesn't come after the news that the call is cancele
   })
 }
 
+test "a mail waits for the one before it, which the relay is slow to take" with scenarios {
+  play(() => {
+    (hana, ann, since) = (host_on("hana", [2]), joined("ann"), checkpoint())
+    set_peer("smtp", :slow(5s))
+    id = book(ann, 2, 9)
+    scenarios.wait_for(1m, () => not since.outgoing_calls("MAIL ann@").is_empty())
+    set_peer("smtp", :ok)
+    cancel_as(hana, id)
+    wait(2s)
+    expect since.outgoing_calls("MAIL ann@").size == 1
+    wait(20s)
+    expect since.outgoing_calls("MAIL ann@").map(it => it.body.contains("canceled"))
+      == [false, true]
+  })
+}
+
 type Change = move | hand_over | cancel
 
 table Relay | response: PeerResponse {
   up        | :ok
   down      | :down
   slow      | :slow(3s)
-  flaky     | :flaky(50)
+  busy      | :status(451)
+  drops     | :drop
 }
 
 data Step { relay: Relay, is_first_call: Bool, change: Change, seconds_after: u8 }
