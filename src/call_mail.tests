@@ -3,8 +3,9 @@ import ./account { joined, signed_in }
 import ./appointments { appointment, cancel_as }
 import ./booking { book }
 import ./diary { hand_over_as, move_as }
-import ./hours { host_on }
+import ./hours { host_on, work }
 import ./main { play }
+import ./people { invited }
 import ./team_clock { march_at }
 
 // The first line of the mail that `change` sends to each of Ann, Hana and Ivo.
@@ -41,6 +42,22 @@ test "the customer and the hosts are mailed about each change to a call" with sc
       "Your call is canceled: Tuesday, March 2 at 10:00 (UTC time), with ivo.",
       "",
       "Your call is canceled: Tuesday, March 2 at 10:00 (UTC time), with ann.",
+    ]
+  })
+}
+
+test "a host who is made a customer isn't sent to a call that they can't open" with scenarios {
+  play(() => {
+    (hana, hana_id) = invited("hana", :host)
+    work(hana, [2])
+    _ = book(joined("ann"), 2, 9)
+    since = checkpoint()
+    signed_in("manager").send(Server.people.set_role(hana_id, :customer))
+    wait(20s)
+    expect last_as_reply(since.outgoing_calls("MAIL hana@")).body.lines() == [
+      "Your call is canceled: Tuesday, March 2 at 9:00 (UTC time), with ann.",
+      "",
+      "https://app.example/calls",
     ]
   })
 }
