@@ -1,12 +1,11 @@
 import server/scenarios { PeerResponse, checkpoint, last_as_reply, set_peer, wait }
 import ./account { joined, signed_in }
-import ./appointments { appointment, cancel_as }
+import ./appointments { Appointment, appointment, cancel_as }
 import ./booking { book }
 import ./diary { hand_over_as, move_as }
 import ./hours { host_on, work }
 import ./main { play }
 import ./people { invited }
-import ./team_clock { march_at }
 
 // The first line of the mail that `change` sends to each of Ann, Hana and Ivo.
 fn mail_after(change: fn()) -> List<Text> {
@@ -92,7 +91,7 @@ test "a mail waits for the one before it, which the relay is slow to take" with 
   })
 }
 
-type Change = move | hand_over | cancel
+type Change = move | hand_over | cancel | remove_host
 
 table Relay | response: PeerResponse {
   up        | :ok
@@ -108,17 +107,30 @@ test "each person's last mail about a call is true, whatever the relay does" (st
     with scenarios {
   set_time_limit(5m)
   play(() => {
-    _ = (host_on("hana", [2, 3]), host_on("ivo", [2, 3]))
-    (ann, manager, since) = (joined("ann"), signed_in("manager"), checkpoint())
+    people = Map.of(
+      ["ann", "hana", "ivo"],
+      name => (Text(name), invited(name, if name == "ann" { :customer } else { :host })),
+    )
+    for name in ["hana", "ivo"] { work((people.get(name) else never).0, [2, 3]) }
+    ((ann, _), manager, since) = (people.get("ann") else never, signed_in("manager"), checkpoint())
     ids = [book(ann, 2, 9), book(ann, 3, 9)]
     for turn, step in steps {
       which = if step.is_first_call { 0 } else { 1 }
-      if appointment(ann, ids[which]).is_canceled { continue }
+      call = appointment(ann, ids[which])
+
+      // A host who left after a call was canceled would rightly lose its link.
+      if call.is_canceled
+          or (step.change is :remove_host and appointment(ann, ids[1 - which]).is_canceled) {
+        continue
+      }
+
       set_peer("smtp", step.relay.response, optional: true)
       match step.change {
-        :move => move_as(ann, ids[which], 2 + which, 10 + turn)
-        :hand_over => _ = hand_over_as(manager, ids[which])
-        :cancel => cancel_as(manager, ids[which])
+        :move => move_as(ann, call.id, 2 + which, 10 + turn)
+        :hand_over => _ = hand_over_as(manager, call.id)
+        :cancel => cancel_as(manager, call.id)
+        :remove_host =>
+          manager.send(Server.people.set_role((people.get(call.host) else never).1, :customer))
       }
 
       wait(1s * (step.seconds_after % 16))
@@ -127,19 +139,23 @@ test "each person's last mail about a call is true, whatever the relay does" (st
     set_peer("smtp", :ok)
     wait(5m)
     for which, id in ids {
-      call = appointment(ann, id)
-      hour = (call.start - march_at(2 + which, 0)).ms() / 1h.ms()
-      for name in ["ann", "hana", "ivo"] {
+      for name, (reader, _) in people {
         sent = since.outgoing_calls("MAIL {name}@example.com")
         last = sent.last_where(it => it.body.contains("March {2 + which} at"))?.body else ""
-        if name == "ann" or name == call.host {
-          other = if name == "ann" { call.host } else { "ann" }
-          expect last.contains("at {hour}:00 (UTC time), with {other}.")
-          expect last.starts_with("Your call") and last.contains("canceled") == call.is_canceled
-        } else {
-          expect last.is_empty() or last.starts_with("A colleague has taken your call")
-        }
+        expect_true_of(appointment(ann, id), name, last)
+        expect last.contains(id) == (reader.post_call(Server.appointments.one(id)).status() == 200)
       }
     }
   })
+}
+
+fn expect_true_of(call: Appointment, reader: Str, body: Str) {
+  if reader == "ann" or reader == call.host {
+    hour = call.start.ms() / 1h.ms() % 24
+    other = if reader == "ann" { call.host } else { "ann" }
+    expect body.contains("at {hour}:00 (UTC time), with {other}.")
+    expect body.starts_with("Your call") and body.contains("canceled") == call.is_canceled
+  } else {
+    expect body.is_empty() or body.starts_with("A colleague has taken your call")
+  }
 }
