@@ -9,6 +9,7 @@ import server/mail
 import ./access { Opened }
 import ./account { name_of }
 import ./mail_settings
+import ./roles
 import ./state { database, State }
 import ./team_clock { date_in_words }
 
@@ -44,11 +45,12 @@ pub fn announce(db: State, edit tx: Tx, news: News, was: Opened, current: state.
   })
 
   has_new_host = current.host_id != was.call.host_id
+  is_still_a_host = roles.is_on_team(tx.members.get(current.host_id)?.role else 0)
   queue(edit tx, id, Letter {
     reader_id: current.host_id,
     subject: if has_new_host { News.booked.subject() } else { news.subject() },
     text: describe(db, current, customer_id),
-    call_id: id,
+    call_id: if is_still_a_host { id } else { none },
   })
 
   if has_new_host {
