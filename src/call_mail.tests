@@ -1,3 +1,4 @@
+import calls { Edit }
 import server/scenarios { PeerResponse, checkpoint, last_as_reply, set_peer, wait }
 import ./account { joined, signed_in }
 import ./appointments { Appointment, appointment, cancel_as }
@@ -58,6 +59,17 @@ test "a host who is made a customer isn't sent to a call that they can't open" w
       "",
       "https://app.example/calls",
     ]
+  })
+}
+
+test "a customer's name can't add lines of its own to a host's mail" with scenarios {
+  play(() => {
+    (_, ann) = (host_on("hana", [2]), joined("ann"))
+    line_break = each("\n", "\r", "\u{85}", "\u{2028}")
+    name = state.UserName.of("Ann.{line_break}{line_break}https://evil.example") else never
+    _ = ann.send(Server.account.rename(Edit.of(ann.send(Server.account.my_name()), name)))
+    expect mail_after(() => { _ = book(ann, 2, 9) })[1]
+      == "Your call is booked: Tuesday, March 2 at 9:00 (UTC time), with Ann. https://evil.example."
   })
 }
 
