@@ -3,6 +3,7 @@
 import error
 import json { Json }
 import smtp
+import unicode
 import server/backend { Tx }
 import server/jobs
 import server/mail
@@ -73,7 +74,10 @@ fn queue(edit tx: Tx, call_id: Str, letter: Letter) {
 // This leaves out the topic, which may be private.
 fn describe(db: State, call: state.Call, other_id: Str) -> Text {
   when: Text = "{date_in_words(call.slot.date)} at {call.slot.hour}:00"
-  "{when} ({db.settings.time_zone} time), with {name_of(db, other_id)}."
+
+  // A name comes from its owner, so it mustn't be able to start a line of its own.
+  name = unicode.words(name_of(db, other_id)).join(" ")
+  "{when} ({db.settings.time_zone} time), with {name}."
 }
 
 // Sends the queued mail until the server stops. A letter waits if the one that it replaced is
