@@ -158,6 +158,20 @@ test "a customer who is overtaken for the last free host is told so" with scenar
   })
 }
 
+test "a customer who has to pick another hour keeps what they wrote" with scenarios, test_tabs {
+  play(() => {
+    (_, bo, tab) = (host_on("hana", [2]), joined("bo"), joined("ann").open_tab("/"))
+    tab.click("10:00 AM")
+    tab.type(css("textarea"), "A long story")
+    _ = book(bo, 2, 10)
+    wait(10s)
+    for label in ["Confirm call", "Close", "11:00 AM"] { tab.click(label) }
+    expect tab.value(css("textarea")) == "A long story"
+    tab.click("Confirm call")
+    expect tab.is_visible("Your call with hana") and tab.is_visible("A long story")
+  })
+}
+
 test "a call is booked once, whatever the network does" with scenarios, test_tabs {
   play(() => {
     (hana, ivo, tab) = (host_on("hana", [2]), host_on("ivo", [2]), joined("ann").open_tab("/"))
