@@ -172,6 +172,36 @@ test "a customer who has to pick another hour keeps what they wrote" with scenar
   })
 }
 
+type Detour = close | escape | other_day | reload
+
+test "a topic lasts until its call is booked, and no longer" with scenarios, test_tabs {
+  set_time_limit(5m)
+  play(() => {
+    (_, tab) = (host_on("hana", [2, 3]), joined("ann").open_tab("/"))
+    tab.click("10:00 AM")
+    tab.type(css("textarea"), "Taxes")
+    for _ in 0..2 {
+      match Detour.all[each(0..4)] {
+        :close => for label in ["Close", "11:00 AM"] { tab.click(label) }
+        :escape => {
+          tab.press("escape")
+          tab.click("9:00 AM")
+        }
+        :other_day => for label in ["Close", "Wednesday, March 3, 2027", "10:00 AM"] {
+          tab.click(label)
+        }
+        :reload => tab.reload()
+      }
+    }
+
+    tab.click("Confirm call")
+    expect tab.texts(css("dd")).last() == "Taxes"
+    expect not tab.has_text(css("body"), "may not have been saved")
+    for label in ["Book", "2:00 PM"] { tab.click(label) }
+    expect tab.value(css("textarea")) == ""
+  })
+}
+
 test "a call is booked once, whatever the network does" with scenarios, test_tabs {
   play(() => {
     (hana, ivo, tab) = (host_on("hana", [2]), host_on("ivo", [2]), joined("ann").open_tab("/"))
