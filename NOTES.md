@@ -50,6 +50,7 @@ Calls:
   call is handed over or canceled.
 - Hours for today are refused if they have all begun and the host had none of them already.
 - The manager may ask for some hours' notice of a booking. There's none at first.
+- A topic that a customer has typed stays if they pick another time, until they leave or reload.
 - A call that's moved or handed over gets its host by the same rule as a new one. If nobody is free,
   it stays as it was.
 - A manager may take calls too, by entering hours. Only customers book, and a customer can't join

@@ -172,7 +172,7 @@ test "a customer who has to pick another hour keeps what they wrote" with scenar
   })
 }
 
-type Detour = close | escape | other_day | reload
+type Detour = close | escape | other_day
 
 test "a topic lasts until its call is booked, and no longer" with scenarios, test_tabs {
   set_time_limit(5m)
@@ -180,8 +180,9 @@ test "a topic lasts until its call is booked, and no longer" with scenarios, tes
     (_, tab) = (host_on("hana", [2, 3]), joined("ann").open_tab("/"))
     tab.click("10:00 AM")
     tab.type(css("textarea"), "Taxes")
+    if each(false, true) { tab.reload() }
     for _ in 0..2 {
-      match Detour.all[each(0..4)] {
+      match Detour.all[each(0..3)] {
         :close => for label in ["Close", "11:00 AM"] { tab.click(label) }
         :escape => {
           tab.press("escape")
@@ -190,7 +191,6 @@ test "a topic lasts until its call is booked, and no longer" with scenarios, tes
         :other_day => for label in ["Close", "Wednesday, March 3, 2027", "10:00 AM"] {
           tab.click(label)
         }
-        :reload => tab.reload()
       }
     }
 

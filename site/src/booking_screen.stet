@@ -18,6 +18,9 @@ view BookingScreen(edit picked: Int? = none) at "/" in Shell {
   live team_name = await Server.team.name()
   live openings = await Server.booking.openings()
 
+  // This outlasts the dialog, since they may have to pick another time.
+  var topic = ""
+
   <title>"Book a call · {@team_name}"</title>
   <main class="flow">
     if @openings.is_empty() { <FirstSteps role={@me?.role else :customer}/> }
@@ -41,6 +44,7 @@ view BookingScreen(edit picked: Int? = none) at "/" in Shell {
         start={start}
         role={@me?.role}
         is_free={@openings.has(start)}
+        topic={edit @topic}
         on.close={@picked = none}
       />
     }
@@ -61,7 +65,7 @@ view FirstSteps(role: Role) {
   }
 }
 
-view Confirmation(start: Moment, role: Role?, is_free: Bool, on.close) {
+view Confirmation(start: Moment, role: Role?, is_free: Bool, edit topic: Text, on.close) {
   // Once they've confirmed, it may be their own call that took the hour. The server then answers.
   var has_confirmed = false
 
@@ -83,15 +87,20 @@ view Confirmation(start: Moment, role: Role?, is_free: Bool, on.close) {
       }
       match role {
         none => <SignInForm purpose="Sign in or create an account to confirm this time."/>
-        some(:customer) => <ConfirmForm start={start} on.send={@has_confirmed = true}/>
+        some(:customer) => <ConfirmForm
+          start={start}
+          topic={edit @topic}
+          on.send={@has_confirmed = true}
+        />
         else => <p>"A customer would confirm here. You're on the team, so you can only look."</p>
       }
     </div>
   </dialog.Dialog>
 }
 
-view ConfirmForm(start: Moment, on.send) {
+view ConfirmForm(start: Moment, edit topic: Text, on.send) {
   <form
+    key={1}
     on.submit={
       on.send()
       id = await Server.booking.confirm(start, form)
@@ -101,7 +110,7 @@ view ConfirmForm(start: Moment, on.send) {
     <div>
       <label>
         "What would you like to talk about? (optional)"
-        <textarea name="topic" rows="3" autofocus></textarea>
+        <textarea name="topic" value={edit @topic} rows="3" autofocus></textarea>
       </label>
       <small class="hint">
         "Your host and their manager will see this, with your name and email."
