@@ -5,7 +5,9 @@ import ./booking { book, booked_hours, free_times }
 import ./hours { host_on, work }
 import ./main { play }
 import ./people { invited }
+import ./preferences { set_limit }
 import ./report
+import ./rota
 import ./team_clock { march_at }
 
 test "a host who leaves has their calls handed over or canceled, and gets no more" with scenarios {
@@ -64,5 +66,20 @@ test "a customer can't join the team while they have a call to come" with scenar
     expect manager.send(promoting) fails e and e.message.contains("Cancel that first")
     cancel_as(manager, id)
     manager.send(promoting)
+  })
+}
+
+test "the calls that a former host took don't hide those that they booked" with scenarios {
+  play(() => {
+    (_, (hana, hana_id), ann) = (host_on("ivo", [1]), invited("hana"), joined("ann"))
+    own_call = book(hana, 1, 10)
+    wait(2h)
+    signed_in("manager").send(Server.people.set_role(hana_id, :host))
+    set_limit(hana, 24)
+    work(hana, [2, 3, 4], rota.every_hour())
+    for hour in 0..50 { _ = book(ann, 2, hour) }
+    scenarios.move_clock(96h)
+    signed_in("manager").send(Server.people.set_role(hana_id, :customer))
+    expect hana.send(Server.appointments.mine()).earlier.map(it => it.appointment.id) == [own_call]
   })
 }
