@@ -1,11 +1,15 @@
 import test_tabs { BrowserTab, css, open_blank_tab }
+import server/private_rows { Private }
+import server/saved_state
 import server/scenarios { TestClient, wait }
 import ./account { joined, signed_in }
 import ./booking { book, booked_hours, free_times }
 import ./hours { host_on }
 import ./main { play }
 import ./preferences { Preferences }
-import ./team_clock { march_at }
+import ./rota { Hour }
+import ./state { Call }
+import ./team_clock { Slot, march, march_at }
 
 pub fn appointment(viewer: TestClient, id: Str) -> Appointment {
   viewer.send(Server.appointments.one(id)).appointment
@@ -77,6 +81,41 @@ test "a call that has begun can't be canceled, and is upcoming until it ends" wi
     agenda = ann.send(Server.appointments.mine())
     expect agenda.upcoming.is_empty() and agenda.earlier.size == 1
   })
+}
+
+// Some calls in one hour, which Hana booked or else hosted.
+data Batch { is_booked_by_her: Bool, is_canceled: Bool, hour: Hour, size: BatchSize }
+type BatchSize = Int where 1 <= it <= 60
+
+test "My calls has a customer's upcoming calls and their latest 50, whatever they once hosted" (
+  batches: List<Batch>,
+) {
+  var db = State {}, hers = List<Appointment>()
+  for batch in batches {
+    (slot, start) = (Slot { date: march(2), hour: batch.hour }, march_at(2, batch.hour))
+    (customer_id, host_id) = if batch.is_booked_by_her { ("hana", "ivo") } else { ("ann", "hana") }
+    is_canceled = batch.is_canceled
+    for _ in 0..batch.size {
+      id = Int(db.calls.size()).zero_pad(6)
+      db.calls.put(id, Private(customer_id, Call {
+        host_id,
+        slot,
+        start,
+        topic: "",
+        customer_email: "",
+        is_canceled,
+      }))
+
+      if batch.is_booked_by_her { hers.push(Appointment { id, start, host: "", is_canceled }) }
+    }
+  }
+
+  hers.sort_by(it => it.start)
+  noon = march_at(2, 12)
+  agenda = mine(backend.fake_user("hana"), db, saved_state.fake_tx("hana", noon, 0).now)
+  earlier = hers.filter(it => it.start < noon).reversed()
+  expect agenda.earlier.map(it => it.appointment) == earlier[..min(earlier.size, 50)]
+  expect agenda.upcoming.map(it => it.appointment) == hers.filter(it => it.start >= noon)
 }
 
 test "the list and the call's page show the reader's own time" with scenarios, test_tabs {
