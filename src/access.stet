@@ -66,7 +66,8 @@ pub fn open_all(db: State, user: User, ids: [Text]) -> List<Opened> {
   ids.filter_map(id => open(db, user, id))
 }
 
-// The calls that the user has booked or hosts, by their start.
+// The calls that the user has booked or hosts, by their start. Someone who has left the team no
+// longer has those that they hosted.
 pub fn calls_of(
   db: State,
   user: User,
@@ -74,7 +75,11 @@ pub fn calls_of(
   from db
   claim not result.has_started
 
-  db.calls.all_by(it => it.person).under(user.id)
+  if roles.is_on_team(user.role) {
+    db.calls.all_by(it => it.person).under(user.id)
+  } else {
+    db.calls.all_by(it => it.customer).under(user.id)
+  }
 }
 
 // ## Changing calls

@@ -49,7 +49,8 @@ pub data Call {
 }
 
 pub data CallIndexes {
-  person: store.Index<(Text, Moment)>,  // by customer and start, and by host and start
+  person: store.Index<(Text, Moment)>,    // by customer and start, and by host and start
+  customer: store.Index<(Text, Moment)>,  // by customer and start
   start: store.Index<Moment>,
   booked: store.Index<(Moment, Text)>,  // by start and customer, unless it's canceled
 }
@@ -58,6 +59,7 @@ pub CallIndexes is store.Indexes<Text, Private<Call>> {
   fn add_keys(edit self, _id: Text, stored: Private<Call>) {
     call = stored.read_for_index(@person)
     @start.add(call.start)
+    @customer.add((stored.owner, call.start))
     @person.add((stored.owner, call.start))
     @person.add((call.host_id, call.start))
 
