@@ -83,6 +83,15 @@ test "a call that has begun can't be canceled, and is upcoming until it ends" wi
   })
 }
 
+test "a customer who keeps canceling doesn't swamp their host's list" with scenarios {
+  play(() => {
+    (hana, ann) = (host_on("hana", [2]), joined("ann"))
+    for _ in 0..55 { cancel_as(ann, book(ann, 2, 9)) }
+    _ = book(joined("bo"), 2, 10, "Taxes")
+    expect upcoming_topics(hana) == List.filled(50, Text("")) + ["Taxes"]
+  })
+}
+
 // Some calls in one hour, which Hana booked or else hosted.
 data Batch { is_booked_by_her: Bool, is_canceled: Bool, hour: Hour, size: BatchSize }
 type BatchSize = Int where 1 <= it <= 60
