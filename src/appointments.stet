@@ -1,6 +1,7 @@
 // The calls that have been booked, as their customers and hosts see them.
 import calls { Seen }
 import server/backend { Now, Staff, Tx, User }
+import ../share/listing { canceled_calls_in_agenda, canceled_calls_in_team_list }
 import ./access { CallAction, Opened }
 import ./account { name_of }
 import ./diary
@@ -79,6 +80,9 @@ spec fn Listed.is_for(self, user: User, db: State) -> Bool {
 export query mine(user: User, db: State, now: Now) -> Agenda {
   claim succeeds and every listed in result.upcoming { listed.is_for(user, db) }
   claim succeeds and every listed in result.earlier { listed.is_for(user, db) }
+  claim succeeds
+    and result.upcoming.count(it => it.appointment.is_canceled) <= canceled_calls_in_agenda
+  claim succeeds and result.earlier.size <= earlier_calls_shown
 
   upcoming = access.calls_of(db, user).after((user.id, now - 1h)).keys()
   earlier = access.calls_of(db, user)
@@ -101,6 +105,8 @@ export query between(
   first: Moment,
   end: Moment,
 ) -> List<Listed> {
+  claim succeeds and result.count(it => it.appointment.is_canceled) <= canceled_calls_in_team_list
+
   user = User.of_staff(staff)
   ids = db.calls.all_by(it => it.start).from(first).before(end).keys()
   access.open_all(db, user, ids).map(opened => Listed(db, user, now, opened))
