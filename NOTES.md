@@ -60,6 +60,7 @@ Calls:
 - A leaver's calls are handed over soonest first.
 - The chart counts upcoming calls and planned days too, and its week begins on Monday.
 - A call's host and the managers see its customer's name, email address and topic.
-- My calls shows all that are upcoming, and the latest 50 before those.
+- My calls shows all the upcoming calls that are booked, the soonest 50 that are canceled, and the
+  latest 50 before those. Team calls shows a month's booked calls, and its first 1,000 canceled ones.
 - The customer and the host get an email when a call is booked, moved, handed over or canceled,
   unless their account is disabled. If mail is held up, they get only the latest about each call.

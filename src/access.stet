@@ -61,9 +61,39 @@ pub fn call(db: State, user: User, id: Str) -> Opened {
   open(db, user, id) else fail calls.not_found("We can't find that call.")
 }
 
-// Leaves out any that the user may not see.
-pub fn open_all(db: State, user: User, ids: [Text]) -> List<Opened> {
-  ids.filter_map(id => open(db, user, id))
+// Leaves out any that the user may not see, and the canceled ones after the first `max_canceled`.
+pub fn open_all(db: State, user: User, ids: [Text], max_canceled: Size) -> List<Opened> {
+  claim every opened in result { identical(open(db, user, opened.id), some(opened)) }
+  claim result.size <= ids.size and result.count(it => it.call.is_canceled) <= max_canceled
+
+  // Canceled calls never push out one that's booked.
+  claim every id in ids {
+    if open(db, user, id) is some(opened) and not opened.call.is_canceled {
+      any listed in result { listed.id == id }
+    }
+  }
+
+  var found = List<Opened>(), canceled = 0
+  for done, id in ids {
+    invariant every opened in found { identical(open(db, user, opened.id), some(opened)) }
+    invariant found.size <= done
+    invariant canceled == found.count(it => it.call.is_canceled) and canceled <= max_canceled
+    invariant every at in 0..done {
+      if open(db, user, ids[at]) is some(opened) and not opened.call.is_canceled {
+        any listed in found { listed.id == ids[at] }
+      }
+    }
+
+    opened = open(db, user, id) else continue
+    if opened.call.is_canceled {
+      if canceled == max_canceled { continue }
+      canceled += 1
+    }
+
+    found.push(opened)
+  }
+
+  found
 }
 
 // The calls that the user has booked or hosts, by their start. Someone who has left the team no

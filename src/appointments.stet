@@ -91,8 +91,10 @@ export query mine(user: User, db: State, now: Now) -> Agenda {
     .limit(earlier_calls_shown)
     .keys()
   Agenda {
-    upcoming: access.open_all(db, user, upcoming).map(opened => Listed(db, user, now, opened)),
-    earlier: access.open_all(db, user, earlier).map(opened => Listed(db, user, now, opened)),
+    upcoming: access.open_all(db, user, upcoming, max_canceled: canceled_calls_in_agenda)
+      .map(opened => Listed(db, user, now, opened)),
+    earlier: access.open_all(db, user, earlier, max_canceled: earlier_calls_shown)
+      .map(opened => Listed(db, user, now, opened)),
     may_book: access.may_book(user),
   }
 }
@@ -109,7 +111,8 @@ export query between(
 
   user = User.of_staff(staff)
   ids = db.calls.all_by(it => it.start).from(first).before(end).keys()
-  access.open_all(db, user, ids).map(opened => Listed(db, user, now, opened))
+  access.open_all(db, user, ids, max_canceled: canceled_calls_in_team_list)
+    .map(opened => Listed(db, user, now, opened))
 }
 
 export query one(user: User, db: State, now: Now, id: Text) -> Listed {

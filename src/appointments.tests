@@ -124,7 +124,10 @@ test "My calls has a customer's upcoming calls and their latest 50, whatever the
   agenda = mine(backend.fake_user("hana"), db, saved_state.fake_tx("hana", noon, 0).now)
   earlier = hers.filter(it => it.start < noon).reversed()
   expect agenda.earlier.map(it => it.appointment) == earlier[..min(earlier.size, 50)]
-  expect agenda.upcoming.map(it => it.appointment) == hers.filter(it => it.start >= noon)
+  upcoming = hers.filter(it => it.start >= noon)
+  canceled = upcoming.filter(it => it.is_canceled)
+  left_out = Set.of(canceled[min(canceled.size, 50)..].map(it => it.id))
+  expect agenda.upcoming.map(it => it.appointment) == upcoming.filter(it => not left_out.has(it.id))
 }
 
 test "the list and the call's page show the reader's own time" with scenarios, test_tabs {
@@ -184,6 +187,25 @@ test "only a manager lists everyone's calls, a month at a time" with scenarios, 
     expect cells[5..] == ["Mar 31, 2027, 11:00 PM", "ann", "hana", "Taxes", "Confirmed"]
     tab.click("Next month")
     expect tab.is_visible("There are no calls this month.")
+  })
+}
+
+test "the team's list says when it has no room for more canceled calls" with scenarios, test_tabs {
+  set_time_limit(5m)
+  play(() => {
+    (_, manager) = (host_on("hana", [2]), signed_in("manager"))
+    for customer in 0..11 {
+      client = joined("c{customer}")
+      for _ in 0..91 { cancel_as(client, book(client, 2, 9)) }
+    }
+
+    _ = book(joined("bo"), 2, 10, "Taxes")
+    listed = manager.send(Server.appointments.between(march_at(1, 0), march_at(3, 0)))
+    expect listed.map(it => it.topic) == List.filled(1_000, Text("")) + ["Taxes"]
+    tab = manager.open_tab("/team-calls")
+    expect tab.is_visible("Only this month's first 1,000 canceled calls are shown.")
+    tab.click("Next month")
+    expect tab.count(css(".alert")) == 0
   })
 }
 

@@ -60,5 +60,5 @@ pub fn check_may_join_team(db: State, manager: User, id: Str, now: Moment) {
 
 fn calls_to_come(db: State, manager: User, id: Str, now: Moment) -> List<Opened> {
   ids = db.calls.all_by(it => it.person).under(id).after((id, now)).keys()
-  access.open_all(db, manager, ids).filter(opened => not opened.call.is_canceled)
+  access.open_all(db, manager, ids, max_canceled: 0)
 }

@@ -4,6 +4,7 @@ import icons { Icon }
 import locale
 import time { Date, TimeOfDay }
 import extra/data_table { column, DataTable }
+import ../../share/listing { canceled_calls_in_team_list }
 import ../../src/appointments { Listed }
 import ../../src/team
 import ./layout { Shell }
@@ -69,6 +70,11 @@ view TeamCallsScreen(edit day: Date? = none) at "/team-calls" in Shell {
         </button>
       </div>
     </header>
+    if @rows is some(rows) and rows.count(row => row.is_canceled) == canceled_calls_in_team_list {
+      <p class="alert">
+        "Only this month's first {canceled_calls_in_team_list.with_commas()} canceled calls are shown."
+      </p>
+    }
     <DataTable table={@table} label="Calls" empty="There are no calls this month.">
       view cell(row, field) {
         match field {
