@@ -73,6 +73,21 @@ test "a customer's name can't add lines of its own to a host's mail" with scenar
   })
 }
 
+test "one customer can't have the team send mail without end" with scenarios {
+  set_time_limit(5m)
+  play(() => {
+    (_, ann, since) = (host_on("hana", [2]), joined("ann"), checkpoint())
+    id = book(ann, 2, 9)
+    for turn in 0..130 {
+      wait(1s)
+      move_as(ann, id, 2, 10 + turn % 2) catch e { expect e.kind is :invalid }
+    }
+
+    wait(20s)
+    expect since.outgoing_calls("MAIL hana@").size == 120
+  })
+}
+
 test "mail that was held up doesn't come after the news that the call is canceled" with scenarios {
   play(() => {
     (hana, ann) = (host_on("hana", [2]), joined("ann"))
