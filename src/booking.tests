@@ -2,9 +2,12 @@ import tasks
 import test_tabs { css, open_tab }
 import server/scenarios { TestClient, anonymous, kill, start, wait }
 import ./account { join_by_form, joined }
-import ./appointments { tab_in_tokyo }
+import ./appointments { cancel_as, tab_in_tokyo }
+import ./diary { move_as }
 import ./hours { host_on, work }
 import ./main { play }
+import ./preferences { set_limit }
+import ./rota
 import ./team { configure }
 import ./team_clock { march_at }
 
@@ -104,6 +107,38 @@ test "hours are in the team's zone, which can't change until every call has ende
     expect configure(time_zone: "UTC") fails e and e.message.contains("calls are booked")
     wait(1h)
     configure(time_zone: "UTC")
+  })
+}
+
+type Whim = book | move | cancel
+
+test "a customer books or moves 120 times in a day, in any mix, and no more" (whims: [Whim; 2])
+    with scenarios {
+  set_time_limit(5m)
+  play(() => {
+    (hana, ann) = (host_on("hana", [3, 4, 5, 6, 7, 8], rota.every_hour()), joined("ann"))
+    set_limit(hana, 24)
+    var held = List<Text>()
+    for hour in 0..119 {
+      if whims[hour % 2] is :cancel and held.pop() is some(id) { cancel_as(ann, id) }
+      if whims[hour % 2] is :move and held.last() is some(id) {
+        move_as(ann, id, 3, hour)
+      } else {
+        held.push(book(ann, 3, hour))
+      }
+    }
+
+    // A time that's refused doesn't count, and a restart forgets nothing.
+    expect book(ann, 9, 9) fails e and e.message.contains("no longer free")
+    last = book(ann, 8, 9)
+    kill()
+    start([])
+    expect move_as(ann, last, 8, 10) fails e and e.message.contains("try again tomorrow")
+    cancel_as(ann, last)
+    expect book(ann, 8, 10) fails e and e.message.contains("try again tomorrow")
+    _ = book(joined("bo"), 8, 11)
+    scenarios.move_clock(15h)
+    _ = book(ann, 8, 10)
   })
 }
 
