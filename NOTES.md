@@ -50,6 +50,7 @@ Calls:
   call is handed over or canceled.
 - Hours for today are refused if they have all begun and the host had none of them already.
 - The manager may ask for some hours' notice of a booking. There's none at first.
+- A customer may book or move 120 calls in one of the team's days. They can always cancel.
 - A topic that a customer has typed stays if they pick another time, until they leave or reload.
 - A call that's moved or handed over gets its host by the same rule as a new one. If nobody is free,
   it stays as it was.

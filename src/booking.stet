@@ -4,6 +4,7 @@ import time { Date }
 import server/backend { Now, Tx, User }
 import server/private_rows { Private }
 import ./access { Opened }
+import ./allowance
 import ./appointments { Appointment }
 import ./call_mail
 import ./diary
@@ -100,6 +101,7 @@ export mutation confirm(
   call = Call { host_id, slot, start, topic, customer_email }
   db.calls.insert(id, Private(tx.user_id, call))
   call_mail.announce(db, edit tx, :booked, Opened { id, customer_id: user.id, call }, call)
+  count_booking(edit db, user.id, tx.now)
   proof state.seating_a_call(old db, db, id, call.seat())
   id
 }
@@ -126,6 +128,14 @@ export mutation move(
   diary.release(edit db, opened.call)
   host_id = diary.assign(edit db, opened.id, slot) else fail no_longer_free()
   diary.save(edit db, edit tx, :moved, opened, Call { ..opened.call, host_id, slot, start })
+  count_booking(edit db, user.id, tx.now)
+}
+
+fn count_booking(edit db: State, customer_id: Str, now: Moment) {
+  claim identical(db, State { ..old db, tallies: db.tallies })
+
+  tally = allowance.with_one_more(db.tallies.get(customer_id), db.clock(now).today)
+  db.tallies.put(customer_id, tally)
 }
 
 // Refuses a time that this customer couldn't have, whichever hosts were free.
@@ -142,6 +152,10 @@ fn slot_for(db: State, customer_id: Str, now: Moment, start: Moment) -> Slot {
 
   if db.calls.count_by(it => it.booked, (start, customer_id)) > 0 {
     fail calls.invalid("You already have a call at that time.")
+  }
+
+  if not allowance.has_room(db.tallies.get(customer_id), db.clock(now).today) {
+    fail calls.invalid("You've booked or moved too many calls today. Please try again tomorrow.")
   }
 
   db.clock(now).slot_at(start) else fail calls.invalid("No call begins at that time.")

@@ -10,7 +10,7 @@ pub State is saved_state.Stored {
   // This runs after every change, whichever mutation, job or sign-up made it. If a rule is broken,
   // nothing is saved.
   fn rules(before: State, after: State, edit tx: saved_state.Tx) {
-    State { settings, names, hosts, days, calls } = after
+    State { settings, names, hosts, days, calls, tallies } = after
     is_manager = roles.is_manager(tx.role)
     clock = before.clock(tx.now)
     today = clock.today
@@ -61,6 +61,9 @@ pub State is saved_state.Stored {
 
     in_own_name = calls.all_new_values(before.calls, call => call.owner, id => id == tx.user_id)
     tx.guard_rule("nobody books in someone else's name", in_own_name)
+
+    only_own_tally = tallies.all_changes(before.tallies, (id, _, _) => id == tx.user_id)
+    tx.guard_rule("nobody uses up someone else's allowance", only_own_tally)
 
     only_own_calls = calls.all_old_rows(before.calls, stored => {
       stored.owner == tx.user_id or unsealed(stored).host_id == tx.user_id

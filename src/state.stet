@@ -8,6 +8,7 @@ import server/members
 import server/private_rows { Private }
 import server/saved_state
 import server/store
+import ./allowance { Tally }
 import ./fairness
 import ./roles
 import ./roles { Role }
@@ -76,6 +77,7 @@ pub type State {
   pub hosts: store.Table<Text, Host> = store.Table(),  // by user id
   pub days: store.Table<Date, Day> = store.Table(),
   pub calls: store.Table<Text, Private<Call>, store.InMemory, CallIndexes> = store.Table(),
+  pub tallies: store.Table<Text, Tally> = store.Table(),  // by customer id
 }
 
 // A host has no row until one of the defaults is changed.

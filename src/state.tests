@@ -89,6 +89,12 @@ test "nobody books in someone else's name" {
   expect not is_allowed("bo", :customer, db => add_call(edit db, "new", "ann", 11))
 }
 
+test "nobody uses up someone else's allowance" {
+  tally = Tally { date: march(2), count: 1 }
+  expect is_allowed("ann", :customer, db => db.tallies.put("ann", tally))
+  expect not is_allowed("bo", :customer, db => db.tallies.put("ann", tally))
+}
+
 fn edit_anns_call(edit db: State, change: fn(edit Call)) {
   var call = db.booked_call("anns") else never
   change(edit call)
