@@ -13,6 +13,7 @@ import ./state { State }
 pub fn clear_diary(edit db: State, edit tx: Tx, manager: User, id: Str) {
   claim db.edits_follow_hosts(old db)
   claim if (old db).is_in_step() { db.is_in_step() }
+  claim State.all_days.calls.size <= 1
 
   for listed in calls_to_come(db, manager, id, tx.now) {
     give_up_call(edit db, edit tx, manager, id, listed.id)

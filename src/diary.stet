@@ -36,7 +36,7 @@ pub fn assign(edit db: State, call_id: Str, slot: Slot, excused: Str? = none) ->
   }
 
   day = db.day(slot.date)
-  host_id = try shares.choose_host(db.days.all().values(), day, slot.hour, excused: excused)
+  host_id = try shares.choose_host(db.all_days(), day, slot.hour, excused: excused)
   var shift = day.shifts.get(host_id) else panic("the chosen host works that day")
   shift.add_call(slot.hour, call_id)
   db.put_shift(slot.date, host_id, shift)

@@ -85,6 +85,9 @@ pub fn State.host(self, id: Str) -> Host { @hosts.get(id) else Host {} }
 
 pub fn State.day(self, date: Date) -> Day { @days.get(date) else Day {} }
 
+// This takes longer with each year that's saved, so a change shouldn't do it twice.
+pub fn State.all_days(self) -> List<Day> { @days.all().values() }
+
 // This filters the keys, since a proof can't tell which dates a walk's `from` leaves out.
 pub fn State.dates_from(self, first: Date) -> List<Date> {
   claim every date: Date {
