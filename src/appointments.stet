@@ -5,6 +5,7 @@ import ../share/listing { canceled_calls_in_agenda, canceled_calls_in_team_list 
 import ./access { CallAction, Opened }
 import ./account { name_of }
 import ./diary
+import ./shares { Ledger }
 import ./state { State }
 
 // A call as someone saw it when they chose to change it. Their screen may be out of date, so the
@@ -157,8 +158,11 @@ export mutation hand_over(
       and diary.without(old db, was).is_next_for(was.slot, was.host_id, seat.host_id)
   }
 
+  claim db.edits_follow_hosts(old db)
+  claim if succeeds and (old db).is_in_step() { db.is_in_step() }
+
   opened = to_change(db, user, tx.now, seen, :hand_over)
-  host_id = diary.hand_over(edit db, edit tx, opened)
+  host_id = diary.hand_over(edit db, edit tx, Ledger(db.all_days()), opened)
     else fail calls.invalid("Nobody else is free at that time.")
   name_of(db, host_id)
 }

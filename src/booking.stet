@@ -8,6 +8,7 @@ import ./allowance
 import ./appointments { Appointment }
 import ./call_mail
 import ./diary
+import ./shares { Ledger }
 import ./state { Call, State, Topic }
 import ./team_clock { Slot }
 
@@ -96,7 +97,7 @@ export mutation confirm(
   access.check_customer(user)
   slot = slot_for(db, user.id, tx.now, start)
   id = tx.new_id()
-  host_id = diary.assign(edit db, id, slot) else fail no_longer_free()
+  host_id = diary.assign(edit db, Ledger(db.all_days()), id, slot) else fail no_longer_free()
   customer_email = tx.members.get(user.id)?.name else panic("the caller has an account")
   call = Call { host_id, slot, start, topic, customer_email }
   db.calls.insert(id, Private(tx.user_id, call))
@@ -123,12 +124,17 @@ export mutation move(
       and diary.without(old db, was).is_next_for(saved.slot, none, saved.host_id)
   }
 
+  claim db.edits_follow_hosts(old db)
+  claim if succeeds and (old db).is_in_step() { db.is_in_step() }
+
   opened = appointments.to_change(db, user, tx.now, seen, :move)
   slot = slot_for(db, user.id, tx.now, start)
   diary.release(edit db, opened.call)
-  host_id = diary.assign(edit db, opened.id, slot) else fail no_longer_free()
+  host_id = diary.assign(edit db, Ledger(db.all_days()), opened.id, slot) else fail no_longer_free()
+  spec seat = state.Seat { host_id, slot }
   diary.save(edit db, edit tx, :moved, opened, Call { ..opened.call, host_id, slot, start })
   count_booking(edit db, user.id, tx.now)
+  proof state.seating_a_call(old db, db, opened.id, seat)
 }
 
 fn count_booking(edit db: State, customer_id: Str, now: Moment) {

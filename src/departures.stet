@@ -6,6 +6,7 @@ import ./account { name_of }
 import ./diary
 import ./hours
 import ./roles
+import ./shares { Ledger }
 import ./state { State }
 
 // Leaves someone with no hours and no calls to come. This never refuses, since a manager has to be
@@ -15,8 +16,11 @@ pub fn clear_diary(edit db: State, edit tx: Tx, manager: User, id: Str) {
   claim if (old db).is_in_step() { db.is_in_step() }
   claim State.all_days.calls.size <= 1
 
+  var ledger = Ledger(db.all_days())
   for listed in calls_to_come(db, manager, id, tx.now) {
-    give_up_call(edit db, edit tx, manager, id, listed.id)
+    invariant ledger.is_of(db.saved_days())
+
+    give_up_call(edit db, edit tx, edit ledger, manager, id, listed.id)
   }
 
   // The only calls that are left are today's that have begun, and those keep their hours.
@@ -28,7 +32,17 @@ pub fn clear_diary(edit db: State, edit tx: Tx, manager: User, id: Str) {
 }
 
 // This reads the call afresh, so that it doesn't depend on what was done with the others.
-fn give_up_call(edit db: State, edit tx: Tx, manager: User, leaver_id: Str, call_id: Str) {
+fn give_up_call(
+  edit db: State,
+  edit tx: Tx,
+  edit ledger: Ledger,
+  manager: User,
+  leaver_id: Str,
+  call_id: Str,
+) {
+  proved require ledger.is_of(db.saved_days())
+  claim ledger.is_of(db.saved_days())
+
   // A call that they host goes to whoever is next, and is canceled only if nobody is free.
   claim if roles.is_manager(manager.role)
       and (old db).saved_call(call_id) is some(was)
@@ -47,9 +61,12 @@ fn give_up_call(edit db: State, edit tx: Tx, manager: User, leaver_id: Str, call
 
   opened = access.open(db, manager, call_id) else return
   if opened.call.is_canceled { return }
-  is_handed_over =
-    opened.call.host_id == leaver_id and diary.hand_over(edit db, edit tx, opened) is not none
+  date = opened.call.slot.date
+  day = db.day(date)
+  is_handed_over = opened.call.host_id == leaver_id
+    and diary.hand_over(edit db, edit tx, ledger, opened) is not none
   if not is_handed_over { diary.cancel(edit db, edit tx, opened) }
+  ledger.replace_day(day, db.day(date))
 }
 
 // Otherwise they could be chosen to host their own call, or another in the same hour.

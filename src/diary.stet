@@ -4,13 +4,21 @@ import server/backend { Tx }
 import server/private_rows { Private }
 import ./access { Opened }
 import ./call_mail { News }
-import ./shares
+import ./shares { Ledger }
 import ./state { Call, Seat, State }
 import ./team_clock { Slot }
 
 // Gives a call to the free host who is furthest below their share, and returns that host's id.
 // Every call gets its host here.
-pub fn assign(edit db: State, call_id: Str, slot: Slot, excused: Str? = none) -> Text? {
+pub fn assign(
+  edit db: State,
+  ledger: Ledger,
+  call_id: Str,
+  slot: Slot,
+  excused: Str? = none,
+) -> Text? {
+  proved require ledger.is_of(db.saved_days())
+  claim db.owes_the_same_but_for(old db, slot.date)
   claim db.differs_only_in_days(old db) and db.edits_follow_hosts(old db)
   claim if result is none { identical(db, old db) }
 
@@ -36,7 +44,7 @@ pub fn assign(edit db: State, call_id: Str, slot: Slot, excused: Str? = none) ->
   }
 
   day = db.day(slot.date)
-  host_id = try shares.choose_host(db.all_days(), day, slot.hour, excused: excused)
+  host_id = try shares.choose_host(ledger, day, slot.hour, excused: excused)
   var shift = day.shifts.get(host_id) else panic("the chosen host works that day")
   shift.add_call(slot.hour, call_id)
   db.put_shift(slot.date, host_id, shift)
@@ -46,7 +54,7 @@ pub fn assign(edit db: State, call_id: Str, slot: Slot, excused: Str? = none) ->
 // Takes a call out of its host's shift.
 pub fn release(edit db: State, call: Call) {
   claim db.differs_only_in_days(old db) and db.edits_follow_hosts(old db)
-  claim db.has_same_rota(old db)
+  claim db.has_same_rota(old db) and db.owes_the_same_but_for(old db, call.slot.date)
   claim db.call_in(call.seat()) is none
   claim every seat: Seat {
     seat == call.seat() or db.call_in(seat) == (old db).call_in(seat)
@@ -82,7 +90,7 @@ pub fn save(edit db: State, edit tx: Tx, news: News, was: Opened, current: Call)
 }
 
 pub fn cancel(edit db: State, edit tx: Tx, opened: Opened) {
-  claim db.edits_follow_hosts(old db)
+  claim db.edits_follow_hosts(old db) and db.owes_the_same_but_for(old db, opened.call.slot.date)
   claim db.calls.differs_only_at((old db).calls, opened.id) and db.seat_of(opened.id) is none
   claim db.call_in(opened.call.seat()) is none
   claim every seat: Seat {
@@ -95,7 +103,9 @@ pub fn cancel(edit db: State, edit tx: Tx, opened: Opened) {
 
 // Passes a call to a colleague, and returns their id. If nobody is free, the call is left in no
 // shift, so the caller has to fail or to cancel it.
-pub fn hand_over(edit db: State, edit tx: Tx, opened: Opened) -> Text? {
+pub fn hand_over(edit db: State, edit tx: Tx, ledger: Ledger, opened: Opened) -> Text? {
+  proved require ledger.is_of(db.saved_days())
+
   spec was = opened.call
   claim if result is some(chosen) {
     without(old db, was).is_next_for(was.slot, was.host_id, chosen)
@@ -104,7 +114,7 @@ pub fn hand_over(edit db: State, edit tx: Tx, opened: Opened) -> Text? {
     without(old db, was).has_nobody_for(was.slot, was.host_id)
   }
 
-  claim db.edits_follow_hosts(old db)
+  claim db.edits_follow_hosts(old db) and db.owes_the_same_but_for(old db, was.slot.date)
   claim if result is not none and (old db).is_in_step() and opened.is_booked_in(old db) {
     db.is_in_step()
   }
@@ -116,8 +126,11 @@ pub fn hand_over(edit db: State, edit tx: Tx, opened: Opened) -> Text? {
   }
 
   call = opened.call
+  day = db.day(call.slot.date)
   release(edit db, call)
-  host_id = try assign(edit db, opened.id, call.slot, excused: call.host_id)
+  var without_call = copy ledger
+  without_call.replace_day(day, db.day(call.slot.date))
+  host_id = try assign(edit db, without_call, opened.id, call.slot, excused: call.host_id)
   save(edit db, edit tx, :handed_over, opened, Call { ..call, host_id })
   proof if opened.is_booked_in(old db) {
     state.seating_a_call(old db, db, opened.id, Seat { host_id, slot: call.slot })

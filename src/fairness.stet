@@ -25,6 +25,10 @@ pub spec fn owed(days: [Day], host_id: Text) -> Int {
     - days.sum(day => calls_taken(day, host_id)) * parts_per_call
 }
 
+pub spec fn owed_on(day: Day, host_id: Text) -> Int {
+  due_on(day, host_id) - calls_taken(day, host_id) * parts_per_call
+}
+
 pub spec fn can_take(day: Day, hour: Hour, host_id: Text) -> Bool {
   day.shifts.get(host_id) is some(shift)
     and shift.hours.has(hour)

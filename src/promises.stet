@@ -124,10 +124,11 @@ pub proof fn shifts_still_follow_on_a_later_day(db: State, today: Date, later: D
 
 // ## Who gets a call
 
+pub spec fn State.saved_days(self) -> List<Day> { @days.entries().map(entry => entry.1) }
+
 // Whether the host is first in line for this hour, going by every day that's saved.
 pub spec fn State.is_next_for(self, slot: Slot, excused: Str?, host_id: Text) -> Bool {
-  all_days = @days.entries().map(entry => entry.1)
-  fairness.is_first_in_line(all_days, @day(slot.date), slot.hour, excused, host_id)
+  fairness.is_first_in_line(@saved_days(), @day(slot.date), slot.hour, excused, host_id)
 }
 
 pub spec fn State.has_nobody_for(self, slot: Slot, excused: Str?) -> Bool {
@@ -147,4 +148,48 @@ pub spec fn State.has_same_rota(self, was: State) -> Bool {
       }
     }
   }
+}
+
+// ## A change to one day leaves what's owed for the others, so a ledger can follow it
+
+pub spec fn State.owed_apart_from(self, date: Date, host_id: Text) -> Int {
+  fairness.owed(@saved_days(), host_id) - fairness.owed_on(@day(date), host_id)
+}
+
+pub spec fn State.owes_the_same_but_for(self, was: State, date: Date) -> Bool {
+  every id: Text { @owed_apart_from(date, id) == was.owed_apart_from(date, id) }
+}
+
+spec fn State.other_days(self, date: Date) -> List<(Date, Day)> {
+  @days.entries().filter(it => it.0 != date)
+}
+
+proof fn changing_one_day(before: State, after: State, date: Date) {
+  require identical(after.other_days(date), before.other_days(date))
+  claim after.owes_the_same_but_for(before, date)
+
+  prove every id: Text {
+    after.owed_apart_from(date, id) == before.owed_apart_from(date, id)
+  } by {
+    summing_other_days(before, date, id)
+    summing_other_days(after, date, id)
+  }
+}
+
+proof fn summing_other_days(db: State, date: Date, id: Text) {
+  claim db.owed_apart_from(date, id) == db.other_days(date).sum(it => fairness.owed_on(it.1, id))
+
+  spec entries = db.days.entries()
+  prove fairness.owed(db.saved_days(), id) == entries.sum(it => fairness.owed_on(it.1, id))
+  leaving_out_a_day(entries, date, db.day(date), id)
+}
+
+proof fn leaving_out_a_day(entries: [(Date, Day)], date: Date, day: Day, id: Text) {
+  require entries.all_distinct(it => it.0)
+  require every entry in entries { entry.0 != date or identical(entry.1, day) }
+  claim entries.sum(it => fairness.owed_on(it.1, id))
+    == entries.filter(it => it.0 != date).sum(it => fairness.owed_on(it.1, id))
+      + if entries.any(it => it.0 == date) { fairness.owed_on(day, id) } else { 0 }
+
+  if entries.size > 0 { leaving_out_a_day(entries[1..], date, day, id) }
 }

@@ -1,6 +1,6 @@
 // How calls are shared. Each day's calls are divided by weight among the hosts who work that day,
 // and a host's target is the sum of their parts.
-import ./fairness { calls_taken, can_take, due_on, is_first_in_line, owed, weight_on }
+import ./fairness { calls_taken, can_take, due_on, is_first_in_line, owed, owed_on, weight_on }
 import ./rota { Day, Hour, Weight }
 
 // A target is counted in whole parts of a call, so that equal targets compare as equal. This
@@ -30,13 +30,64 @@ fn target_on(day: Day, host_id: Str) -> Int {
   claim result == due_on(day, host_id)
 
   shift = day.shifts.get(host_id) else return 0
-  total_weight = day.shifts.map((_, other) => Int(other.weight)).sum()
-  day.call_count() * parts_per_call * shift.weight / total_weight
+  day.call_count() * parts_per_call * shift.weight / total_weight(day)
 }
 
-// Chooses who takes a call at this hour of `day`, going by their standing over `all_days`. A host
-// who is handing the call over is `excused`.
-pub fn choose_host(all_days: [Day], day: Day, hour: Hour, excused: Str? = none) -> Text? {
+fn total_weight(day: Day) -> Int { day.shifts.map((_, shift) => Int(shift.weight)).sum() }
+
+// Every host's shortfall over some days. It isn't saved, but a change that gives out many calls
+// keeps one up to date, and so goes through the days only once.
+pub type Ledger { shortfalls: Map<Text, Int> = Map() }
+
+pub fn Ledger.shortfall(self, host_id: Str) -> Int { @shortfalls.get(host_id) else 0 }
+
+pub spec fn Ledger.is_of(self, days: [Day]) -> Bool {
+  every id: Text { @shortfall(id) == owed(days, id) }
+}
+
+pub fn Ledger.new(days: [Day]) -> Ledger {
+  claim result.is_of(days)
+
+  var ledger = Ledger {}
+  for done, day in days {
+    invariant ledger.is_of(days[..done])
+
+    ledger.add(day, 1)
+  }
+
+  ledger
+}
+
+pub fn Ledger.replace_day(edit self, was: Day, now: Day) {
+  claim every id: Text {
+    @shortfall(id) == old @shortfall(id) - owed_on(was, id) + owed_on(now, id)
+  }
+
+  @add(was, -1)
+  @add(now, 1)
+}
+
+fn Ledger.add(edit self, day: Day, sign: Int) {
+  proved require sign == 1 or sign == -1
+  claim every id: Text {
+    @shortfall(id) == old @shortfall(id) + sign * owed_on(day, id)
+  }
+
+  (parts, day_weight) = (day.call_count() * parts_per_call, total_weight(day))
+  for host_id, shift in day.shifts {
+    invariant every id: Text {
+      @shortfall(id) == old @shortfall(id) + if _rest.has(id) { 0 } else { sign * owed_on(day, id) }
+    }
+
+    shortfall = parts * shift.weight / day_weight - shift.calls.size * parts_per_call
+    prove shortfall == owed_on(day, host_id)
+    @shortfalls.get_or_insert(host_id, 0) += sign * shortfall
+  }
+}
+
+// Chooses who takes a call at this hour of `day`, going by the ledger. A host who is handing the
+// call over is `excused`.
+pub fn choose_host(ledger: Ledger, day: Day, hour: Hour, excused: Str? = none) -> Text? {
   // Only a free host is chosen, and a call is turned away only if there's none.
   claim if result is some(id) {
     excused != id and day.shifts.get(id) is some(shift) and shift.is_free(hour)
@@ -47,13 +98,17 @@ pub fn choose_host(all_days: [Day], day: Day, hour: Hour, excused: Str? = none) 
   }
 
   // No free host is further below their share, and ties go as NOTES.md says.
-  claim if result is some(chosen) { is_first_in_line(all_days, day, hour, excused, chosen) }
+  claim every all_days: List<Day> {
+    if ledger.is_of(all_days) and result is some(chosen) {
+      is_first_in_line(all_days, day, hour, excused, chosen)
+    }
+  }
 
   ids = day.shifts.keys()
   var leader: Candidate? = none
   for done, id in ids {
     invariant if leader is some(best) {
-      best.shortfall == owed(all_days, best.id)
+      best.shortfall == ledger.shortfall(best.id)
         and best.weight == weight_on(day, best.id)
         and ids[..done].has(best.id)
         and excused != best.id
@@ -63,8 +118,8 @@ pub fn choose_host(all_days: [Day], day: Day, hour: Hour, excused: Str? = none) 
     invariant every place in 0..done {
       if excused != ids[place] and can_take(day, hour, ids[place]) {
         leader is some(best)
-          and owed(all_days, ids[place]) <= best.shortfall
-          and if owed(all_days, ids[place]) == best.shortfall and ids[place] != best.id {
+          and ledger.shortfall(ids[place]) <= best.shortfall
+          and if ledger.shortfall(ids[place]) == best.shortfall and ids[place] != best.id {
             weight_on(day, ids[place]) < best.weight
               or (weight_on(day, ids[place]) == best.weight and ids[..place].has(best.id))
           }
@@ -73,11 +128,7 @@ pub fn choose_host(all_days: [Day], day: Day, hour: Hour, excused: Str? = none) 
 
     shift = day.shifts.get(id) else panic("it's one of the keys")
     if excused == id or not shift.is_free(hour) { continue }
-    candidate = Candidate {
-      id,
-      shortfall: standing(all_days, id).shortfall(),
-      weight: shift.weight,
-    }
+    candidate = Candidate { id, shortfall: ledger.shortfall(id), weight: shift.weight }
 
     if leader is some(best) and not candidate.goes_before(best) { continue }
     leader = candidate

@@ -7,7 +7,7 @@ fn day_of(shifts: [(Str, Shift)]) -> Day {
 // Books a call on the last of the days, and returns its host.
 fn book(edit days: List<Day>, hour: Hour) -> Text {
   last = days.size - 1
-  host_id = choose_host(days, days[last], hour) else panic("nobody is free")
+  host_id = choose_host(Ledger(days), days[last], hour) else panic("nobody is free")
   edit shift = days[last].shifts.get(host_id) else panic("the host is away")
   if shift.is_free(hour) { shift.add_call(hour, "a call") }
   host_id
@@ -44,13 +44,13 @@ test "a host who is back from a busy fortnight away takes turns as usual" {
 test "the host who is furthest behind is passed over while they're busy, full or excused" {
   busy = day_of([("hana", office_shift(calls: 1, weight: 9)), ("ivo", office_shift())])
   past = day_of([("hana", office_shift()), ("ivo", office_shift(calls: 8))])
-  expect choose_host([past, busy], busy, 10) == "hana"
-  expect choose_host([past, busy], busy, 9) == "ivo"
-  expect choose_host([past, busy], busy, 10, excused: "hana") == "ivo"
-  expect choose_host([past, busy], busy, 9, excused: "ivo") is none
+  expect choose_host(Ledger([past, busy]), busy, 10) == "hana"
+  expect choose_host(Ledger([past, busy]), busy, 9) == "ivo"
+  expect choose_host(Ledger([past, busy]), busy, 10, excused: "hana") == "ivo"
+  expect choose_host(Ledger([past, busy]), busy, 9, excused: "ivo") is none
 
   full = day_of([("hana", office_shift(calls: 1, limit: 1)), ("ivo", office_shift())])
-  expect choose_host([past, full], full, 10) == "ivo"
+  expect choose_host(Ledger([past, full]), full, 10) == "ivo"
 }
 
 test "hosts who are always free stay within a call of their targets, whoever is away" (

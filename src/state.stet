@@ -9,7 +9,7 @@ import server/private_rows { Private }
 import server/saved_state
 import server/store
 import ./allowance { Tally }
-import ./fairness
+import ./fairness { calls_taken, due_on }
 import ./roles
 import ./roles { Role }
 import ./rota { DailyLimit, Day, Shift, Weight }
@@ -130,7 +130,7 @@ pub fn State.has_shifts_between(self, first: Date, end: Date) -> Bool {
 }
 
 pub fn State.put_shift(edit self, date: Date, host_id: Str, take shift: Shift) {
-  claim @differs_only_in_days(old self)
+  claim @differs_only_in_days(old self) and @owes_the_same_but_for(old self, date)
   claim identical(@shift_on(date, host_id), some(shift))
   claim every other_date: Date {
     every other_id: Text {
@@ -148,6 +148,7 @@ pub fn State.put_shift(edit self, date: Date, host_id: Str, take shift: Shift) {
   var day = @day(date)
   day.shifts[host_id] = shift
   @days.put(date, day)
+  proof changing_one_day(old self, self, date)
 }
 
 // Saves a host's row, and copies its weight and limit to their shifts from `today` on.

@@ -2,6 +2,7 @@
 // a rule were weakened or removed.
 import ./diary
 import ./rota { office_shift }
+import ./shares { Ledger }
 import ./team_clock { march, march_at }
 
 // It's noon on March 2, and Hana has a call with Ann at 9:00 tomorrow.
@@ -81,7 +82,7 @@ fn add_call(edit db: State, id: Str, customer_id: Str, hour: rota.Hour) {
   slot = Slot { date: march(3), hour }
   call = Call { host_id: "hana", slot, start: march_at(3, hour), topic: "", customer_email: "" }
   db.calls.put(id, Private(customer_id, call))
-  _ = diary.assign(edit db, id, slot)
+  _ = diary.assign(edit db, Ledger(db.all_days()), id, slot)
 }
 
 test "nobody books in someone else's name" {
