@@ -26,6 +26,15 @@ export mutation save(
       == change.over(Preferences((old db).host(tx.user_id))).daily_limit
   }
 
+  // A new limit leaves no later day with more calls than that.
+  claim if succeeds and db.host(tx.user_id).daily_limit != (old db).host(tx.user_id).daily_limit {
+    every date: Date {
+      if date > db.clock(tx.now).today and (old db).shift_on(date, tx.user_id) is some(shift) {
+        shift.calls.size <= db.host(tx.user_id).daily_limit
+      }
+    }
+  }
+
   access.check_on_team(user)
   saved = db.host(tx.user_id)
   Preferences { daily_limit, meeting_link } = change.over(Preferences(saved))
@@ -37,6 +46,12 @@ export mutation save(
 
 // Today's calls may already have happened, so they don't stand in the way of a lower limit.
 fn check_limit(db: State, host_id: Str, limit: DailyLimit, today: Date) {
+  claim if succeeds {
+    every date: Date {
+      if date > today and db.shift_on(date, host_id) is some(shift) { shift.calls.size <= limit }
+    }
+  }
+
   for (date, shift) in db.shifts_from(host_id, today) {
     booked = shift.calls.size
     if booked > limit and date > today {
