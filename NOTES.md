@@ -1,14 +1,27 @@
 # Notes
 
 ## Open questions
+- **Should a host who is back from days away get a run of calls? Please settle this before a
+  release.** Say that Ivo, Hana and Pat have equal weights, Pat's limit is 1, and there are five
+  calls a day. While Hana is away for five days, Ivo takes what Pat can't, and ends 7.5 above his
+  share. Hana comes back on target, so she gets eight calls in two days, and Ivo none. That follows
+  "furthest below their share", but to Hana it's catching up. A new host gets the same, and the run
+  grows with the team's history. Weights that hosts' limits and hours can meet keep it short. Each
+  cure changes a rule of the brief:
+  - Cap a day's target at what the host's limit and hours allow, and share the rest among the others.
+    That changes the chart, and doesn't help if Pat's hours are just unpopular.
+  - Compare the free hosts over only the days that they all worked. A call may then go to someone
+    whom the chart doesn't show as furthest below.
 - **Should shares ever start afresh?** The brief names no period, so all days count, past and
   upcoming. A host whose daily limit keeps them under their share therefore stays first in line.
+  Starting afresh each month would also limit the run above.
 - **Is a short day a whole day?** The brief counts days, so one hour makes a day worked, with a
   full share of that day's calls. The manager can give a part-timer a lower weight.
 - **Does a day count if its hours were entered late?** It does, if one of them is still to come.
   The host's target then includes their part of the calls that were already booked on that day.
-- **May a customer hold any number of calls?** The brief sets no limit, so there's none. The
-  manager can disable someone who hoards them.
+- **May a customer hold any number of calls?** The brief sets no limit, so there's none, apart from
+  the 120 that they may book in a day. That can fill a small team's next weeks. The manager can
+  disable someone who hoards them.
 - **May a host lower their limit below the calls that they have today?** They may, since those may
   have happened already. It's the only way for a day to have more calls than the host's limit.
 
@@ -26,7 +39,8 @@ Calls:
 - No host is given a call on a day when they have reached the daily limit that they set.
 - A call is always in an hour that its host works.
 - A call goes to the free host who is furthest below their share.
-- Days away never create calls to catch up on.
+- Days away never add to a host's target, so they leave nothing to catch up on. The first open
+  question has the one way in which they still bring calls.
 - No customer has two calls in the same hour.
 - The past is fixed: a call that has begun, and a day that's over, can't be changed.
 

@@ -41,6 +41,21 @@ test "a host who is back from a busy fortnight away takes turns as usual" {
   expect hosts == ["ivo", "hana", "ivo", "hana"]
 }
 
+// This records what happens today, and is the first open question in NOTES.md.
+test "a host who is back gets a run of calls if a colleague has had to take more than their share" {
+  usual = day_of([("ivo", office_shift(limit: 4)), ("pat", office_shift(limit: 1))])
+  var days = List<Day>(), hosts = List<Text>()
+  for number in 0..8 {
+    var day = copy usual, initials = ""
+    if number >= 5 { day.shifts["hana"] = office_shift(limit: 4) }
+    days.push(day)
+    for hour in 9..14 { initials.add(book(edit days, hour).first_bytes(1)) }
+    hosts.push(initials)
+  }
+
+  expect hosts[4..] == ["piiii", "phhhh", "phhhh", "pihih"]
+}
+
 test "the host who is furthest behind is passed over while they're busy, full or excused" {
   busy = day_of([("hana", office_shift(calls: 1, weight: 9)), ("ivo", office_shift())])
   past = day_of([("hana", office_shift()), ("ivo", office_shift(calls: 8))])
