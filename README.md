@@ -12,7 +12,7 @@ A booking page for a team, written in Stet. Customers pick an hour from one comb
 
     ADMIN_EMAIL=you@example.com ADMIN_PASSWORD=a-long-password stet run --watch
 
-Open http://127.0.0.1:8081 and sign in as that first manager. Set the time zone under Settings, and invite hosts under People. `stet run` prints each email, so look there for invitations and codes to join. It needs Node 22.15 or later, and some tests need Chromium.
+Open http://127.0.0.1:8081 and sign in as that first manager. Set the time zone under Settings, and invite hosts under People. `stet run` prints each email, so look there for invitations and codes to join. It needs Node 22.15 or later, and some tests need Chromium or Python 3.
 
     stet prove --thorough
     stet test --thorough --scripts
@@ -23,28 +23,34 @@ Each rule here is proved, and is followed by where its proof stops.
 
 - **No host is booked twice, or in an hour that they don't work.** Every change keeps each booked call in its host's shift, and nothing else there. That includes any mutation that's added later.
   - The hours are those on the team's clock. That a call starts when its hour does is checked at run time, and time zones are only tested.
-- **No host is given a call beyond the daily limit that they set.** Every change keeps today's shifts and later ones at the host's limit and the manager's weight. Only a manager changes a weight or the settings, and nobody changes another's limit or link.
-  - That earlier days aren't changed is checked at run time. Refusing a limit that's below a later day's calls is only tested. The proof supposes that the machine's date never goes back.
+- **No host is given a call beyond the daily limit that they set.** Every change keeps today's shifts and later ones at the host's limit and the manager's weight, and a new limit is never below a later day's calls. Only a manager changes a weight or the settings, and nobody changes another's limit or link.
+  - That earlier days aren't changed is checked at run time. The proof supposes that the machine's date never goes back. If it does, yesterday's last hours can be offered again, even a leaver's.
 - **A call that's booked, moved or handed over is saved with the free host who is furthest below their share,** over all the saved days, leaving out that call. A tie goes to the greater weight, and then to the day's earlier shift. Newly entered hours come last in their day.
   - Each of a leaver's calls follows that rule, and is canceled only if nobody is free. Finding those calls, and taking away the leaver's hours, are only tested. So is that a day's order survives other changes and restarts.
-- **A target is the host's part, by weight, of the calls on each day that they work.** A day's parts add up to its calls, apart from rounding, and a day away changes nothing, however busy it was.
+- **A target is the host's part, by weight, of the calls on each day that they work.** A day's parts add up to its calls, apart from rounding, and a day away changes neither that host's target nor their calls, however busy it was.
+  - It can change their colleagues', and so who is next. See the first question in NOTES.md.
+  - A day away is one with no hours. That hours which are over can't make it a day worked is checked at run time.
   - The chart uses the same sums, but the days that it picks and the figures that it sends are only tested.
-- **An hour is offered exactly when a host is free in it** and it gives the team's notice. Once a customer's time has been accepted as valid, their booking is refused only if nobody is free.
-  - Which times are valid, the order of the list, and the hours that are offered for a move are only tested.
+- **An hour is offered exactly when a host is free in it** and it gives the team's notice. Once a customer's time has been accepted as valid and within their day's allowance, their booking is refused only if nobody is free.
+  - Which times are valid, the allowance, the order of the list, and the hours that are offered for a move are only tested.
 - **Customers see only their own calls.** My calls and a call's page reply only with calls that the reader booked, hosts or manages, and a customer can always open their own. Someone else's saved call makes no difference to what a customer is told on a call's page, in either calendar, or about whether they may change a call, even in a refusal.
   - That proof changes the call's row and not its shift, since the hour that it takes up does show. That My calls leaves none out, and that its length and order give nothing away, are only tested, as are all other replies.
+- **Canceled calls can't swamp a list.** My calls and Team calls have no more of them than share/listing.stet allows, and that limit drops no booked call.
+  - Finding the calls for those lists is only tested. A list still goes through the canceled calls that it leaves out.
 
 The first two rules are proved of a new server and of each change, and not of data that another release saved. A start checks that such data's calls and shifts agree, but not its shifts' limits and weights. All the proofs trust Stet's store, which saves changes one at a time, and its sign-in.
 
 Checked on every change, which isn't saved if it fails:
 - Calls and shifts agree, as is also proved above.
 - No customer has two calls in an hour, and the past isn't changed.
+- A shift keeps one of its hours, or has one that's still to come.
 - A call starts when its hour does, and the time zone stays until every call has ended.
-- Nobody books in another's name, only a call's customer, its host or a manager changes it, and only a host adds to their hours.
+- Nobody books in another's name or uses up their allowance, only a call's customer, its host or a manager changes it, and only a host adds to their hours.
 
 Only tested:
-- That outsiders can't tell who works, how many do, who booked a call or what it's about. src/access.tests plays each scene with two secrets, and compares the replies. It doesn't compare their timing, and an open page can tell when something was saved.
-- Requests that race, crashes and lost replies, screens that are out of date, mail, and all that the page shows.
+- That outsiders can't tell who works, how many do, who booked a call or what it's about. src/access.tests plays each scene with two secrets, and compares the replies. It doesn't compare their timing, which may show when something was saved.
+- Requests that race, crashes and lost replies, screens that are out of date, mail and its order when the relay fails, and all that the page shows.
+- That the built server can disable a host who has 1,000 calls, in a team of 100 (test/large_team.py).
 - The whole server against a plain model (src/main.tests and src/model.tests), on generated histories in which hosts have their own hours, days pass, people leave and the server restarts.
 
 ## Finding your way
@@ -53,7 +59,7 @@ src/ is the server. Start with rota.stet (shifts) and shares.stet (who gets a ca
 
 The page uses Stet's look, data table, dialogs, toasts, tabs, menus and combobox. The chart and the month calendar are drawn by hand, since this copy of Stet has no part for them. Tooltips aren't used, since the chart prints each figure beside its bar.
 
-Each booking reads every saved day. With 20 hosts, a year of hours and 4,000 calls, that took about 5 ms.
+Each booking reads every saved day. With 20 hosts and a year of hours, that takes 5 to 8 ms. Removing a host is proved to read them only once, and takes 0.2 s if they have 1,450 calls.
 
 ## Putting it online
 Stet's pages are experimental, and `stet doc KNOWN.pages` lists their known bugs.

@@ -14,7 +14,8 @@ import ./reset
 import ./state { database }
 import ./team
 
-// To keep one user from filling the server, add `calls_per_tenant` (`stet doc OVERLOAD`).
+// allowance.stet limits what a customer can save. To limit their other requests too, add
+// `calls_per_tenant`.
 pub fn config() -> http.Config {
   http.Config {
     logged_params: ["id"],  // The log shows each mutation's id, so it mustn't be a secret.
