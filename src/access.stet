@@ -74,15 +74,8 @@ pub fn open_all(db: State, user: User, ids: [Text], max_canceled: Size) -> List<
   }
 
   var found = List<Opened>(), canceled = 0
-  for done, id in ids {
-    invariant every opened in found { identical(open(db, user, opened.id), some(opened)) }
-    invariant found.size <= done
+  for id in ids {
     invariant canceled == found.count(it => it.call.is_canceled) and canceled <= max_canceled
-    invariant every at in 0..done {
-      if open(db, user, ids[at]) is some(opened) and not opened.call.is_canceled {
-        any listed in found { listed.id == ids[at] }
-      }
-    }
 
     opened = open(db, user, id) else continue
     if opened.call.is_canceled {

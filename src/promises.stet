@@ -172,7 +172,7 @@ proof fn changing_one_day(before: State, after: State, date: Date) {
     after.owed_apart_from(date, id) == before.owed_apart_from(date, id)
   } by {
     summing_other_days(before, date, id)
-    summing_other_days(after, date, id)
+    summing_other_days(after, date, id)  // Both are sums over the same days.
   }
 }
 
