@@ -126,6 +126,7 @@ table Relay | response: PeerResponse {
   slow      | :slow(3s)
   busy      | :status(451)
   drops     | :drop
+  stalls    | :stall
 }
 
 data Step { relay: Relay, is_first_call: Bool, change: Change, seconds_after: u8 }
@@ -141,6 +142,7 @@ test "each person's last mail about a call is true, whatever the relay does" (st
     for name in ["hana", "ivo"] { work((people.get(name) else never).0, [2, 3]) }
     ((ann, _), manager, since) = (people.get("ann") else never, signed_in("manager"), checkpoint())
     ids = [book(ann, 2, 9), book(ann, 3, 9)]
+    var hosts_left = 2
     for turn, step in steps {
       which = if step.is_first_call { 0 } else { 1 }
       call = appointment(ann, ids[which])
@@ -154,17 +156,21 @@ test "each person's last mail about a call is true, whatever the relay does" (st
       set_peer("smtp", step.relay.response, optional: true)
       match step.change {
         :move => move_as(ann, call.id, 2 + which, 10 + turn)
+        :hand_over if hosts_left == 1 => {
+          expect hand_over_as(manager, call.id) fails e and e.message.contains("Nobody else")
+        }
         :hand_over => _ = hand_over_as(manager, call.id)
         :cancel => cancel_as(manager, call.id)
         :remove_host =>
           manager.send(Server.people.set_role((people.get(call.host) else never).1, :customer))
       }
 
+      if step.change is :remove_host { hosts_left -= 1 }
       wait(1s * (step.seconds_after % 16))
     }
 
     set_peer("smtp", :ok)
-    wait(5m)
+    wait(15m, jumps: 30)  // A relay has ten minutes to confirm a mail.
     for which, id in ids {
       for name, (reader, _) in people {
         sent = since.outgoing_calls("MAIL {name}@example.com")
