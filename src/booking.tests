@@ -112,9 +112,9 @@ test "hours are in the team's zone, which can't change until every call has ende
 
 type Whim = book | move | cancel
 
-test "a customer books or moves 120 times in a day, in any mix, and no more" (whims: [Whim; 2])
-    with scenarios {
+test "a customer books or moves 120 times in a day, in any mix, and no more" with scenarios {
   set_time_limit(5m)
+  whims = [Whim.all[each(0..3)], Whim.all[each(0..3)]]
   play(() => {
     (hana, ann) = (host_on("hana", [3, 4, 5, 6, 7, 8], rota.every_hour()), joined("ann"))
     set_limit(hana, 24)
