@@ -6,6 +6,7 @@ import ./booking { book }
 import ./hours { host_on, post_hours }
 import ./main { play }
 import ./people { invited }
+import ./preferences { set_limit }
 import ./team_clock { march }
 
 pub fn weigh(manager: TestClient, name: Str, weight: Weight) {
@@ -18,6 +19,11 @@ fn figures(manager: TestClient) -> List<(Int, Int, F64)> {
   manager.send(Server.report.by_host(:all_time)).map(it => (it.days_worked, it.calls, it.target))
 }
 
+// Books these hours in order, and returns who got each.
+fn hosts_given(customer: TestClient, day: Int, hours: [Int]) -> List<Text> {
+  hours.map(hour => appointment(customer, book(customer, day, hour)).host)
+}
+
 test "calls follow the weights, and a day away adds nothing to a target" with scenarios {
   play(() => {
     (manager, ann) = (signed_in("manager"), joined("ann"))
@@ -28,6 +34,18 @@ test "calls follow the weights, and a day away adds nothing to a target" with sc
     expect hosts == ["hana", "ivo", "hana", "hana"]
     cancel_as(ann, book(ann, 3, 15))
     expect figures(manager) == [(1, 3, 3.0), (2, 5, 5.0)]
+  })
+}
+
+test "a host who is back takes turns with one who covered for a colleague's limit" with scenarios {
+  play(() => {
+    (days, ann) = ([2, 3, 4, 5, 6, 7, 8, 9], joined("ann"))
+    (_, pat, _) = (host_on("ivo", days), host_on("pat", days), host_on("hana", days[5..]))
+    set_limit(pat, 1)
+    hosts = days.map(day => hosts_given(ann, day, [9, 10, 11, 12, 13]).join(" "))
+    expect hosts[5..] == List.filled(3, Text("ivo pat hana ivo hana"))
+    expect hosts[..5] == List.filled(5, Text("ivo pat ivo ivo ivo"))
+    expect figures(signed_in("manager")) == [(3, 6, 6.0), (8, 26, 26.0), (8, 8, 8.0)]
   })
 }
 

@@ -41,8 +41,7 @@ test "a host who is back from a busy fortnight away takes turns as usual" {
   expect hosts == ["ivo", "hana", "ivo", "hana"]
 }
 
-// This records what happens today, and is the first open question in NOTES.md.
-test "a host who is back gets a run of calls if a colleague has had to take more than their share" {
+test "a host who is back gets no run of calls for those that a colleague's limit passed on" {
   usual = day_of([("ivo", office_shift(limit: 4)), ("pat", office_shift(limit: 1))])
   var days = List<Day>(), hosts = List<Text>()
   for number in 0..8 {
@@ -53,7 +52,7 @@ test "a host who is back gets a run of calls if a colleague has had to take more
     hosts.push(initials)
   }
 
-  expect hosts[4..] == ["piiii", "phhhh", "phhhh", "pihih"]
+  expect hosts[4..] == ["ipiii", "iphih", "iphih", "iphih"]
 }
 
 test "the host who is furthest behind is passed over while they're busy, full or excused" {
