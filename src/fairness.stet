@@ -13,6 +13,18 @@ pub spec fn all_calls(day: Day) -> Int { day.shifts.values().sum(shift => Int(sh
 
 pub spec fn all_weight(day: Day) -> Int { day.shifts.values().sum(shift => Int(shift.weight)) }
 
+pub spec fn is_booked_at(day: Day, hour: Hour) -> Bool {
+  day.shifts.values().any(shift => shift.calls.has(hour))
+}
+
+// How many of the day's calls the host could have taken. A shift's limit is never below its calls.
+pub spec fn room_on(day: Day, host_id: Text) -> Int {
+  shift = day.shifts.get(host_id) else return 0
+  hours =
+    range_list(0, 24).count(hour => shift.hours.has(Hour(hour)) and is_booked_at(day, Hour(hour)))
+  min(Int(shift.limit), hours)
+}
+
 // The host's part of a day's calls, by weight, rounded down to a whole part.
 pub spec fn due_on(day: Day, host_id: Text) -> Int {
   if not day.shifts.has(host_id) { return 0 }
@@ -65,6 +77,16 @@ pub spec fn is_first_in_line(
 
 pub proof fn nobody_is_due_more_than_a_days_calls(day: Day, host_id: Text) {
   claim 0 <= due_on(day, host_id) <= all_calls(day) * parts_per_call
+}
+
+// Such a target could never be met, so their colleagues would end further above theirs each day.
+pub proof fn nobody_is_due_more_than_their_room(day: Day, host_id: Text) {
+  claim due_on(day, host_id) <= room_on(day, host_id) * parts_per_call
+}
+
+pub proof fn a_host_at_their_limit_is_owed_nothing(day: Day, host_id: Text) {
+  require day.shifts.get(host_id) is some(shift) and shift.calls.size == shift.limit
+  claim owed_on(day, host_id) <= 0
 }
 
 pub proof fn a_greater_weight_is_never_due_less(day: Day, first: Text, second: Text) {

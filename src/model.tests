@@ -16,6 +16,7 @@ pub data ModelCall {
 
 pub data Entry { host: Int, day: Int, hours: List<Int> }
 pub data Weighing { host: Int, first_day: Int, weight: Int }
+pub data Limiting { host: Int, first_day: Int, limit: Int }
 
 pub data Model {
   now: Int = 24 + 9,     // It's always just after the hour.
@@ -23,7 +24,7 @@ pub data Model {
   notice: Int = 0,
   entries: List<Entry> = [],  // in the order in which they were made
   weighings: List<Weighing> = [],
-  limits: List<Int> = [4, 4, 4],
+  limitings: List<Limiting> = [],
   calls: List<ModelCall> = [],
 }
 
@@ -50,15 +51,37 @@ pub fn Model.weight(self, host: Int, day: Int) -> Int {
   @weighings.last_where(it => it.host == host and it.first_day <= day)?.weight else 1
 }
 
+fn Model.limit(self, host: Int, day: Int) -> Int {
+  @limitings.last_where(it => it.host == host and it.first_day <= day)?.limit else 4
+}
+
 fn Model.working(self, day: Int) -> List<Int> {
   @entries.filter(it => it.day == day).map(it => it.host)
 }
 
+fn Model.calls_on(self, day: Int) -> List<ModelCall> {
+  @calls.filter(it => not it.is_canceled and it.when.day == day)
+}
+
+fn Model.room(self, host: Int, day: Int) -> Int {
+  calls = @calls_on(day)
+  limit = max(@limit(host, day), calls.count(it => it.host == host))
+  min(limit, @hours_of(host, day).count(hour => calls.any(it => it.when.hour == hour)))
+}
+
+// The host's part when these calls are divided among these hosts.
+fn Model.part(self, host: Int, day: Int, calls: Int, hosts: [Int]) -> Int {
+  weight = hosts.sum(it => @weight(it, day))
+  over = hosts.filter(it => parts * calls * @weight(it, day) / weight > parts * @room(it, day))
+  if over.is_empty() { return parts * calls * @weight(host, day) / weight }
+  if over.has(host) { return parts * @room(host, day) }
+  @part(host, day, calls - over.sum(it => @room(it, day)), hosts.filter(it => not over.has(it)))
+}
+
 pub fn Model.target(self, host: Int) -> Int {
-  @calls.filter(call => not call.is_canceled and @working(call.when.day).has(host)).sum(call => {
-    day = call.when.day
-    parts * @weight(host, day) / @working(day).sum(it => @weight(it, day))
-  })
+  @entries
+    .filter(it => it.host == host)
+    .sum(it => @part(host, it.day, @calls_on(it.day).size, @working(it.day)))
 }
 
 // The sort is stable, so the last ties go by the order of the entries.
@@ -68,7 +91,7 @@ fn Model.next_host(self, when: When, excused: Int? = none) -> Int? {
     excused != host
       and @hours_of(host, when.day).has(when.hour)
       and not booked.has(when.hour)
-      and booked.size < @limits[host]
+      and booked.size < @limit(host, when.day)
   })
 
   line = free.sorted_by(
@@ -159,7 +182,7 @@ pub fn Model.set_limit(edit self, host: Int, limit: Int) -> Bool {
     return false
   }
 
-  @limits[host] = limit
+  @limitings.push(Limiting { host, first_day: @today(), limit })
   true
 }
 
@@ -172,8 +195,9 @@ pub fn Model.configure(edit self, hours_ahead: Int, notice: Int) -> Bool {
   if @entries.any(it => new_today <= it.day < @today()) { return false }
   (@hours_ahead, @notice) = (hours_ahead, notice)
 
-  // A day that comes back has no hours yet, so it gets the latest weights.
+  // A day that comes back has no hours yet, so it gets the latest weights and limits.
   for edit weighing in @weighings { weighing.first_day = min(weighing.first_day, new_today) }
+  for edit limiting in @limitings { limiting.first_day = min(limiting.first_day, new_today) }
   true
 }
 
