@@ -1,20 +1,8 @@
 # Notes
 
 ## Open questions
-- **Should a host who is back from days away get a run of calls? Please settle this before a
-  release.** Say that Ivo, Hana and Pat have equal weights, Pat's limit is 1, and there are five
-  calls a day. While Hana is away for five days, Ivo takes what Pat can't, and ends 7.5 above his
-  share. Hana comes back on target, so she gets eight calls in two days, and Ivo none. That follows
-  "furthest below their share", but to Hana it's catching up. A new host gets the same, and the run
-  grows with the team's history. Weights that hosts' limits and hours can meet keep it short. Each
-  cure changes a rule of the brief:
-  - Cap a day's target at what the host's limit and hours allow, and share the rest among the others.
-    That changes the chart, and doesn't help if Pat's hours are just unpopular.
-  - Compare the free hosts over only the days that they all worked. A call may then go to someone
-    whom the chart doesn't show as furthest below.
 - **Should shares ever start afresh?** The brief names no period, so all days count, past and
-  upcoming. A host whose daily limit keeps them under their share therefore stays first in line.
-  Starting afresh each month would also limit the run above.
+  upcoming.
 - **Is a short day a whole day?** The brief counts days, so one hour makes a day worked, with a
   full share of that day's calls. The manager can give a part-timer a lower weight.
 - **Does a day count if its hours were entered late?** It does, if one of them is still to come.
@@ -39,15 +27,23 @@ Calls:
 - No host is given a call on a day when they have reached the daily limit that they set.
 - A call is always in an hour that its host works.
 - A call goes to the free host who is furthest below their share.
-- Days away never add to a host's target, so they leave nothing to catch up on. The first open
-  question has the one way in which they still bring calls.
+- A day away adds nothing to a host's target.
+- No host's target for a day is more than their room, and a day's targets add up to its calls, apart
+  from rounding.
 - No customer has two calls in the same hour.
 - The past is fixed: a call that has begun, and a day that's over, can't be changed.
 
 ## Other rules
-- Each day's calls are divided by weight among the hosts who work that day. A host's target is the
-  sum of their parts. A canceled call counts for nobody. Each day's part is rounded down to a
+- A host's room on a day is the smaller of their limit for that day, and the number of their hours
+  in which anyone on the team has a booked call. Two calls in one hour count as one hour. A limit
+  that was lowered below that day's calls counts as equal to them.
+- Each day's calls are divided by weight among the hosts who work that day. Anyone whose part is
+  more than their room gets exactly their room, and the rest is divided among the others, until
+  nobody is over. A canceled call counts for nobody. Each day's part is rounded down to a
   72,072,000th of a call, which can settle what would have been a tie.
+- A host's target is the sum of their parts. Every saved day counts, with the weights and limits that
+  it had. Bookings, moves, handovers, a leaver's calls and the chart all use these targets, and a
+  call isn't counted in choosing its own host.
 - Of hosts who are equally far below their share, the greater weight goes first, and then whoever
   entered that day's hours first.
 - A weight is from 1 to 100, and starts at 1. A new one counts from today, and earlier days keep

@@ -27,8 +27,8 @@ Each rule here is proved, and is followed by where its proof stops.
   - That earlier days aren't changed is checked at run time. The proof supposes that the machine's date never goes back. If it does, yesterday's last hours can be offered again, even a leaver's.
 - **A call that's booked, moved or handed over is saved with the free host who is furthest below their share,** over all the saved days, leaving out that call. A tie goes to the greater weight, and then to the day's earlier shift. Newly entered hours come last in their day.
   - Each of a leaver's calls follows that rule, and is canceled only if nobody is free. Finding those calls, and taking away the leaver's hours, are only tested. So is that a day's order survives other changes and restarts.
-- **A target is the host's part, by weight, of the calls on each day that they work.** A day's parts add up to its calls, apart from rounding, and a day away changes neither that host's target nor their calls, however busy it was.
-  - It can change their colleagues', and so who is next. See the first question in NOTES.md.
+- **A target is the host's part, by weight, of the calls on each day that they work, up to their room.** Their room is how many of those calls their limit and hours would have let them take, and what doesn't fit is divided among the others. A day's parts add up to its calls, apart from rounding, and a host who is at their limit is owed nothing for that day. A day away changes neither that host's target nor their calls, however busy it was.
+  - It can change their colleagues', and so who is next. See "Known limits" below.
   - A day away is one with no hours. That hours which are over can't make it a day worked is checked at run time.
   - The chart uses the same sums, but the days that it picks and the figures that it sends are only tested.
 - **An hour is offered exactly when a host is free in it** and it gives the team's notice. Once a customer's time has been accepted as valid and within their day's allowance, their booking is refused only if nobody is free.
@@ -53,9 +53,13 @@ Only tested:
 - That the built server can disable a host who has 1,000 calls, in a team of 100 (test/large_team.py).
 - The whole server against a plain model (src/main.tests and src/model.tests), on generated histories in which hosts have their own hours, days pass, people leave and the server restarts.
 
+## Known limits
+
+- **A host who is new or back from days away can still get a run of calls,** though a shorter one than if targets ignored room. Say that Pat and Jo work only at 9:00, and one call a day comes then. Each has room for it, but only one can take it, so Ivo, who takes the rest, ends a call further above his target each day. Hana then goes before him until they're level. The owner accepts that.
+
 ## Finding your way
 
-src/ is the server. Start with rota.stet (shifts) and shares.stet (who gets a call), and then read state.stet, rules.stet and access.stet. fairness.stet, promises.stet and privacy.stet state what's proved, and never run. site/src/ has a file for each screen.
+src/ is the server. Start with rota.stet (shifts) and shares.stet (who gets a call), and then read state.stet, rules.stet and access.stet. fairness.stet, promises.stet and privacy.stet state what's proved, and never run. rounds.stet has the lemmas about room. site/src/ has a file for each screen.
 
 The page uses Stet's look, data table, dialogs, toasts, tabs, menus and combobox. The chart and the month calendar are drawn by hand, since this copy of Stet has no part for them. Tooltips aren't used, since the chart prints each figure beside its bar.
 

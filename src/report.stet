@@ -6,7 +6,7 @@ import server/backend { Now, Staff, Tx }
 import ./account { name_of }
 import ./roles
 import ./rota { Day, Weight }
-import ./shares { parts_per_call }
+import ./shares { Ledger, parts_per_call, Standing }
 import ./state { database, Host, State }
 
 pub type Period = all_time | this_week | this_month | last_month
@@ -31,20 +31,21 @@ pub Share is fields.Fields
 export query by_host(_: Staff, now: Now, period: Period) -> List<Share> {
   db = database.state()
   days = days_in(db, period, db.clock(now).today)
+  ledger = Ledger(days)
   workers = Set.of(days.flat_map(day => day.shifts.keys()))
   var rows = List<Share>()
   for member in database.members().list().items {
     is_on_team = roles.is_on_team(member.role) and not member.disabled
     if workers.has(member.id) or (is_on_team and not roles.is_manager(member.role)) {
-      rows.push(Share(db, days, member.id, is_on_team))
+      rows.push(Share(db, shares.standing(ledger, days, member.id), member.id, is_on_team))
     }
   }
 
   rows.sorted_by(row => row.name.lower_ascii())
 }
 
-fn Share.new(db: State, days: [Day], id: Str, is_on_team: Bool) -> Share {
-  (host, standing) = (db.host(id), shares.standing(days, id))
+fn Share.new(db: State, standing: Standing, id: Str, is_on_team: Bool) -> Share {
+  host = db.host(id)
   Share {
     id,
     name: name_of(db, id),

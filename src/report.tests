@@ -7,6 +7,7 @@ import ./hours { host_on, post_hours }
 import ./main { play }
 import ./people { invited }
 import ./preferences { set_limit }
+import ./rota { Hour }
 import ./team_clock { march }
 
 pub fn weigh(manager: TestClient, name: Str, weight: Weight) {
@@ -49,11 +50,12 @@ test "a host who is back takes turns with one who covered for a colleague's limi
   })
 }
 
-test "a host who was busy one day is first in line on the next" with scenarios {
+test "a host who could have had a call one day is first in line on the next" with scenarios {
+  (ivos_hours, next_host): (List<Hour>, Str) = each(([9, 15], "ivo"), ([15], "hana"))
   play(() => {
-    (_, _, ann) = (host_on("hana", [2, 3]), host_on("ivo", [2, 3], [15]), joined("ann"))
+    (_, _, ann) = (host_on("hana", [2, 3]), host_on("ivo", [2, 3], ivos_hours), joined("ann"))
     _ = book(ann, 2, 9)
-    expect appointment(ann, book(ann, 3, 15)).host == "ivo"
+    expect appointment(ann, book(ann, 3, 15)).host == next_host
   })
 }
 
@@ -108,7 +110,7 @@ test "the chart and the table show each host's calls against their target"
   play(() => {
     (ann, tab) = (joined("ann"), signed_in("manager").open_tab("/shares"))
     expect tab.is_visible("There are no hosts to show.")
-    _ = (host_on("hana", [2], [9]), host_on("ivo", [2, 9], [10, 11]), invited("jo", :host))
+    _ = (host_on("ivo", [2, 9], [10, 11]), host_on("hana", [2], [9, 10]), invited("jo", :host))
     for (day, hour) in [(2, 9), (2, 10), (9, 10), (9, 11)] { _ = book(ann, day, hour) }
     tab.reload()
     tab.click("Change hana's weight from 1")

@@ -6,7 +6,11 @@ import server/store
 // An hour on the team's clock, named by when it begins.
 pub type Hour = Int where 0 <= it <= 23
 
-pub fn every_hour() -> List<Hour> { List.filled_by(24, hour => Hour(hour)) }
+pub fn every_hour() -> List<Hour> {
+  claim result.size == 24 and every hour: Hour { result[hour] == hour }
+
+  List.filled_by(24, hour => Hour(hour))
+}
 
 // A form shows the message that follows each `where`.
 pub type DailyLimit = Int where 1 <= it <= 24, "Choose a limit from 1 to 24."
@@ -68,6 +72,33 @@ pub data Day { shifts: Map<Text, Shift> = Map() }
 pub fn Day.hours_of(self, host_id: Str) -> List<Hour> { @shifts.get(host_id)?.hours else [] }
 
 pub fn Day.call_count(self) -> Int { @shifts.map((_, shift) => shift.calls.size).sum() }
+
+// The hours in which anyone has a call, in order.
+pub fn Day.booked_hours(self) -> List<Hour> {
+  claim result == every_hour().filter(hour => @shifts.values().any(shift => shift.calls.has(hour)))
+
+  var is_booked = [false; 24]
+  for _, shift in @shifts {
+    invariant every hour: Hour {
+      is_booked[hour] == (any id, done in @shifts { not _rest.has(id) and done.calls.has(hour) })
+    }
+
+    spec before = is_booked
+    for booked, _ in shift.calls {
+      invariant every hour: Hour {
+        is_booked[hour] == (before[hour] or (shift.calls.has(hour) and not _rest.has(hour)))
+      }
+
+      is_booked[booked] = true
+    }
+  }
+
+  prove every hour: Hour {
+    is_booked[hour] == @shifts.values().any(shift => shift.calls.has(hour))
+  }
+
+  every_hour().filter(hour => is_booked[hour])
+}
 
 // The hours in which at least one host could take a call, in order.
 pub fn Day.free_hours(self) -> List<Hour> {

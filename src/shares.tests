@@ -14,16 +14,26 @@ fn book(edit days: List<Day>, hour: Hour) -> Text {
 }
 
 test "a target is a host's part of the calls on each day that they work" {
+  // Ivo's calls take up four hours, which is all the room that Hana has.
+  (hanas_calls, quarters) = each((1, 15), (2, 16))
   days = [
-    day_of([("hana", office_shift(calls: 2, weight: 3)), ("ivo", office_shift(calls: 4))]),
+    day_of([
+      ("hana", office_shift(calls: hanas_calls, weight: 3)),
+      ("ivo", office_shift(calls: 4)),
+    ]),
     day_of([("ivo", office_shift(calls: 5))]),
   ]
 
-  expect standing(days, "hana")
-    == Standing { days_worked: 1, calls: 2, target: parts_per_call * 9 / 2 }
-  expect standing(days, "ivo")
-    == Standing { days_worked: 2, calls: 9, target: parts_per_call * 13 / 2 }
-  expect standing(days, "jo") == Standing { days_worked: 0, calls: 0, target: 0 }
+  (ledger, hanas_target) = (Ledger(days), parts_per_call * quarters / 4)
+  expect standing(ledger, days, "hana")
+    == Standing { days_worked: 1, calls: hanas_calls, target: hanas_target }
+  expect standing(ledger, days, "ivo") == Standing {
+    days_worked: 2,
+    calls: 9,
+    target: parts_per_call * (9 + hanas_calls) - hanas_target,
+  }
+
+  expect standing(ledger, days, "jo") == Standing { days_worked: 0, calls: 0, target: 0 }
 }
 
 test "a host with twice the weight gets two calls in three, starting with the first" {
@@ -80,7 +90,7 @@ test "hosts who are always free stay within a call of their targets, whoever is 
     days.push(day)
     for hour in 9..14 { _ = book(edit days, hour) }
     for id in ["hana", "ivo"] {
-      expect standing(days, id).shortfall().abs() <= parts_per_call
+      expect standing(Ledger(days), days, id).shortfall().abs() <= parts_per_call
     }
   }
 }
