@@ -1,8 +1,8 @@
 import test_tabs { css }
-import server/scenarios { TestClient, wait }
+import server/scenarios { TestClient, kill, start, wait }
 import ./account { joined, signed_in }
 import ./appointments { appointment, cancel_as }
-import ./booking { book }
+import ./booking { book, booked_hours }
 import ./hours { host_on, post_hours }
 import ./main { play }
 import ./people { invited }
@@ -47,6 +47,80 @@ test "a host who is back takes turns with one who covered for a colleague's limi
     expect hosts[5..] == List.filled(3, Text("ivo pat hana ivo hana"))
     expect hosts[..5] == List.filled(5, Text("ivo pat ivo ivo ivo"))
     expect figures(signed_in("manager")) == [(3, 6, 6.0), (8, 26, 26.0), (8, 8, 8.0)]
+  })
+}
+
+test "days that are over are divided by room too, with the limits that they had" with scenarios {
+  play(() => {
+    (days, ann) = ([2, 3, 4, 5, 6], joined("ann"))
+    (ivo, pat) = (host_on("ivo", days), host_on("pat", days))
+    set_limit(pat, 1)
+
+    // This order saves what a release that ignored room did, which gave Pat 9:00 after the first
+    // day.
+    for hour in 9..14 { _ = book(ann, 2, hour) }
+    for day in days[1..] { _ = hosts_given(ann, day, [10, 9, 11, 12, 13]) }
+    expect booked_hours(pat) == [(2, 10), (3, 9), (4, 9), (5, 9), (6, 9)]
+    saved = (booked_hours(ivo), booked_hours(pat))
+
+    scenarios.move_clock(144h)
+    kill()
+    start([])
+    expect (booked_hours(ivo), booked_hours(pat)) == saved
+    expect figures(signed_in("manager")) == [(5, 20, 20.0), (5, 5, 5.0)]
+    set_limit(pat, 4)
+    expect figures(signed_in("manager")) == [(5, 20, 20.0), (5, 5, 5.0)]
+  })
+}
+
+test "what one host has no room for can take another over theirs" with scenarios {
+  play(() => {
+    (manager, ann) = (signed_in("manager"), joined("ann"))
+    hosts = ["hana", "ivo", "jo", "pat"].map(name => host_on(name, [2]))
+    weigh(manager, "hana", 4)
+    set_limit(hosts[0], 1)
+    weigh(manager, "ivo", 2)
+    set_limit(hosts[1], 2)
+    expect hosts_given(ann, 2, [9, 10, 11, 12, 13, 14]) == ["hana", "ivo", "jo", "pat", "ivo", "jo"]
+    expect figures(manager) == [(1, 1, 1.0), (1, 2, 2.0), (1, 2, 1.5), (1, 1, 1.5)]
+  })
+}
+
+test "a host has room only in those of their hours that have a call" with scenarios {
+  play(() => {
+    (manager, ann) = (signed_in("manager"), joined("ann"))
+    _ = (host_on("hana", [2]), host_on("ivo", [2]), host_on("pat", [2], [7, 8, 9]))
+    _ = hosts_given(ann, 2, [10, 11, 12, 13])
+    expect figures(manager) == [(1, 2, 2.0), (1, 2, 2.0), (1, 0, 0.0)]
+    at_nine = book(ann, 2, 9)
+    expect appointment(ann, at_nine).host == "hana"
+    expect figures(manager) == [(1, 3, 2.0), (1, 2, 2.0), (1, 0, 1.0)]
+    cancel_as(ann, at_nine)
+    expect figures(manager) == [(1, 2, 2.0), (1, 2, 2.0), (1, 0, 0.0)]
+  })
+}
+
+test "two calls in one hour make room for one" with scenarios {
+  play(() => {
+    (manager, ann) = (signed_in("manager"), joined("ann"))
+    _ = (host_on("hana", [2]), host_on("ivo", [2]))
+    weigh(manager, "hana", 3)
+    _ = (book(ann, 2, 9), book(joined("bo"), 2, 9))
+    expect figures(manager) == [(1, 1, 1.0), (1, 1, 1.0)]
+    expect hosts_given(ann, 2, [10, 11]) == ["hana", "hana"]
+    expect figures(manager) == [(1, 3, 3.0), (1, 1, 1.0)]
+  })
+}
+
+test "a limit that's lowered below today's calls leaves room for just those" with scenarios {
+  play(() => {
+    (hana, _, ann) = (host_on("hana", [1]), host_on("ivo", [1], [14, 15, 16]), joined("ann"))
+    expect hosts_given(ann, 1, [10, 11, 14, 15, 16]) == ["hana", "hana", "hana", "ivo", "ivo"]
+    manager = signed_in("manager")
+    weigh(manager, "hana", 9)
+    expect figures(manager) == [(1, 3, 4.0), (1, 2, 1.0)]
+    set_limit(hana, 1)
+    expect figures(manager) == [(1, 3, 3.0), (1, 2, 2.0)]
   })
 }
 

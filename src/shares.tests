@@ -51,8 +51,8 @@ test "a host who is back from a busy fortnight away takes turns as usual" {
   expect hosts == ["ivo", "hana", "ivo", "hana"]
 }
 
-test "a host who is back gets no run of calls for those that a colleague's limit passed on" {
-  usual = day_of([("ivo", office_shift(limit: 4)), ("pat", office_shift(limit: 1))])
+// The initials of who gets five calls a day, on five days without Hana and then three with her.
+fn with_hana_back(usual: Day) -> List<Text> {
   var days = List<Day>(), hosts = List<Text>()
   for number in 0..8 {
     var day = copy usual, initials = ""
@@ -62,7 +62,19 @@ test "a host who is back gets no run of calls for those that a colleague's limit
     hosts.push(initials)
   }
 
-  expect hosts[4..] == ["ipiii", "iphih", "iphih", "iphih"]
+  hosts
+}
+
+test "a host who is back gets no run of calls for those that a colleague's limit passed on" {
+  usual = day_of([("ivo", office_shift(limit: 4)), ("pat", office_shift(limit: 1))])
+  expect with_hana_back(usual)[4..] == ["ipiii", "iphih", "iphih", "iphih"]
+}
+
+// README.md gives this as a known limit.
+test "a host who is back still gets a run if two colleagues share one unpopular hour" {
+  early = Shift([9], 1, 4)
+  usual = day_of([("pat", early), ("jo", early), ("ivo", office_shift(limit: 4))])
+  expect with_hana_back(usual)[4..] == ["piiii", "jhhhh", "phihi", "jhihi"]
 }
 
 test "the host who is furthest behind is passed over while they're busy, full or excused" {
