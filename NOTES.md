@@ -69,7 +69,7 @@ Calls:
 - When a host is disabled or made a customer, their hours go, and each of their upcoming calls is
   handed over, or canceled if nobody is free. Disabling a customer cancels their upcoming calls.
 - A leaver's calls are handed over soonest first.
-- The chart counts upcoming calls and planned days too, and its week begins on Monday.
+- The chart counts upcoming calls, and days that are "worked or planned", and its week begins on Monday.
 - A call's host and the managers see its customer's name, email address and topic.
 - My calls shows all the upcoming calls that are booked, the soonest 50 that are canceled, and the
   latest 50 before those. Team calls shows a month's booked calls, and its first 1,000 canceled ones.

@@ -12,7 +12,7 @@ import ./state { database, Host, State }
 pub type Period = all_time | this_week | this_month | last_month
 
 // `weight` and `daily_limit` are today's, and the rest cover the period. `difference` is how far
-// the host's calls are above their target.
+// the host's calls are above their target. `days_worked` includes those that are planned.
 pub data Share {
   key id: Text,
   name: Text,

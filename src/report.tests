@@ -192,9 +192,12 @@ test "the chart and the table show each host's calls against their target"
     tab.click("Save")
 
     // Hana is due three quarters of the two calls on March 2, and Ivo all the rest.
-    expect tab.texts(css(".name small")) == ["1 day worked", "2 days worked", "0 days worked"]
+    expect tab.texts(css(".name small"))
+      == ["1 day worked or planned", "2 days worked or planned", "0 days worked or planned"]
     expect tab.texts(css(".score b")) == ["1 of 1.5", "3 of 2.5", "0 of 0"]
     expect tab.texts(css(".score small")) == ["0.5 below", "0.5 above", "Away"]
+    expect tab.is_visible("Days worked or planned")
+    expect tab.has_text(css("hgroup"), "nobody's part is more than their daily limit")
     expect tab.texts(css("td"))[..6] == ["hana", "3", "4", "1", "1", "1.5"]
     expect tab.texts(css(".axis small")) == ["0", "1", "2", "3", "4"]
     expect tab.attribute(css("figcaption + .host .bar"), "style") == "width: 25%;"
@@ -203,5 +206,13 @@ test "the chart and the table show each host's calls against their target"
     tab.click("This week")
     wait(1s)
     expect tab.texts(css(".score b")) == ["1 of 1.5", "1 of 0.5", "0 of 0"]
+
+    // With a limit of 1, Hana has no room for the other half of a call.
+    set_limit(signed_in("hana"), 1)
+    tab.reload()
+    expect tab.texts(css(".score b")) == ["1 of 1", "1 of 1", "0 of 0"]
+    tab.click("All time")
+    wait(1s)
+    expect tab.texts(css(".score b")) == ["1 of 1", "3 of 3", "0 of 0"]
   })
 }

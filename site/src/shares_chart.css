@@ -5,7 +5,7 @@ h2 { color: var(--foreground) }
 .swatch { width: 0.9rem; height: 0.9rem; border-radius: 3px; background: var(--chart-1) }
 .swatch.line { width: 3px; background: var(--foreground) }
 
-.host { display: grid; grid-template: "name track score" / 10rem minmax(0, 1fr) 6.5rem; gap: 0 1rem }
+.host { display: grid; grid-template: "name track score" / 11rem minmax(0, 1fr) 6.5rem; gap: 0 1rem }
 .name, .score { display: grid; align-content: center; overflow-wrap: anywhere }
 .name { grid-area: name }
 .score { grid-area: score; text-align: end; font-variant-numeric: tabular-nums }

@@ -9,7 +9,7 @@ pub view SharesChart(shares: List<Share>) {
     <figcaption class="row">
       <h2>"Calls against target"</h2>
       <span class="key end"><span class="swatch"></span>"Calls"</span>
-      <span class="key"><span class="swatch line"></span>"Target for days worked"</span>
+      <span class="key"><span class="swatch line"></span>"Target"</span>
     </figcaption>
     for share in shares { <HostBar share={share} scale={F64(@step * grid_steps)}/> }
     <div class="host" aria-hidden="true">
@@ -24,7 +24,7 @@ view HostBar(share: Share, scale: F64) {
   <div class="host">
     <div class="name">
       <b>{share.name}</b>
-      <small>"{share.days_worked.with_noun("day", "days")} worked"</small>
+      <small>"{share.days_worked.with_noun("day", "days")} worked or planned"</small>
     </div>
     <div class="track" aria-hidden="true">
       <div class="bar" style.width="{F64(share.calls) / scale * 100.0}%"></div>

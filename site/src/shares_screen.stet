@@ -24,7 +24,9 @@ view SharesScreen(edit period: Period = :all_time) at "/shares" in Shell {
     <hgroup>
       <h1>"Shares"</h1>
       <p>
-        "Each day's calls, past or upcoming, are divided by weight among the hosts who work that day. " "A new call goes to the free host who is furthest below their all-time target."
+        "Each day's calls, past or upcoming, are divided by weight among the hosts who work that day, "
+        "but nobody's part is more than their daily limit, or than the number of their hours in which the team has a call. "
+        "The others share the rest, and a new call goes to the free host who is furthest below their all-time target."
       </p>
     </hgroup>
     <tabs.Tabs
@@ -57,7 +59,7 @@ view HostTable(shares: List<Share>) {
     column("name", "Host"),
     column("weight", "Weight"),
     column("daily_limit", "Daily limit"),
-    column("days_worked", "Days worked"),
+    column("days_worked", "Days worked or planned"),
     column("calls", "Calls"),
     column("target", "Target"),
   ]
@@ -99,7 +101,7 @@ view WeightDialog(share: Share, on.close) {
       <h2>"{share.name}'s share"</h2>
       <Field
         label="Weight"
-        hint="A host with 2 gets twice the calls of one with 1. It counts from today."
+        hint="A host with 2 gets twice the calls of one with 1, if they have room for them. It counts from today."
         inputmode="numeric"
         value={edit @draft}
         required
