@@ -1,17 +1,7 @@
 # Notes
 
 ## Open questions
-- **Should shares ever start afresh?** The brief names no period, so all days count, past and
-  upcoming.
-- **Is a short day a whole day?** The brief counts days, so one hour makes a day worked, with a
-  full share of that day's calls. The manager can give a part-timer a lower weight.
-- **Does a day count if its hours were entered late?** It does, if one of them is still to come.
-  The host's target then includes their part of the calls that were already booked on that day.
-- **May a customer hold any number of calls?** The brief sets no limit, so there's none, apart from
-  the 120 that they may book in a day. That can fill a small team's next weeks. The manager can
-  disable someone who hoards them.
-- **May a host lower their limit below the calls that they have today?** They may, since those may
-  have happened already. It's the only way for a day to have more calls than the host's limit.
+There are none.
 
 ## Rules that always hold
 Who may see and do what:
@@ -31,6 +21,7 @@ Calls:
 - No host's target for a day is more than their room, and a day's targets add up to its calls, apart
   from rounding.
 - No customer has two calls in the same hour.
+- No booking takes a customer over the team's cap, even if they confirm twice at once.
 - The past is fixed: a call that has begun, and a day that's over, can't be changed.
 
 ## Other rules
@@ -44,12 +35,14 @@ Calls:
 - A host's target is the sum of their parts. Every saved day counts, with the weights and limits that
   it had. Bookings, moves, handovers, a leaver's calls and the chart all use these targets, and a
   call isn't counted in choosing its own host.
+- Shares never start afresh.
+- A short day is a day worked, subject to its room. So is a day whose hours were entered late.
 - Of hosts who are equally far below their share, the greater weight goes first, and then whoever
   entered that day's hours first.
 - A weight is from 1 to 100, and starts at 1. A new one counts from today, and earlier days keep
   the weight that they had.
 - A daily limit is from 1 to 24, and starts at 4. It can't go below the calls that are booked on a
-  later day. If today already has more, those calls stay, and the host gets no other today until
+  later day. It may go below today's. Those calls then stay, and the host gets no other today until
   they're under the new limit.
 - Calls begin on the hour in the team's time zone, in which hosts enter their hours and a day is
   counted. Lists of calls and the booking page show the reader's own time. Mail shows the team's.
@@ -60,6 +53,11 @@ Calls:
   call is handed over or canceled.
 - Hours for today are refused if they have all begun and the host had none of them already.
 - The manager may ask for some hours' notice of a booking. There's none at first.
+- The manager may cap each customer's upcoming calls at a whole number from 1 to 100. It starts
+  blank, which is no cap. It counts the customer's booked calls that haven't begun.
+- At or above the cap, a new booking is refused, whichever time it's for, and nothing is saved or
+  mailed. The message gives the cap, and says that they can move or cancel a call.
+- The cap never stops a move, a handover or a cancellation, and lowering it cancels nothing.
 - A customer may book or move 120 calls in one of the team's days. They can always cancel.
 - A topic that a customer has typed stays if they pick another time, until they leave or reload.
 - A call that's moved or handed over gets its host by the same rule as a new one. If nobody is free,
@@ -69,6 +67,7 @@ Calls:
 - When a host is disabled or made a customer, their hours go, and each of their upcoming calls is
   handed over, or canceled if nobody is free. Disabling a customer cancels their upcoming calls.
 - A leaver's calls are handed over soonest first.
+- A host who leaves with no calls that day loses that day in the chart.
 - The chart counts upcoming calls, and days that are "worked or planned", and its week begins on Monday.
 - A call's host and the managers see its customer's name, email address and topic.
 - My calls shows all the upcoming calls that are booked, the soonest 50 that are canceled, and the

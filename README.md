@@ -6,7 +6,7 @@ A booking page for a team, written in Stet. Customers pick an hour from one comb
 - **Hosts** enter their dates, hours, daily limit and meeting link, and can hand a call to a colleague.
 - **Managers** invite the hosts, give each a weight, and see a chart of calls against targets. Any manager can demote or disable another.
 
-[NOTES.md](NOTES.md) has the rules, and the questions that the brief leaves open.
+[NOTES.md](NOTES.md) has the rules.
 
 ## Starting it
 
@@ -24,7 +24,7 @@ Each rule here is proved, and is followed by where its proof stops.
 - **No host is booked twice, or in an hour that they don't work.** Every change keeps each booked call in its host's shift, and nothing else there. That includes any mutation that's added later.
   - The hours are those on the team's clock. That a call starts when its hour does is checked at run time, and time zones are only tested.
 - **No host is given a call beyond the daily limit that they set.** Every change keeps today's shifts and later ones at the host's limit and the manager's weight, and a new limit is never below a later day's calls. Only a manager changes a weight or the settings, and nobody changes another's limit or link.
-  - That earlier days aren't changed is checked at run time. The proof supposes that the machine's date never goes back. If it does, yesterday's last hours can be offered again, even a leaver's.
+  - That earlier days aren't changed is checked at run time. The proof supposes that the machine's date never goes back.
 - **A call that's booked, moved or handed over is saved with the free host who is furthest below their share,** over all the saved days, leaving out that call. A tie goes to the greater weight, and then to the day's earlier shift. Newly entered hours come last in their day.
   - Each of a leaver's calls follows that rule, and is canceled only if nobody is free. Finding those calls, and taking away the leaver's hours, are only tested. So is that a day's order survives other changes and restarts.
 - **A target is the host's part, by weight, of the calls on each day that they work, up to their room.** Their room is how many of those calls their limit and hours would have let them take, and what doesn't fit is divided among the others. A day's parts add up to its calls, apart from rounding, and a host who is at their limit is owed nothing for that day. A day away changes neither that host's target nor their calls, however busy it was.
@@ -56,6 +56,7 @@ Only tested:
 ## Known limits
 
 - **A host who is new or back from days away can still get a run of calls,** though a shorter one than if targets ignored room. Say that Pat and Jo work only at 9:00, and one call a day comes then. Each has room for it, but only one can take it, so Ivo, who takes the rest, ends a call further above his target each day. Hana then goes before him until they're level. The owner accepts that.
+- **Don't set the machine's clock back over midnight.** Yesterday's last hours can then be offered again, even a leaver's.
 
 ## Finding your way
 
