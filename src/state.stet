@@ -31,10 +31,13 @@ pub type TeamName = Text
 
 pub type NoticeHours = Int where 0 <= it <= 720, "Choose from 0 to 720 hours."
 
+pub type CallCap = Int where 1 <= it <= 100, "Choose a whole number from 1 to 100, or leave this blank."
+
 pub data Settings {
   name: TeamName = "Our team",
   time_zone: Text = "UTC",
   notice_hours: NoticeHours = 0,
+  call_cap: CallCap? = none,  // on each customer's upcoming calls
 }
 
 pub type Topic = Text where it.char_count() <= 500, "Keep this to 500 characters."

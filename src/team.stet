@@ -2,14 +2,19 @@
 import calls { Edit }
 import tzdata
 import server/backend { Staff, Tx }
-import ./state { NoticeHours, Settings, State, TeamName }
+import ./state { CallCap, NoticeHours, Settings, State, TeamName }
 import ./team_clock { date_in_words, TeamClock }
 
 // The settings as their form has them, where the time zone can be left blank.
-pub data Details { name: TeamName, time_zone: Text?, notice_hours: NoticeHours }
+pub data Details { name: TeamName, time_zone: Text?, notice_hours: NoticeHours, call_cap: CallCap? }
 
 fn Details.new(saved: Settings) -> Details {
-  Details { name: saved.name, time_zone: saved.time_zone, notice_hours: saved.notice_hours }
+  Details {
+    name: saved.name,
+    time_zone: saved.time_zone,
+    notice_hours: saved.notice_hours,
+    call_cap: saved.call_cap,
+  }
 }
 
 export query name(db: State) -> Text by anyone { db.settings.name }
@@ -40,6 +45,12 @@ export mutation save(_: Staff, edit db: State, edit tx: Tx, change: Edit<Details
     fail calls.invalid(message, field: "time_zone")
   }
 
-  db.settings = Settings { name: wanted.name, time_zone, notice_hours: wanted.notice_hours }
+  db.settings = Settings {
+    name: wanted.name,
+    time_zone,
+    notice_hours: wanted.notice_hours,
+    call_cap: wanted.call_cap,
+  }
+
   wanted
 }

@@ -1,6 +1,6 @@
 import test_tabs { css, open_tab }
 import server/scenarios
-import ./account { signed_in }
+import ./account { joined, signed_in }
 import ./booking { free_times }
 import ./hours { work }
 import ./main { play }
@@ -13,6 +13,11 @@ pub fn configure(time_zone: Str = "UTC", notice_hours: NoticeHours = 0) {
   _ = manager.send(Server.team.save(Edit.of(saved, wanted)))
 }
 
+pub fn set_cap(manager: scenarios.TestClient, call_cap: CallCap?) {
+  saved = manager.send(Server.team.details())
+  _ = manager.send(Server.team.save(Edit.of(saved, Details { ..saved, call_cap })))
+}
+
 test "the manager names the team and finds its time zone" with scenarios, test_tabs {
   play(() => {
     manager = signed_in("manager")
@@ -22,9 +27,64 @@ test "the manager names the team and finds its time zone" with scenarios, test_t
     tab.click("America/New York")
     tab.type("Hours of notice", "2")
     tab.click("Save settings")
-    expect manager.send(Server.team.details())
-      == Details { name: "Harbor Advice", time_zone: "America/New_York", notice_hours: 2 }
+    expect manager.send(Server.team.details()) == Details {
+      name: "Harbor Advice",
+      time_zone: "America/New_York",
+      notice_hours: 2,
+      call_cap: none,
+    }
+
     expect open_tab("/account", browser: "visitor").texts(css(".brand")) == ["Harbor Advice"]
+  })
+}
+
+test "the cap is blank or a whole number from 1 to 100, and outlasts a restart"
+    with scenarios, test_tabs {
+  play(() => {
+    (manager, label) = (signed_in("manager"), "Upcoming calls per customer")
+    tab = manager.open_tab("/settings")
+    expect tab.value(label) == ""
+    for typed in ["0", "101", "1.5", "-1", "two"] {
+      reason: Str = if typed.to_int() is none {
+        "Enter a whole number."
+      } else {
+        "Choose a whole number from 1 to 100, or leave this blank."
+      }
+
+      tab.type(label, typed)
+      tab.click("Save settings")
+      expect tab.attribute(label, "aria-invalid") == "true"
+      expect tab.is_visible(reason)
+      expect manager.send(Server.team.details()).call_cap is none
+    }
+
+    for typed in ["1", "100", "", "2"] {
+      tab.type(label, typed)
+      tab.click("Save settings")
+      expect manager.send(Server.team.details()).call_cap == CallCap.of(typed.to_int() else 0)
+    }
+
+    scenarios.kill()
+    scenarios.start([])
+    tab.reload()
+    expect tab.value(label) == "2"
+  })
+}
+
+test "the server takes a cap only from a manager, and only a valid one" with scenarios {
+  play(() => {
+    manager = signed_in("manager")
+    saved = manager.send(Server.team.details())
+    capping = Server.team.save(Edit.of(saved, Details { ..saved, call_cap: 2 }))
+    for person in [joined("ann"), invited("hana", :host).0] {
+      expect person.send(capping) fails e and e.kind is :forbidden
+    }
+
+    details = `{"name":"Our team","time_zone":"UTC","notice_hours":0,"call_cap":CAP}`
+    for (cap, status) in [("0", 400), ("101", 400), ("1.5", 400), ("2", 200)] {
+      change = "\{\"was\":{details.replace("CAP", "null")},\"now\":{details.replace("CAP", cap)}\}"
+      expect manager.post("/_calls/team/save", "\{\"change\":{change}\}").status() == status
+    }
   })
 }
 

@@ -54,6 +54,12 @@ view SettingsScreen() at "/settings" in Shell {
         value={edit @draft.notice_hours}
         required
       />
+      <Field
+        label="Upcoming calls per customer"
+        hint="A customer who has this many can't book another. Leave it blank for no cap."
+        inputmode="numeric"
+        value={edit @draft.call_cap}
+      />
       <footer><button class="primary">"Save settings"</button></footer>
     </form>
   </main>
