@@ -4,7 +4,7 @@ A booking page for a team, written in Stet. Customers pick an hour from one comb
 
 - **Customers** see the free hours in their own time zone, and sign in to confirm. They can move a call, cancel it or add it to their calendar.
 - **Hosts** enter their dates, hours, daily limit and meeting link, and can hand a call to a colleague.
-- **Managers** invite the hosts, give each a weight, and see a chart of calls against targets. Any manager can demote or disable another.
+- **Managers** invite the hosts, give each a weight, and see a chart of calls against targets. They can cap each customer's upcoming calls. Any manager can demote or disable another.
 
 [NOTES.md](NOTES.md) has the rules.
 
@@ -31,8 +31,10 @@ Each rule here is proved, and is followed by where its proof stops.
   - It can change their colleagues', and so who is next. See "Known limits" below.
   - A day away is one with no hours. That hours which are over can't make it a day worked is checked at run time.
   - The chart uses the same sums, but the days that it picks and the figures that it sends are only tested.
-- **An hour is offered exactly when a host is free in it** and it gives the team's notice. Once a customer's time has been accepted as valid and within their day's allowance, their booking is refused only if nobody is free.
+- **An hour is offered exactly when a host is free in it** and it gives the team's notice. Once a customer's time has been accepted as valid, and they're under the cap and within their day's allowance, their booking is refused only if nobody is free.
   - Which times are valid, the allowance, the order of the list, and the hours that are offered for a move are only tested.
+- **No booking takes a customer over the cap,** counting every saved call of theirs that's booked and hasn't begun.
+  - That a move, a handover or a cancellation goes ahead at the cap is only tested, as are the message and the form that sets the cap.
 - **Customers see only their own calls.** My calls and a call's page reply only with calls that the reader booked, hosts or manages, and a customer can always open their own. Someone else's saved call makes no difference to what a customer is told on a call's page, in either calendar, or about whether they may change a call, even in a refusal.
   - That proof changes the call's row and not its shift, since the hour that it takes up does show. That My calls leaves none out, and that its length and order give nothing away, are only tested, as are all other replies.
 - **Canceled calls can't swamp a list.** My calls and Team calls have no more of them than share/listing.stet allows, and that limit drops no booked call.
@@ -42,6 +44,7 @@ The first two rules are proved of a new server and of each change, and not of da
 
 Checked on every change, which isn't saved if it fails:
 - Calls and shifts agree, as is also proved above.
+- No new booking takes a customer over the cap, whichever mutation makes it.
 - No customer has two calls in an hour, and the past isn't changed.
 - A shift keeps one of its hours, or has one that's still to come.
 - A call starts when its hour does, and the time zone stays until every call has ended.
@@ -51,7 +54,7 @@ Only tested:
 - That outsiders can't tell who works, how many do, who booked a call or what it's about. src/access.tests plays each scene with two secrets, and compares the replies. It doesn't compare their timing, which may show when something was saved.
 - Requests that race, crashes and lost replies, screens that are out of date, mail and its order when the relay fails, and all that the page shows.
 - That the built server can disable a host who has 1,000 calls, in a team of 100 (test/large_team.py).
-- The whole server against a plain model (src/main.tests and src/model.tests), on generated histories in which hosts have their own hours, days pass, people leave and the server restarts.
+- The whole server against a plain model (src/main.tests and src/model.tests), on generated histories in which hosts have their own hours, days pass, the cap changes, people leave and the server restarts.
 
 ## Known limits
 

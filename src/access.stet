@@ -105,6 +105,22 @@ pub fn calls_of(
   }
 }
 
+// How many calls the user has booked that aren't canceled and haven't begun.
+pub fn upcoming_count(db: State, user: User, now: Moment) -> Int {
+  claim result == db.upcoming_count(user.id, now)
+
+  held = db.calls.all_with_key(it => it.held, user.id).to_list()
+  proof state.counting_some_calls(db, held, user.id, now)
+  var count = 0
+  for done, (_, stored) in held {
+    invariant count == held[..done].count(it => state.is_upcoming_for(it.1, user.id, now))
+
+    if read_call(user, stored) is some(own) and own.start > now { count += 1 }
+  }
+
+  count
+}
+
 // ## Changing calls
 
 pub type CallAction = cancel | move | hand_over

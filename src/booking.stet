@@ -84,9 +84,16 @@ export mutation confirm(
       and (old db).is_next_for(saved.slot, none, saved.host_id)
   }
 
-  // A customer who asks for a time that they may have is refused only if nobody is free.
+  // No booking takes a customer over the cap.
+  claim if succeeds and db.settings.call_cap is some(cap) {
+    db.upcoming_count(user.id, tx.now) <= cap
+  }
+
+  // A customer who is under the cap, and asks for a time that they may have, is refused only if
+  // nobody is free.
   claim if fails
       and access.may_book(user)
+      and not (old db).is_at_cap(user.id, tx.now)
       and slot_for(old db, user.id, tx.now, start) returns wanted {
     (old db).has_nobody_for(wanted, none)
   }
@@ -95,6 +102,7 @@ export mutation confirm(
   claim if succeeds and (old db).is_in_step() { db.is_in_step() }
 
   access.check_customer(user)
+  check_under_cap(db, user, tx.now)
   slot = slot_for(db, user.id, tx.now, start)
   id = tx.new_id()
   host_id = diary.assign(edit db, Ledger(db.all_days()), id, slot) else fail no_longer_free()
@@ -135,6 +143,17 @@ export mutation move(
   diary.save(edit db, edit tx, :moved, opened, Call { ..opened.call, host_id, slot, start })
   count_booking(edit db, user.id, tx.now)
   proof state.seating_a_call(old db, db, opened.id, seat)
+}
+
+// Only a new booking checks this, since a move leaves the customer with as many calls as they had.
+fn check_under_cap(db: State, customer: User, now: Moment) {
+  claim fails == db.is_at_cap(customer.id, now)
+
+  cap = db.settings.call_cap else return
+  if access.upcoming_count(db, customer, now) >= cap {
+    most = cap.with_noun("upcoming call", "upcoming calls")
+    fail calls.invalid("You can have at most {most}. You can move or cancel a call in My calls.")
+  }
 }
 
 fn count_booking(edit db: State, customer_id: Str, now: Moment) {

@@ -1,14 +1,14 @@
 import tasks
 import test_tabs { css, open_tab }
 import server/scenarios { TestClient, anonymous, kill, start, wait }
-import ./account { join_by_form, joined }
+import ./account { join_by_form, joined, signed_in }
 import ./appointments { cancel_as, tab_in_tokyo }
-import ./diary { move_as }
+import ./diary { hand_over_as, move_as }
 import ./hours { host_on, work }
 import ./main { play }
 import ./preferences { set_limit }
 import ./rota
-import ./team { configure }
+import ./team { configure, set_cap }
 import ./team_clock { march_at }
 
 pub fn book(customer: TestClient, day: Int, hour: Int, topic: Topic = "") -> Text {
@@ -142,7 +142,80 @@ test "a customer books or moves 120 times in a day, in any mix, and no more" wit
   })
 }
 
+// ## The cap on a customer's upcoming calls
+
+const at_cap_of_two =
+  "You can have at most 2 upcoming calls. You can move or cancel a call in My calls."
+
+test "a customer at the cap can move a call, and book once one is canceled or has begun"
+    with scenarios {
+  play(() => {
+    (_, ann) = (host_on("hana", [1, 2]), joined("ann"))
+    set_cap(signed_in("manager"), 2)
+    (_, second) = (book(ann, 1, 10), book(ann, 2, 9))
+    expect book(ann, 2, 10) fails e and e.message == at_cap_of_two
+    _ = book(joined("bo"), 2, 10)
+    move_as(ann, second, 2, 11)
+    cancel_as(ann, second)
+    _ = book(ann, 2, 12)
+    wait(59m)
+    expect book(ann, 2, 13) fails e and e.message == at_cap_of_two
+    wait(1m)
+    _ = book(ann, 2, 13)
+    expect book(ann, 2, 14) fails e and e.message == at_cap_of_two
+  })
+}
+
+test "a customer who is over a new cap keeps their calls, and books once they're under it"
+    with scenarios {
+  play(() => {
+    (hana, ann) = (host_on("hana", [2]), joined("ann"))
+    ids = [9, 10, 11].map(hour => book(ann, 2, hour))
+    set_cap(signed_in("manager"), 2)
+    kill()
+    start([])
+    expect booked_hours(hana) == [(2, 9), (2, 10), (2, 11)]
+    move_as(ann, ids[0], 2, 12)
+    _ = host_on("ivo", [2])
+    expect hand_over_as(hana, ids[0]) == "ivo"
+    cancel_as(ann, ids[1])
+    expect book(ann, 2, 15) fails e and e.message == at_cap_of_two
+    cancel_as(ann, ids[2])
+    _ = book(ann, 2, 15)
+  })
+}
+
+test "of two hours that a customer confirms at once with a cap of 1, just one is booked"
+    with scenarios {
+  play(() => {
+    (hana, ann) = (host_on("hana", [2], [9, 10]), joined("ann"))
+    set_cap(signed_in("manager"), 1)
+    first = each(0, 1)
+    simulate(only: [], () => {
+      hours = [9 + first, 10 - first]
+      replies =
+        tasks.map_index(2, i => ann.post_call(Server.booking.confirm(march_at(2, hours[i]), "")))
+      winner = replies.find_where(reply => reply.status() == 200) else panic("neither was booked")
+      expect replies[1 - winner].contains("at most 1 upcoming call.")
+      expect booked_hours(hana) == [(2, hours[winner])]
+      expect free_times() == [march_at(2, hours[1 - winner])]
+    })
+  })
+}
+
 // ## Through the page
+
+test "a customer at the cap is told so, and what they can do" with scenarios, test_tabs {
+  play(() => {
+    (hana, ann) = (host_on("hana", [2]), joined("ann"))
+    set_cap(signed_in("manager"), 2)
+    _ = (book(ann, 2, 9), book(ann, 2, 10))
+    tab = ann.open_tab("/")
+    for label in ["11:00 AM", "Confirm call"] { tab.click(label) }
+    expect tab.is_visible(at_cap_of_two)
+    expect booked_hours(hana) == [(2, 9), (2, 10)]
+  })
+}
 
 test "a visitor picks a time, joins, confirms and is told their host" with scenarios, test_tabs {
   play(() => {

@@ -7,6 +7,7 @@ import ./diary { hand_over_as, move_as }
 import ./hours { host_on, work }
 import ./main { play }
 import ./people { invited }
+import ./team { set_cap }
 
 // The first line of the mail that `change` sends to each of Ann, Hana and Ivo.
 fn mail_after(change: fn()) -> List<Text> {
@@ -43,6 +44,17 @@ test "the customer and the hosts are mailed about each change to a call" with sc
       "",
       "Your call is canceled: Tuesday, March 2 at 10:00 (UTC time), with ann.",
     ]
+  })
+}
+
+test "a booking that the cap refuses mails nobody" with scenarios {
+  play(() => {
+    (_, ann) = (host_on("hana", [2]), joined("ann"))
+    set_cap(signed_in("manager"), 1)
+    _ = mail_after(() => { _ = book(ann, 2, 9) })
+    expect mail_after(() => {
+      expect book(ann, 2, 10) fails e and e.message.contains("at most 1")
+    }) == ["", "", ""]
   })
 }
 

@@ -12,8 +12,8 @@ import ./people { invited }
 import ./preferences { set_limit }
 import ./report { weigh }
 import ./rota { DailyLimit, Hour, Weight }
-import ./state { NoticeHours }
-import ./team { configure }
+import ./state { CallCap, NoticeHours }
+import ./team { configure, set_cap }
 import ./team_clock { march_at }
 
 // Starts the server and runs a scene. Put any settings that the server needs here, as in "LIMIT=5".
@@ -153,6 +153,12 @@ fn History.configure(edit self) {
   @manager = signed_in("manager")  // Each sign-in brings their oldest session nearer its end.
 }
 
+// Half the time this clears the cap, so that the hosts still fill up.
+fn History.set_cap(edit self) {
+  @model.cap = if @dice.below(2) == 0 { none } else { @pick([1, 2, 3]) }
+  set_cap(@manager, @model.cap.map(cap => CallCap(cap)))
+}
+
 // They're then let back in, so that they can take later steps.
 fn History.remove_host(edit self, host: Int) {
   id = copy @hosts[host].id
@@ -190,7 +196,7 @@ fn History.plan_day(edit self, day: Int) {
 
 fn History.take_step(edit self) {
   person = @dice.below(3)
-  match @dice.below(30) {
+  match @dice.below(32) {
     0..=2 => @move()
     3..=4 => @cancel()
     5..=7 => @hand_over()
@@ -201,6 +207,7 @@ fn History.take_step(edit self) {
     17 => @configure()
     18 => @remove_host(person)
     19 if @dice.below(3) == 0 => @remove_customer(person)
+    20..=21 => @set_cap()
     else => @book()
   }
 }

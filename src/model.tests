@@ -22,6 +22,7 @@ pub data Model {
   now: Int = 24 + 9,     // It's always just after the hour.
   hours_ahead: Int = 0,  // of UTC, in the team's time zone
   notice: Int = 0,
+  cap: Int? = none,
   entries: List<Entry> = [],  // in the order in which they were made
   weighings: List<Weighing> = [],
   limitings: List<Limiting> = [],
@@ -132,6 +133,8 @@ fn Model.may_ask_for(self, customer: Int, when: When) -> Bool {
 // ## Changes, which return false if they're refused
 
 pub fn Model.book(edit self, id: Str, customer: Int, when: When) -> Bool {
+  upcoming = @calls.count(it => it.customer == customer and not it.is_canceled and it.start > @now)
+  if @cap is some(cap) and upcoming >= cap { return false }
   if not @may_ask_for(customer, when) { return false }
   host = @next_host(when) else return false
   @calls.push(ModelCall { id, customer, host, when, start: @start_of(when) })

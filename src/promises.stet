@@ -122,6 +122,45 @@ pub proof fn shifts_still_follow_on_a_later_day(db: State, today: Date, later: D
   claim db.follows_hosts_from(later)
 }
 
+// ## The cap
+
+// The customer's booked calls that haven't begun, counted over every saved call.
+pub spec fn State.upcoming_count(self, customer_id: Text, now: Moment) -> Int {
+  @calls.entries().count(it => is_upcoming_for(it.1, customer_id, now))
+}
+
+pub spec fn is_upcoming_for(stored: Private<Call>, customer_id: Text, now: Moment) -> Bool {
+  stored.owner == customer_id and not unsealed(stored).is_canceled and unsealed(stored).start > now
+}
+
+pub spec fn State.is_at_cap(self, customer_id: Text, now: Moment) -> Bool {
+  @settings.call_cap is some(cap) and @upcoming_count(customer_id, now) >= cap
+}
+
+// It's enough to count among saved calls that include all of the customer's upcoming ones.
+pub proof fn counting_some_calls(
+  db: State,
+  rows: [(Text, Private<Call>)],
+  customer_id: Text,
+  now: Moment,
+) {
+  require rows.all_distinct(it => it.0)
+  require every row in rows { identical(db.calls.row(row.0), some(row.1)) }
+  require every id: Text {
+    if db.calls.row(id) is some(stored) and is_upcoming_for(stored, customer_id, now) {
+      any row in rows { row.0 == id }
+    }
+  }
+
+  claim rows.count(it => is_upcoming_for(it.1, customer_id, now))
+    == db.upcoming_count(customer_id, now)
+
+  spec found = rows.filter(it => is_upcoming_for(it.1, customer_id, now))
+  spec saved = db.calls.entries().filter(it => is_upcoming_for(it.1, customer_id, now))
+  pigeonhole(found, it => it.0, saved.map(it => it.0))
+  pigeonhole(saved, it => it.0, found.map(it => it.0))
+}
+
 // ## Who gets a call
 
 pub spec fn State.saved_days(self) -> List<Day> { @days.entries().map(entry => entry.1) }

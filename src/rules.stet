@@ -62,6 +62,14 @@ pub State is saved_state.Stored {
     in_own_name = calls.all_new_values(before.calls, call => call.owner, id => id == tx.user_id)
     tx.guard_rule("nobody books in someone else's name", in_own_name)
 
+    // A customer may be over a cap that was lowered, so this looks only at new bookings.
+    within_cap = calls.all_changes(before.calls, (id, _, saved) => {
+      is_new = before.booked_call(id) is none and after.booked_call(id) is not none
+      not (is_new and saved is some(stored) and after.is_over_cap(stored.owner, tx.now))
+    })
+
+    tx.guard_rule("no booking takes a customer over the cap", within_cap)
+
     only_own_tally = tallies.all_changes(before.tallies, (id, _, _) => id == tx.user_id)
     tx.guard_rule("nobody uses up someone else's allowance", only_own_tally)
 
@@ -138,6 +146,12 @@ fn unsealed(stored: Private<Call>) -> Call {
 fn State.booked_call(self, id: Str) -> Call? {
   call = unsealed(try @calls.get(id))
   if call.is_canceled { none } else { call }
+}
+
+fn State.is_over_cap(self, customer_id: Str, now: Moment) -> Bool {
+  cap = @settings.call_cap else return false
+  held = @calls.all_with_key(it => it.held, customer_id).values()
+  held.count(stored => unsealed(stored).start > now) > cap
 }
 
 fn State.is_held_if_booked(self, id: Str) -> Bool {

@@ -31,7 +31,8 @@ pub type TeamName = Text
 
 pub type NoticeHours = Int where 0 <= it <= 720, "Choose from 0 to 720 hours."
 
-pub type CallCap = Int where 1 <= it <= 100, "Choose a whole number from 1 to 100, or leave this blank."
+pub type CallCap = Int
+  where 1 <= it <= 100, "Choose a whole number from 1 to 100, or leave this blank."
 
 pub data Settings {
   name: TeamName = "Our team",
@@ -57,6 +58,7 @@ pub data CallIndexes {
   customer: store.Index<(Text, Moment)>,  // by customer and start
   start: store.Index<Moment>,
   booked: store.Index<(Moment, Text)>,  // by start and customer, unless it's canceled
+  held: store.Index<Text>,              // by customer, unless it's canceled
 }
 
 pub CallIndexes is store.Indexes<Text, Private<Call>> {
@@ -66,6 +68,7 @@ pub CallIndexes is store.Indexes<Text, Private<Call>> {
     @customer.add((stored.owner, call.start))
     @person.add((stored.owner, call.start))
     @person.add((call.host_id, call.start))
+    if not call.is_canceled { @held.add(stored.owner) }
 
     // No customer has two calls in the same hour.
     if not call.is_canceled { @booked.add_unique((call.start, stored.owner)) }

@@ -90,6 +90,14 @@ test "nobody books in someone else's name" {
   expect not is_allowed("bo", :customer, db => add_call(edit db, "new", "ann", 11))
 }
 
+test "no booking takes a customer over the cap" {
+  (cap, is_within) = each((CallCap(1), false), (CallCap(2), true))
+  expect is_within == is_allowed("ann", :manager, db => {
+    db.settings.call_cap = cap
+    add_call(edit db, "new", "ann", 11)
+  })
+}
+
 test "nobody uses up someone else's allowance" {
   tally = Tally { date: march(2), count: 1 }
   expect is_allowed("ann", :customer, db => db.tallies.put("ann", tally))
