@@ -37,6 +37,21 @@ pub fn Shift.is_free(self, hour: Hour) -> Bool {
   @hours.has(hour) and not @calls.has(hour) and @calls.size < @limit
 }
 
+// How many of these hours the host works. Each booking asks this of every saved shift, so it goes
+// through each list only once.
+pub fn Shift.count_worked(self, hours: [Hour]) -> Int {
+  claim result == hours.count(hour => @hours.has(hour))
+
+  var works = [false; 24]
+  for done, worked in @hours {
+    invariant every hour: Hour { works[hour] == @hours[..done].has(hour) }
+
+    works[worked] = true
+  }
+
+  hours.count(hour => works[hour])
+}
+
 pub fn Shift.add_call(edit self, hour: Hour, id: Str) {
   proved require @is_free(hour)
   claim @calls.get(hour) == id

@@ -34,8 +34,7 @@ fn calls_on(day: Day, host_id: Str) -> Int { day.shifts.get(host_id)?.calls.size
 data Stake { weight: Weight, room: Int }
 
 fn Stake.new(shift: Shift, booked_hours: [Hour]) -> Stake {
-  usable_hours = booked_hours.count(hour => shift.hours.has(hour))
-  Stake { weight: shift.weight, room: min(Int(shift.limit), usable_hours) }
+  Stake { weight: shift.weight, room: min(Int(shift.limit), shift.count_worked(booked_hours)) }
 }
 
 // The calls that are left for the hosts who have room for their part, and those hosts' weight.
