@@ -46,6 +46,8 @@ Calls:
   they're under the new limit.
 - Calls begin on the hour in the team's time zone, in which hosts enter their hours and a day is
   counted. Lists of calls and the booking page show the reader's own time. Mail shows the team's.
+- The app takes today's date from the machine, and doesn't guard against a clock that's set back over
+  midnight. README.md gives that as a known limit.
 - An hour that the clocks skip isn't offered, and one that they repeat is offered once.
 - The time zone starts as UTC, and can't change while a call is upcoming or under way. Nor can
   it change to one that's still on a day that's over for the team, if anyone had hours on that day.
