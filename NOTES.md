@@ -1,7 +1,9 @@
 # Notes
 
 ## Open questions
-There are none.
+- Should "Mark as away" on a day of time off also drop the hours that were set aside? The ticket says
+  that it stays as it is. So it's accepted and changes nothing, and those hours come back if the time
+  off is ended early.
 
 ## Rules that always hold
 Who may see and do what:
@@ -10,6 +12,9 @@ Who may see and do what:
 - A customer never chooses the host. The app does, when they confirm.
 - A host sets their own hours and daily limit, and nobody else's. They see only the calls that they
   host, and may hand those over or cancel them.
+- A host sees, previews, enters and ends only their own time off, and a manager anyone's. Customers and
+  visitors learn nothing of it, beyond the free hours and their own calls.
+- Only hours that a host entered can come back after time off. A manager can't choose anyone's hours.
 - Only a manager sets weights, roles and the team's settings, or sees the chart and every call.
 
 Calls:
@@ -17,7 +22,10 @@ Calls:
 - No host is given a call on a day when they have reached the daily limit that they set.
 - A call is always in an hour that its host works.
 - A call goes to the free host who is furthest below their share.
-- A day away adds nothing to a host's target.
+- A day away adds nothing to a host's target, and nor does a whole day off.
+- No host has a call to come, or is given one, during their time off, even if a customer confirms at
+  the same moment.
+- Time off never cancels a call that wasn't shown as "Will be canceled" to whoever confirmed it.
 - No host's target for a day is more than their room, and a day's targets add up to its calls, apart
   from rounding.
 - No customer has two calls in the same hour.
@@ -54,6 +62,8 @@ Calls:
 - Hours can be entered up to a year ahead. An hour that has a call can't be taken away until the
   call is handed over or canceled.
 - Hours for today are refused if they have all begun and the host had none of them already.
+- "Select weekdays" leaves out time off. It leaves out today if hours are chosen when it's pressed, and
+  they have all begun.
 - The manager may ask for some hours' notice of a booking. There's none at first.
 - The manager may cap each customer's upcoming calls at a whole number from 1 to 100. It starts
   blank, which is no cap. It counts the customer's booked calls that haven't begun.
@@ -67,7 +77,8 @@ Calls:
 - A manager may take calls too, by entering hours. Only customers book, and a customer can't join
   the team while they have a call to come.
 - When a host is disabled or made a customer, their hours go, and each of their upcoming calls is
-  handed over, or canceled if nobody is free. Disabling a customer cancels their upcoming calls.
+  handed over, or canceled if nobody is free. They lose their time off from today on, and all the hours
+  that were set aside. Disabling a customer cancels their upcoming calls.
 - A leaver's calls are handed over soonest first.
 - A host who leaves with no calls that day loses that day in the chart.
 - The chart counts upcoming calls, and days that are "worked or planned", and its week begins on Monday.
@@ -76,3 +87,27 @@ Calls:
   latest 50 before those. Team calls shows a month's booked calls, and its first 1,000 canceled ones.
 - The customer and the host get an email when a call is booked, moved, handed over or canceled,
   unless their account is disabled. If mail is held up, they get only the latest about each call.
+
+Time off:
+- It's a host, a first day and a last day, both included, in the team's time zone. It lies between today
+  and a year ahead, and can't overlap that host's other time off. Two that only touch stay separate.
+- A manager may enter it for any host or manager who isn't disabled, even one who is only invited. It
+  goes if that invitation is withdrawn, or is sent again for a customer.
+- The lists have current and coming time off, by first day, then last day, then name.
+- A preview lists the host's booked calls on those days that haven't begun, soonest first, and whether
+  each goes to a colleague or will be canceled. It saves and mails nothing, and stays as it was shown.
+- Confirming works it out afresh. If that would cancel a call that the preview didn't show as canceled,
+  nothing is saved or mailed, and the new preview appears. Any other difference goes ahead, even if a
+  call that was shown as canceled has since moved within those days.
+- The calls are dealt with as a leaver's are. Notice, the cap and the allowance play no part. Then the
+  host's hours on those days are set aside. Today, they keep just the hours of calls that have begun.
+- A customer whose call it cancels is also asked to pick another time, with a link to the booking page,
+  and is given no reason.
+- A host gets one email, with the dates, when someone else enters or ends their time off. If mail is held
+  up they still get each one, in any order.
+- Saving hours that include a day of time off is refused, and the message names the day. My hours marks
+  those days "Time off".
+- It can be ended early, with a first day back from today or its first day, whichever is later, to its
+  last day. Earlier days stay time off. No call changes host, and no canceled call returns.
+- From the first day back, the hours that were set aside come back as if the host had just entered them,
+  at their present weight and limit. Today, only those that haven't begun come back.
