@@ -11,20 +11,37 @@ import ./team_clock { date_in_words, Slot, TeamClock }
 pub data Workday { key date: Date, hours: List<Hour>, booked: List<Hour>, limit: Int }
 
 // `days` begins with the first of this month. Those from `today` to `last_date` can be changed.
-pub data Schedule { today: Date, last_date: Date, time_zone: Text, days: List<Workday> }
+// `left_today` has the start of each hour that hasn't begun, since a page may stay open all day.
+pub data Schedule {
+  today: Date,
+  last_date: Date,
+  time_zone: Text,
+  days: List<Workday>,
+  left_today: List<(Hour, Moment)>,
+}
 
 // A day as the host saw it when they chose to change it. A day away has no hours.
 pub data DayHours { date: Date, hours: List<Hour> }
 
 export query mine(user: User, db: State, now: Now) -> Schedule {
   access.check_on_team(user)
-  today = db.clock(now).today
+  clock = db.clock(now)
+  today = clock.today
   var days = List<Workday>()
   for (date, shift) in db.shifts_from(user.id, today.with_day(1)) {
     days.push(Workday { date, hours: shift.hours, booked: shift.calls.keys(), limit: shift.limit })
   }
 
-  Schedule { today, last_date: last_date(today), time_zone: db.settings.time_zone, days }
+  left_today = rota.every_hour()
+    .filter_map(hour => (hour, try clock.start_of(Slot { date: today, hour })))
+    .filter(((_, start)) => start > now)
+  Schedule {
+    today,
+    last_date: last_date(today),
+    time_zone: db.settings.time_zone,
+    days,
+    left_today,
+  }
 }
 
 // Gives each of the days these hours, or marks them as away if there are none.

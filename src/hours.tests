@@ -102,3 +102,25 @@ test "a host fills a month's weekdays, shortens one day and takes another off"
     expect tab.count(css(".works")) == 0
   })
 }
+
+test "selecting weekdays leaves out today once all the chosen hours have begun"
+    with scenarios, test_tabs {
+  play(() => {
+    configure(time_zone: "Europe/Berlin")
+    (hana, _) = invited("hana", :host)
+    tab = hana.open_tab("/hours")
+    scenarios.wait(5h + 55m)  // It's 15:55 there.
+    tab.click("Select weekdays")
+    expect tab.is_visible("23 days selected")
+
+    scenarios.wait(5m)
+    tab.click("Select weekdays")
+    expect tab.is_visible("22 days selected")
+    tab.click("Save hours")
+    expect saved_hours(hana).size == 22 and saved_hours(hana)[0] == (2, office_hours)
+
+    tab.click("17:00")
+    tab.click("Select weekdays")
+    expect tab.is_visible("23 days selected")
+  })
+}

@@ -29,9 +29,16 @@ view HoursScreen() at "/hours" in Shell {
     @selected.push(date)
   }
 
+  fn have_all_begun(hours: List<Hour>) -> Bool {
+    now = Clock.now()
+    not hours.is_empty()
+      and not @schedule.left_today.any(((hour, start)) => hours.has(hour) and start > now)
+  }
+
   fn select_weekdays() {
     dates = @month.first_day().through(@month.last_day())
     @selected = dates.filter(date => date.weekday() <= 5 and can_change(date))
+    if have_all_begun(@chosen_hours) { @selected.retain(date => date != @schedule.today) }
   }
 
   fn save(new_hours: List<Hour>) {
