@@ -25,6 +25,16 @@ pub fn check_customer(user: User) {
   }
 }
 
+// A host deals with their own time off, and a manager with anyone's.
+pub fn check_time_off(user: User, host_id: Str) {
+  claim succeeds == (user.role >= 5 or (user.role >= 1 and user.id == host_id))
+
+  check_on_team(user)
+  if user.id != host_id and not roles.is_manager(user.role) {
+    fail calls.forbidden("Only a manager can do that for someone else.")
+  }
+}
+
 // ## Seeing calls
 
 // A call that the user is allowed to see.

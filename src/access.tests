@@ -8,12 +8,13 @@ import ./booking { book, free_times }
 import ./diary { hand_over_as, move_as }
 import ./hours { host_on, post_hours, work }
 import ./main { play }
-import ./people { invited }
+import ./people { id_of, invited }
 import ./preferences { set_limit }
 import ./report { weigh }
 import ./roles { Role }
 import ./rota { Weight }
-import ./team_clock { march_at }
+import ./team_clock { march, march_at }
+import ./time_off { preview_as, TimeOff }
 
 // This fails if a user can see or change what's another's, or use what's only for staff. It finds
 // each export by itself.
@@ -50,6 +51,7 @@ test "outsiders can't tell who booked a call, or what it's about" with scenarios
   two_worlds.run(play, worlds => {
     (hana, ivo) = (host_on("hana", [2]), host_on("ivo", [3]))
     (ann, amy, bo) = (joined("ann"), joined("amy"), joined("bo"))
+    hana_id = id_of(signed_in("manager"), "hana")
     _ = worlds.secretly_either(
       owner: hana,
       outsiders: [bo, ivo, anonymous()],
@@ -62,6 +64,7 @@ test "outsiders can't tell who booked a call, or what it's about" with scenarios
     move_as(bo, own_call, 2, 11)
     cancel_as(bo, own_call)
     work(ivo, [2])
+    for outsider in [bo, ivo, anonymous()] { pry_at_time_off(outsider, hana_id) }
   })
 }
 
@@ -72,7 +75,13 @@ fn pry(customer: TestClient, host_id: Str) {
     _ = outsider.post_call(Server.appointments.between(march_at(1, 0), march_at(3, 0)))
     _ = post_hours(outsider, 2, [9])
     _ = outsider.post_call(Server.report.set_weight(host_id, Edit.of(Weight(1), Weight(2))))
+    pry_at_time_off(outsider, host_id)
   }
+}
+
+fn pry_at_time_off(outsider: TestClient, host_id: Str) {
+  day_off = TimeOff { host_id, first: march(2), last: march(2) }
+  _ = outsider.post_call(Server.time_off.preview(day_off))
 }
 
 test "visitors and customers can't tell who works" with scenarios {
@@ -107,6 +116,7 @@ test "nobody else can tell how many hosts work, even by booking an hour" with sc
     expect free_times() == [march_at(2, 9), march_at(2, 10), march_at(2, 11)]
     move_as(bo, own_call, 2, 11)
     pry(bo, jo_id)
+    pry_at_time_off(hana, jo_id)
   })
 }
 
@@ -116,6 +126,7 @@ const not_for_hosts = """
   /_calls/hours/* /_calls/preferences/* /_calls/team/name /_calls/booking/openings
   /_calls/appointments/mine /_calls/appointments/one /_calls/appointments/cancel
   /_calls/appointments/hand_over /_calls/booking/openings_for_move
+  /_calls/time_off/preview
   """
 
 // This is called for each of two customers, on one server.
@@ -133,13 +144,14 @@ fn set_up_users(name: Str) -> Customer {
   id = book(user, 2, 10, "A topic of {name}")
   move_as(user, id, 3, 10)
   _ = hand_over_as(manager, id)
+  _ = preview_as(host, TimeOff { host_id, first: march(5), last: march(6) })
   Customer {
     people: [user],
     staff: [copy manager, copy host],
     staff_only: [
       "/_calls/appointments/between", "/_calls/appointments/hand_over", "/_calls/hours/*",
       "/_calls/people/*", "/_calls/preferences/*", "/_calls/report/*", "/_calls/team/details",
-      "/_calls/team/save", "/_calls/team/time_zones",
+      "/_calls/team/save", "/_calls/team/time_zones", "/_calls/time_off/*",
     ],
     refused: [(signed_out, "/_calls/account/my_name"), (host, not_for_hosts)],
     leavers: [(leaver, manager.new_call(Server.people.set_disabled(leaver_id, true)))],

@@ -126,15 +126,23 @@ pub fn hand_over(edit db: State, edit tx: Tx, ledger: Ledger, opened: Opened) ->
   }
 
   call = opened.call
-  day = db.day(call.slot.date)
-  release(edit db, call)
-  var without_call = copy ledger
-  without_call.replace_day(day, db.day(call.slot.date))
-  host_id = try assign(edit db, without_call, opened.id, call.slot, excused: call.host_id)
+  host_id = try reassign(edit db, ledger, opened)
   save(edit db, edit tx, :handed_over, opened, Call { ..call, host_id })
   proof if opened.is_booked_in(old db) {
     state.seating_a_call(old db, db, opened.id, Seat { host_id, slot: call.slot })
   }
 
   host_id
+}
+
+// The part of a handover that changes the shifts. By itself it's only for trying one on a copy.
+pub fn reassign(edit db: State, ledger: Ledger, opened: Opened) -> Text? {
+  proved require ledger.is_of(db.saved_days())
+
+  call = opened.call
+  day = db.day(call.slot.date)
+  release(edit db, call)
+  var without_call = copy ledger
+  without_call.replace_day(day, db.day(call.slot.date))
+  assign(edit db, without_call, opened.id, call.slot, excused: call.host_id)
 }

@@ -82,7 +82,7 @@ fn check_not_too_late(clock: TeamClock, date: Date, old_hours: [Hour], hours: [H
   }
 }
 
-fn last_date(today: Date) -> Date { today.plus_months(12) else today }
+pub fn last_date(today: Date) -> Date { today.plus_months(12) else today }
 
 pub fn set_day(edit db: State, host_id: Str, date: Date, hours: [Hour]) {
   spec entered = (old db).day(date).shifts

@@ -16,12 +16,12 @@ pub fn weigh(manager: TestClient, name: Str, weight: Weight) {
 }
 
 // Each host's days worked, calls and target.
-fn figures(manager: TestClient) -> List<(Int, Int, F64)> {
+pub fn figures(manager: TestClient) -> List<(Int, Int, F64)> {
   manager.send(Server.report.by_host(:all_time)).map(it => (it.days_worked, it.calls, it.target))
 }
 
 // Books these hours in order, and returns who got each.
-fn hosts_given(customer: TestClient, day: Int, hours: [Int]) -> List<Text> {
+pub fn hosts_given(customer: TestClient, day: Int, hours: [Int]) -> List<Text> {
   hours.map(hour => appointment(customer, book(customer, day, hour)).host)
 }
 

@@ -13,6 +13,7 @@ import ./report
 import ./reset
 import ./state { database }
 import ./team
+import ./time_off
 
 // allowance.stet limits what a customer can save. To limit their other requests too, add
 // `calls_per_tenant`.
@@ -33,6 +34,7 @@ pub fn add(edit router: backend.Router) {
   report.add_routes(edit router)
   reset.add_routes(edit router)
   team.add_routes(edit router)
+  time_off.add_routes(edit router)
   backend.add_sign_out(edit router, database)
   router.background(() => account_mail.send_codes(database))
   router.background(() => account_mail.send_links(database))
