@@ -14,7 +14,7 @@ import ./report { weigh }
 import ./roles { Role }
 import ./rota { Weight }
 import ./team_clock { march, march_at }
-import ./time_off { preview_as, TimeOff }
+import ./time_off { take_off, TimeOff }
 
 // This fails if a user can see or change what's another's, or use what's only for staff. It finds
 // each export by itself.
@@ -82,6 +82,7 @@ fn pry(customer: TestClient, host_id: Str) {
 fn pry_at_time_off(outsider: TestClient, host_id: Str) {
   day_off = TimeOff { host_id, first: march(2), last: march(2) }
   _ = outsider.post_call(Server.time_off.preview(day_off))
+  _ = outsider.post_call(Server.time_off.confirm(day_off, []))
 }
 
 test "visitors and customers can't tell who works" with scenarios {
@@ -126,7 +127,7 @@ const not_for_hosts = """
   /_calls/hours/* /_calls/preferences/* /_calls/team/name /_calls/booking/openings
   /_calls/appointments/mine /_calls/appointments/one /_calls/appointments/cancel
   /_calls/appointments/hand_over /_calls/booking/openings_for_move
-  /_calls/time_off/preview
+  /_calls/time_off/preview /_calls/time_off/confirm
   """
 
 // This is called for each of two customers, on one server.
@@ -144,7 +145,7 @@ fn set_up_users(name: Str) -> Customer {
   id = book(user, 2, 10, "A topic of {name}")
   move_as(user, id, 3, 10)
   _ = hand_over_as(manager, id)
-  _ = preview_as(host, TimeOff { host_id, first: march(5), last: march(6) })
+  take_off(host, TimeOff { host_id, first: march(5), last: march(6) })
   Customer {
     people: [user],
     staff: [copy manager, copy host],

@@ -9,8 +9,8 @@ import ./roles
 import ./shares { Ledger }
 import ./state { State }
 
-// Leaves someone with no hours and no calls to come. This never refuses, since a manager has to be
-// able to shut anyone out at once.
+// Leaves someone with no hours, calls or time off to come. This never refuses, since a manager has
+// to be able to shut anyone out at once.
 pub fn clear_diary(edit db: State, edit tx: Tx, manager: User, id: Str) {
   claim db.edits_follow_hosts(old db)
   claim if (old db).is_in_step() { db.is_in_step() }
@@ -24,27 +24,31 @@ pub fn clear_diary(edit db: State, edit tx: Tx, manager: User, id: Str) {
   }
 
   // The only calls that are left are today's that have begun, and those keep their hours.
-  for (date, shift) in db.shifts_from(id, db.clock(tx.now).today) {
+  today = db.clock(tx.now).today
+  for (date, shift) in db.shifts_from(id, today) {
     invariant if (old db).is_in_step() { db.is_in_step() }
 
     hours.set_day(edit db, id, date, shift.hours.filter(hour => shift.calls.has(hour)))
   }
+
+  db.drop_time_off(id, today)
 }
 
-// This reads the call afresh, so that it doesn't depend on what was done with the others.
-fn give_up_call(
+// Hands a call over or cancels it, and returns whether it was canceled. This reads the call afresh,
+// so that it doesn't depend on what was done with the others.
+pub fn give_up_call(
   edit db: State,
   edit tx: Tx,
   edit ledger: Ledger,
-  manager: User,
+  user: User,
   leaver_id: Str,
   call_id: Str,
-) {
+) -> ignorable Bool {
   proved require ledger.is_of(db.saved_days())
   claim ledger.is_of(db.saved_days())
 
   // A call that they host goes to whoever is next, and is canceled only if nobody is free.
-  claim if roles.is_manager(manager.role)
+  claim if (roles.is_manager(user.role) or (roles.is_on_team(user.role) and user.id == leaver_id))
       and (old db).saved_call(call_id) is some(was)
       and not was.is_canceled
       and was.host_id == leaver_id {
@@ -59,14 +63,15 @@ fn give_up_call(
   claim db.edits_follow_hosts(old db)
   claim if (old db).is_in_step() { db.is_in_step() }
 
-  opened = access.open(db, manager, call_id) else return
-  if opened.call.is_canceled { return }
+  opened = access.open(db, user, call_id) else return false
+  if opened.call.is_canceled { return false }
   date = opened.call.slot.date
   day = db.day(date)
   is_handed_over = opened.call.host_id == leaver_id
     and diary.hand_over(edit db, edit tx, ledger, opened) is not none
   if not is_handed_over { diary.cancel(edit db, edit tx, opened) }
   ledger.replace_day(day, db.day(date))
+  not is_handed_over
 }
 
 // Otherwise they could be chosen to host their own call, or another in the same hour.

@@ -10,13 +10,15 @@ import ./team_clock { date_in_words, Slot, TeamClock }
 // A day that the host works. `booked` is the hours that have calls.
 pub data Workday { key date: Date, hours: List<Hour>, booked: List<Hour>, limit: Int }
 
-// `days` begins with the first of this month. Those from `today` to `last_date` can be changed.
-// `left_today` has the start of each hour that hasn't begun, since a page may stay open all day.
+// `days` and `days_off` begin with the first of this month. The days from `today` to `last_date`
+// can be changed. `left_today` has the start of each hour that hasn't begun, since a page may stay
+// open all day.
 pub data Schedule {
   today: Date,
   last_date: Date,
   time_zone: Text,
   days: List<Workday>,
+  days_off: List<Date>,
   left_today: List<(Hour, Moment)>,
 }
 
@@ -32,6 +34,7 @@ export query mine(user: User, db: State, now: Now) -> Schedule {
     days.push(Workday { date, hours: shift.hours, booked: shift.calls.keys(), limit: shift.limit })
   }
 
+  days_off = db.days_off.all().under(user.id).from((user.id, today.with_day(1))).keys()
   left_today = rota.every_hour()
     .filter_map(hour => (hour, try clock.start_of(Slot { date: today, hour })))
     .filter(((_, start)) => start > now)
@@ -40,6 +43,7 @@ export query mine(user: User, db: State, now: Now) -> Schedule {
     last_date: last_date(today),
     time_zone: db.settings.time_zone,
     days,
+    days_off: days_off.map(((_, date)) => date),
     left_today,
   }
 }
@@ -54,6 +58,10 @@ export mutation set(
 ) {
   access.check_on_team(user)
   dates = seen.value.map(day => day.date)
+  if not hours.is_empty() and dates.first_where(date => db.is_off(user.id, date)) is some(day_off) {
+    fail calls.invalid("You have time off on {date_in_words(day_off)}. Leave that day out.")
+  }
+
   seen.check_unchanged(dates.map(date => DayHours { date, hours: db.day(date).hours_of(user.id) }))
 
   clock = db.clock(now)

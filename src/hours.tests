@@ -32,7 +32,7 @@ pub fn host_on(name: Str, days: [Int], hours: [Hour] = office_hours) -> TestClie
   host
 }
 
-fn saved_hours(host: TestClient) -> List<(Int, List<Hour>)> {
+pub fn saved_hours(host: TestClient) -> List<(Int, List<Hour>)> {
   host.send(Server.hours.mine()).days.map(day => (Int(day.date.day), day.hours))
 }
 

@@ -66,6 +66,9 @@ Invitation is backend.Change {
     member = password_reset.invite(edit tx, @email, members.as_staff(staff), database)
     members.set_role(edit tx, member.id, @role.rank(), members.as_staff(staff), database)
     db.names.put(member.id, @name)
+
+    // They may have been invited as a host before, and given time off.
+    if @role is :customer { db.drop_time_off(member.id, db.clock(tx.now).today) }
   }
 }
 
@@ -73,6 +76,7 @@ Invitation is backend.Change {
 export mutation withdraw(staff: Staff, edit db: State, edit tx: Tx, id: Text) {
   members.withdraw_invitation(edit tx, id, members.as_staff(staff), database)
   db.names.remove(id)
+  db.drop_time_off(id, db.clock(tx.now).today)
 }
 
 export mutation set_role(staff: Staff, edit db: State, edit tx: Tx, id: Text, role: Role) {

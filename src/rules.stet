@@ -10,7 +10,7 @@ pub State is saved_state.Stored {
   // This runs after every change, whichever mutation, job or sign-up made it. If a rule is broken,
   // nothing is saved.
   fn rules(before: State, after: State, edit tx: saved_state.Tx) {
-    State { settings, names, hosts, days, calls, tallies } = after
+    State { settings, names, hosts, days, calls, tallies, days_off } = after
     is_manager = roles.is_manager(tx.role)
     clock = before.clock(tx.now)
     today = clock.today
@@ -58,6 +58,35 @@ pub State is saved_state.Stored {
     })
 
     tx.guard_rule("a shift keeps one of its hours, or has one to come", not_in_hindsight)
+
+    only_own_time_off = days_off.all_changes(before.days_off, ((id, _), _, _) => {
+      id == tx.user_id and roles.is_on_team(tx.role)
+    })
+
+    tx.guard_rule("only its host or a manager changes time off", only_own_time_off or is_manager)
+
+    only_entered_hours = days_off.all_changes(before.days_off, ((id, date), _, day_off) => {
+      entered = before.day(date).hours_of(id)
+      (day_off?.set_aside else []).all(hour => entered.has(hour))
+    })
+
+    tx.guard_rule("only hours that a host entered are set aside", only_entered_hours)
+
+    past_time_off_is_fixed = days_off.all_changes(before.days_off, ((_, date), was, now) => {
+      date >= today or was?.first == now?.first
+    })
+
+    tx.guard_rule("no time off is entered or ended for a day that's over", past_time_off_is_fixed)
+
+    stays_clear = days.all_changes(before.days, (date, _, day) => {
+      (day?.shifts.keys() else []).all(id => after.is_clear_if_off(id, date, tx.now))
+    })
+
+    starts_clear = days_off.all_changes(before.days_off, ((id, date), _, _) => {
+      after.is_clear_if_off(id, date, tx.now)
+    })
+
+    tx.guard_rule("time off has no free hour and no call to come", stays_clear and starts_clear)
 
     in_own_name = calls.all_new_values(before.calls, call => call.owner, id => id == tx.user_id)
     tx.guard_rule("nobody books in someone else's name", in_own_name)
@@ -152,6 +181,14 @@ fn State.is_over_cap(self, customer_id: Str, now: Moment) -> Bool {
   cap = @settings.call_cap else return false
   held = @calls.all_with_key(it => it.held, customer_id).values()
   held.count(stored => unsealed(stored).start > now) > cap
+}
+
+fn State.is_clear_if_off(self, host_id: Str, date: Date, now: Moment) -> Bool {
+  if not @is_off(host_id, date) { return true }
+  shift = @day(date).shifts.get(host_id) else return true
+  shift.hours.all(hour => {
+    shift.calls.get(hour) is some(id) and @booked_call(id) is some(call) and call.start <= now
+  })
 }
 
 fn State.is_held_if_booked(self, id: Str) -> Bool {

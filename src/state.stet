@@ -12,7 +12,7 @@ import ./allowance { Tally }
 import ./fairness { calls_taken, due_on }
 import ./roles
 import ./roles { Role }
-import ./rota { DailyLimit, Day, Shift, Weight }
+import ./rota { DailyLimit, Day, Hour, Shift, Weight }
 import ./team_clock { Slot, TeamClock }
 
 // A form shows the message that follows each `where`.
@@ -75,6 +75,9 @@ pub CallIndexes is store.Indexes<Text, Private<Call>> {
   }
 }
 
+// One day of a host's time off. The days that were entered together have the same `first`.
+pub data DayOff { first: Date, set_aside: List<Hour> }
+
 pub type State {
   pub settings: Settings = Settings {},
 
@@ -83,7 +86,8 @@ pub type State {
   pub hosts: store.Table<Text, Host> = store.Table(),  // by user id
   pub days: store.Table<Date, Day> = store.Table(),
   pub calls: store.Table<Text, Private<Call>, store.InMemory, CallIndexes> = store.Table(),
-  pub tallies: store.Table<Text, Tally> = store.Table(),  // by customer id
+  pub tallies: store.Table<Text, Tally> = store.Table(),            // by customer id
+  pub days_off: store.Table<(Text, Date), DayOff> = store.Table(),  // by host id and date
 }
 
 // A host has no row until one of the defaults is changed.
@@ -182,6 +186,20 @@ pub fn State.put_host(edit self, id: Str, host: Host, today: Date) {
     shift.set_weight(host.weight)
     shift.set_limit(limit)
     @put_shift(date, id, shift)
+  }
+}
+
+pub fn State.is_off(self, host_id: Str, date: Date) -> Bool { @days_off.has((host_id, date)) }
+
+// Earlier days stay time off. They lose their hours too, since a change of time zone can bring one
+// of them back.
+pub fn State.drop_time_off(edit self, host_id: Str, today: Date) {
+  for ((_, date), day_off) in @days_off.all().under(host_id).to_list() {
+    if date >= today {
+      @days_off.remove((host_id, date))
+    } else if not day_off.set_aside.is_empty() {
+      @days_off.put((host_id, date), DayOff { ..day_off, set_aside: [] })
+    }
   }
 }
 

@@ -17,9 +17,9 @@ fn is_allowed(
   user_id: Str,
   role: Role,
   now: Moment = march_at(2, 12),
+  before: State = sample_state(),
   make_edit: fn(edit State),
 ) -> Bool {
-  before = sample_state()
   var after = copy before, tx = saved_state.fake_tx(user_id, now, role.rank())
   make_edit(edit after)
   saved_state.run_rules(before, after, edit tx)
@@ -159,4 +159,50 @@ test "shifts hold only the calls that are booked" {
   expect not is_allowed("ann", :customer, db => edit_anns_call(edit db, call => {
     call.is_canceled = true
   }))
+}
+
+// Saves a day off, without any of a mutation's checks.
+fn add_day_off(edit db: State, host_id: Str, day: Int, set_aside: List<Hour> = []) {
+  db.days_off.put((host_id, march(day)), DayOff { first: march(day), set_aside })
+}
+
+test "only its host or a manager changes time off" {
+  expect is_allowed("ivo", :host, db => add_day_off(edit db, "ivo", 3))
+  expect is_allowed("max", :manager, db => add_day_off(edit db, "ivo", 3))
+  expect not is_allowed("hana", :host, db => add_day_off(edit db, "ivo", 3))
+  expect not is_allowed("ivo", :customer, db => add_day_off(edit db, "ivo", 3))
+}
+
+test "only hours that a host entered are set aside" {
+  (hour, was_entered) = each((Hour(16), true), (Hour(17), false))
+  expect was_entered == is_allowed("max", :manager, now: march_at(3, 9), db => {
+    shorten_shift(edit db)
+    add_day_off(edit db, "hana", 3, set_aside: [hour])
+  })
+}
+
+test "no time off is entered or ended for a day that's over" {
+  expect is_allowed("ivo", :host, db => add_day_off(edit db, "ivo", 2))
+  expect not is_allowed("ivo", :host, db => add_day_off(edit db, "ivo", 1))
+}
+
+test "time off has no free hour and no call to come" {
+  expect not is_allowed("hana", :host, now: march_at(3, 9), db => add_day_off(edit db, "hana", 3))
+  expect not is_allowed("hana", :host, now: march_at(3, 9) - 1ms, db => {
+    shorten_shift(edit db)
+    add_day_off(edit db, "hana", 3)
+  })
+
+  expect not is_allowed(
+    "ivo",
+    :host,
+    before: with_ivo_off([]),
+    db => db.put_shift(march(3), "ivo", office_shift()),
+  )
+}
+
+fn with_ivo_off(set_aside: List<Hour>) -> State {
+  var db = sample_state()
+  add_day_off(edit db, "ivo", 3, set_aside: set_aside)
+  db
 }

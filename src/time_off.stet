@@ -1,16 +1,17 @@
 // Taking a host out of the calendar for some days, and covering the calls that they had.
 import calls
 import time { Date }
-import server/backend { Now, User }
+import server/backend { Now, Tx, User }
 import server/members { Member }
 import ./access { Opened }
 import ./account { name_of }
+import ./departures
 import ./diary
 import ./hours
 import ./roles
-import ./rota
+import ./rota { Hour }
 import ./shares { Ledger }
-import ./state { database, State }
+import ./state { database, DayOff, State }
 import ./team_clock { date_in_words }
 
 // Both days are included, and are on the team's clock.
@@ -47,6 +48,51 @@ export query preview(user: User, now: Now, wanted: TimeOff) -> Preview {
   Preview { time_off: wanted, host: name_of(db, wanted.host_id), calls: affected }
 }
 
+// ## Confirming
+
+// `shown_as_canceled` has the ids of the calls that the user's preview said would be canceled. If
+// another would be, this fails with the code "cancels_more", and so nothing is saved or mailed.
+export mutation confirm(
+  user: User,
+  edit db: State,
+  edit tx: Tx,
+  wanted: TimeOff,
+  shown_as_canceled: List<Text>,
+) {
+  check_may_enter(db, user, tx.members.get(wanted.host_id), tx.now, wanted)
+
+  may_cancel = Set.of(shown_as_canceled)
+  var ledger = Ledger(db.all_days())
+  for opened in calls_during(db, user, tx.now, wanted) {
+    is_canceled =
+      departures.give_up_call(edit db, edit tx, edit ledger, user, wanted.host_id, opened.id)
+    if is_canceled and not may_cancel.has(opened.id) {
+      message = "That would now cancel a call that your preview didn't show as canceled."
+      fail calls.invalid(message).with_code("cancels_more")
+    }
+  }
+
+  for date in wanted.first.through(wanted.last) { set_hours_aside(edit db, wanted, date) }
+}
+
+// The only calls that are left are today's that have begun, and those keep their hours.
+fn set_hours_aside(edit db: State, time_off: TimeOff, date: Date) {
+  var set_aside = List<Hour>()
+  if db.day(date).shifts.get(time_off.host_id) is some(shift) {
+    set_aside = shift.hours.filter(hour => not shift.calls.has(hour))
+    hours.set_day(
+      edit db,
+      time_off.host_id,
+      date,
+      shift.hours.filter(hour => shift.calls.has(hour)),
+    )
+  }
+
+  db.days_off.put((time_off.host_id, date), DayOff { first: time_off.first, set_aside })
+}
+
+// ## What the preview and confirming share
+
 fn check_may_enter(db: State, user: User, host: Member?, now: Moment, wanted: TimeOff) {
   TimeOff { host_id, first, last } = wanted
   access.check_time_off(user, host_id)
@@ -66,6 +112,10 @@ fn check_may_enter(db: State, user: User, host: Member?, now: Moment, wanted: Ti
   }
 
   if last > hours.last_date(today) { fail calls.invalid(too_far, field: "last") }
+  if first.through(last).first_where(date => db.is_off(host_id, date)) is some(taken) {
+    field = if taken == first { "first" } else { "last" }
+    fail calls.invalid("{date_in_words(taken)} is already time off.", field: field)
+  }
 }
 
 fn is_on_team(member: Member) -> Bool { roles.is_on_team(member.role) and not member.disabled }

@@ -1,12 +1,15 @@
 // The ticket's day 1 is tomorrow, which is March 2 here.
-import server/scenarios { TestClient, anonymous, checkpoint, wait }
+import tasks
+import server/scenarios { TestClient, anonymous, checkpoint, kill, start, wait }
 import ./account { joined, signed_in }
-import ./booking { book, booked_hours }
-import ./hours { host_on }
+import ./appointments { appointment }
+import ./booking { book, booked_hours, free_times }
+import ./hours { host_on, office_hours, saved_hours, work }
 import ./main { play }
 import ./people { id_of, invited }
 import ./preferences { set_limit }
 import ./report { figures, hosts_given }
+import ./roles { Role }
 import ./team
 import ./team_clock { march, march_at }
 
@@ -17,6 +20,20 @@ pub fn days_of(name: Str, first: Int, last: Int) -> TimeOff {
 
 pub fn preview_as(person: TestClient, wanted: TimeOff) -> Preview {
   person.send(Server.time_off.preview(wanted))
+}
+
+fn confirm_as(person: TestClient, shown: Preview) {
+  canceled = shown.calls.filter(it => it.will_be_canceled).map(it => it.id)
+  person.send(Server.time_off.confirm(shown.time_off, canceled))
+}
+
+pub fn take_off(person: TestClient, wanted: TimeOff) {
+  confirm_as(person, preview_as(person, wanted))
+}
+
+// The days of March that My hours marks as time off.
+pub fn marked_days(host: TestClient) -> List<Int> {
+  host.send(Server.hours.mine()).days_off.map(date => Int(date.day))
 }
 
 // Each call's start, and whether it will be canceled.
@@ -69,6 +86,9 @@ test "a preview allows for the earlier calls that a colleague would take" with s
 
 fn expect_refused(person: TestClient, wanted: TimeOff, field: Str, message: Str) {
   expect preview_as(person, wanted) fails e and e.field == field and e.message == message
+  expect person.send(Server.time_off.confirm(wanted, [])) fails e
+    and e.field == field
+    and e.message == message
 }
 
 test "time off lies between today and a year ahead, in the team's zone" with scenarios {
@@ -110,6 +130,162 @@ test "a host's time off is only for them and the managers" with scenarios {
       (anonymous(), calls.CallErrorKind.signed_out),
     ] {
       expect preview_as(outsider, hanas) fails e and e.kind == kind
+      expect outsider.send(Server.time_off.confirm(hanas, [])) fails e and e.kind == kind
     }
+  })
+}
+
+// ## Confirming
+
+test "time off hands calls over by the usual rule, and its days are days away" with scenarios {
+  play(() => {
+    (ann, manager) = (joined("ann"), signed_in("manager"))
+    hosts = three_hosts_for_three_days(ann)
+    take_off(manager, days_of("hana", 2, 3))
+    expect booked_hours(hosts[0]) == [(4, 9)] and marked_days(hosts[0]) == [2, 3]
+    expect booked_hours(hosts[1]) == [(2, 9), (2, 10), (3, 10), (4, 10)]
+    expect booked_hours(hosts[2]) == [(2, 11), (3, 9), (3, 11), (4, 11)]
+    expect figures(manager) == [(1, 1, 1.0), (3, 4, 4.0), (3, 4, 4.0)]
+
+    kill()
+    start([])
+    expect hosts_given(ann, 2, [12]) + hosts_given(ann, 3, [12]) == ["ivo", "jo"]
+    expect marked_days(hosts[0]) == [2, 3]
+  })
+}
+
+test "time off cancels only the calls that nobody is free for" with scenarios {
+  play(() => {
+    (ann, manager) = (joined("ann"), signed_in("manager"))
+    hana = hana_with_little_cover(ann)
+
+    // Neither of these stands in the way of a handover.
+    team.configure(notice_hours: 72)
+    team.set_cap(manager, 1)
+    take_off(hana, days_of("hana", 2, 2))
+    anns = ann.send(Server.appointments.mine()).upcoming.map(it => it.appointment)
+    expect anns.map(it => (it.host, it.is_canceled))
+      == [("hana", true), ("ivo", false), ("ivo", false), ("hana", true)]
+    expect figures(signed_in("manager")) == [(0, 0, 0.0), (1, 3, 3.0)]
+    team.configure()
+    expect free_times().is_empty()
+  })
+}
+
+test "nothing is saved or mailed if a call would be canceled that wasn't shown so" with scenarios {
+  play(() => {
+    (hana, _, ann) = (host_on("hana", [2]), host_on("ivo", [2]), joined("ann"))
+    (manager, id) = (signed_in("manager"), book(ann, 2, 9))
+    shown = preview_as(manager, days_of("hana", 2, 2))
+    expect outcomes(shown) == [(march_at(2, 9), false)]
+    expect hosts_given(joined("bo"), 2, [9]) == ["ivo"]
+
+    wait(20s)
+    since = checkpoint()
+    expect confirm_as(manager, shown) fails e and e.code == "cancels_more"
+    wait(20s)
+    expect since.outgoing_calls("MAIL").is_empty()
+    expect booked_hours(hana) == [(2, 9)] and marked_days(hana).is_empty()
+
+    shown_again = preview_as(manager, shown.time_off)
+    expect outcomes(shown_again) == [(march_at(2, 9), true)]
+    confirm_as(manager, shown_again)
+    expect appointment(ann, id).is_canceled
+  })
+}
+
+test "any other difference from the preview goes ahead" with scenarios {
+  play(() => {
+    (_, ivo, manager) = (host_on("hana", [2]), host_on("ivo", [2]), signed_in("manager"))
+    _ = book(joined("ann"), 2, 9)
+    shown = preview_as(manager, days_of("hana", 2, 2))
+    expect hosts_given(joined("bo"), 2, [10, 11]) == ["ivo", "hana"]
+    confirm_as(manager, shown)
+    expect booked_hours(ivo) == [(2, 9), (2, 10), (2, 11)]
+  })
+}
+
+// It ends at 11:30 today, when Hana has had a call at 9:00, and has another at 14:00.
+fn hana_at_half_past_eleven(ann: TestClient) -> TestClient {
+  (hana, _) = (host_on("hana", [2]), host_on("ivo", [2]))
+  expect hosts_given(ann, 2, [9, 10, 14, 15]) == ["hana", "ivo", "hana", "ivo"]
+  wait(26h + 30m)
+  hana
+}
+
+test "a host who is off today keeps just the hours of calls that have begun" with scenarios {
+  play(() => {
+    (ann, manager) = (joined("ann"), signed_in("manager"))
+    hana = hana_at_half_past_eleven(ann)
+    shown = preview_as(manager, days_of("hana", 2, 2))
+    expect outcomes(shown) == [(march_at(2, 14), false)]
+    confirm_as(manager, shown)
+    expect appointment(ann, shown.calls[0].id).host == "ivo"
+    expect saved_hours(hana) == [(2, [9])]
+    expect figures(manager) == [(1, 1, 1.0), (1, 3, 3.0)]
+  })
+}
+
+test "time off and a booking that race never both get the hour" with scenarios {
+  play(() => {
+    (hana, ann) = (host_on("hana", [2]), joined("ann"))
+    shown = preview_as(hana, days_of("hana", 2, 2))
+    hanas_turn = each(0, 1)
+    simulate(only: [], () => {
+      replies = tasks.map_index(2, turn => if turn == hanas_turn {
+        hana.post_call(Server.time_off.confirm(shown.time_off, []))
+      } else {
+        ann.post_call(Server.booking.confirm(march_at(2, 9), ""))
+      })
+
+      (hanas, anns) = (replies[hanas_turn], replies[1 - hanas_turn])
+      if hanas.status() == 200 {
+        expect anns.contains("no longer free")
+        expect marked_days(hana) == [2] and saved_hours(hana).is_empty()
+      } else {
+        expect anns.status() == 200 and hanas.contains("cancels_more")
+        expect marked_days(hana).is_empty() and booked_hours(hana) == [(2, 9)]
+      }
+    })
+  })
+}
+
+// ## While it lasts
+
+test "time off can't overlap the same host's, and hours can't be saved in it" with scenarios {
+  play(() => {
+    (hana, ivo) = (host_on("hana", []), host_on("ivo", []))
+    take_off(hana, days_of("hana", 4, 6))
+    expect_refused(hana, days_of("hana", 6, 7), "first", "Saturday, March 6 is already time off.")
+    expect_refused(hana, days_of("hana", 3, 9), "last", "Thursday, March 4 is already time off.")
+    take_off(hana, days_of("hana", 7, 8))
+    take_off(ivo, days_of("ivo", 5, 5))
+
+    expect work(hana, [3, 4]) fails e
+      and e.message == "You have time off on Thursday, March 4. Leave that day out."
+    expect saved_hours(hana).is_empty()
+    work(hana, [3, 4], [])
+    expect marked_days(hana) == [4, 5, 6, 7, 8]
+  })
+}
+
+test "a host who leaves loses their time off to come" with scenarios {
+  play(() => {
+    (hana, manager) = (host_on("hana", [2, 3, 4, 5]), signed_in("manager"))
+    current = days_of("hana", 2, 3)
+    for wanted in [current, days_of("hana", 5, 6)] { take_off(hana, wanted) }
+    wait(48h)
+    if each(true, false) {
+      for it in [true, false] {
+        manager.send(Server.people.set_disabled(current.host_id, it))
+      }
+    } else {
+      for it in [Role.customer, Role.host] {
+        manager.send(Server.people.set_role(current.host_id, it))
+      }
+    }
+
+    back = signed_in("hana")
+    expect marked_days(back) == [2] and saved_hours(back).is_empty()
   })
 }
