@@ -1,4 +1,4 @@
-import calls { Edit }
+import calls { Edit, Seen }
 import server/access_test { Customer }
 import server/scenarios { TestClient, anonymous }
 import server/two_worlds
@@ -6,7 +6,7 @@ import ./account { joined, signed_in }
 import ./appointments { cancel_as }
 import ./booking { book, free_times }
 import ./diary { hand_over_as, move_as }
-import ./hours { host_on, post_hours, work }
+import ./hours { DayHours, host_on, office_hours, post_hours, work }
 import ./main { play }
 import ./people { id_of, invited }
 import ./preferences { set_limit }
@@ -14,7 +14,7 @@ import ./report { weigh }
 import ./roles { Role }
 import ./rota { Weight }
 import ./team_clock { march, march_at }
-import ./time_off { take_off, TimeOff }
+import ./time_off { end_as, take_off, TimeOff }
 
 // This fails if a user can see or change what's another's, or use what's only for staff. It finds
 // each export by itself.
@@ -64,7 +64,10 @@ test "outsiders can't tell who booked a call, or what it's about" with scenarios
     move_as(bo, own_call, 2, 11)
     cancel_as(bo, own_call)
     work(ivo, [2])
-    for outsider in [bo, ivo, anonymous()] { pry_at_time_off(outsider, hana_id) }
+    for outsider in [bo, ivo, anonymous()] {
+      _ = outsider.post_call(Server.appointments.between(march_at(1, 0), march_at(3, 0)))
+      pry_at_time_off(outsider, hana_id)
+    }
   })
 }
 
@@ -83,6 +86,28 @@ fn pry_at_time_off(outsider: TestClient, host_id: Str) {
   day_off = TimeOff { host_id, first: march(2), last: march(2) }
   _ = outsider.post_call(Server.time_off.preview(day_off))
   _ = outsider.post_call(Server.time_off.confirm(day_off, []))
+  _ = outsider.post_call(Server.time_off.end(Seen.of(day_off), march(2)))
+}
+
+test "outsiders and other hosts can't tell time off from a day away" with scenarios {
+  set_time_limit(5m)
+  two_worlds.run(play, worlds => {
+    ((hana, hana_id), ivo, bo) = (invited("hana", :host), host_on("ivo", [2], [15]), joined("bo"))
+    work(hana, [2])
+    day_off = TimeOff { host_id: hana_id, first: march(2), last: march(2) }
+    seen: List<DayHours> = [DayHours { date: march(2), hours: office_hours }]
+    _ = worlds.secretly_either(
+      owner: hana,
+      outsiders: [bo, ivo, anonymous()],
+      () => hana.post_call(Server.time_off.confirm(day_off, [])),
+      () => hana.post_call(Server.hours.set(Seen.of(seen), [])),
+    )
+
+    expect book(bo, 2, 10) fails e and e.message.contains("no longer free")
+    pry(bo, hana_id)
+    pry_at_time_off(ivo, hana_id)
+    work(ivo, [2])
+  })
 }
 
 test "visitors and customers can't tell who works" with scenarios {
@@ -127,7 +152,8 @@ const not_for_hosts = """
   /_calls/hours/* /_calls/preferences/* /_calls/team/name /_calls/booking/openings
   /_calls/appointments/mine /_calls/appointments/one /_calls/appointments/cancel
   /_calls/appointments/hand_over /_calls/booking/openings_for_move
-  /_calls/time_off/preview /_calls/time_off/confirm
+  /_calls/time_off/preview /_calls/time_off/confirm /_calls/time_off/mine
+  /_calls/time_off/end
   """
 
 // This is called for each of two customers, on one server.
@@ -145,7 +171,9 @@ fn set_up_users(name: Str) -> Customer {
   id = book(user, 2, 10, "A topic of {name}")
   move_as(user, id, 3, 10)
   _ = hand_over_as(manager, id)
-  take_off(host, TimeOff { host_id, first: march(5), last: march(6) })
+  days_off = TimeOff { host_id, first: march(5), last: march(7) }
+  take_off(host, days_off)
+  end_as(host, days_off, 7)
   Customer {
     people: [user],
     staff: [copy manager, copy host],

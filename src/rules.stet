@@ -41,7 +41,7 @@ pub State is saved_state.Stored {
     proved require kept_preferences
 
     only_own_hours = days.all_changes(before.days, (date, _, _) => {
-      may_change_hours(tx.user_id, tx.role, before.day(date), after.day(date))
+      may_change_hours(tx.user_id, tx.role, before, after, date)
     })
 
     tx.guard_rule("only a host enters their hours", only_own_hours)
@@ -157,13 +157,16 @@ pub State is saved_state.Stored {
   }
 }
 
-// A manager may take hours away from someone else, as happens when they leave the team.
-fn may_change_hours(user_id: Str, rank: Int, was: Day, now: Day) -> Bool {
+// A manager may take hours away from someone else, as happens when they leave the team, and give
+// back those that were set aside for time off.
+fn may_change_hours(user_id: Str, rank: Int, before: State, after: State, date: Date) -> Bool {
+  (was, now) = (before.day(date), after.day(date))
   (was.shifts.keys() + now.shifts.keys()).all(id => {
     (old_hours, new_hours) = (was.hours_of(id), now.hours_of(id))
     new_hours == old_hours
       or (id == user_id and roles.is_on_team(rank))
-      or (roles.is_manager(rank) and new_hours.all(hour => old_hours.has(hour)))
+      or (roles.is_manager(rank)
+        and new_hours.all(hour => old_hours.has(hour) or before.set_aside(id, date).has(hour)))
   })
 }
 

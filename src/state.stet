@@ -191,6 +191,10 @@ pub fn State.put_host(edit self, id: Str, host: Host, today: Date) {
 
 pub fn State.is_off(self, host_id: Str, date: Date) -> Bool { @days_off.has((host_id, date)) }
 
+pub fn State.set_aside(self, host_id: Str, date: Date) -> List<Hour> {
+  @days_off.get((host_id, date))?.set_aside else []
+}
+
 // Earlier days stay time off. They lose their hours too, since a change of time zone can bring one
 // of them back.
 pub fn State.drop_time_off(edit self, host_id: Str, today: Date) {

@@ -206,3 +206,12 @@ fn with_ivo_off(set_aside: List<Hour>) -> State {
   add_day_off(edit db, "ivo", 3, set_aside: set_aside)
   db
 }
+
+test "a manager gives back only the hours that were set aside" {
+  (set_aside, is_all) =
+    each((office_shift().hours, true), (office_shift().hours.filter(it => it != 12), false))
+  expect is_all == is_allowed("max", :manager, before: with_ivo_off(set_aside), db => {
+    db.days_off.remove(("ivo", march(3)))
+    db.put_shift(march(3), "ivo", office_shift())
+  })
+}

@@ -1,7 +1,7 @@
 // Taking a host out of the calendar for some days, and covering the calls that they had.
-import calls
+import calls { Seen }
 import time { Date }
-import server/backend { Now, Tx, User }
+import server/backend { Now, Staff, Tx, User }
 import server/members { Member }
 import ./access { Opened }
 import ./account { name_of }
@@ -12,10 +12,56 @@ import ./roles
 import ./rota { Hour }
 import ./shares { Ledger }
 import ./state { database, DayOff, State }
-import ./team_clock { date_in_words }
+import ./team_clock { date_in_words, Slot, TeamClock }
 
 // Both days are included, and are on the team's clock.
 pub data TimeOff { host_id: Text, first: Date, last: Date }
+
+// ## The lists
+
+// Current and coming time off, soonest first.
+pub data Own { host_id: Text, today: Date, time_off: List<TimeOff> }
+
+export query mine(user: User, db: State, now: Now) -> Own {
+  access.check_on_team(user)
+  today = db.clock(now).today
+  Own { host_id: user.id, today, time_off: time_off_from(db, user.id, today) }
+}
+
+pub data Colleague { id: Text, name: Text, email: Text }
+pub data Absence { host: Text, time_off: TimeOff }
+
+// `hosts` is everyone on the team, by name. `absences` are current or coming, soonest first.
+pub data Overview { today: Date, time_zone: Text, hosts: List<Colleague>, absences: List<Absence> }
+
+export query everyone(_: Staff, now: Now) -> Overview {
+  db = database.state()
+  today = db.clock(now).today
+  hosts = database.members()
+    .list().items
+    .filter(is_on_team)
+    .map(member => Colleague { id: member.id, name: name_of(db, member.id), email: member.name })
+    .sorted_by(host => host.name.lower_ascii())
+  absences = hosts
+    .flat_map(host => time_off_from(db, host.id, today)
+      .map(it => Absence { host: host.name, time_off: it }))
+    .sorted_by(it => (it.time_off.first, it.time_off.last))
+  Overview { today, time_zone: db.settings.time_zone, hosts, absences }
+}
+
+// The host's time off that lasts until `today` or later, soonest first.
+fn time_off_from(db: State, host_id: Str, today: Date) -> List<TimeOff> {
+  var found = List<TimeOff>()
+  for ((_, date), day_off) in db.days_off.all().under(host_id).from((host_id, today)).to_list() {
+    if found.last()?.first == day_off.first {
+      found[found.size - 1].last = date
+    } else {
+      found.push(TimeOff { host_id, first: day_off.first, last: date })
+    }
+  }
+
+  found
+}
 
 // ## The preview
 
@@ -129,4 +175,37 @@ fn calls_during(db: State, user: User, now: Moment, time_off: TimeOff) -> List<O
   }
 
   access.open_all(db, user, ids, max_canceled: 0).filter(opened => opened.call.start > now)
+}
+
+// ## Ending it early
+
+export mutation end(user: User, edit db: State, edit tx: Tx, seen: Seen<TimeOff>, back: Date) {
+  host_id = seen.value.host_id
+  access.check_time_off(user, host_id)
+  clock = db.clock(tx.now)
+  saved = time_off_from(db, host_id, clock.today).first_where(it => it.first == seen.value.first)
+    else fail calls.invalid("That time off has already ended.")
+  seen.check_unchanged(saved)
+
+  earliest = max(clock.today, saved.first)
+  if not (earliest <= back <= saved.last) {
+    range: Text = "{date_in_words(earliest)} to {date_in_words(saved.last)}"
+    fail calls.invalid("Choose a day from {range}.", field: "back")
+  }
+
+  for date in back.through(saved.last) { bring_hours_back(edit db, clock, host_id, date) }
+}
+
+fn bring_hours_back(edit db: State, clock: TeamClock, host_id: Str, date: Date) {
+  set_aside = db.set_aside(host_id, date)
+  db.days_off.remove((host_id, date))
+
+  // The host couldn't enter these now, since they have all begun or the clocks skip them.
+  to_come = set_aside.filter(hour => clock.is_to_come(Slot { date, hour }))
+  if to_come.is_empty() { return }
+
+  returning = if date == clock.today { to_come } else { set_aside }
+  kept = db.day(date).hours_of(host_id)
+  in_order = rota.every_hour().filter(hour => kept.has(hour) or returning.has(hour))
+  hours.set_day(edit db, host_id, date, in_order)
 }

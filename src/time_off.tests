@@ -31,6 +31,18 @@ pub fn take_off(person: TestClient, wanted: TimeOff) {
   confirm_as(person, preview_as(person, wanted))
 }
 
+pub fn end_as(person: TestClient, time_off: TimeOff, back: Int) {
+  person.send(Server.time_off.end(Seen.of(time_off), march(back)))
+}
+
+pub fn own_list(host: TestClient) -> List<TimeOff> { host.send(Server.time_off.mine()).time_off }
+
+// Each host's name, and the first and last days of March that they're off.
+pub fn team_list() -> List<(Text, Int, Int)> {
+  absences = signed_in("manager").send(Server.time_off.everyone()).absences
+  absences.map(it => (it.host, Int(it.time_off.first.day), Int(it.time_off.last.day)))
+}
+
 // The days of March that My hours marks as time off.
 pub fn marked_days(host: TestClient) -> List<Int> {
   host.send(Server.hours.mine()).days_off.map(date => Int(date.day))
@@ -124,6 +136,7 @@ test "a host's time off is only for them and the managers" with scenarios {
   play(() => {
     (_, ivo, ann) = (host_on("hana", [2]), host_on("ivo", [2]), joined("ann"))
     hanas = days_of("hana", 4, 6)
+    take_off(signed_in("hana"), hanas)
     for (outsider, kind) in [
       (ivo, calls.CallErrorKind.forbidden),
       (ann, calls.CallErrorKind.forbidden),
@@ -131,7 +144,12 @@ test "a host's time off is only for them and the managers" with scenarios {
     ] {
       expect preview_as(outsider, hanas) fails e and e.kind == kind
       expect outsider.send(Server.time_off.confirm(hanas, [])) fails e and e.kind == kind
+      expect end_as(outsider, hanas, 4) fails e and e.kind == kind
+      expect outsider.send(Server.time_off.everyone()) fails e and e.kind == kind
     }
+
+    expect own_list(ivo).is_empty()
+    expect own_list(ann) fails e and e.kind is :forbidden
   })
 }
 
@@ -287,5 +305,129 @@ test "a host who leaves loses their time off to come" with scenarios {
 
     back = signed_in("hana")
     expect marked_days(back) == [2] and saved_hours(back).is_empty()
+    expect own_list(back).is_empty() and team_list().is_empty()
+  })
+}
+
+test "time off goes with an invitation that's withdrawn, or sent again for a customer"
+    with scenarios {
+  play(() => {
+    manager = signed_in("manager")
+    manager.send(Server.people.invite("hana", "hana@example.com", :host))
+    wanted = days_of("hana", 2, 3)
+    take_off(manager, wanted)
+    expect team_list() == [("hana", 2, 3)]
+    if each(true, false) {
+      manager.send(Server.people.withdraw(wanted.host_id))
+    } else {
+      manager.send(Server.people.invite("hana", "hana@example.com", :customer))
+    }
+
+    expect end_as(manager, wanted, 2) fails e and e.message == "That time off has already ended."
+  })
+}
+
+test "the lists have current and coming time off, soonest first" with scenarios {
+  play(() => {
+    (hana, _, manager) = (host_on("hana", []), host_on("ivo", []), signed_in("manager"))
+    for (name, first, last) in [
+      ("hana", 6, 7), ("hana", 4, 5), ("ivo", 1, 1), ("ivo", 2, 9), ("manager", 4, 4),
+    ] {
+      take_off(manager, days_of(name, first, last))
+    }
+
+    wait(48h)
+    expect own_list(hana) == [days_of("hana", 4, 5), days_of("hana", 6, 7)]
+    expect team_list() == [("ivo", 2, 9), ("Manager", 4, 4), ("hana", 4, 5), ("hana", 6, 7)]
+  })
+}
+
+// ## Ending it early
+
+test "ending time off brings the hours back, and no call changes host" with scenarios {
+  play(() => {
+    (ann, manager) = (joined("ann"), signed_in("manager"))
+    (hosts, wanted) = (three_hosts_for_three_days(ann), days_of("hana", 2, 3))
+    take_off(manager, wanted)
+    end_as(each(hosts[0], manager), wanted, 3)
+    expect own_list(hosts[0]) == [days_of("hana", 2, 2)]
+    expect saved_hours(hosts[0]) == [(3, office_hours), (4, office_hours)]
+    expect booked_hours(hosts[2]).has((3, 9))
+    expect figures(manager) == [(2, 1, 2.0), (3, 4, 3.5), (3, 4, 3.5)]
+    expect hosts_given(ann, 3, [12]) == ["hana"]
+  })
+}
+
+test "today, only the hours that haven't begun come back" with scenarios {
+  play(() => {
+    (hana, manager) = (hana_at_half_past_eleven(joined("ann")), signed_in("manager"))
+    take_off(manager, days_of("hana", 2, 2))
+    is_in_time = each(true, false)
+    wait(if is_in_time { 4h } else { 5h })
+    end_as(hana, days_of("hana", 2, 2), 2)
+    expect saved_hours(hana) == if is_in_time { [(2, [9, 16])] } else { [(2, [9])] }
+    expect figures(manager) == [(1, 1, 1.0), (1, 3, 3.0)]
+  })
+}
+
+test "hours come back as if the host had just entered them" with scenarios {
+  play(() => {
+    (hana, _, wanted) = (host_on("hana", [2]), host_on("ivo", [2]), days_of("hana", 2, 3))
+    take_off(hana, wanted)
+    set_limit(hana, 2)
+    work(hana, [2], [])  // "Mark as away" leaves the hours that were set aside.
+    end_as(hana, wanted, 2)
+    expect own_list(hana).is_empty() and team_list().is_empty()
+    expect hana.send(Server.hours.mine()).days.map(it => (it.date, it.hours, it.limit))
+      == [(march(2), office_hours, 2)]
+    expect hosts_given(joined("ann"), 2, [9]) == ["ivo"]
+  })
+}
+
+test "an hour that the clocks skip doesn't come back by itself" with scenarios {
+  play(() => {
+    team.configure(time_zone: "America/New_York")
+    (hana, ivo) = (host_on("hana", [14], [2, 3]), host_on("ivo", [14], [2, 3]))
+    work(hana, [14], [2])
+    for name in ["hana", "ivo"] {
+      take_off(signed_in(name), days_of(name, 14, 14))
+      end_as(signed_in(name), days_of(name, 14, 14), 14)
+    }
+
+    expect saved_hours(hana).is_empty() and saved_hours(ivo) == [(14, [2, 3])]
+  })
+}
+
+test "the first day back is a day off that isn't over" with scenarios {
+  play(() => {
+    (hana, wanted) = (host_on("hana", []), days_of("hana", 4, 6))
+    take_off(hana, wanted)
+    for back in [3, 7] {
+      expect end_as(hana, wanted, back) fails e
+        and e.field == "back"
+        and e.message == "Choose a day from Thursday, March 4 to Saturday, March 6."
+    }
+
+    wait(96h)
+    expect end_as(hana, wanted, 4) fails e and e.message.contains("from Friday, March 5 to")
+    end_as(hana, wanted, 6)
+    expect end_as(hana, wanted, 5) fails e and e.code == "changed_elsewhere"
+    end_as(hana, days_of("hana", 4, 5), 5)
+    expect marked_days(hana) == [4] and own_list(hana).is_empty()
+  })
+}
+
+test "a leaver's hours don't come back, even if a change of time zone brings their day back"
+    with scenarios {
+  play(() => {
+    team.configure(time_zone: "Pacific/Auckland")
+    (hana, wanted, manager) =
+      (host_on("hana", [1], [23]), days_of("hana", 1, 2), signed_in("manager"))
+    take_off(hana, wanted)
+    wait(3h)
+    for it in [true, false] { manager.send(Server.people.set_disabled(wanted.host_id, it)) }
+    team.configure(time_zone: "UTC")
+    end_as(signed_in("manager"), days_of("hana", 1, 1), 1)
+    expect free_times().is_empty()
   })
 }
