@@ -1,5 +1,5 @@
-// Tells a call's customer and host what has happened to it. Each mail is queued in the change that
-// causes it, so a crash can't lose one.
+// Tells a call's customer and host what has happened to it, and a host about their time off. Each
+// mail is queued in the change that causes it, so a crash can't lose one.
 import error
 import json { Json }
 import smtp
@@ -14,17 +14,23 @@ import ./roles
 import ./state { database, State }
 import ./team_clock { date_in_words }
 
-pub type News = booked | moved | handed_over | canceled
+// A call is `uncovered` if it's canceled because nobody can cover its host's time off.
+pub type News = booked | moved | handed_over | canceled | uncovered
 
 table News.subject(self) -> Str {
-  :booked      => "Your call is booked"
-  :moved       => "Your call has moved"
-  :handed_over => "Your call has a new host"
-  :canceled    => "Your call is canceled"
+  :booked                 => "Your call is booked"
+  :moved                  => "Your call has moved"
+  :handed_over            => "Your call has a new host"
+  :canceled or :uncovered => "Your call is canceled"
 }
 
-// `call_id` is none if the reader may no longer see the call.
-data Letter { reader_id: Text, subject: Text, text: Text, call_id: Text? }
+// The links that a letter ends with.
+type Links = call | call_and_booking_page | my_hours
+
+Links is Json { is_saved = true }
+
+// `call_id` is none if the reader may no longer see the call, or the letter isn't about one.
+data Letter { reader_id: Text, subject: Text, text: Text, call_id: Text?, links: Links = :call }
 
 Letter is Json { is_saved = true }
 
@@ -43,6 +49,7 @@ pub fn announce(db: State, edit tx: Tx, news: News, was: Opened, current: state.
     subject: news.subject(),
     text: describe(db, current, current.host_id),
     call_id: id,
+    links: if news is :uncovered { :call_and_booking_page } else { :call },
   })
 
   has_new_host = current.host_id != was.call.host_id
@@ -62,6 +69,12 @@ pub fn announce(db: State, edit tx: Tx, news: News, was: Opened, current: state.
       call_id: none,
     })
   }
+}
+
+// Unlike a letter about a call, this replaces none that's waiting.
+pub fn tell_of_time_off(edit tx: Tx, host_id: Str, subject: Str, text: Str) {
+  letter = Letter { reader_id: host_id, subject, text, call_id: none, links: :my_hours }
+  Letters {}.add(edit tx, host_id, letter)
 }
 
 // Jobs are tried again in any order, so a letter replaces one about the same call that's waiting.
@@ -95,13 +108,23 @@ fn send(job: jobs.Job<Letter>) {
   (mailer, site_url) = (mail_settings.mailer(), mail_settings.site_url())
   address =
     smtp.Address.parse_international(reader.name) else fail jobs.give_up(error.other("bad address"))
-  link: Href = if letter.call_id is some(id) { "{site_url}/calls/{id}" } else { "{site_url}/calls" }
   message = smtp.Mail {
     sender: smtp.Mailbox { name: "", address: mailer.sender },
     to: [smtp.Mailbox { name: "", address }],
     subject: letter.subject,
-    text: "{letter.subject}: {letter.text}\n\n{link}\n",
+    text: "{letter.subject}: {letter.text}\n\n{links_text(letter, site_url)}\n",
   }
 
   jobs.require_sent(mail.try_send_smtp(mailer.relay, job.idempotency_key, message))
+}
+
+fn links_text(letter: Letter, site_url: Href) -> Text {
+  call: Href = if letter.call_id is some(id) { "{site_url}/calls/{id}" } else { "{site_url}/calls" }
+  booking_page: Href = "{site_url}/"
+  my_hours: Href = "{site_url}/hours"
+  match letter.links {
+    :call => "{call}"
+    :call_and_booking_page => "{call}\n\nPlease pick another time:\n{booking_page}"
+    :my_hours => "My hours shows your time off as it is now:\n{my_hours}"
+  }
 }

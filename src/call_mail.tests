@@ -8,6 +8,7 @@ import ./hours { host_on, work }
 import ./main { play }
 import ./people { invited }
 import ./team { set_cap }
+import ./time_off { days_of, end_as, take_off }
 
 // The first line of the mail that `change` sends to each of Ann, Hana and Ivo.
 fn mail_after(change: fn()) -> List<Text> {
@@ -72,6 +73,74 @@ test "a host who is made a customer isn't sent to a call that they can't open" w
       "https://app.example/calls",
     ]
   })
+}
+
+// The whole of each mail that `change` sends to someone.
+fn letters_to(name: Str, change: fn()) -> List<List<Text>> {
+  wait(20s)
+  since = checkpoint()
+  change()
+  wait(20s)
+  since.outgoing_calls("MAIL {name}@example.com").map(it => it.body.lines().map(line => Text(line)))
+}
+
+test "the usual mail goes out for a call that a colleague covers" with scenarios {
+  play(() => {
+    (hana, _, ann) = (host_on("hana", [2]), host_on("ivo", [2]), joined("ann"))
+    _ = mail_after(() => { _ = book(ann, 2, 9) })
+    expect mail_after(() => take_off(hana, days_of("hana", 2, 2))) == [
+      "Your call has a new host: Tuesday, March 2 at 9:00 (UTC time), with ivo.",
+      "A colleague has taken your call: Tuesday, March 2 at 9:00 (UTC time), with ann.",
+      "Your call is booked: Tuesday, March 2 at 9:00 (UTC time), with ann.",
+    ]
+  })
+}
+
+test "a customer whose call time off cancels is asked to pick another time, with no reason"
+    with scenarios {
+  play(() => {
+    (hana, ann) = (host_on("hana", [2, 3]), joined("ann"))
+    (id, other_id) = (book(ann, 2, 9), book(ann, 3, 9))
+    expect letters_to("ann", () => take_off(hana, days_of("hana", 2, 2))) == [
+      [
+        "Your call is canceled: Tuesday, March 2 at 9:00 (UTC time), with hana.",
+        "",
+        "https://app.example/calls/{id}",
+        "",
+        "Please pick another time:",
+        "https://app.example/",
+      ],
+    ]
+
+    // Any other cancellation is as it was.
+    expect letters_to("ann", () => cancel_as(hana, other_id)).map(lines => lines.size) == [3]
+  })
+}
+
+test "a host gets one email when someone else enters or ends their time off" with scenarios {
+  play(() => {
+    (hana, manager, wanted) = (host_on("hana", [2, 3]), signed_in("manager"), days_of("hana", 2, 4))
+    expect letters_to("hana", () => take_off(manager, wanted)) == [
+      [
+        "You have time off: Tuesday, March 2 to Thursday, March 4.",
+        "",
+        "My hours shows your time off as it is now:",
+        "https://app.example/hours",
+      ],
+    ]
+    expect letters_to("hana", () => end_as(manager, wanted, 3)).map(lines => lines[0]) == [
+      "Your time off has been ended early: It was Tuesday, March 2 to Thursday, March 4. "
+        + "Your first day back is Wednesday, March 3.",
+    ]
+
+    expect letters_to("hana", () => end_as(hana, days_of("hana", 2, 2), 2)).is_empty()
+    expect letters_to("hana", () => take_off(hana, wanted)).is_empty()
+  })
+}
+
+test "a letter that an earlier release queued can still be read" {
+  saved = `{"reader_id": "ann", "subject": "Your call is booked", "text": "", "call_id": "1"}`
+  expect json.decode<Letter>(saved).links is :call
 }
 
 test "a customer's name can't add lines of its own to a host's mail" with scenarios {

@@ -3,6 +3,7 @@ import calls
 import server/backend { Tx, User }
 import ./access { Opened }
 import ./account { name_of }
+import ./call_mail { News }
 import ./diary
 import ./hours
 import ./roles
@@ -20,7 +21,7 @@ pub fn clear_diary(edit db: State, edit tx: Tx, manager: User, id: Str) {
   for listed in calls_to_come(db, manager, id, tx.now) {
     invariant ledger.is_of(db.saved_days())
 
-    give_up_call(edit db, edit tx, edit ledger, manager, id, listed.id)
+    give_up_call(edit db, edit tx, edit ledger, manager, id, listed.id, :canceled)
   }
 
   // The only calls that are left are today's that have begun, and those keep their hours.
@@ -43,6 +44,7 @@ pub fn give_up_call(
   user: User,
   leaver_id: Str,
   call_id: Str,
+  news_if_canceled: News,
 ) -> ignorable Bool {
   proved require ledger.is_of(db.saved_days())
   claim ledger.is_of(db.saved_days())
@@ -69,7 +71,7 @@ pub fn give_up_call(
   day = db.day(date)
   is_handed_over = opened.call.host_id == leaver_id
     and diary.hand_over(edit db, edit tx, ledger, opened) is not none
-  if not is_handed_over { diary.cancel(edit db, edit tx, opened) }
+  if not is_handed_over { diary.cancel(edit db, edit tx, opened, news: news_if_canceled) }
   ledger.replace_day(day, db.day(date))
   not is_handed_over
 }

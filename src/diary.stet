@@ -89,7 +89,7 @@ pub fn save(edit db: State, edit tx: Tx, news: News, was: Opened, current: Call)
   call_mail.announce(db, edit tx, news, was, current)
 }
 
-pub fn cancel(edit db: State, edit tx: Tx, opened: Opened) {
+pub fn cancel(edit db: State, edit tx: Tx, opened: Opened, news: News = :canceled) {
   claim db.edits_follow_hosts(old db) and db.owes_the_same_but_for(old db, opened.call.slot.date)
   claim db.calls.differs_only_at((old db).calls, opened.id) and db.seat_of(opened.id) is none
   claim db.call_in(opened.call.seat()) is none
@@ -98,7 +98,7 @@ pub fn cancel(edit db: State, edit tx: Tx, opened: Opened) {
   }
 
   release(edit db, opened.call)
-  save(edit db, edit tx, :canceled, opened, Call { ..opened.call, is_canceled: true })
+  save(edit db, edit tx, news, opened, Call { ..opened.call, is_canceled: true })
 }
 
 // Passes a call to a colleague, and returns their id. If nobody is free, the call is left in no

@@ -5,6 +5,7 @@ import server/backend { Now, Staff, Tx, User }
 import server/members { Member }
 import ./access { Opened }
 import ./account { name_of }
+import ./call_mail
 import ./departures
 import ./diary
 import ./hours
@@ -16,6 +17,11 @@ import ./team_clock { date_in_words, Slot, TeamClock }
 
 // Both days are included, and are on the team's clock.
 pub data TimeOff { host_id: Text, first: Date, last: Date }
+
+fn dates_in_words(time_off: TimeOff) -> Text {
+  (first, last) = (date_in_words(time_off.first), date_in_words(time_off.last))
+  if time_off.first == time_off.last { first } else { "{first} to {last}" }
+}
 
 // ## The lists
 
@@ -110,8 +116,15 @@ export mutation confirm(
   may_cancel = Set.of(shown_as_canceled)
   var ledger = Ledger(db.all_days())
   for opened in calls_during(db, user, tx.now, wanted) {
-    is_canceled =
-      departures.give_up_call(edit db, edit tx, edit ledger, user, wanted.host_id, opened.id)
+    is_canceled = departures.give_up_call(
+      edit db,
+      edit tx,
+      edit ledger,
+      user,
+      wanted.host_id,
+      opened.id,
+      :uncovered,
+    )
     if is_canceled and not may_cancel.has(opened.id) {
       message = "That would now cancel a call that your preview didn't show as canceled."
       fail calls.invalid(message).with_code("cancels_more")
@@ -119,6 +132,14 @@ export mutation confirm(
   }
 
   for date in wanted.first.through(wanted.last) { set_hours_aside(edit db, wanted, date) }
+  if user.id != wanted.host_id {
+    call_mail.tell_of_time_off(
+      edit tx,
+      wanted.host_id,
+      "You have time off",
+      "{dates_in_words(wanted)}.",
+    )
+  }
 }
 
 // The only calls that are left are today's that have begun, and those keep their hours.
@@ -194,6 +215,10 @@ export mutation end(user: User, edit db: State, edit tx: Tx, seen: Seen<TimeOff>
   }
 
   for date in back.through(saved.last) { bring_hours_back(edit db, clock, host_id, date) }
+  if user.id != host_id {
+    text: Text = "It was {dates_in_words(saved)}. Your first day back is {date_in_words(back)}."
+    call_mail.tell_of_time_off(edit tx, host_id, "Your time off has been ended early", text)
+  }
 }
 
 fn bring_hours_back(edit db: State, clock: TeamClock, host_id: Str, date: Date) {

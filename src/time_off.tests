@@ -159,7 +159,10 @@ test "time off hands calls over by the usual rule, and its days are days away" w
   play(() => {
     (ann, manager) = (joined("ann"), signed_in("manager"))
     hosts = three_hosts_for_three_days(ann)
+    since = checkpoint()
     take_off(manager, days_of("hana", 2, 3))
+    wait(20s)
+    expect since.outgoing_calls("MAIL hana@").count(it => it.body.contains("time off")) == 1
     expect booked_hours(hosts[0]) == [(4, 9)] and marked_days(hosts[0]) == [2, 3]
     expect booked_hours(hosts[1]) == [(2, 9), (2, 10), (3, 10), (4, 10)]
     expect booked_hours(hosts[2]) == [(2, 11), (3, 9), (3, 11), (4, 11)]
