@@ -1,5 +1,6 @@
 // Taking a host out of the calendar for some days, and covering the calls that they had.
 import calls { Seen }
+import fields
 import time { Date }
 import server/backend { Now, Staff, Tx, User }
 import server/members { Member }
@@ -72,6 +73,8 @@ fn time_off_from(db: State, host_id: Str, today: Date) -> List<TimeOff> {
 // ## The preview
 
 pub data AffectedCall { key id: Text, start: Moment, customer: Text, will_be_canceled: Bool }
+
+pub AffectedCall is fields.Fields
 
 // The calls are soonest first.
 pub data Preview { time_off: TimeOff, host: Text, calls: List<AffectedCall> }

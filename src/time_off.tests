@@ -1,5 +1,6 @@
 // The ticket's day 1 is tomorrow, which is March 2 here.
 import tasks
+import test_tabs { BrowserTab, css }
 import server/scenarios { TestClient, anonymous, checkpoint, kill, start, wait }
 import ./account { joined, signed_in }
 import ./appointments { appointment }
@@ -432,5 +433,86 @@ test "a leaver's hours don't come back, even if a change of time zone brings the
     team.configure(time_zone: "UTC")
     end_as(signed_in("manager"), days_of("hana", 1, 1), 1)
     expect free_times().is_empty()
+  })
+}
+
+// ## The pages
+
+fn preview_in(tab: BrowserTab, first: Int, last: Int) {
+  tab.type("First day", "{march(first)}")
+  tab.type("Last day", "{march(last)}")
+  tab.click("Preview time off")
+}
+
+// The totals going to a colleague and to be canceled, and then each call's cells.
+fn preview_shown(tab: BrowserTab) -> List<Text> {
+  tab.texts(css("dialog dd")) + tab.texts(css("dialog td"))
+}
+
+test "a host previews and confirms time off on My hours" with scenarios, test_tabs {
+  play(() => {
+    hana = hana_with_little_cover(joined("ann"))
+    tab = hana.open_tab("/hours")
+    preview_in(tab, 2, 2)
+    expect preview_shown(tab) == [
+      "1", "2",
+      "Mar 2, 2027, 9:00 AM", "ann", "Will be canceled",
+      "Mar 2, 2027, 11:00 AM", "ann", "Goes to a colleague",
+      "Mar 2, 2027, 1:00 PM", "ann", "Will be canceled",
+    ]
+
+    tab.click("Go back")
+    expect marked_days(hana).is_empty()
+    tab.click("Preview time off")
+    tab.click("Confirm time off")
+    expect tab.is_visible("The time off is saved.") and tab.value("First day") == ""
+    expect tab.texts(css(".off b")) == ["2"] and tab.texts(css(".off small")) == ["Time off"]
+    expect tab.texts(css(".absences li div")) == ["Mar 2, 2027"]
+  })
+}
+
+test "My hours refuses bad dates beside their field, and hours on a day off"
+    with scenarios, test_tabs {
+  play(() => {
+    hana = host_on("hana", [])
+    tab = hana.open_tab("/hours")
+    preview_in(tab, 3, 5)
+    expect preview_shown(tab) == ["0", "0"]
+    tab.click("Confirm time off")
+
+    preview_in(tab, 5, 6)
+    expect tab.texts(css("label:has([name=first]) + .field-error"))
+      == ["Friday, March 5 is already time off."]
+    preview_in(tab, 9, 8)
+    expect tab.texts(css("label:has([name=last]) + .field-error"))
+      == ["The last day can't be before the first."]
+
+    for label in ["Tuesday, March 2, 2027", "Wednesday, March 3, 2027", "Save hours"] {
+      tab.click(label)
+    }
+
+    expect tab.is_visible("You have time off on Wednesday, March 3. Leave that day out.")
+    tab.click("Select weekdays")
+    tab.click("Save hours")
+    expect tab.count(css(".works")) == 20 and tab.texts(css(".off b")) == ["3", "4", "5"]
+  })
+}
+
+test "a host ends their time off on My hours" with scenarios, test_tabs {
+  play(() => {
+    hana = host_on("hana", [3, 4, 5])
+    take_off(hana, days_of("hana", 3, 5))
+    tab = hana.open_tab("/hours")
+    tab.click("End early: Mar 3, 2027 – Mar 5, 2027")
+    expect tab.value("First day back") == "2027-03-03"
+    tab.type("First day back", "2027-03-06")
+    tab.click("End time off")
+    expect tab.texts(css(".field-error"))
+      == ["Choose a day from Wednesday, March 3 to Friday, March 5."]
+
+    tab.type("First day back", "2027-03-05")
+    tab.click("End time off")
+    expect tab.texts(css(".absences li div")) == ["Mar 3, 2027 – Mar 4, 2027"]
+    expect tab.texts(css(".off b")) == ["3", "4"] and tab.texts(css(".works b")) == ["5"]
   })
 }

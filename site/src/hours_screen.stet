@@ -6,19 +6,24 @@ import widgets/toasts
 import ../../src/hours { DayHours, Workday }
 import ../../src/preferences
 import ../../src/rota { Hour }
+import ../../src/time_off { Own, TimeOff }
 import ./calendar { Calendar }
 import ./layout { Shell }
 import ./preferences_form { PreferencesForm }
-import ./wording { stretches, zone_label }
+import ./time_off_forms { EndDialog, TimeOffForm }
+import ./wording { days_in_words, stretches, zone_label }
 
 view HoursScreen() at "/hours" in Shell {
   live schedule = await Server.hours.mine()
   live saved = await Server.preferences.mine()
+  live own = await Server.time_off.mine()
   var month = @schedule.today.year_month()
   var selected: List<Date> = []
   var chosen_hours: List<Hour> = [9, 10, 11, 12, 13, 14, 15, 16]
 
   fn workday(date: Date) -> Workday? { @schedule.days.first_where(day => day.date == date) }
+
+  fn is_off(date: Date) -> Bool { @schedule.days_off.has(date) }
 
   fn can_change(date: Date) -> Bool { @schedule.today <= date <= @schedule.last_date }
 
@@ -37,7 +42,7 @@ view HoursScreen() at "/hours" in Shell {
 
   fn select_weekdays() {
     dates = @month.first_day().through(@month.last_day())
-    @selected = dates.filter(date => date.weekday() <= 5 and can_change(date))
+    @selected = dates.filter(date => date.weekday() <= 5 and can_change(date) and not is_off(date))
     if have_all_begun(@chosen_hours) { @selected.retain(date => date != @schedule.today) }
   }
 
@@ -70,6 +75,7 @@ view HoursScreen() at "/hours" in Shell {
             <DayTile
               date={date}
               workday={workday(date)}
+              is_off={is_off(date)}
               aria-pressed={@selected.has(date)}
               disabled={not can_change(date)}
               on.click={toggle(date)}
@@ -92,20 +98,23 @@ view HoursScreen() at "/hours" in Shell {
         />
         <PreferencesForm saved={@saved}/>
       </div>
+      <OwnTimeOff own={@own}/>
     </div>
   </main>
 }
 
-view DayTile(date: Date, workday: Workday?, ...button) {
+view DayTile(date: Date, workday: Workday?, is_off: Bool, ...button) {
   <button
     class="plain day"
-    class.works={workday is not none}
+    class.works={workday is not none and not is_off}
+    class.off={is_off}
     aria-label={locale.date(date, :full)}
     aria-describedby="day-{date.day}"
     ...
   >
     <b>{date.day}</b>
     <span id="day-{date.day}">
+      if is_off { <small class="time-off">"Time off"</small> }
       if workday is some(day) {
         for stretch in stretches(day.hours) { <small class="stretch">{stretch}</small> }
         if not day.booked.is_empty() {
@@ -113,7 +122,7 @@ view DayTile(date: Date, workday: Workday?, ...button) {
             "{day.booked.size}/{day.limit}"<span class="wide-only">" calls"</span>
           </small>
         }
-      } else {
+      } else if not is_off {
         <small class="sr-only">"Away"</small>
       }
     </span>
@@ -155,4 +164,37 @@ view HoursEditor(dates: List<Date>, time_zone: Str, edit chosen: List<Hour>, on.
       <button disabled={dates.is_empty()} on.click={await on.save([])}>"Mark as away"</button>
     </div>
   </div>
+}
+
+view OwnTimeOff(own: Own) {
+  var ending: TimeOff? = none
+
+  <div class="card stack absences">
+    <hgroup>
+      <h2>"Your time off"</h2>
+      <p>"Your hours on those days are set aside, and colleagues take the calls that they can."</p>
+    </hgroup>
+    if not own.time_off.is_empty() {
+      <ul class="list">
+        for absence in own.time_off key absence.first.day_number() {
+          days = days_in_words(absence.first, absence.last)
+          <li>
+            <div>{days}</div>
+            <button class="small" aria-label="End early: {days}" on.click={@ending = absence}>
+              "End early"
+            </button>
+          </li>
+        }
+      </ul>
+    }
+    <TimeOffForm><input type="hidden" name="host_id" value={own.host_id}/></TimeOffForm>
+  </div>
+  if @ending is some(absence) {
+    <EndDialog
+      title="End your time off early"
+      time_off={absence}
+      today={own.today}
+      on.close={@ending = none}
+    />
+  }
 }

@@ -1,5 +1,6 @@
-// How the screens write hours and time zones.
+// How the screens write days, hours and time zones.
 import locale
+import time { Date }
 import ../../src/rota { Hour }
 
 // Joins hours, which have to be in order, into stretches such as "9–12".
@@ -11,6 +12,10 @@ pub fn stretches(hours: [Hour]) -> List<Text> {
 
 expect stretches([0, 9, 10, 11, 13, 22, 23]) == ["0–1", "9–12", "13–14", "22–24"]
 expect stretches([]).is_empty()
+
+pub fn days_in_words(first: Date, last: Date) -> Text {
+  if first == last { locale.date(first) } else { "{locale.date(first)} – {locale.date(last)}" }
+}
 
 pub fn zone_label(name: Str) -> Text { name.replace("_", " ") }
 
