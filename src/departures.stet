@@ -71,7 +71,10 @@ pub fn give_up_call(
   day = db.day(date)
   is_handed_over = opened.call.host_id == leaver_id
     and diary.hand_over(edit db, edit tx, ledger, opened) is not none
-  if not is_handed_over { diary.cancel(edit db, edit tx, opened, news: news_if_canceled) }
+  if not is_handed_over {
+    diary.cancel(edit db, edit tx, opened, news: news_if_canceled)
+  }
+
   ledger.replace_day(day, db.day(date))
   not is_handed_over
 }

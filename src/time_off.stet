@@ -209,7 +209,7 @@ export mutation end(user: User, edit db: State, edit tx: Tx, seen: Seen<TimeOff>
   clock = db.clock(tx.now)
   saved = time_off_from(db, host_id, clock.today).first_where(it => it.first == seen.value.first)
     else fail calls.invalid("That time off has already ended.")
-  seen.check_unchanged(saved)
+  seen.check_unchanged(saved, message: "That time off has changed. Pick it from the list again.")
 
   earliest = max(clock.today, saved.first)
   if not (earliest <= back <= saved.last) {

@@ -516,3 +516,75 @@ test "a host ends their time off on My hours" with scenarios, test_tabs {
     expect tab.texts(css(".off b")) == ["3", "4"] and tab.texts(css(".works b")) == ["5"]
   })
 }
+
+test "a manager gets a new preview if it would cancel more, and confirms that"
+    with scenarios, test_tabs {
+  play(() => {
+    (hana, _, ann) = (host_on("hana", [2]), host_on("ivo", [2]), joined("ann"))
+    (id, tab) = (book(ann, 2, 9), signed_in("manager").open_tab("/hours"))
+    tab.click("Time off")
+    expect tab.is_visible("Nobody has time off coming.")
+    tab.type(css("[role=combobox]"), "han")
+    tab.click("hana")
+    preview_in(tab, 2, 2)
+    _ = book(joined("bo"), 2, 9)
+    wait(5s)
+    expect preview_shown(tab) == ["1", "0", "Mar 2, 2027, 9:00 AM", "ann", "Goes to a colleague"]
+
+    // The second half of a double click mustn't confirm what nobody has read.
+    if each(true, false) {
+      tab.click("Confirm time off")
+    } else {
+      tab.double_click("Confirm time off")
+    }
+
+    expect tab.has_text(
+      css("dialog .alert"),
+      "Nothing was saved, since that would now cancel a call",
+    )
+    expect preview_shown(tab) == ["0", "1", "Mar 2, 2027, 9:00 AM", "ann", "Will be canceled"]
+    expect marked_days(hana).is_empty()
+
+    wait(5s)
+    tab.set_network(each(:ok, :lost_reply(1)))
+    tab.click("Confirm time off")
+    expect scenarios.becomes_true(30s, () => tab.is_visible("The time off is saved."))
+    expect appointment(ann, id).is_canceled
+    expect tab.texts(css("td")) == ["hana", "Mar 2, 2027", "Mar 2, 2027", "End early"]
+  })
+}
+
+test "the Time off page lists everyone's, and a manager ends one there" with scenarios, test_tabs {
+  play(() => {
+    (hana, ivo) = (host_on("hana", [4]), host_on("ivo", []))
+    take_off(hana, days_of("hana", 4, 5))
+    take_off(ivo, days_of("ivo", 1, 9))
+    expect not hana.open_tab("/time-off").screen().contains("ivo")
+
+    tab = signed_in("manager").open_tab("/time-off")
+    expect tab.texts(css("td")) == [
+      "ivo", "Mar 1, 2027", "Mar 9, 2027", "End early",
+      "hana", "Mar 4, 2027", "Mar 5, 2027", "End early",
+    ]
+
+    tab.click("End early: hana, Mar 4, 2027 – Mar 5, 2027")
+    tab.click("End time off")
+    expect tab.texts(css("td")) == ["ivo", "Mar 1, 2027", "Mar 9, 2027", "End early"]
+    expect saved_hours(hana) == [(4, office_hours)]
+  })
+}
+
+test "a manager can tell two hosts of the same name apart" with scenarios, test_tabs {
+  play(() => {
+    (_, manager) = (joined("ann"), signed_in("manager"))
+    for email in ["jo@example.com", "jo.b@example.com"] {
+      manager.send(Server.people.invite("Jo", email, :host))
+    }
+
+    tab = manager.open_tab("/time-off")
+    tab.type(css("[role=combobox]"), "")
+    tab.press_in(css("[role=combobox]"), "arrowdown")
+    expect tab.texts(css("[role=option]")).sorted()
+      == ["Jo (jo.b@example.com)", "Jo (jo@example.com)", "Manager"]
+  })
+}

@@ -15,6 +15,7 @@ import ./settings_screen
 import ./shares_screen
 import ./sign_in { SignInCard }
 import ./team_calls_screen
+import ./time_off_screen
 
 // The page's settings, which an ordinary app leaves as they are.
 const config = site.Config {}

@@ -61,6 +61,9 @@ view Links(role: Role) {
       <a href="/team-calls" aria-current={current("team-calls")}>
         <Icon name={icons.list}/>"Team calls"
       </a>
+      <a href="/time-off" aria-current={current("time-off")}>
+        <Icon name={icons.calendar_off}/>"Time off"
+      </a>
       <a href="/shares" aria-current={current("shares")}><Icon name={icons.chart_bar}/>"Shares"</a>
       <a href="/people" aria-current={current("people")}><Icon name={icons.users}/>"People"</a>
       <a href="/settings" aria-current={current("settings")}>

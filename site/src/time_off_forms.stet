@@ -80,7 +80,9 @@ view PreviewDialog(preview: Preview, is_second_look: Bool, on.confirm, on.close)
       }
       <footer>
         <button type="button" autofocus on.click={on.close()}>"Go back"</button>
-        <button class={if @canceled > 0 { "danger" } else { "primary" }}>"Confirm time off"</button>
+        <button class={if @canceled > 0 { "danger" } else { "primary" }}>
+          "Confirm time off"
+        </button>
       </footer>
     </form>
   </dialog.Dialog>
@@ -110,6 +112,7 @@ pub view EndDialog(title: Str, time_off: TimeOff, today: Date, on.close) {
   <dialog.Dialog aria-label="End time off early" on.close={on.close()}>
     <form
       on.submit={
+        // allow(unchecked-edit): It's a copy from when the dialog opened, which no refresh changes.
         await Server.time_off.end(Seen.of(time_off), form)
         toasts.show("The time off has been ended early.", kind: :success)
         on.close()
