@@ -7,14 +7,15 @@ import ./appointments { cancel_as }
 import ./booking { free_times }
 import ./diary { hand_over_as, move_as }
 import ./hours { work }
-import ./model { Model, ModelCall, When, parts }
+import ./model { Leave, Model, ModelCall, When, parts }
 import ./people { invited }
 import ./preferences { set_limit }
 import ./report { weigh }
 import ./rota { DailyLimit, Hour, Weight }
 import ./state { CallCap, NoticeHours }
 import ./team { configure, set_cap }
-import ./team_clock { march_at }
+import ./team_clock { march, march_at }
+import ./time_off { confirm_as, end_as, marked_days, own_list, Preview, preview_as, TimeOff }
 
 // Starts the server and runs a scene. Put any settings that the server needs here, as in "LIMIT=5".
 pub fn play(scene: fn()) {
@@ -50,6 +51,7 @@ data History {
   hosts: List<Person>,
   customers: List<Person>,
   dice: random.Rng,
+  unconfirmed: (Leave, Preview)? = none,
 }
 
 fn History.new(seed: u64) -> History {
@@ -182,6 +184,48 @@ fn History.remove_customer(edit self, customer: Int) {
   @model.remove_customer(customer)
 }
 
+fn History.time_off(self, leave: Leave) -> TimeOff {
+  TimeOff { host_id: @hosts[leave.host].id, first: march(leave.first), last: march(leave.last) }
+}
+
+fn History.pick_host_or_manager(edit self, host: Int) -> TestClient {
+  @pick([@hosts[host].client, @manager])
+}
+
+// Half the time it's left for a later step to confirm, when it may be out of date.
+fn History.preview_time_off(edit self, host: Int) {
+  first = @pick_day()
+  leave = Leave { host, first, last: max(1, first + @pick([-1, 0, 0, 0, 1, 2])) }
+  (viewer, wanted) = (@pick_host_or_manager(host), @time_off(leave))
+  var shown: Preview? = none, trial = copy @model
+  _ = is_accepted(() => { shown = preview_as(viewer, wanted) })
+
+  // allow(lost-edit): A preview saves nothing.
+  expect shown?.calls.map(it => (it.id, it.will_be_canceled)) == trial.take_off(leave)
+  @unconfirmed = (leave, shown else return)
+  if @dice.below(2) == 0 { @confirm_time_off() }
+}
+
+fn History.confirm_time_off(edit self) {
+  (leave, shown) = @unconfirmed.take() else return
+  var changed = copy @model
+  goes_ahead = changed.take_off(leave) is some(outcomes) and outcomes.all(((id, is_canceled)) => {
+    not is_canceled or shown.calls.any(it => it.id == id and it.will_be_canceled)
+  })
+
+  confirmer = @pick_host_or_manager(leave.host)
+  expect is_accepted(() => confirm_as(confirmer, shown)) == goes_ahead
+  if goes_ahead { @model = changed }
+}
+
+fn History.end_time_off(edit self) {
+  leaves = @model.leaves_to_come()
+  if leaves.is_empty() { return }
+  leave = @pick(leaves)
+  (ender, back) = (@pick_host_or_manager(leave.host), max(1, leave.first + @pick([-1, 0, 0, 1, 2])))
+  expect is_accepted(() => end_as(ender, @time_off(leave), back)) == @model.come_back(leave, back)
+}
+
 fn History.let_time_pass(edit self) {
   (hours, first_day) = (@pick([1, 1, 2, 11, 24]), @model.today())
   wait(1h * hours)
@@ -196,7 +240,7 @@ fn History.plan_day(edit self, day: Int) {
 
 fn History.take_step(edit self) {
   person = @dice.below(3)
-  match @dice.below(32) {
+  match @dice.below(39) {
     0..=2 => @move()
     3..=4 => @cancel()
     5..=7 => @hand_over()
@@ -208,6 +252,9 @@ fn History.take_step(edit self) {
     18 => @remove_host(person)
     19 if @dice.below(3) == 0 => @remove_customer(person)
     20..=21 => @set_cap()
+    22..=23 => @preview_time_off(person)
+    24..=25 => @confirm_time_off()
+    26..=28 => @end_time_off()
     else => @book()
   }
 }
@@ -241,12 +288,19 @@ fn History.expect_same_diaries(self) {
 
   for host, person in @hosts {
     expect_agenda(person, @model.calls.filter(it => it.host == host))
+    expect marked_days(person.client)
+      == List.filled_by(31, i => i + 1).filter(day => @model.is_off(host, day))
+    expect own_list(person.client)
+      == @model.leaves_to_come().filter(it => it.host == host).map(it => @time_off(it))
     for workday in person.client.send(Server.hours.mine()).days {
       expect workday.hours.map(hour => Int(hour)) == @model.hours_of(host, workday.date.day)
       expect workday.booked.map(hour => Int(hour)).sorted()
         == @model.booked_hours(host, workday.date.day)
     }
   }
+
+  expect @manager.send(Server.time_off.everyone()).absences.map(it => it.time_off)
+    == @model.leaves_to_come().map(it => @time_off(it))
 
   for place, call in @model.calls {
     if not @model.is_to_come(place) { continue }
@@ -278,10 +332,10 @@ fn play_history(seed: u64, steps: Int) {
 
 test "whatever people do, calls go where a plain model says" (seed: u64) with scenarios {
   set_time_limit(5m)
-  play_history(seed, 40)
+  play_history(seed, 50)
 }
 
 test "calls go where the model says as the days pass" with scenarios {
   set_time_limit(5m)
-  play_history(u64(each(1000..1016)), 100)
+  play_history(u64(each(1000..1016)), 120)
 }

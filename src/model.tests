@@ -15,6 +15,7 @@ pub data ModelCall {
 }
 
 pub data Entry { host: Int, day: Int, hours: List<Int> }
+pub data Leave { host: Int, first: Int, last: Int }
 pub data Weighing { host: Int, first_day: Int, weight: Int }
 pub data Limiting { host: Int, first_day: Int, limit: Int }
 
@@ -27,6 +28,8 @@ pub data Model {
   weighings: List<Weighing> = [],
   limitings: List<Limiting> = [],
   calls: List<ModelCall> = [],
+  leaves: List<Leave> = [],
+  set_aside: List<Entry> = [],
 }
 
 // Every total of three weights up to 3 divides this, so nothing is rounded.
@@ -38,6 +41,14 @@ pub fn Model.start_of(self, when: When) -> Int { when.day * 24 + when.hour - @ho
 
 pub fn Model.hours_of(self, host: Int, day: Int) -> List<Int> {
   @entries.first_where(it => it.host == host and it.day == day)?.hours else []
+}
+
+pub fn Model.is_off(self, host: Int, day: Int) -> Bool {
+  @leaves.any(it => it.host == host and it.first <= day <= it.last)
+}
+
+pub fn Model.leaves_to_come(self) -> List<Leave> {
+  @leaves.filter(it => it.last >= @today()).sorted_by(it => (it.first, it.last, it.host))
 }
 
 pub fn Model.hosted_by(self, host: Int) -> List<ModelCall> {
@@ -162,6 +173,7 @@ pub fn Model.hand_over(edit self, call: Int) -> Bool {
 }
 
 pub fn Model.work(edit self, host: Int, day: Int, hours: [Int]) -> Bool {
+  if @is_off(host, day) and not hours.is_empty() { return false }
   if day < @today() or @booked_hours(host, day).any(hour => not hours.has(hour)) { return false }
   are_all_late =
     hours.all(hour => @start_of(When { day, hour }) <= @now and not @hours_of(host, day).has(hour))
@@ -205,13 +217,58 @@ pub fn Model.configure(edit self, hours_ahead: Int, notice: Int) -> Bool {
 }
 
 pub fn Model.remove_host(edit self, host: Int) {
-  soonest_first =
-    List.filled_by(@calls.size, call => Int(call)).sorted_by(call => @calls[call].start)
-  for call in soonest_first {
+  for call in @soonest_first() {
     if @calls[call].host == host and not @hand_over(call) { _ = @cancel(call) }
   }
 
+  for leave in @leaves_to_come().filter(it => it.host == host) { @cut_short(leave, @today()) }
+  @set_aside.retain(it => it.host != host)
   for day in @today()..=31 { _ = @work(host, day, @booked_hours(host, day)) }
+}
+
+fn Model.soonest_first(self) -> List<Int> {
+  List.filled_by(@calls.size, call => Int(call)).sorted_by(call => @calls[call].start)
+}
+
+// Returns the id of each call that it deals with, and whether that's canceled.
+pub fn Model.take_off(edit self, leave: Leave) -> List<(Text, Bool)>? {
+  Leave { host, first, last } = leave
+  overlaps = @leaves.any(it => it.host == host and it.first <= last and first <= it.last)
+  if first < @today() or last < first or overlaps { return none }
+
+  var outcomes = List<(Text, Bool)>()
+  for call in @soonest_first() {
+    if @calls[call].host == host and first <= @calls[call].when.day <= last and @is_to_come(call) {
+      if not @hand_over(call) { _ = @cancel(call) }
+      outcomes.push((@calls[call].id, @calls[call].is_canceled))
+    }
+  }
+
+  for day in first..=last {
+    @set_aside.push(Entry { host, day, hours: @hours_of(host, day) })
+    _ = @work(host, day, @booked_hours(host, day))
+  }
+
+  @leaves.push(leave)
+  outcomes
+}
+
+pub fn Model.come_back(edit self, leave: Leave, back: Int) -> Bool {
+  if back < @today() or back < leave.first or back > leave.last { return false }
+  @cut_short(leave, back)
+  for day in back..=leave.last {
+    aside = @set_aside.last_where(it => it.host == leave.host and it.day == day)?.hours else []
+    kept = @hours_of(leave.host, day)
+    returning = aside.filter(hour => @start_of(When { day, hour }) > @now and not kept.has(hour))
+    _ = @work(leave.host, day, (kept + returning).sorted())
+  }
+
+  true
+}
+
+fn Model.cut_short(edit self, leave: Leave, back: Int) {
+  @leaves.retain(it => it != leave)
+  if leave.first < back { @leaves.push(Leave { ..leave, last: back - 1 }) }
 }
 
 pub fn Model.remove_customer(edit self, customer: Int) {

@@ -23,7 +23,7 @@ pub fn preview_as(person: TestClient, wanted: TimeOff) -> Preview {
   person.send(Server.time_off.preview(wanted))
 }
 
-fn confirm_as(person: TestClient, shown: Preview) {
+pub fn confirm_as(person: TestClient, shown: Preview) {
   canceled = shown.calls.filter(it => it.will_be_canceled).map(it => it.id)
   person.send(Server.time_off.confirm(shown.time_off, canceled))
 }
