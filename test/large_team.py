@@ -1,5 +1,6 @@
 #!/usr/bin/env python3
-"""Has the built server disable a host who has 1,000 calls, in a team of 100 with a year of hours."""
+"""Has the built server disable a host who has 1,000 calls, in a team of 100 with a year of hours,
+and then does the same with a year of time off."""
 import collections
 import datetime
 import http.client
@@ -42,7 +43,26 @@ class Person:
         return json.loads(body)
 
 
-def play(port, log):
+def disable(manager, host_id, _dates):
+    manager.call("people/set_disabled", id=host_id, is_disabled=True)
+
+
+def take_off_and_come_back(manager, host_id, dates):
+    wanted = {"host_id": host_id, "first": dates[0], "last": dates[-1]}
+    preview = manager.call("time_off/preview", wanted=wanted)
+    assert [call["will_be_canceled"] for call in preview["calls"]] == [False] * CALLS
+    manager.call("time_off/confirm", wanted=wanted, shown_as_canceled=[])
+    assert days_and_calls(manager, host_id) == (0, 0)
+    manager.call("time_off/end", seen=wanted, back=dates[0])
+    assert days_and_calls(manager, host_id) == (len(dates), 0)
+
+
+def days_and_calls(manager, host_id):
+    [row] = [row for row in manager.call("report/by_host", period="all_time") if row["id"] == host_id]
+    return row["days_worked"], row["calls"]
+
+
+def play(port, log, take_out):
     manager = Person(port)
     manager.call("account/sign_in", email="manager@example.com", password=PASSWORD)
 
@@ -70,11 +90,12 @@ def play(port, log):
 
     [leaver] = [person for person in manager.call("people/list") if person["name"] == "leaver"]
     began = time.monotonic()
-    manager.call("people/set_disabled", id=leaver["id"], is_disabled=True)
-    print(f"Disabling the host took {time.monotonic() - began:.2f} s.")
+    take_out(manager, leaver["id"], dates)
+    print(f"{take_out.__name__} took {time.monotonic() - began:.2f} s.")
 
     chart = manager.call("report/by_host", period="all_time")
-    assert collections.Counter(row["calls"] for row in chart) == {10: 89, 11: 10}, chart
+    counts = collections.Counter(row["calls"] for row in chart)
+    assert counts == {10: 89, 11: 10} | ({} if take_out is disable else {0: 1}), chart
 
 
 def is_listening(port):
@@ -82,7 +103,7 @@ def is_listening(port):
         return probe.connect_ex(("127.0.0.1", port)) == 0
 
 
-def main():
+def on_new_server(take_out):
     port = int(os.environ["PORT"])
     with tempfile.TemporaryDirectory() as folder, open(f"{folder}/log", "w") as output:
         settings = {
@@ -98,10 +119,11 @@ def main():
         try:
             wait_for(lambda: is_listening(port))
             with open(f"{folder}/log") as log:
-                play(port, log)
+                play(port, log, take_out)
         finally:
             server.terminate()
             server.wait()
 
 
-main()
+on_new_server(disable)
+on_new_server(take_off_and_come_back)
