@@ -131,7 +131,9 @@ pub fn to_change(
   seen: Seen<Appointment>,
   action: CallAction,
 ) -> Opened {
-  claim if succeeds { result.id == seen.value.id and result.is_booked_in(db) }
+  claim if succeeds {
+    result.id == seen.value.id and result.is_booked_in(db) and result.call.start > now
+  }
 
   opened = access.call(db, user, seen.value.id)
   if access.refusal(user, opened, action, now) is some(reason) { fail calls.forbidden(reason) }
@@ -160,6 +162,7 @@ export mutation hand_over(
 
   claim db.edits_follow_hosts(old db)
   claim if succeeds and (old db).is_in_step() { db.is_in_step() }
+  claim if succeeds and (old db).is_in_step() { db.leaves_time_off_alone(old db, tx.now) }
 
   opened = to_change(db, user, tx.now, seen, :hand_over)
   host_id = diary.hand_over(edit db, edit tx, Ledger(db.all_days()), opened)

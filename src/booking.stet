@@ -100,6 +100,7 @@ export mutation confirm(
 
   claim db.edits_follow_hosts(old db)
   claim if succeeds and (old db).is_in_step() { db.is_in_step() }
+  claim if succeeds and (old db).is_in_step() { db.leaves_time_off_alone(old db, tx.now) }
 
   access.check_customer(user)
   check_under_cap(db, user, tx.now)
@@ -134,6 +135,7 @@ export mutation move(
 
   claim db.edits_follow_hosts(old db)
   claim if succeeds and (old db).is_in_step() { db.is_in_step() }
+  claim if succeeds and (old db).is_in_step() { db.leaves_time_off_alone(old db, tx.now) }
 
   opened = appointments.to_change(db, user, tx.now, seen, :move)
   slot = slot_for(db, user.id, tx.now, start)

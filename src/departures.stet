@@ -15,11 +15,22 @@ import ./state { State }
 pub fn clear_diary(edit db: State, edit tx: Tx, manager: User, id: Str) {
   claim db.edits_follow_hosts(old db)
   claim if (old db).is_in_step() { db.is_in_step() }
+  claim if (old db).is_in_step() and (old db).respects_time_off(tx.now) {
+    db.respects_time_off(tx.now)
+  }
+
   claim State.all_days.calls.size <= 1
 
   var ledger = Ledger(db.all_days())
   for listed in calls_to_come(db, manager, id, tx.now) {
     invariant ledger.is_of(db.saved_days())
+    invariant if (old db).is_in_step() {
+      db.is_in_step() and db.leaves_time_off_alone(old db, tx.now)
+    }
+
+    invariant every call_id: Text {
+      db.has_begun(call_id, tx.now) == (old db).has_begun(call_id, tx.now)
+    }
 
     give_up_call(edit db, edit tx, edit ledger, manager, id, listed.id, :canceled)
   }
@@ -27,7 +38,9 @@ pub fn clear_diary(edit db: State, edit tx: Tx, manager: User, id: Str) {
   // The only calls that are left are today's that have begun, and those keep their hours.
   today = db.clock(tx.now).today
   for (date, shift) in db.shifts_from(id, today) {
-    invariant if (old db).is_in_step() { db.is_in_step() }
+    invariant if (old db).is_in_step() {
+      db.is_in_step() and db.leaves_time_off_alone(old db, tx.now)
+    }
 
     hours.set_day(edit db, id, date, shift.hours.filter(hour => shift.calls.has(hour)))
   }
@@ -65,6 +78,14 @@ pub fn give_up_call(
   claim db.edits_follow_hosts(old db)
   claim if (old db).is_in_step() { db.is_in_step() }
 
+  // The result says whether the call was canceled, and no other call is touched.
+  claim result == ((old db).seat_of(call_id) is not none and db.seat_of(call_id) is none)
+  claim db.calls.differs_only_at((old db).calls, call_id)
+  claim db.saved_call(call_id)?.start == (old db).saved_call(call_id)?.start
+  claim if (old db).is_in_step() and not (old db).has_begun(call_id, tx.now) {
+    db.leaves_time_off_alone(old db, tx.now)
+  }
+
   opened = access.open(db, user, call_id) else return false
   if opened.call.is_canceled { return false }
   date = opened.call.slot.date
@@ -87,6 +108,10 @@ pub fn check_may_join_team(db: State, manager: User, id: Str, now: Moment) {
 }
 
 fn calls_to_come(db: State, manager: User, id: Str, now: Moment) -> List<Opened> {
+  claim every opened in result { not db.has_begun(opened.id, now) }
+
   ids = db.calls.all_by(it => it.person).under(id).after((id, now)).keys()
-  access.open_all(db, manager, ids, max_canceled: 0)
+
+  // The filter repeats `after`, since a proof can't tell which calls that leaves out.
+  access.open_all(db, manager, ids, max_canceled: 0).filter(opened => opened.call.start > now)
 }

@@ -20,6 +20,7 @@ pub fn assign(
   proved require ledger.is_of(db.saved_days())
   claim db.owes_the_same_but_for(old db, slot.date)
   claim db.differs_only_in_days(old db) and db.edits_follow_hosts(old db)
+  claim db.adds_no_hours(old db)
   claim if result is none { identical(db, old db) }
 
   claim if result is some(chosen) {
@@ -55,7 +56,7 @@ pub fn assign(
 pub fn release(edit db: State, call: Call) {
   claim db.differs_only_in_days(old db) and db.edits_follow_hosts(old db)
   claim db.has_same_rota(old db) and db.owes_the_same_but_for(old db, call.slot.date)
-  claim db.call_in(call.seat()) is none
+  claim db.call_in(call.seat()) is none and db.adds_no_hours(old db)
   claim every seat: Seat {
     seat == call.seat() or db.call_in(seat) == (old db).call_in(seat)
   }
@@ -92,6 +93,7 @@ pub fn save(edit db: State, edit tx: Tx, news: News, was: Opened, current: Call)
 pub fn cancel(edit db: State, edit tx: Tx, opened: Opened, news: News = :canceled) {
   claim db.edits_follow_hosts(old db) and db.owes_the_same_but_for(old db, opened.call.slot.date)
   claim db.calls.differs_only_at((old db).calls, opened.id) and db.seat_of(opened.id) is none
+  claim identical(db.days_off, (old db).days_off) and db.adds_no_hours(old db)
   claim db.call_in(opened.call.seat()) is none
   claim every seat: Seat {
     seat == opened.call.seat() or db.call_in(seat) == (old db).call_in(seat)
@@ -119,6 +121,14 @@ pub fn hand_over(edit db: State, edit tx: Tx, ledger: Ledger, opened: Opened) ->
     db.is_in_step()
   }
 
+  claim if (old db).is_in_step() and opened.is_booked_in(old db) and was.start > tx.now {
+    db.leaves_time_off_alone(old db, tx.now)
+  }
+
+  // No other call is touched, and nobody gets hours.
+  claim db.calls.differs_only_at((old db).calls, opened.id)
+  claim identical(db.days_off, (old db).days_off) and db.adds_no_hours(old db)
+
   claim if result is none {
     db.differs_only_in_days(old db) and every seat: Seat {
       seat == opened.call.seat() or db.call_in(seat) == (old db).call_in(seat)
@@ -138,6 +148,7 @@ pub fn hand_over(edit db: State, edit tx: Tx, ledger: Ledger, opened: Opened) ->
 // The part of a handover that changes the shifts. By itself it's only for trying one on a copy.
 pub fn reassign(edit db: State, ledger: Ledger, opened: Opened) -> Text? {
   proved require ledger.is_of(db.saved_days())
+  claim db.owes_the_same_but_for(old db, opened.call.slot.date)
 
   call = opened.call
   day = db.day(call.slot.date)

@@ -4,7 +4,7 @@ import time { Date }
 import server/backend { Now, User }
 import ./access
 import ./rota { Hour, Shift }
-import ./state { State }
+import ./state { Seat, State }
 import ./team_clock { date_in_words, Slot, TeamClock }
 
 // A day that the host works. `booked` is the hours that have calls.
@@ -70,6 +70,9 @@ export mutation set(
   for date in dates {
     invariant db.edits_follow_hosts(old db)
     invariant db.differs_only_in_days(old db) and db.has_same_seating(old db)
+    invariant every seat: Seat {
+      if db.is_off_at(seat) and db.works_at(seat) { (old db).works_at(seat) }
+    }
 
     if date < today { fail calls.invalid("{date_in_words(date)} has passed.") }
     if date > last_date(today) {
@@ -96,6 +99,18 @@ pub fn set_day(edit db: State, host_id: Str, date: Date, hours: [Hour]) {
   spec entered = (old db).day(date).shifts
   claim db.edits_follow_hosts(old db)
   claim db.differs_only_in_days(old db) and db.has_same_seating(old db)
+
+  // The host works just these hours that day, and no other hours change.
+  claim if succeeds {
+    every seat: Seat {
+      db.works_at(seat)
+        == if seat.host_id == host_id and seat.slot.date == date {
+          hours.has(seat.slot.hour)
+        } else {
+          (old db).works_at(seat)
+        }
+    }
+  }
 
   // A day lists its hosts in the order in which they entered their hours, which settles a tie.
   claim if succeeds and hours.is_empty() {

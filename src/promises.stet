@@ -1,5 +1,5 @@
 // What's promised of the saved data, in words that claims can use. None of this runs. rules.stet
-// has each change prove `is_in_step` and `follows_hosts_from`.
+// has each change prove `is_in_step`, `follows_hosts_from` and `respects_time_off`.
 part of state
 
 pub spec fn State.shift_on(self, date: Date, host_id: Text) -> Shift? {
@@ -120,6 +120,84 @@ pub proof fn a_new_state_follows_hosts(today: Date) { claim State {}.follows_hos
 pub proof fn shifts_still_follow_on_a_later_day(db: State, today: Date, later: Date) {
   require db.follows_hosts_from(today) and later >= today
   claim db.follows_hosts_from(later)
+}
+
+// ## Time off
+
+pub spec fn State.is_off_at(self, seat: Seat) -> Bool {
+  @days_off.row((seat.host_id, seat.slot.date)) is not none
+}
+
+pub spec fn State.works_at(self, seat: Seat) -> Bool {
+  @shift_on(seat.slot.date, seat.host_id) is some(shift) and shift.hours.has(seat.slot.hour)
+}
+
+pub spec fn State.has_begun(self, id: Text, now: Moment) -> Bool {
+  @saved_call(id) is some(call) and call.start <= now
+}
+
+pub spec fn State.has_begun_at(self, seat: Seat, now: Moment) -> Bool {
+  @call_in(seat) is some(id) and @has_begun(id, now)
+}
+
+// On a day off, a host has no hours but those of calls that have begun.
+pub spec fn State.respects_time_off(self, now: Moment) -> Bool {
+  every seat: Seat {
+    if @is_off_at(seat) and @works_at(seat) { @has_begun_at(seat, now) }
+  }
+}
+
+pub spec fn State.adds_no_hours(self, was: State) -> Bool {
+  every seat: Seat {
+    if @works_at(seat) { was.works_at(seat) }
+  }
+}
+
+// A change that adds no hours or time off, and moves no call that has begun, can't spoil time off.
+pub spec fn State.leaves_time_off_alone(self, was: State, now: Moment) -> Bool {
+  identical(@days_off, was.days_off) and @adds_no_hours(was) and every seat: Seat {
+    if was.has_begun_at(seat, now) { @has_begun_at(seat, now) }
+  }
+}
+
+pub proof fn a_new_state_respects_time_off(now: Moment) { claim State {}.respects_time_off(now) }
+
+pub proof fn time_off_is_still_respected_later(db: State, now: Moment, later: Moment) {
+  require db.respects_time_off(now) and later >= now
+  claim db.respects_time_off(later)
+}
+
+pub proof fn no_call_is_to_come_during_time_off(db: State, now: Moment, id: Text) {
+  require db.is_in_step() and db.respects_time_off(now)
+  claim if db.saved_call(id) is some(call) and not call.is_canceled and call.start > now {
+    db.days_off.row((call.host_id, call.slot.date)) is none
+  }
+
+  a_call_is_in_its_hosts_hours(db, id)
+}
+
+pub proof fn nobody_is_free_during_time_off(db: State, now: Moment, seat: Seat) {
+  require db.respects_time_off(now) and db.is_off_at(seat)
+  claim not fairness.can_take(db.day(seat.slot.date), seat.slot.hour, seat.host_id)
+}
+
+// A day off is whole if none of the host's calls began on it.
+pub proof fn a_whole_day_off_adds_nothing_to_a_target(
+  db: State,
+  now: Moment,
+  host_id: Text,
+  date: Date,
+) {
+  require db.respects_time_off(now) and db.days_off.row((host_id, date)) is not none
+  require every hour: Hour {
+    not db.has_begun_at(Seat { host_id, slot: Slot { date, hour } }, now)
+  }
+
+  claim not db.day(date).shifts.has(host_id) and due_on(db.day(date), host_id) == 0
+
+  if db.shift_on(date, host_id) is some(shift) {
+    prove db.works_at(Seat { host_id, slot: Slot { date, hour: shift.hours[0] } })
+  }
 }
 
 // ## The cap

@@ -135,6 +135,9 @@ pub State is saved_state.Stored {
     if not tx.skips_proof {
       proved require if before.is_in_step() { after.is_in_step() }
       proved require if before.follows_hosts_from(today) { after.follows_hosts_from(new_today) }
+      proved require if before.is_in_step() and before.respects_time_off(tx.now) {
+        after.respects_time_off(tx.now)
+      }
     }
   }
 

@@ -165,7 +165,7 @@ pub fn State.put_shift(edit self, date: Date, host_id: Str, take shift: Shift) {
 pub fn State.put_host(edit self, id: Str, host: Host, today: Date) {
   claim identical(self, State { ..old self, hosts: @hosts, days: @days })
   claim identical(@hosts.row(id), some(host)) and @hosts.differs_only_at(old @hosts, id)
-  claim @has_same_seating(old self)
+  claim @has_same_seating(old self) and @adds_no_hours(old self)
   claim if (old self).follows_hosts_from(today) { @follows_hosts_from(today) }
 
   @hosts.put(id, host)
@@ -174,7 +174,7 @@ pub fn State.put_host(edit self, id: Str, host: Host, today: Date) {
   for done, (date, saved) in shifts {
     // The loop moves no call, and the shifts that it has passed are up to date.
     invariant @differs_only_in_days(with_host) and @has_same_seating(with_host)
-    invariant @edits_follow_hosts(with_host)
+    invariant @edits_follow_hosts(with_host) and @adds_no_hours(with_host)
     invariant every (listed, _) in shifts { @shift_on(listed, id) is not none }
     invariant every at in 0..done {
       @shift_on(shifts[at].0, id) is some(copied) and is_up_to_date(copied, host)
@@ -198,6 +198,11 @@ pub fn State.set_aside(self, host_id: Str, date: Date) -> List<Hour> {
 // Earlier days stay time off. They lose their hours too, since a change of time zone can bring one
 // of them back.
 pub fn State.drop_time_off(edit self, host_id: Str, today: Date) {
+  claim identical(self, State { ..old self, days_off: @days_off })
+  claim every key: (Text, Date) {
+    if @days_off.row(key) is not none { (old self).days_off.row(key) is not none }
+  }
+
   for ((_, date), day_off) in @days_off.all().under(host_id).to_list() {
     if date >= today {
       @days_off.remove((host_id, date))

@@ -13,11 +13,21 @@ import ./hours
 import ./roles
 import ./rota { Hour }
 import ./shares { Ledger }
-import ./state { database, DayOff, State }
+import ./state { database, DayOff, Seat, State }
 import ./team_clock { date_in_words, Slot, TeamClock }
 
 // Both days are included, and are on the team's clock.
 pub data TimeOff { host_id: Text, first: Date, last: Date }
+
+spec fn TimeOff.covers(self, seat: Seat) -> Bool {
+  seat.host_id == @host_id and @first <= seat.slot.date <= @last
+}
+
+// Whether it's the user's to deal with. Ranks are written as numbers, so that a mistake in
+// roles.stet doesn't change this too.
+spec fn TimeOff.is_for(self, user: User) -> Bool {
+  user.role >= 5 or (user.role >= 1 and user.id == @host_id)
+}
 
 fn dates_in_words(time_off: TimeOff) -> Text {
   (first, last) = (date_in_words(time_off.first), date_in_words(time_off.last))
@@ -81,11 +91,15 @@ pub data Preview { time_off: TimeOff, host: Text, calls: List<AffectedCall> }
 
 // This hands the calls over in a copy of the data, since each one affects who can take the next.
 export query preview(user: User, now: Now, wanted: TimeOff) -> Preview {
+  claim if succeeds { wanted.is_for(user) }
+
   db = database.state()
   check_may_enter(db, user, database.members().get(wanted.host_id), now, wanted)
 
   var trial = copy db.value, ledger = Ledger(db.all_days()), affected = List<AffectedCall>()
   for opened in calls_during(db, user, now, wanted) {
+    invariant ledger.is_of(trial.saved_days())
+
     date = opened.call.slot.date
     day = trial.day(date)
 
@@ -114,11 +128,55 @@ export mutation confirm(
   wanted: TimeOff,
   shown_as_canceled: List<Text>,
 ) {
+  claim if succeeds { wanted.is_for(user) }
+
+  // No call is canceled that wasn't shown so.
+  claim if succeeds {
+    every id: Text {
+      if (old db).seat_of(id) is not none and db.seat_of(id) is none { shown_as_canceled.has(id) }
+    }
+  }
+
+  // Just those days become time off, and nobody else's.
+  claim if succeeds {
+    every seat: Seat {
+      db.is_off_at(seat) == ((old db).is_off_at(seat) or wanted.covers(seat))
+    }
+  }
+
+  claim if succeeds { db.edits_follow_hosts(old db) }
+  claim if succeeds and (old db).is_in_step() {
+    db.is_in_step() and if (old db).respects_time_off(tx.now) { db.respects_time_off(tx.now) }
+  }
+
   check_may_enter(db, user, tx.members.get(wanted.host_id), tx.now, wanted)
 
   may_cancel = Set.of(shown_as_canceled)
   var ledger = Ledger(db.all_days())
-  for opened in calls_during(db, user, tx.now, wanted) {
+  affected = calls_during(db, user, tx.now, wanted)
+  for done, opened in affected {
+    invariant ledger.is_of(db.saved_days()) and db.edits_follow_hosts(old db)
+    invariant identical(db.days_off, (old db).days_off)
+    invariant every id: Text {
+      db.has_begun(id, tx.now) == (old db).has_begun(id, tx.now)
+        and if (old db).seat_of(id) is not none and db.seat_of(id) is none {
+          shown_as_canceled.has(id)
+        }
+    }
+
+    invariant if (old db).is_in_step() {
+      db.is_in_step() and db.leaves_time_off_alone(old db, tx.now)
+    }
+
+    // The calls to come that are left on those days are still to be dealt with.
+    invariant if (old db).is_in_step() {
+      every id: Text {
+        if db.seat_of(id) is some(seat) and wanted.covers(seat) and not db.has_begun(id, tx.now) {
+          any at in done..affected.size { affected[at].id == id }
+        }
+      }
+    }
+
     is_canceled = departures.give_up_call(
       edit db,
       edit tx,
@@ -134,7 +192,7 @@ export mutation confirm(
     }
   }
 
-  for date in wanted.first.through(wanted.last) { set_hours_aside(edit db, wanted, date) }
+  set_hours_aside(edit db, wanted)
   if user.id != wanted.host_id {
     call_mail.tell_of_time_off(
       edit tx,
@@ -146,19 +204,42 @@ export mutation confirm(
 }
 
 // The only calls that are left are today's that have begun, and those keep their hours.
-fn set_hours_aside(edit db: State, time_off: TimeOff, date: Date) {
-  var set_aside = List<Hour>()
-  if db.day(date).shifts.get(time_off.host_id) is some(shift) {
-    set_aside = shift.hours.filter(hour => not shift.calls.has(hour))
-    hours.set_day(
-      edit db,
-      time_off.host_id,
-      date,
-      shift.hours.filter(hour => shift.calls.has(hour)),
-    )
+fn set_hours_aside(edit db: State, time_off: TimeOff) {
+  claim if succeeds {
+    identical(db.calls, (old db).calls)
+      and db.has_same_seating(old db)
+      and db.edits_follow_hosts(old db)
+      and db.adds_no_hours(old db)
   }
 
-  db.days_off.put((time_off.host_id, date), DayOff { first: time_off.first, set_aside })
+  claim if succeeds {
+    every seat: Seat {
+      db.is_off_at(seat) == ((old db).is_off_at(seat) or time_off.covers(seat))
+        and if time_off.covers(seat) and db.works_at(seat) { db.call_in(seat) is not none }
+    }
+  }
+
+  TimeOff { host_id, first, last } = time_off
+  dates = first.through(last)
+  for done, date in dates {
+    invariant identical(db.calls, (old db).calls) and db.has_same_seating(old db)
+    invariant db.edits_follow_hosts(old db) and db.adds_no_hours(old db)
+    invariant every seat: Seat {
+      if seat.host_id == host_id and dates[..done].has(seat.slot.date) {
+        db.is_off_at(seat) and if db.works_at(seat) { db.call_in(seat) is not none }
+      } else {
+        db.is_off_at(seat) == (old db).is_off_at(seat)
+      }
+    }
+
+    var set_aside = List<Hour>()
+    if db.day(date).shifts.get(host_id) is some(shift) {
+      set_aside = shift.hours.filter(hour => not shift.calls.has(hour))
+      hours.set_day(edit db, host_id, date, shift.hours.filter(hour => shift.calls.has(hour)))
+    }
+
+    db.days_off.put((host_id, date), DayOff { first, set_aside })
+  }
 }
 
 // ## What the preview and confirming share
@@ -192,8 +273,27 @@ fn is_on_team(member: Member) -> Bool { roles.is_on_team(member.role) and not me
 
 // The host's booked calls on those days that haven't begun, soonest first.
 fn calls_during(db: State, user: User, now: Moment, time_off: TimeOff) -> List<Opened> {
+  proved require time_off.is_for(user)
+  claim every opened in result { not db.has_begun(opened.id, now) }
+  claim if db.is_in_step() {
+    every id: Text {
+      if db.seat_of(id) is some(seat) and time_off.covers(seat) and not db.has_begun(id, now) {
+        any opened in result { opened.id == id }
+      }
+    }
+  }
+
+  dates = time_off.first.through(time_off.last)
   var ids = List<Text>()
-  for date in time_off.first.through(time_off.last) {
+  for done, date in dates {
+    invariant every seat: Seat {
+      if seat.host_id == time_off.host_id
+          and dates[..done].has(seat.slot.date)
+          and db.call_in(seat) is some(id) {
+        ids.has(id)
+      }
+    }
+
     shift = db.day(date).shifts.get(time_off.host_id) else continue
     ids.extend(rota.every_hour().filter_map(hour => shift.calls.get(hour)))
   }
@@ -204,6 +304,16 @@ fn calls_during(db: State, user: User, now: Moment, time_off: TimeOff) -> List<O
 // ## Ending it early
 
 export mutation end(user: User, edit db: State, edit tx: Tx, seen: Seen<TimeOff>, back: Date) {
+  claim if succeeds { seen.value.is_for(user) }
+
+  // Only hours that were set aside come back, and only to that host.
+  claim if succeeds { gains_only_set_aside(old db, db, seen.value.host_id) }
+
+  // No call changes host, and no canceled call returns.
+  claim if succeeds {
+    identical(db.calls, (old db).calls) and db.has_same_seating(old db)
+  }
+
   host_id = seen.value.host_id
   access.check_time_off(user, host_id)
   clock = db.clock(tx.now)
@@ -217,10 +327,35 @@ export mutation end(user: User, edit db: State, edit tx: Tx, seen: Seen<TimeOff>
     fail calls.invalid("Choose a day from {range}.", field: "back")
   }
 
-  for date in back.through(saved.last) { bring_hours_back(edit db, clock, host_id, date) }
+  for date in back.through(saved.last) {
+    invariant db.edits_follow_hosts(old db) and db.has_same_seating(old db)
+    invariant identical(db.calls, (old db).calls) and gains_only_set_aside(old db, db, host_id)
+    invariant every key: (Text, Date) {
+      db.days_off.row(key) is none or identical(db.days_off.row(key), (old db).days_off.row(key))
+    }
+
+    invariant every seat: Seat {
+      if db.is_off_at(seat) and db.works_at(seat) {
+        (old db).is_off_at(seat) and (old db).works_at(seat)
+      }
+    }
+
+    bring_hours_back(edit db, clock, host_id, date)
+  }
+
   if user.id != host_id {
     text: Text = "It was {dates_in_words(saved)}. Your first day back is {date_in_words(back)}."
     call_mail.tell_of_time_off(edit tx, host_id, "Your time off has been ended early", text)
+  }
+}
+
+spec fn gains_only_set_aside(before: State, after: State, host_id: Text) -> Bool {
+  every seat: Seat {
+    if after.works_at(seat) and not before.works_at(seat) {
+      seat.host_id == host_id
+        and before.days_off.row((host_id, seat.slot.date)) is some(day_off)
+        and day_off.set_aside.has(seat.slot.hour)
+    }
   }
 }
 
