@@ -23,6 +23,7 @@ pub fn clear_diary(edit db: State, edit tx: Tx, manager: User, id: Str) {
 
   var ledger = Ledger(db.all_days())
   for listed in calls_to_come(db, manager, id, tx.now) {
+    // Each call's host is chosen with the earlier handovers counted.
     invariant ledger.is_of(db.saved_days())
     invariant if (old db).is_in_step() {
       db.is_in_step() and db.leaves_time_off_alone(old db, tx.now)

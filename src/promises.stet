@@ -172,8 +172,6 @@ pub proof fn no_call_is_to_come_during_time_off(db: State, now: Moment, id: Text
   claim if db.saved_call(id) is some(call) and not call.is_canceled and call.start > now {
     db.days_off.row((call.host_id, call.slot.date)) is none
   }
-
-  a_call_is_in_its_hosts_hours(db, id)
 }
 
 pub proof fn nobody_is_free_during_time_off(db: State, now: Moment, seat: Seat) {

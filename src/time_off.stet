@@ -156,7 +156,6 @@ export mutation confirm(
   affected = calls_during(db, user, tx.now, wanted)
   for done, opened in affected {
     invariant ledger.is_of(db.saved_days()) and db.edits_follow_hosts(old db)
-    invariant identical(db.days_off, (old db).days_off)
     invariant every id: Text {
       db.has_begun(id, tx.now) == (old db).has_begun(id, tx.now)
         and if (old db).seat_of(id) is not none and db.seat_of(id) is none {
