@@ -168,12 +168,12 @@ fn set_up_users(name: Str) -> Customer {
   for role in [Role.manager, Role.host] { manager.send(Server.people.set_role(host_id, role)) }
   work(host, [2, 3])
   work(leaver, [2, 3])
-  id = book(user, 2, 10, "A topic of {name}")
-  move_as(user, id, 3, 10)
-  _ = hand_over_as(manager, id)
   days_off = TimeOff { host_id, first: march(5), last: march(7) }
   take_off(host, days_off)
   end_as(host, days_off, 7)
+  id = book(user, 2, 10, "A topic of {name}")
+  move_as(user, id, 3, 10)
+  _ = hand_over_as(manager, id)
   Customer {
     people: [user],
     staff: [copy manager, copy host],
