@@ -3,8 +3,8 @@
 A booking page for a team, written in Stet. Customers pick an hour from one combined calendar, and the app gives the call to the free host who is furthest below their share.
 
 - **Customers** see the free hours in their own time zone, and sign in to confirm. They can move a call, cancel it or add it to their calendar.
-- **Hosts** enter their dates, hours, daily limit and meeting link, and can hand a call to a colleague.
-- **Managers** invite the hosts, give each a weight, and see a chart of calls against targets. They can cap each customer's upcoming calls. Any manager can demote or disable another.
+- **Hosts** enter their dates, hours, daily limit and meeting link, and can hand a call to a colleague. They can take time off, after a preview of which calls go to colleagues and which are canceled, and end it early.
+- **Managers** invite the hosts, give each a weight, and see a chart of calls against targets. They can cap each customer's upcoming calls, and enter or end anyone's time off. Any manager can demote or disable another.
 
 [NOTES.md](NOTES.md) has the rules.
 
@@ -26,11 +26,17 @@ Each rule here is proved, and is followed by where its proof stops.
 - **No host is given a call beyond the daily limit that they set.** Every change keeps today's shifts and later ones at the host's limit and the manager's weight, and a new limit is never below a later day's calls. Only a manager changes a weight or the settings, and nobody changes another's limit or link.
   - That earlier days aren't changed is checked at run time. The proof supposes that the machine's date never goes back.
 - **A call that's booked, moved or handed over is saved with the free host who is furthest below their share,** over all the saved days, leaving out that call. A tie goes to the greater weight, and then to the day's earlier shift. Newly entered hours come last in their day.
-  - Each of a leaver's calls follows that rule, and is canceled only if nobody is free. Finding those calls, and taking away the leaver's hours, are only tested. So is that a day's order survives other changes and restarts.
+  - Each call that a leaver or time off gives up follows that rule, and is canceled only if nobody is free. Taking them soonest first, finding a leaver's calls, and taking away their hours and time off, are only tested. So is that a day's order survives other changes and restarts.
 - **A target is the host's part, by weight, of the calls on each day that they work, up to their room.** Their room is how many of those calls their limit and hours would have let them take, and what doesn't fit is divided among the others. A day's parts add up to its calls, apart from rounding, and a host who is at their limit is owed nothing for that day. A day away changes neither that host's target nor their calls, however busy it was.
   - It can change their colleagues', and so who is next. See "Known limits" below.
   - A day away is one with no hours. That hours which are over can't make it a day worked is checked at run time.
   - The chart uses the same sums, but the days that it picks and the figures that it sends are only tested.
+- **No host has a call to come, or a free hour, during their time off.** Confirming makes just the chosen days time off. Every change then leaves the host no hours on them, but those of calls that have begun, so a whole day off adds nothing to their target.
+  - The proof supposes that the machine's clock never goes back. Which dates are accepted, and that time off leaves the calls and hours of other days alone, are only tested.
+- **Confirming time off cancels only calls that its request lists as shown,** and only its host or a manager can preview, confirm or end it.
+  - That the page lists just those that it showed as "Will be canceled" is only tested. So are that a preview agrees with confirming, that any other difference goes ahead, and who sees the lists of time off.
+- **Ending time off changes no call, and gives its host no hours but those that were set aside.**
+  - That those were hours that the host had entered is checked at run time. That they do come back, and from which day and hour, is only tested.
 - **An hour is offered exactly when a host is free in it** and it gives the team's notice. Once a customer's time has been accepted as valid, and they're under the cap and within their day's allowance, their booking is refused only if nobody is free.
   - Which times are valid, the allowance, the order of the list, and the hours that are offered for a move are only tested.
 - **No booking takes a customer over the cap,** counting every saved call of theirs that's booked and hasn't begun.
@@ -40,21 +46,22 @@ Each rule here is proved, and is followed by where its proof stops.
 - **Canceled calls can't swamp a list.** My calls and Team calls have no more of them than share/listing.stet allows, and that limit drops no booked call.
   - Finding the calls for those lists is only tested. A list still goes through the canceled calls that it leaves out.
 
-The first two rules are proved of a new server and of each change, and not of data that another release saved. A start checks that such data's calls and shifts agree, but not its shifts' limits and weights. All the proofs trust Stet's store, which saves changes one at a time, and its sign-in.
+The first two rules, and that time off has no calls to come, are proved of a new server and of each change, and not of data that another release saved. A start checks that such data's calls and shifts agree, but not its shifts' limits and weights, or its time off. All the proofs trust Stet's store, which saves changes one at a time, and its sign-in.
 
 Checked on every change, which isn't saved if it fails:
-- Calls and shifts agree, as is also proved above.
+- Calls and shifts agree, and time off has no free hour or call to come, as is also proved above.
 - No new booking takes a customer over the cap, whichever mutation makes it.
 - No customer has two calls in an hour, and the past isn't changed.
 - A shift keeps one of its hours, or has one that's still to come.
 - A call starts when its hour does, and the time zone stays until every call has ended.
-- Nobody books in another's name or uses up their allowance, only a call's customer, its host or a manager changes it, and only a host adds to their hours.
+- Nobody books in another's name or uses up their allowance, only a call's customer, its host or a manager changes it, and only a host adds to their hours, unless a manager gives back those that were set aside.
+- Only its host or a manager changes time off, and never for a day that's over. Only hours that the host had are set aside.
 
 Only tested:
-- That outsiders can't tell who works, how many do, who booked a call or what it's about. src/access.tests plays each scene with two secrets, and compares the replies. It doesn't compare their timing, which may show when something was saved.
+- That outsiders can't tell who works, how many do, who has time off, who booked a call or what it's about. src/access.tests plays each scene with two secrets, and compares the replies. It doesn't compare their timing, which may show when something was saved.
 - Requests that race, crashes and lost replies, screens that are out of date, mail and its order when the relay fails, and all that the page shows.
-- That the built server can disable a host who has 1,000 calls, in a team of 100 (test/large_team.py).
-- The whole server against a plain model (src/main.tests and src/model.tests), on generated histories in which hosts have their own hours, days pass, the cap changes, people leave and the server restarts.
+- That the built server can disable a host who has 1,000 calls, or give them a year off and end it, in a team of 100 (test/large_team.py).
+- The whole server against a plain model (src/main.tests and src/model.tests), on generated histories in which hosts have their own hours, days pass, the cap changes, time off is previewed, confirmed and ended, people leave and the server restarts.
 
 ## Known limits
 
@@ -65,9 +72,9 @@ Only tested:
 
 src/ is the server. Start with rota.stet (shifts) and shares.stet (who gets a call), and then read state.stet, rules.stet and access.stet. fairness.stet, promises.stet and privacy.stet state what's proved, and never run. rounds.stet has the lemmas about room. site/src/ has a file for each screen.
 
-The page uses Stet's look, data table, dialogs, toasts, tabs, menus and combobox. The chart and the month calendar are drawn by hand, since this copy of Stet has no part for them. Tooltips aren't used, since the chart prints each figure beside its bar.
+The page uses Stet's look, data table, dialogs, toasts, tabs, menus and combobox. The chart and the month calendar are drawn by hand, since this copy of Stet has no part for them. A host's own time off is a plain list, since each entry is just its dates. Tooltips aren't used, since the chart prints each figure beside its bar.
 
-Each booking reads every saved day. With 20 hosts and a year of hours, that takes 5 to 8 ms. Removing a host is proved to read them only once, and takes 0.2 s if they have 1,450 calls.
+Each booking reads every saved day. With 20 hosts and a year of hours, that takes 5 to 8 ms. Removing a host is proved to read them only once, and takes 0.2 s if they have 1,450 calls. With 100 hosts on every hour of a year, a year off for one who has 8,760 calls takes 0.6 s to preview, 1.7 s to confirm and 0.9 s to end.
 
 ## Putting it online
 Stet's pages are experimental, and `stet doc KNOWN.pages` lists their known bugs.
