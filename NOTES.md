@@ -1,14 +1,17 @@
 # Notes
 
 ## Open questions
-- Should "Mark as away" on a day of time off also drop the hours that were set aside? The ticket says
-  that it stays as it is. So it's accepted and changes nothing, and those hours come back if the time
-  off is ended early.
+- Should an undo keep the call's old host, if they're still free? The ticket keeps its page, time and
+  topic, and doesn't say. A call always goes to the free host who is furthest below their share, so an
+  undo's does too. That may be a colleague, if anything has changed since the call was booked.
+- Should an undo go ahead at the cap? The ticket waives only the notice, and no booking may take a
+  customer over the cap. So it's refused, even if the cap was lowered after they booked the call.
 
 ## Rules that always hold
 Who may see and do what:
 - A visitor sees which hours are free, and nothing about who works, how many do or who has booked.
 - A customer books, moves and cancels their own calls, and sees nobody else's.
+- Only a call's customer can undo its cancellation, and only if they canceled it themselves.
 - A customer never chooses the host. The app does, when they confirm.
 - A host sets their own hours and daily limit, and nobody else's. They see only the calls that they
   host, and may hand those over or cancel them.
@@ -29,7 +32,8 @@ Calls:
 - No host's target for a day is more than their room, and a day's targets add up to its calls, apart
   from rounding.
 - No customer has two calls in the same hour.
-- No booking takes a customer over the team's cap, even if they confirm twice at once.
+- No booking or undo takes a customer over the team's cap, even if they confirm twice at once.
+- An undo never makes a second call, however often it's pressed.
 - The past is fixed: a call that has begun, and a day that's over, can't be changed.
 
 ## Other rules
@@ -70,7 +74,7 @@ Calls:
 - At or above the cap, a new booking is refused, whichever time it's for, and nothing is saved or
   mailed. The message gives the cap, and says that they can move or cancel a call.
 - The cap never stops a move, a handover or a cancellation, and lowering it cancels nothing.
-- A customer may book or move 120 calls in one of the team's days. They can always cancel.
+- A customer may make 120 bookings, moves and undos in one of the team's days. They can always cancel.
 - A topic that a customer has typed stays if they pick another time, until they leave or reload.
 - A call that's moved or handed over gets its host by the same rule as a new one. If nobody is free,
   it stays as it was.
@@ -87,6 +91,21 @@ Calls:
   latest 50 before those. Team calls shows a month's booked calls, and its first 1,000 canceled ones.
 - The customer and the host get an email when a call is booked, moved, handed over or canceled,
   unless their account is disabled. If mail is held up, they get only the latest about each call.
+
+Undoing a cancellation:
+- A customer who cancels their own call has 15 minutes to undo it, or until the call's start if that's
+  sooner. Its page has an "Undo cancellation" button until then, and one that was left open then says
+  that it's too late. Canceling it again starts a new 15 minutes.
+- One press brings back the same call, with its page, time and topic. If the team's time zone has changed
+  meanwhile, it keeps its instant, and is refused unless that's still on the hour.
+- The hour isn't held meanwhile. An undo is checked, and gets its host, as a new booking is, but needs no
+  notice. So it's refused if nobody is free, or if the customer has another call in that hour, is at
+  the cap, has used up the day's 120 or has joined the team. A message says why, and nothing is saved
+  or mailed.
+- The customer and the host that it gets are each mailed "Your call is booked again". If that's a
+  colleague, the old host hears nothing after the cancellation, and no longer sees the call.
+- There's no undo for a call that a host or a manager canceled, whether by hand, by time off or by
+  changing an account, or for one that was canceled in a release that had no undo.
 
 Time off:
 - It's a host, a first day and a last day, both included, in the team's time zone. It lies between today
@@ -107,6 +126,8 @@ Time off:
   up they still get each one, in any order.
 - Saving hours that include a day of time off is refused, and the message names the day. My hours marks
   those days "Time off".
+- "Mark as away" on a day of time off drops the hours that were set aside for it. The day stays time off,
+  and today keeps the hours of any calls that have begun.
 - It can be ended early, with a first day back from today or its first day, whichever is later, to its
   last day. Earlier days stay time off. No call changes host, and no canceled call returns.
 - From the first day back, the hours that were set aside come back as if the host had just entered them,
