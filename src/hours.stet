@@ -79,8 +79,13 @@ export mutation set(
       fail calls.invalid("You can enter hours up to a year ahead.")
     }
 
-    check_not_too_late(clock, date, db.day(date).hours_of(user.id), in_order)
-    set_day(edit db, user.id, date, in_order)
+    if db.is_off(user.id, date) {
+      // Any hours that it still has are those of calls that have begun, which have to stay.
+      db.drop_set_aside(user.id, date)
+    } else {
+      check_not_too_late(clock, date, db.day(date).hours_of(user.id), in_order)
+      set_day(edit db, user.id, date, in_order)
+    }
   }
 }
 

@@ -173,7 +173,12 @@ pub fn Model.hand_over(edit self, call: Int) -> Bool {
 }
 
 pub fn Model.work(edit self, host: Int, day: Int, hours: [Int]) -> Bool {
-  if @is_off(host, day) and not hours.is_empty() { return false }
+  if @is_off(host, day) {
+    if day < @today() or not hours.is_empty() { return false }
+    @set_aside.retain(it => it.host != host or it.day != day)
+    return true
+  }
+
   if day < @today() or @booked_hours(host, day).any(hour => not hours.has(hour)) { return false }
   are_all_late =
     hours.all(hour => @start_of(When { day, hour }) <= @now and not @hours_of(host, day).has(hour))

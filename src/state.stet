@@ -195,6 +195,12 @@ pub fn State.set_aside(self, host_id: Str, date: Date) -> List<Hour> {
   @days_off.get((host_id, date))?.set_aside else []
 }
 
+// The day stays time off, but has no hours to come back.
+pub fn State.drop_set_aside(edit self, host_id: Str, date: Date) {
+  day_off = @days_off.get((host_id, date)) else return
+  @days_off.put((host_id, date), DayOff { ..day_off, set_aside: [] })
+}
+
 // Earlier days stay time off. They lose their hours too, since a change of time zone can bring one
 // of them back.
 pub fn State.drop_time_off(edit self, host_id: Str, today: Date) {
@@ -207,7 +213,7 @@ pub fn State.drop_time_off(edit self, host_id: Str, today: Date) {
     if date >= today {
       @days_off.remove((host_id, date))
     } else if not day_off.set_aside.is_empty() {
-      @days_off.put((host_id, date), DayOff { ..day_off, set_aside: [] })
+      @drop_set_aside(host_id, date)
     }
   }
 }

@@ -379,12 +379,55 @@ test "hours come back as if the host had just entered them" with scenarios {
     (hana, _, wanted) = (host_on("hana", [2]), host_on("ivo", [2]), days_of("hana", 2, 3))
     take_off(hana, wanted)
     set_limit(hana, 2)
-    work(hana, [2], [])  // "Mark as away" leaves the hours that were set aside.
     end_as(hana, wanted, 2)
     expect own_list(hana).is_empty() and team_list().is_empty()
     expect hana.send(Server.hours.mine()).days.map(it => (it.date, it.hours, it.limit))
       == [(march(2), office_hours, 2)]
     expect hosts_given(joined("ann"), 2, [9]) == ["ivo"]
+  })
+}
+
+test "a day off that's marked as away stays time off, and gets no hours back"
+    with scenarios, test_tabs {
+  play(() => {
+    (hana, ivo) = (host_on("hana", [2, 3]), host_on("ivo", [3]))
+    (hanas, ivos) = (days_of("hana", 2, 3), days_of("ivo", 3, 3))
+    take_off(hana, hanas)
+    take_off(ivo, ivos)
+    tab = hana.open_tab("/hours")
+    tab.click("Wednesday, March 3, 2027")
+    tab.click("Mark as away")
+    expect tab.is_visible("Saved 1 day.") and own_list(hana) == [hanas]
+    expect tab.texts(css(".off b")) == ["2", "3"]
+    expect tab.texts(css(".off small")) == ["Time off", "Time off"]
+
+    end_as(signed_in("manager"), hanas, 2)
+    end_as(ivo, ivos, 3)
+    expect saved_hours(hana) == [(2, office_hours)] and saved_hours(ivo) == [(3, office_hours)]
+  })
+}
+
+test "marking today as away in time off keeps just the hours of calls that have begun"
+    with scenarios {
+  play(() => {
+    (hana, wanted) = (host_on("hana", [1]), days_of("hana", 1, 1))
+    _ = book(joined("ann"), 1, 10)
+    wait(1h)
+    take_off(hana, wanted)
+    work(hana, [1], [])
+    end_as(hana, wanted, 1)
+    expect saved_hours(hana) == [(1, [10])] and booked_hours(hana) == [(1, 10)]
+  })
+}
+
+test "a day off keeps its hours if marking it as away is refused for another day" with scenarios {
+  play(() => {
+    (hana, wanted) = (host_on("hana", [2, 3]), days_of("hana", 2, 2))
+    _ = book(joined("ann"), 3, 9)
+    take_off(hana, wanted)
+    expect work(hana, [2, 3], []) fails e and e.message.contains("You have a call at 9:00")
+    end_as(hana, wanted, 2)
+    expect saved_hours(hana) == [(2, office_hours), (3, office_hours)]
   })
 }
 
