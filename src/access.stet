@@ -148,3 +148,22 @@ table role_refusal(action: CallAction, is_its_customer: Bool) -> Literal? {
   :hand_over | true  => "Only the team can hand a call over."
   _          | _     => none
 }
+
+// ## Undoing a cancellation
+
+const undo_window = 15m
+
+// The first moment at which it's too late to undo. It's none unless the customer canceled the call.
+fn undo_deadline(canceled: Call) -> Moment? {
+  min((try canceled.customer_canceled_at) + undo_window, canceled.start)
+}
+
+// Returns why the user may not undo the cancellation of a call that they can see, or none if they
+// may. The call then has to be booked afresh, which can be refused too.
+pub fn undo_refusal(user: User, opened: Opened, now: Moment) -> Literal? {
+  if opened.customer_id != user.id { return "Only its customer can undo a call's cancellation." }
+  if not may_book(user) { return "You're on the team. Only customers book calls." }
+  if not opened.call.is_canceled { return "That call is already booked." }
+  deadline = undo_deadline(opened.call) else return "That cancellation can't be undone."
+  if now >= deadline { "It's too late to undo that cancellation." } else { none }
+}

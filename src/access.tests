@@ -14,13 +14,14 @@ import ./report { weigh }
 import ./roles { Role }
 import ./rota { Weight }
 import ./team_clock { march, march_at }
+import ./undo { undo_as }
 import ./time_off { end_as, take_off, TimeOff }
 
 // This fails if a user can see or change what's another's, or use what's only for staff. It finds
 // each export by itself.
 test "each route keeps users apart" with scenarios {
   set_time_limit(5m)
-  access_test.run(play, set_up_users, [
+  access_test.run(play_with_a_common_host, set_up_users, [
     :shared("/_calls/account/join"),
     :shared("/_calls/reset/*"),
     :shared("/_calls/booking/openings"),
@@ -62,6 +63,8 @@ test "outsiders can't tell who booked a call, or what it's about" with scenarios
     expect book(bo, 2, 10) fails e and e.message.contains("no longer free")
     own_call = book(bo, 3, 10)
     move_as(bo, own_call, 2, 11)
+    cancel_as(bo, own_call)
+    undo_as(bo, own_call)
     cancel_as(bo, own_call)
     work(ivo, [2])
     for outsider in [bo, ivo, anonymous()] {
@@ -156,6 +159,14 @@ const not_for_hosts = """
   /_calls/time_off/end
   """
 
+// The test sends one customer's cancellation as the other, so those calls need the same host.
+fn play_with_a_common_host(scene: fn()) {
+  play(() => {
+    _ = host_on("jo", [4])
+    scene()
+  })
+}
+
 // This is called for each of two customers, on one server.
 fn set_up_users(name: Str) -> Customer {
   (user, signed_out, manager) = (joined(name), joined("old-{name}"), signed_in("manager"))
@@ -174,6 +185,11 @@ fn set_up_users(name: Str) -> Customer {
   id = book(user, 2, 10, "A topic of {name}")
   move_as(user, id, 3, 10)
   _ = hand_over_as(manager, id)
+
+  undoable = book(user, 4, 10)
+  cancel_as(user, undoable)
+  undo_as(user, undoable)
+  cancel_as(user, undoable)
   Customer {
     people: [user],
     staff: [copy manager, copy host],

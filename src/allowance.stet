@@ -1,11 +1,11 @@
-// How often one customer may book or move a call. Anyone can join, and each of those sends mail and
-// may add a row.
+// How often one customer may book or move a call, or undo a cancellation. Anyone can join, and each
+// of those sends mail and may add a row.
 import time { Date }
 
 // This is enough to book a weekly call for a year, and then move each.
 const bookings_per_day = 120
 
-// How many calls a customer booked or moved on the last day that they did either.
+// How many of those a customer made on the last day that they made any.
 pub data Tally { date: Date, count: Int }
 
 fn count_on(tally: Tally?, today: Date) -> Int {

@@ -141,6 +141,14 @@ pub fn to_change(
   opened
 }
 
+// Returns the call if the user may undo its cancellation, and it's still as they saw it.
+pub fn to_restore(db: State, user: User, now: Moment, seen: Seen<Appointment>) -> Opened {
+  opened = access.call(db, user, seen.value.id)
+  if access.undo_refusal(user, opened, now) is some(reason) { fail calls.forbidden(reason) }
+  seen.check_unchanged(Appointment(db, opened))
+  opened
+}
+
 export mutation cancel(user: User, edit db: State, edit tx: Tx, seen: Seen<Appointment>) {
   opened = to_change(db, user, tx.now, seen, :cancel)
   diary.cancel(edit db, edit tx, opened)

@@ -147,7 +147,26 @@ export mutation move(
   proof state.seating_a_call(old db, db, opened.id, seat)
 }
 
-// Only a new booking checks this, since a move leaves the customer with as many calls as they had.
+// Books a canceled call again. Its hour wasn't held for it, so this is checked and gets its host as
+// a new booking does, but it needs no notice.
+export mutation undo_cancellation(
+  user: User,
+  edit db: State,
+  edit tx: Tx,
+  seen: Seen<Appointment>,
+) {
+  opened = appointments.to_restore(db, user, tx.now, seen)
+  check_under_cap(db, user, tx.now)
+
+  // The call's old slot won't do, since the time zone can change while it's canceled.
+  slot = slot_for(db, user.id, tx.now, opened.call.start, needs_notice: false)
+  host_id = diary.assign(edit db, Ledger(db.all_days()), opened.id, slot) else fail no_longer_free()
+  call = Call { ..opened.call, host_id, slot, is_canceled: false, customer_canceled_at: none }
+  diary.save(edit db, edit tx, :booked_again, opened, call)
+  count_booking(edit db, user.id, tx.now)
+}
+
+// A move doesn't check this, since it leaves the customer with as many calls as they had.
 fn check_under_cap(db: State, customer: User, now: Moment) {
   claim fails == db.is_at_cap(customer.id, now)
 
@@ -166,14 +185,14 @@ fn count_booking(edit db: State, customer_id: Str, now: Moment) {
 }
 
 // Refuses a time that this customer couldn't have, whichever hosts were free.
-fn slot_for(db: State, customer_id: Str, now: Moment, start: Moment) -> Slot {
+fn slot_for(db: State, customer_id: Str, now: Moment, start: Moment, needs_notice: Bool = true) -> Slot {
   claim if succeeds { db.clock(now).start_of(result) == start }
 
   if start <= now {
     fail calls.invalid("That time has passed. Please pick a later one.")
   }
 
-  if not gives_notice(db, now, start) {
+  if needs_notice and not gives_notice(db, now, start) {
     fail calls.invalid("That's too soon for the team. Please pick a later time.")
   }
 

@@ -15,10 +15,11 @@ import ./state { database, State }
 import ./team_clock { date_in_words }
 
 // A call is `uncovered` if it's canceled because nobody can cover its host's time off.
-pub type News = booked | moved | handed_over | canceled | uncovered
+pub type News = booked | booked_again | moved | handed_over | canceled | uncovered
 
 table News.subject(self) -> Str {
   :booked                 => "Your call is booked"
+  :booked_again           => "Your call is booked again"
   :moved                  => "Your call has moved"
   :handed_over            => "Your call has a new host"
   :canceled or :uncovered => "Your call is canceled"
@@ -52,7 +53,8 @@ pub fn announce(db: State, edit tx: Tx, news: News, was: Opened, current: state.
     links: if news is :uncovered { :call_and_booking_page } else { :call },
   })
 
-  has_new_host = current.host_id != was.call.host_id
+  // The host of a canceled call has already been told that they don't have it.
+  has_new_host = not was.call.is_canceled and current.host_id != was.call.host_id
   is_still_a_host = roles.is_on_team(tx.members.get(current.host_id)?.role else 0)
   queue(edit tx, id, Letter {
     reader_id: current.host_id,

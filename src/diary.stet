@@ -100,7 +100,9 @@ pub fn cancel(edit db: State, edit tx: Tx, opened: Opened, news: News = :cancele
   }
 
   release(edit db, opened.call)
-  save(edit db, edit tx, news, opened, Call { ..opened.call, is_canceled: true })
+  customer_canceled_at = if opened.customer_id == tx.user_id { tx.now } else { none }
+  canceled = Call { ..opened.call, is_canceled: true, customer_canceled_at }
+  save(edit db, edit tx, news, opened, canceled)
 }
 
 // Passes a call to a colleague, and returns their id. If nobody is free, the call is left in no

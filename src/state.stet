@@ -51,6 +51,7 @@ pub data Call {
   topic: Topic,
   customer_email: Text,
   is_canceled: Bool = false,
+  customer_canceled_at: Moment? = none,  // none if it's booked, or if anyone else canceled it
 }
 
 pub data CallIndexes {

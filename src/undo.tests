@@ -1,0 +1,170 @@
+// Undoing a cancellation. The ticket's day 1 is tomorrow, which is March 2 here.
+import calls { Seen }
+import server/scenarios { TestClient, anonymous, checkpoint, kill, start, wait }
+import ./account { joined, signed_in }
+import ./appointments { Appointment, appointment, cancel_as }
+import ./booking { book, booked_hours, free_times }
+import ./diary { move_as }
+import ./hours { host_on }
+import ./main { play }
+import ./report { figures }
+import ./team { configure }
+import ./team_clock { march_at }
+
+pub fn undo_as(person: TestClient, id: Str) {
+  person.send(Server.booking.undo_cancellation(Seen.of(appointment(person, id))))
+}
+
+fn book_and_cancel(customer: TestClient, day: Int, hour: Int) -> Text {
+  id = book(customer, day, hour)
+  cancel_as(customer, id)
+  id
+}
+
+fn wait_until(moment: Moment) { wait(moment - Clock.now()) }
+
+// The first line of each mail that `change` sends to Ann, Hana and Ivo.
+fn mail_from(change: fn()) -> List<List<Text>> {
+  wait(5s)
+  since = checkpoint()
+  change()
+  wait(5s)
+  ["ann", "hana", "ivo"].map(
+    name => since.outgoing_calls("MAIL {name}@").map(it => Text(it.body.lines()[0]))
+  )
+}
+
+// The undo is refused for this reason, and changes no call, offers no other hours and mails nobody.
+fn expect_refused(customer: TestClient, id: Str, reason: Str) {
+  (was, offered) = (appointment(customer, id), free_times())
+  mail = mail_from(() => { expect undo_as(customer, id) fails e and e.message == reason })
+  expect mail == [[], [], []] and appointment(customer, id) == was and free_times() == offered
+}
+
+const too_late = "It's too late to undo that cancellation."
+const not_undoable = "That cancellation can't be undone."
+
+test "an undo brings back the same call, in every list and in the chart" with scenarios {
+  play(() => {
+    (hana, ivo) = (host_on("hana", [2]), host_on("ivo", [2]))
+    (ann, manager) = (joined("ann"), signed_in("manager"))
+    id = book(ann, 2, 9, "Renewal")
+    cancel_as(ann, id)
+    expect figures(manager) == [(1, 0, 0.0), (1, 0, 0.0)]
+    wait(5m)
+    expect mail_from(() => undo_as(ann, id)) == [
+      ["Your call is booked again: Tuesday, March 2 at 9:00 (UTC time), with hana."],
+      ["Your call is booked again: Tuesday, March 2 at 9:00 (UTC time), with ann."],
+      [],
+    ]
+
+    booked = Appointment { id, start: march_at(2, 9), host: "hana", is_canceled: false }
+    lists = [
+      ann.send(Server.appointments.mine()).upcoming,
+      hana.send(Server.appointments.mine()).upcoming,
+      manager.send(Server.appointments.between(march_at(1, 0), march_at(31, 24))),
+    ]
+    for list in lists {
+      expect list.map(it => (it.appointment, it.topic)) == [(booked, "Renewal")]
+    }
+
+    expect figures(manager) == [(1, 1, 0.5), (1, 0, 0.5)] and booked_hours(ivo).is_empty()
+  })
+}
+
+test "an undo takes its hour again, and a second one does nothing" with scenarios {
+  play(() => {
+    (hana, ann) = (host_on("hana", [2], [9, 10]), joined("ann"))
+    id = book_and_cancel(ann, 2, 9)
+    expect free_times() == [march_at(2, 9), march_at(2, 10)]
+    undo_as(ann, id)
+    expect free_times() == [march_at(2, 10)]
+    expect_refused(ann, id, "That call is already booked.")
+    expect booked_hours(hana) == [(2, 9)]
+  })
+}
+
+test "a customer has 15 minutes to undo, even if the server restarts" with scenarios {
+  play(() => {
+    (hana, ann) = (host_on("hana", [2]), joined("ann"))
+    ids = [book(ann, 2, 9), book(ann, 2, 10)]
+    wait_until(march_at(1, 12))
+    for id in ids { cancel_as(ann, id) }
+    canceled_by = Clock.now()
+    kill()
+    start([])
+    wait_until(march_at(1, 12) + 14m)
+    undo_as(ann, ids[0])
+    wait_until(canceled_by + 15m - 5s)  // The next line waits for the rest.
+    expect_refused(ann, ids[1], too_late)
+    expect booked_hours(hana) == [(2, 9)]
+  })
+}
+
+test "an undo needs no notice" with scenarios {
+  play(() => {
+    (hana, ann) = (host_on("hana", [2]), joined("ann"))
+    id = book(ann, 2, 9)
+    configure(notice_hours: 48)
+    cancel_as(ann, id)
+    expect book(ann, 2, 9) fails e and e.message.contains("too soon")
+    undo_as(ann, id)
+    expect booked_hours(hana) == [(2, 9)]
+  })
+}
+
+test "only its customer undoes a cancellation, and only their own" with scenarios {
+  play(() => {
+    (hana, manager) = (host_on("hana", [2, 3]), signed_in("manager"))
+    (ann, bo) = (joined("ann"), joined("bo"))
+    for (canceler, hour) in [(hana, 9), (manager, 10)] {
+      id = book(ann, 2, hour)
+      cancel_as(canceler, id)
+      expect_refused(ann, id, not_undoable)
+    }
+
+    seen = appointment(ann, book_and_cancel(ann, 3, 9))
+    for person in [hana, manager] {
+      expect_refused(person, seen.id, "Only its customer can undo a call's cancellation.")
+    }
+
+    undoing = Server.booking.undo_cancellation(Seen.of(seen))
+    expect anonymous().send(undoing) fails e and e.kind is :signed_out
+    expect bo.send(undoing) fails e and e.kind is :not_found
+    made_up = Server.booking.undo_cancellation(Seen.of(Appointment { ..seen, id: "made-up" }))
+    expect bo.send(undoing) fails real and bo.send(made_up) fails other and real == other
+    expect booked_hours(hana).is_empty()
+  })
+}
+
+test "each of the customer's cancellations starts a new 15 minutes, and a host's doesn't"
+    with scenarios {
+  play(() => {
+    (hana, ann, noon) = (host_on("hana", [2]), joined("ann"), march_at(1, 12))
+    id = book(ann, 2, 9)
+    for (canceled, undone) in [(noon, noon + 10m), (noon + 12m, noon + 26m)] {
+      wait_until(canceled)
+      cancel_as(ann, id)
+      wait_until(undone)
+      undo_as(ann, id)
+    }
+
+    wait_until(noon + 26m + 30s)
+    cancel_as(hana, id)
+    wait_until(noon + 26m + 40s)
+    expect_refused(ann, id, not_undoable)
+  })
+}
+
+test "an undo counts as one of the day's 120" with scenarios {
+  play(() => {
+    (_, ann) = (host_on("hana", [2]), joined("ann"))
+    id = book(ann, 2, 9)
+    for move in 1..=118 { move_as(ann, id, 2, 9 + move % 2) }
+    cancel_as(ann, id)
+    undo_as(ann, id)
+    cancel_as(ann, id)
+    too_many = "You've booked or moved too many calls today. Please try again tomorrow."
+    expect_refused(ann, id, too_many)
+  })
+}
