@@ -1,15 +1,19 @@
 // Undoing a cancellation. The ticket's day 1 is tomorrow, which is March 2 here.
 import calls { Seen }
+import tasks
 import server/scenarios { TestClient, anonymous, checkpoint, kill, start, wait }
 import ./account { joined, signed_in }
 import ./appointments { Appointment, appointment, cancel_as }
 import ./booking { book, booked_hours, free_times }
 import ./diary { move_as }
-import ./hours { host_on }
+import ./hours { host_on, work }
 import ./main { play }
+import ./people { id_of }
+import ./preferences { set_limit }
 import ./report { figures }
-import ./team { configure }
+import ./team { configure, set_cap }
 import ./team_clock { march_at }
+import ./time_off { days_of, take_off }
 
 pub fn undo_as(person: TestClient, id: Str) {
   person.send(Server.booking.undo_cancellation(Seen.of(appointment(person, id))))
@@ -166,5 +170,161 @@ test "an undo counts as one of the day's 120" with scenarios {
     cancel_as(ann, id)
     too_many = "You've booked or moved too many calls today. Please try again tomorrow."
     expect_refused(ann, id, too_many)
+  })
+}
+
+// ## When something has changed since the cancellation
+
+const not_free = "That time is no longer free. Please pick another."
+
+test "an undo is refused if its host is no longer free, and nobody else is" with scenarios {
+  play(() => {
+    (hana, ann, bo) = (host_on("hana", [2]), joined("ann"), joined("bo"))
+    manager = signed_in("manager")
+    set_limit(hana, 2)
+    id = book_and_cancel(ann, 2, 9)
+    match each(0..5) {
+      0 => _ = book(bo, 2, 9)
+      1 => _ = (book(bo, 2, 10), book(bo, 2, 11))
+      2 => work(hana, [2], [10])
+      3 => take_off(hana, days_of("hana", 2, 2))
+      else => manager.send(Server.people.set_disabled(id_of(manager, "hana"), true))
+    }
+
+    expect_refused(ann, id, not_free)
+  })
+}
+
+test "an undo goes to whoever is next, and its old host hears no more of it" with scenarios {
+  play(() => {
+    (hana, ivo, ann) = (host_on("hana", [2]), host_on("ivo", [2]), joined("ann"))
+    id = book_and_cancel(ann, 2, 9)
+    expect appointment(ann, id).host == "hana"
+
+    // Hana takes Bo's call. If it's at 10:00 she's still free, but Ivo is further below his share.
+    hour = each(9, 10)
+    _ = book(joined("bo"), 2, hour)
+    expect mail_from(() => undo_as(ann, id)) == [
+      ["Your call is booked again: Tuesday, March 2 at 9:00 (UTC time), with ivo."],
+      [],
+      ["Your call is booked again: Tuesday, March 2 at 9:00 (UTC time), with ann."],
+    ]
+    expect booked_hours(hana) == [(2, hour)] and booked_hours(ivo) == [(2, 9)]
+    expect appointment(hana, id) fails e and e.kind is :not_found
+  })
+}
+
+test "an undo gives a customer no second call in an hour, and none over the cap" with scenarios {
+  play(() => {
+    (_, _, ann) = (host_on("hana", [2]), host_on("ivo", [2]), joined("ann"))
+    id = book_and_cancel(ann, 2, 9)
+    other_id = book(ann, 2, 9)
+    expect_refused(ann, id, "You already have a call at that time.")
+
+    move_as(ann, other_id, 2, 10)
+    set_cap(signed_in("manager"), 1)
+    at_cap = "You can have at most 1 upcoming call. You can move or cancel a call in My calls."
+    expect_refused(ann, id, at_cap)
+    cancel_as(ann, other_id)
+    expect undo_as(ann, id) succeeds
+  })
+}
+
+test "it's too late to undo once the call would have begun" with scenarios {
+  play(() => {
+    (_, ann) = (host_on("hana", [1]), joined("ann"))
+    id = book(ann, 1, 10)
+    wait_until(march_at(1, 10) - 5m)
+    cancel_as(ann, id)
+    wait(5m)
+    expect_refused(ann, id, too_late)
+  })
+}
+
+test "a customer who has joined the team can't undo" with scenarios {
+  play(() => {
+    (_, ann, manager) = (host_on("hana", [2]), joined("ann"), signed_in("manager"))
+    id = book_and_cancel(ann, 2, 9)
+    manager.send(Server.people.set_role(id_of(manager, "ann"), each(:host, :manager)))
+    expect_refused(signed_in("ann"), id, "You're on the team. Only customers book calls.")
+  })
+}
+
+test "there's no undo for a call that time off or a change of account canceled" with scenarios {
+  play(() => {
+    (hana, ann, manager) = (host_on("hana", [2]), joined("ann"), signed_in("manager"))
+    id = book_and_cancel(ann, 2, 9)
+    undo_as(ann, id)
+    match each(0..3) {
+      0 => take_off(hana, days_of("hana", 2, 2))
+      1 => manager.send(Server.people.set_role(id_of(manager, "hana"), :customer))
+      else => for is_disabled in [true, false] {
+        manager.send(Server.people.set_disabled(id_of(manager, "ann"), is_disabled))
+      }
+    }
+
+    _ = host_on("ivo", [2])
+    expect_refused(signed_in("ann"), id, not_undoable)
+  })
+}
+
+test "an undo keeps its instant if the team's time zone has changed" with scenarios {
+  play(() => {
+    (hana, ann) = (host_on("hana", [2]), joined("ann"))
+    id = book_and_cancel(ann, 2, 9)
+    configure(time_zone: "Asia/Kolkata")
+    expect_refused(ann, id, "No call begins at that time.")
+    configure(time_zone: "Europe/Berlin")
+    undo_as(ann, id)
+    expect appointment(ann, id).start == march_at(2, 9) and booked_hours(hana) == [(2, 10)]
+  })
+}
+
+test "a call isn't brought back from a screen that shows an earlier time for it" with scenarios {
+  play(() => {
+    (_, ann) = (host_on("hana", [2]), joined("ann"))
+    id = book_and_cancel(ann, 2, 9)
+    undoing = Server.booking.undo_cancellation(Seen.of(appointment(ann, id)))
+    ann.send(undoing)
+    move_as(ann, id, 2, 10)
+    cancel_as(ann, id)
+    expect ann.send(undoing) fails e and e.code == "changed_elsewhere"
+  })
+}
+
+test "undos that race each other make one call, and mail each person once" with scenarios {
+  play(() => {
+    (hana, ivo, ann) = (host_on("hana", [2]), host_on("ivo", [2]), joined("ann"))
+    undoing =
+      Server.booking.undo_cancellation(Seen.of(appointment(ann, book_and_cancel(ann, 2, 9))))
+    mail = mail_from(() => simulate(only: [], () => {
+      replies = tasks.map_index(3, _ => ann.post_call(undoing))
+      expect replies.count(reply => reply.status() == 200) == 1
+      expect replies.count(reply => reply.contains("already booked")) == 2
+    }))
+
+    expect mail.map(letters => letters.size) == [1, 1, 0]
+    expect booked_hours(hana) == [(2, 9)] and booked_hours(ivo).is_empty()
+  })
+}
+
+test "of an undo and a booking that race for an hour, one gets it" with scenarios {
+  play(() => {
+    (hana, ann, bo) = (host_on("hana", [2]), joined("ann"), joined("bo"))
+    seen = appointment(ann, book_and_cancel(ann, 2, 9))
+    undoer = each(0, 1)
+    simulate(only: [], () => {
+      replies = tasks.map_index(2, i => if i == undoer {
+        ann.post_call(Server.booking.undo_cancellation(Seen.of(seen)))
+      } else {
+        bo.post_call(Server.booking.confirm(march_at(2, 9), ""))
+      })
+
+      expect replies.count(reply => reply.status() == 200) == 1
+      expect replies.count(reply => reply.contains("no longer free")) == 1
+      expect appointment(ann, seen.id).is_canceled == (replies[undoer].status() != 200)
+    })
+
+    expect booked_hours(hana) == [(2, 9)]
   })
 }
