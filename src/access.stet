@@ -167,3 +167,9 @@ pub fn undo_refusal(user: User, opened: Opened, now: Moment) -> Literal? {
   deadline = undo_deadline(opened.call) else return "That cancellation can't be undone."
   if now >= deadline { "It's too late to undo that cancellation." } else { none }
 }
+
+// How much longer the user may undo the call's cancellation, or none if they may not.
+pub fn time_to_undo(user: User, opened: Opened, now: Moment) -> Duration? {
+  if undo_refusal(user, opened, now) is not none { return none }
+  (try undo_deadline(opened.call)) - now
+}

@@ -1,5 +1,6 @@
 // The calls that have been booked, as their customers and hosts see them.
 import calls { Seen }
+import time
 import server/backend { Now, Staff, Tx, User }
 import ../share/listing { canceled_calls_in_agenda, canceled_calls_in_team_list }
 import ./access { CallAction, Opened }
@@ -21,6 +22,7 @@ pub data Listed {
   meeting_link: Text,
   is_own_booking: Bool,
   allowed: List<CallAction>,
+  time_to_undo: time.Milliseconds?,  // This isn't a Moment, since a browser's clock may be wrong.
 }
 
 // `upcoming` is soonest first, and includes a call that's under way. `earlier` is newest first.
@@ -52,6 +54,7 @@ fn Listed.new(db: State, user: User, now: Moment, opened: Opened) -> Listed {
     },
     is_own_booking: opened.customer_id == user.id,
     allowed: CallAction.all.filter(action => access.refusal(user, opened, action, now) is none),
+    time_to_undo: access.time_to_undo(user, opened, now),
   }
 }
 
@@ -75,6 +78,7 @@ spec fn Listed.is_for(self, user: User, db: State) -> Bool {
       meeting_link: if @meeting_link.is_empty() { "" } else { db.host(call.host_id).meeting_link },
       is_own_booking: owner == user.id,
       allowed: @allowed,
+      time_to_undo: @time_to_undo,
     }
 }
 

@@ -1,6 +1,7 @@
 // Undoing a cancellation. The ticket's day 1 is tomorrow, which is March 2 here.
 import calls { Seen }
 import tasks
+import test_tabs { BrowserTab, css }
 import server/scenarios { TestClient, anonymous, checkpoint, kill, start, wait }
 import ./account { joined, signed_in }
 import ./appointments { Appointment, appointment, cancel_as }
@@ -326,5 +327,114 @@ test "of an undo and a booking that race for an hour, one gets it" with scenario
     })
 
     expect booked_hours(hana) == [(2, 9)]
+  })
+}
+
+// ## The call's page
+
+const undo_button = "Undo cancellation"
+const too_late_note = "It's too late to undo the cancellation."
+
+fn cancel_in(tab: BrowserTab) {
+  tab.click("Cancel call")
+  tab.click("Yes, cancel it")
+}
+
+test "one press brings a call back on its page, each time that it's canceled"
+    with scenarios, test_tabs {
+  play(() => {
+    (hana, _, ann) = (host_on("hana", [2]), host_on("ivo", [2]), joined("ann"))
+    id = book(ann, 2, 9, "Renewal")
+    tab = ann.open_tab("/calls/{id}")
+    booked = tab.screen()
+    expect not tab.is_visible(undo_button)
+    for is_reply_lost in [false, true] {
+      cancel_in(tab)
+      expect tab.texts(css("main .row > *")) == ["Find another time", undo_button]
+      wait(10m)
+      if is_reply_lost { tab.set_network(:lost_reply(1)) }
+      tab.click(undo_button)
+      wait(30s)
+      expect tab.screen() == booked and tab.address() == "/calls/{id}"
+    }
+
+    expect tab.is_visible("Confirmed") and tab.is_visible("Your call with hana")
+    expect tab.is_visible("9:00 AM – 10:00 AM, UTC time") and tab.is_visible("Renewal")
+    expect booked_hours(hana) == [(2, 9)]
+  })
+}
+
+test "a page that follows a cancellation from elsewhere undoes it in one press"
+    with scenarios, test_tabs {
+  play(() => {
+    (_, ann) = (host_on("hana", [2]), joined("ann"))
+    id = book(ann, 2, 9)
+    tab = ann.open_tab("/calls/{id}")
+    for _ in 0..2 {
+      cancel_as(ann, id)
+      wait(5s)
+      tab.click(undo_button)
+      expect tab.is_visible("Confirmed")
+    }
+  })
+}
+
+test "a second tab that still has the button adds no call and sends no mail"
+    with scenarios, test_tabs {
+  play(() => {
+    (hana, ivo, ann) = (host_on("hana", [2]), host_on("ivo", [2]), joined("ann"))
+    id = book_and_cancel(ann, 2, 9)
+    (first, second) = (ann.open_tab("/calls/{id}"), ann.open_tab("/calls/{id}"))
+    second.set_network(:late_request(20s))
+    second.click(undo_button)
+    first.click(undo_button)
+    expect mail_from(() => wait(20s)) == [[], [], []]
+    expect second.is_visible("That call is already booked.")
+    expect booked_hours(hana) == [(2, 9)] and booked_hours(ivo).is_empty()
+  })
+}
+
+test "the button goes after 15 minutes, and a page that was left open says why"
+    with scenarios, test_tabs {
+  play(() => {
+    (hana, ann) = (host_on("hana", [2]), joined("ann"))
+    id = book_and_cancel(ann, 2, 9)
+    deadline = Clock.now() + 15m
+    wait(5m)
+    tab = ann.open_tab("/calls/{id}")
+    wait_until(deadline - 1s)
+    expect tab.is_visible(undo_button) and not tab.is_visible(too_late_note)
+    wait(2s)
+    expect not tab.is_visible(undo_button) and tab.is_visible(too_late_note)
+
+    work(hana, [3])  // Any save refreshes the page.
+    wait(5s)
+    expect tab.is_visible(too_late_note)
+    tab.reload()
+    expect tab.is_visible("Canceled") and tab.texts(css("main .row > *")) == ["Find another time"]
+  })
+}
+
+test "the page says why an undo is refused" with scenarios, test_tabs {
+  play(() => {
+    (_, ann, bo) = (host_on("hana", [2]), joined("ann"), joined("bo"))
+    tab = ann.open_tab("/calls/{book_and_cancel(ann, 2, 9)}")
+    _ = book(bo, 2, 9)
+    tab.click(undo_button)
+    expect tab.is_visible(not_free) and tab.is_visible("Canceled")
+  })
+}
+
+test "only a customer who canceled is shown the button" with scenarios, test_tabs {
+  play(() => {
+    (hana, ann, manager) = (host_on("hana", [2]), joined("ann"), signed_in("manager"))
+    (id, canceler) = (book(ann, 2, 9), each(0..3))
+    people = [ann, hana, manager]
+    cancel_as(people[canceler], id)
+    for reader, person in people {
+      tab = person.open_tab("/calls/{id}", browser: "browser {reader}")
+      expect tab.is_visible("Canceled") and not tab.is_visible(too_late_note)
+      expect tab.is_visible(undo_button) == (reader == 0 and canceler == 0)
+    }
   })
 }

@@ -7,6 +7,7 @@ import router
 import widgets/dialog
 import widgets/toasts
 import ../../src/appointments { Listed }
+import ../../src/booking
 import ./calendar_file { calendar_file }
 import ./layout { Shell }
 import ./wording { call_hours, own_zone }
@@ -118,6 +119,31 @@ view Actions(listed: Listed, heading: Str) {
     }
     if listed.appointment.is_canceled and listed.is_own_booking {
       <a class="button primary" href="/">"Find another time"</a>
+      <Undo listed={listed}/>
     }
   </div>
+}
+
+view Undo(listed: Listed) {
+  live decision = calls.deciding_on(listed.appointment)
+  var was_offered = false
+  var has_run_out = false
+
+  // Nothing is saved when the time runs out, so the server wouldn't say so.
+  task count_down {
+    restart on listed.time_to_undo
+
+    time_left = listed.time_to_undo else return
+    (@was_offered, @has_run_out) = (true, false)
+    await sleep(time_left)
+    @has_run_out = true
+  }
+
+  if listed.time_to_undo is not none and not @has_run_out {
+    <button on.click={await Server.booking.undo_cancellation(@decision.seen)}>
+      <Icon name={icons.undo_2}/>"Undo cancellation"
+    </button>
+  } else if @was_offered {
+    <span class="muted" role="status">"It's too late to undo the cancellation."</span>
+  }
 }
