@@ -16,6 +16,7 @@ import ./state { CallCap, NoticeHours }
 import ./team { configure, set_cap }
 import ./team_clock { march, march_at }
 import ./time_off { confirm_as, end_as, marked_days, own_list, Preview, preview_as, TimeOff }
+import ./undo { undo_as }
 
 // Starts the server and runs a scene. Put any settings that the server needs here, as in "LIMIT=5".
 pub fn play(scene: fn()) {
@@ -117,8 +118,26 @@ fn History.move(edit self) {
 fn History.cancel(edit self) {
   call = @pick_call() else return
   ModelCall { id, customer, host, .. } = copy @model.calls[call]
-  canceler = @pick([@customers[customer].client, @hosts[host].client, @manager])
-  expect is_accepted(() => cancel_as(canceler, id)) == @model.cancel(call)
+  is_by_customer = @dice.below(3) > 0
+  canceler = if is_by_customer {
+    copy @customers[customer].client
+  } else {
+    @pick_host_or_manager(host)
+  }
+
+  expect is_accepted(() => cancel_as(canceler, id))
+    == @model.cancel(call, is_by_customer: is_by_customer)
+}
+
+// This mostly tries a call that its customer canceled, however long ago.
+fn History.undo(edit self) {
+  latest = @model.calls.find_last_where(it => it.is_canceled and it.undoable_in is not none)
+  call = (if latest is not none and @dice.below(4) > 0 { latest } else { @pick_call() }) else return
+  ModelCall { id, customer, .. } = copy @model.calls[call]
+  client = copy @customers[customer].client
+  is_offered = client.send(Server.appointments.one(id)).time_to_undo is not none
+  expect is_offered == @model.may_undo(call)
+  expect is_accepted(() => undo_as(client, id)) == @model.undo(call)
 }
 
 fn History.hand_over(edit self) {
@@ -240,21 +259,22 @@ fn History.plan_day(edit self, day: Int) {
 
 fn History.take_step(edit self) {
   person = @dice.below(3)
-  match @dice.below(39) {
+  match @dice.below(45) {
     0..=2 => @move()
-    3..=4 => @cancel()
-    5..=7 => @hand_over()
-    8..=10 => @enter_hours(person, @pick_day())
-    11..=12 => @set_limit(person)
-    13..=14 => @weigh(person)
-    15..=16 => @let_time_pass()
-    17 => @configure()
-    18 => @remove_host(person)
-    19 if @dice.below(3) == 0 => @remove_customer(person)
-    20..=21 => @set_cap()
-    22..=23 => @preview_time_off(person)
-    24..=25 => @confirm_time_off()
-    26..=28 => @end_time_off()
+    3..=6 => @cancel()
+    7..=10 => @undo()
+    11..=13 => @hand_over()
+    14..=16 => @enter_hours(person, @pick_day())
+    17..=18 => @set_limit(person)
+    19..=20 => @weigh(person)
+    21..=22 => @let_time_pass()
+    23 => @configure()
+    24 => @remove_host(person)
+    25 if @dice.below(3) == 0 => @remove_customer(person)
+    26..=27 => @set_cap()
+    28..=29 => @preview_time_off(person)
+    30..=31 => @confirm_time_off()
+    32..=34 => @end_time_off()
     else => @book()
   }
 }

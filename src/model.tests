@@ -12,6 +12,7 @@ pub data ModelCall {
   when: When,
   start: Int,
   is_canceled: Bool = false,
+  undoable_in: Int? = none,  // the hour in which its customer canceled it
 }
 
 pub data Entry { host: Int, day: Int, hours: List<Int> }
@@ -137,24 +138,45 @@ pub fn Model.is_to_come(self, call: Int) -> Bool {
 
 fn Model.may_ask_for(self, customer: Int, when: When) -> Bool {
   start = @start_of(when)
-  start > @now + @notice
-    and not @calls.any(it => not it.is_canceled and it.customer == customer and it.start == start)
+  start > @now + @notice and not @has_call_at(customer, start)
+}
+
+fn Model.has_call_at(self, customer: Int, start: Int) -> Bool {
+  @calls.any(it => not it.is_canceled and it.customer == customer and it.start == start)
+}
+
+fn Model.is_at_cap(self, customer: Int) -> Bool {
+  upcoming = @calls.count(it => it.customer == customer and not it.is_canceled and it.start > @now)
+  @cap is some(cap) and upcoming >= cap
 }
 
 // ## Changes, which return false if they're refused
 
 pub fn Model.book(edit self, id: Str, customer: Int, when: When) -> Bool {
-  upcoming = @calls.count(it => it.customer == customer and not it.is_canceled and it.start > @now)
-  if @cap is some(cap) and upcoming >= cap { return false }
-  if not @may_ask_for(customer, when) { return false }
+  if @is_at_cap(customer) or not @may_ask_for(customer, when) { return false }
   host = @next_host(when) else return false
   @calls.push(ModelCall { id, customer, host, when, start: @start_of(when) })
   true
 }
 
-pub fn Model.cancel(edit self, call: Int) -> Bool {
+pub fn Model.cancel(edit self, call: Int, is_by_customer: Bool = false) -> Bool {
   if not @is_to_come(call) { return false }
   @calls[call].is_canceled = true
+  @calls[call].undoable_in = if is_by_customer { @now } else { none }
+  true
+}
+
+// Time passes only by whole hours, so the 15 minutes last until it next does.
+pub fn Model.may_undo(self, call: Int) -> Bool {
+  @calls[call].is_canceled and @calls[call].undoable_in == @now
+}
+
+pub fn Model.undo(edit self, call: Int) -> Bool {
+  ModelCall { customer, start, .. } = copy @calls[call]
+  if not @may_undo(call) or @is_at_cap(customer) or @has_call_at(customer, start) { return false }
+  when = When { day: (start + @hours_ahead) / 24, hour: (start + @hours_ahead) % 24 }
+  host = @next_host(when) else return false
+  @calls[call] = ModelCall { ..@calls[call], host, when, is_canceled: false }
   true
 }
 
