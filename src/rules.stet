@@ -91,7 +91,7 @@ pub State is saved_state.Stored {
     in_own_name = calls.all_new_values(before.calls, call => call.owner, id => id == tx.user_id)
     tx.guard_rule("nobody books in someone else's name", in_own_name)
 
-    // A customer may be over a cap that was lowered, so this looks only at new bookings.
+    // A customer may be over a cap that was lowered, so this looks only at bookings and undos.
     within_cap = calls.all_changes(before.calls, (id, _, saved) => {
       is_new = before.booked_call(id) is none and after.booked_call(id) is not none
       not (is_new and saved is some(stored) and after.is_over_cap(stored.owner, tx.now))
@@ -111,6 +111,22 @@ pub State is saved_state.Stored {
       only_own_calls or is_manager,
     )
 
+    marked_by_customer = calls.all_changes(before.calls, (_, _, saved) => {
+      stored = saved else return true
+      canceled_at = unsealed(stored).customer_canceled_at else return true
+      stored.owner == tx.user_id and canceled_at == tx.now
+    })
+
+    tx.guard_rule("only a customer's own cancellation is saved as theirs", marked_by_customer)
+
+    undone_by_customer = calls.all_changes(before.calls, (id, was, _) => {
+      stored = was else return true
+      not after.has_brought_back(id, before)
+        or (stored.owner == tx.user_id and unsealed(stored).customer_canceled_at is not none)
+    })
+
+    tx.guard_rule("only a customer who canceled a call brings it back", undone_by_customer)
+
     only_calls_to_come = calls.all_old_rows(before.calls, stored => unsealed(stored).start > tx.now)
       and calls.all_new_values(
         before.calls,
@@ -125,7 +141,14 @@ pub State is saved_state.Stored {
       stored => (unsealed(stored).slot, unsealed(stored).start),
       ((slot, start)) => clock.start_of(slot) == start,
     )
-    tx.guard_rule("a call starts when its hour does", starts_on_its_hour)
+
+    // The time zone may have changed while a call was canceled.
+    is_back_on_its_hour = calls.all_changes(before.calls, (id, _, _) => {
+      call = after.booked_call(id) else return true
+      not after.has_brought_back(id, before) or clock.start_of(call.slot) == call.start
+    })
+
+    tx.guard_rule("a call starts when its hour does", starts_on_its_hour and is_back_on_its_hour)
 
     zone_is_kept = settings.time_zone == before.settings.time_zone
       or calls.all_by(it => it.booked).after(tx.now - 1h).count() == 0
@@ -181,6 +204,10 @@ fn unsealed(stored: Private<Call>) -> Call {
 fn State.booked_call(self, id: Str) -> Call? {
   call = unsealed(try @calls.get(id))
   if call.is_canceled { none } else { call }
+}
+
+fn State.has_brought_back(self, id: Str, before: State) -> Bool {
+  before.calls.has(id) and before.booked_call(id) is none and @booked_call(id) is not none
 }
 
 fn State.is_over_cap(self, customer_id: Str, now: Moment) -> Bool {

@@ -120,6 +120,36 @@ test "only its customer, its host or a manager changes a call" {
   expect not is_allowed("bo", :customer, retitle) and not is_allowed("ivo", :host, retitle)
 }
 
+fn cancel_anns_call(edit db: State, customer_canceled_at: Moment?) {
+  diary.release(edit db, db.booked_call("anns") else never)
+  edit_anns_call(edit db, call => {
+    (call.is_canceled, call.customer_canceled_at) = (true, customer_canceled_at)
+  })
+}
+
+test "only a customer's own cancellation is saved as theirs" {
+  noon = march_at(2, 12)
+  expect is_allowed("ann", :customer, db => cancel_anns_call(edit db, noon))
+  expect not is_allowed("ann", :customer, db => cancel_anns_call(edit db, noon + 1m))
+  expect is_allowed("hana", :host, db => cancel_anns_call(edit db, none))
+  expect not is_allowed("hana", :host, db => cancel_anns_call(edit db, noon))
+}
+
+fn with_anns_call_canceled(is_by_her: Bool) -> State {
+  var db = sample_state()
+  cancel_anns_call(edit db, if is_by_her { march_at(2, 12) } else { none })
+  db
+}
+
+fn bring_back(edit db: State) { add_call(edit db, "anns", "ann", 9) }
+
+test "only a customer who canceled a call brings it back" {
+  (is_by_her, (id, role)) =
+    (each(true, false), each(("ann", Role.customer), ("hana", Role.host), ("max", Role.manager)))
+  expect is_allowed(id, role, before: with_anns_call_canceled(is_by_her), bring_back)
+    == (is_by_her and id == "ann")
+}
+
 test "no call is booked or changed once it has begun" {
   late = march_at(3, 11)
   expect not is_allowed("ann", :customer, now: late, retitle)
@@ -133,6 +163,12 @@ test "a call starts when its hour does" {
 }
 
 fn move_to_tokyo(edit db: State) { db.settings.time_zone = "Asia/Tokyo" }
+
+test "a call that's brought back starts when its hour now does" {
+  var canceled = with_anns_call_canceled(true)
+  move_to_tokyo(edit canceled)
+  expect not is_allowed("ann", :customer, before: canceled, bring_back)
+}
 
 test "the time zone stays until every call has ended" {
   expect not is_allowed(
