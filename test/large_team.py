@@ -1,6 +1,6 @@
 #!/usr/bin/env python3
 """Has the built server disable a host who has 1,000 calls, in a team of 100 with a year of hours,
-and then does the same with a year of time off."""
+and then does the same with a year of time off. Each time, a customer then undoes a cancellation."""
 import collections
 import datetime
 import http.client
@@ -57,6 +57,13 @@ def take_off_and_come_back(manager, host_id, dates):
     assert days_and_calls(manager, host_id) == (len(dates), 0)
 
 
+def cancel_and_undo(customer):
+    call_id = customer.call("appointments/mine")["upcoming"][0]["appointment"]["id"]
+    for export in ["appointments/cancel", "booking/undo_cancellation"]:
+        customer.call(export, seen=customer.call("appointments/one", id=call_id)["appointment"])
+    return customer.call("appointments/one", id=call_id)["appointment"]
+
+
 def days_and_calls(manager, host_id):
     [row] = [row for row in manager.call("report/by_host", period="all_time") if row["id"] == host_id]
     return row["days_worked"], row["calls"]
@@ -96,6 +103,10 @@ def play(port, log, take_out):
     chart = manager.call("report/by_host", period="all_time")
     counts = collections.Counter(row["calls"] for row in chart)
     assert counts == {10: 89, 11: 10} | ({} if take_out is disable else {0: 1}), chart
+
+    # A host who is back from time off is now furthest below their share.
+    call = cancel_and_undo(customers[0])
+    assert not call["is_canceled"] and (call["host"] == "leaver") == (take_out is not disable), call
 
 
 def is_listening(port):
