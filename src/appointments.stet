@@ -123,6 +123,9 @@ export query between(
 export query one(user: User, db: State, now: Now, id: Text) -> Listed {
   claim if succeeds { result.appointment.id == id and result.is_for(user, db) }
   claim if db.calls.row(id)?.owner == user.id { succeeds }
+  claim if succeeds {
+    (result.time_to_undo is not none) == db.may_undo(id, user.id, user.role, now)
+  }
 
   Listed(db, user, now, access.call(db, user, id))
 }
@@ -147,6 +150,13 @@ pub fn to_change(
 
 // Returns the call if the user may undo its cancellation, and it's still as they saw it.
 pub fn to_restore(db: State, user: User, now: Moment, seen: Seen<Appointment>) -> Opened {
+  claim if succeeds {
+    result.id == seen.value.id
+      and result.customer_id == user.id
+      and identical(db.saved_call(result.id), some(result.call))
+      and db.may_undo(result.id, user.id, user.role, now)
+  }
+
   opened = access.call(db, user, seen.value.id)
   if access.undo_refusal(user, opened, now) is some(reason) { fail calls.forbidden(reason) }
   seen.check_unchanged(Appointment(db, opened))
@@ -154,6 +164,14 @@ pub fn to_restore(db: State, user: User, now: Moment, seen: Seen<Appointment>) -
 }
 
 export mutation cancel(user: User, edit db: State, edit tx: Tx, seen: Seen<Appointment>) {
+  // The 15 minutes start now if it's the call's customer, and otherwise there are none.
+  claim if succeeds {
+    db.saved_call(seen.value.id) is some(saved)
+      and saved.is_canceled
+      and saved.customer_canceled_at
+        == if (old db).calls.row(seen.value.id)?.owner == tx.user_id { some(tx.now) } else { none }
+  }
+
   opened = to_change(db, user, tx.now, seen, :cancel)
   diary.cancel(edit db, edit tx, opened)
 }

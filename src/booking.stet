@@ -155,6 +155,40 @@ export mutation undo_cancellation(
   edit tx: Tx,
   seen: Seen<Appointment>,
 ) {
+  spec id = seen.value.id
+  claim if succeeds { (old db).may_undo(id, user.id, user.role, tx.now) }
+
+  // It's the same call, and no other is added or changed. It's then booked, so a second undo fails.
+  claim db.calls.differs_only_at((old db).calls, id)
+  claim if succeeds {
+    (old db).saved_call(id) is some(was)
+      and db.saved_call(id) is some(saved)
+      and db.calls.row(id)?.owner == user.id
+      and (saved.start, saved.topic, saved.is_canceled) == (was.start, was.topic, false)
+      and (old db).clock(tx.now).start_of(saved.slot) == saved.start
+      and (old db).is_next_for(saved.slot, none, saved.host_id)
+  }
+
+  claim if succeeds { not (old db).is_at_cap(user.id, tx.now) }
+
+  // An undo that the customer may ask for is refused only if nobody is free.
+  claim if fails
+      and appointments.to_restore(old db, user, tx.now, seen) returns canceled
+      and not (old db).is_at_cap(user.id, tx.now)
+      and slot_for(
+        old db,
+        user.id,
+        tx.now,
+        canceled.call.start,
+        needs_notice: false,
+      ) returns wanted {
+    (old db).has_nobody_for(wanted, none)
+  }
+
+  claim db.edits_follow_hosts(old db)
+  claim if succeeds and (old db).is_in_step() { db.is_in_step() }
+  claim if succeeds and (old db).is_in_step() { db.leaves_time_off_alone(old db, tx.now) }
+
   opened = appointments.to_restore(db, user, tx.now, seen)
   check_under_cap(db, user, tx.now)
 
@@ -164,6 +198,7 @@ export mutation undo_cancellation(
   call = Call { ..opened.call, host_id, slot, is_canceled: false, customer_canceled_at: none }
   diary.save(edit db, edit tx, :booked_again, opened, call)
   count_booking(edit db, user.id, tx.now)
+  proof state.seating_a_call(old db, db, opened.id, call.seat())
 }
 
 // A move doesn't check this, since it leaves the customer with as many calls as they had.
@@ -185,7 +220,13 @@ fn count_booking(edit db: State, customer_id: Str, now: Moment) {
 }
 
 // Refuses a time that this customer couldn't have, whichever hosts were free.
-fn slot_for(db: State, customer_id: Str, now: Moment, start: Moment, needs_notice: Bool = true) -> Slot {
+fn slot_for(
+  db: State,
+  customer_id: Str,
+  now: Moment,
+  start: Moment,
+  needs_notice: Bool = true,
+) -> Slot {
   claim if succeeds { db.clock(now).start_of(result) == start }
 
   if start <= now {

@@ -56,6 +56,13 @@ export mutation set(
   seen: Seen<List<DayHours>>,
   hours: List<Hour>,
 ) {
+  // No time off is entered or ended, and a day of it that's marked as away has no hours to come
+  // back.
+  claim every seat: Seat { db.is_off_at(seat) == (old db).is_off_at(seat) }
+  claim if succeeds {
+    every day in seen.value { db.set_aside(user.id, day.date).is_empty() }
+  }
+
   access.check_on_team(user)
   dates = seen.value.map(day => day.date)
   if not hours.is_empty() and dates.first_where(date => db.is_off(user.id, date)) is some(day_off) {
@@ -67,9 +74,11 @@ export mutation set(
   clock = db.clock(now)
   today = clock.today
   in_order = rota.every_hour().filter(hour => hours.has(hour))
-  for date in dates {
-    invariant db.edits_follow_hosts(old db)
-    invariant db.differs_only_in_days(old db) and db.has_same_seating(old db)
+  for done, date in dates {
+    invariant db.edits_follow_hosts(old db) and db.has_same_seating(old db)
+    invariant identical(db, State { ..old db, days: db.days, days_off: db.days_off })
+    invariant every seat: Seat { db.is_off_at(seat) == (old db).is_off_at(seat) }
+    invariant every at in 0..done { db.set_aside(user.id, dates[at]).is_empty() }
     invariant every seat: Seat {
       if db.is_off_at(seat) and db.works_at(seat) { (old db).works_at(seat) }
     }

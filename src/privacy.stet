@@ -8,13 +8,14 @@ import ./booking
 import ./state { Call, State }
 
 // Each way for a customer to ask about a call or the calendar. Add a case for each new one.
-// `change` is how canceling, moving and handing over begin. A proof can't compare two walks of an
-// index, so appointments.mine has claims of its own.
+// `change` is how canceling, moving and handing over begin, and `undo` is how an undo does. A proof
+// can't compare two walks of an index, so appointments.mine has claims of its own.
 pub type Question =
   | one(id: Text)
   | openings
   | openings_for_move(id: Text)
   | change(seen: Seen<Appointment>, action: CallAction)
+  | undo(seen: Seen<Appointment>)
 
 type Reply = listed(Listed) | starts(List<Moment>) | opened(Opened)
 type Outcome<E> = replied(Reply) | refused(E)
@@ -25,6 +26,7 @@ fn reply_to(question: Question, user: User, db: State, now: Now) -> Reply {
     :openings => :starts(booking.openings(db, now))
     :openings_for_move(id) => :starts(booking.openings_for_move(user, db, now, id))
     :change(seen, action) => :opened(appointments.to_change(db, user, now, seen, action))
+    :undo(seen) => :opened(appointments.to_restore(db, user, now, seen))
   }
 }
 

@@ -237,6 +237,20 @@ pub proof fn counting_some_calls(
   pigeonhole(saved, it => it.0, found.map(it => it.0))
 }
 
+// ## Undoing a cancellation
+
+// Whether this is the call's customer, who canceled it less than 15 minutes ago, and it's still to
+// come. A rank is written as a number, so that a mistake in roles.stet doesn't change this too.
+pub spec fn State.may_undo(self, id: Text, user_id: Text, rank: Int, now: Moment) -> Bool {
+  rank < 1
+    and @calls.row(id)?.owner == user_id
+    and @saved_call(id) is some(call)
+    and call.is_canceled
+    and call.customer_canceled_at is some(canceled_at)
+    and now < canceled_at + 15m
+    and now < call.start
+}
+
 // ## Who gets a call
 
 pub spec fn State.saved_days(self) -> List<Day> { @days.entries().map(entry => entry.1) }
