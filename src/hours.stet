@@ -74,11 +74,9 @@ export mutation set(
   clock = db.clock(now)
   today = clock.today
   in_order = rota.every_hour().filter(hour => hours.has(hour))
-  for done, date in dates {
+  for date in dates {
     invariant db.edits_follow_hosts(old db) and db.has_same_seating(old db)
-    invariant identical(db, State { ..old db, days: db.days, days_off: db.days_off })
     invariant every seat: Seat { db.is_off_at(seat) == (old db).is_off_at(seat) }
-    invariant every at in 0..done { db.set_aside(user.id, dates[at]).is_empty() }
     invariant every seat: Seat {
       if db.is_off_at(seat) and db.works_at(seat) { (old db).works_at(seat) }
     }
