@@ -2,7 +2,7 @@
 
 A booking page for a team, written in Stet. Customers pick an hour from one combined calendar, and the app gives the call to the free host who is furthest below their share.
 
-- **Customers** see the free hours in their own time zone, and sign in to confirm. They can move a call, cancel it or add it to their calendar.
+- **Customers** see the free hours in their own time zone, and sign in to confirm. They can move a call, cancel it or add it to their calendar, and have 15 minutes to undo their own cancellation.
 - **Hosts** enter their dates, hours, daily limit and meeting link, and can hand a call to a colleague. They can take time off, after a preview of which calls go to colleagues and which are canceled, and end it early.
 - **Managers** invite the hosts, give each a weight, and see a chart of calls against targets. They can cap each customer's upcoming calls, and enter or end anyone's time off. Any manager can demote or disable another.
 
@@ -25,7 +25,7 @@ Each rule here is proved, and is followed by where its proof stops.
   - The hours are those on the team's clock. That a call starts when its hour does is checked at run time, and time zones are only tested.
 - **No host is given a call beyond the daily limit that they set.** Every change keeps today's shifts and later ones at the host's limit and the manager's weight, and a new limit is never below a later day's calls. Only a manager changes a weight or the settings, and nobody changes another's limit or link.
   - That earlier days aren't changed is checked at run time. The proof supposes that the machine's date never goes back.
-- **A call that's booked, moved or handed over is saved with the free host who is furthest below their share,** over all the saved days, leaving out that call. A tie goes to the greater weight, and then to the day's earlier shift. Newly entered hours come last in their day.
+- **A call that's booked, moved, handed over or brought back by an undo is saved with the free host who is furthest below their share,** over all the saved days, leaving out that call. A tie goes to the greater weight, and then to the day's earlier shift. Newly entered hours come last in their day.
   - Each call that a leaver or time off gives up follows that rule, and is canceled only if nobody is free. Taking them soonest first, finding a leaver's calls, and taking away their hours and time off, are only tested. So is that a day's order survives other changes and restarts.
 - **A target is the host's part, by weight, of the calls on each day that they work, up to their room.** Their room is how many of those calls their limit and hours would have let them take, and what doesn't fit is divided among the others. A day's parts add up to its calls, apart from rounding, and a host who is at their limit is owed nothing for that day. A day away changes neither that host's target nor their calls, however busy it was.
   - It can change their colleagues', and so who is next. See "Known limits" below.
@@ -37,11 +37,17 @@ Each rule here is proved, and is followed by where its proof stops.
   - That the page lists just those that it showed as "Will be canceled" is only tested. So are that a preview agrees with confirming, that any other difference goes ahead, and who sees the lists of time off.
 - **Ending time off changes no call, and gives its host no hours but those that were set aside.**
   - That those were hours that the host had entered is checked at run time. That they do come back, and from which day and hour, is only tested.
+- **"Mark as away" leaves a day of time off as time off, with no hours set aside.**
+  - That other days keep theirs is only tested.
+- **Only a call's customer can undo its cancellation,** within 15 minutes of canceling it themselves, before it would have begun, and unless they have joined the team. "Cancel call" saves a cancellation as the customer's exactly when they made it, and the server offers an undo on the call's page on just those terms.
+  - That no other change saves a cancellation as the customer's is checked at run time. The button itself, and its going when the time is up, are only tested.
+- **An undo never makes a second call.** It changes only that call's row, keeps its time and topic, and leaves it booked, and a booked call can't be undone. It's refused at the cap. Once it has been accepted as the customer's to make, under the cap and at a valid time, it's refused only if nobody is free.
+  - That it needs no notice, that it counts toward the day's allowance, and its mail, are only tested.
 - **An hour is offered exactly when a host is free in it** and it gives the team's notice. Once a customer's time has been accepted as valid, and they're under the cap and within their day's allowance, their booking is refused only if nobody is free.
   - Which times are valid, the allowance, the order of the list, and the hours that are offered for a move are only tested.
 - **No booking takes a customer over the cap,** counting every saved call of theirs that's booked and hasn't begun.
   - That a move, a handover or a cancellation goes ahead at the cap is only tested, as are the message and the form that sets the cap.
-- **Customers see only their own calls.** My calls and a call's page reply only with calls that the reader booked, hosts or manages, and a customer can always open their own. Someone else's saved call makes no difference to what a customer is told on a call's page, in either calendar, or about whether they may change a call, even in a refusal.
+- **Customers see only their own calls.** My calls and a call's page reply only with calls that the reader booked, hosts or manages, and a customer can always open their own. Someone else's saved call makes no difference to what a customer is told on a call's page, in either calendar, or about whether they may change a call or undo its cancellation, even in a refusal.
   - That proof changes the call's row and not its shift, since the hour that it takes up does show. That My calls leaves none out, and that its length and order give nothing away, are only tested, as are all other replies.
 - **Canceled calls can't swamp a list.** My calls and Team calls have no more of them than share/listing.stet allows, and that limit drops no booked call.
   - Finding the calls for those lists is only tested. A list still goes through the canceled calls that it leaves out.
@@ -50,18 +56,19 @@ The first two rules, and that time off has no calls to come, are proved of a new
 
 Checked on every change, which isn't saved if it fails:
 - Calls and shifts agree, and time off has no free hour or call to come, as is also proved above.
-- No new booking takes a customer over the cap, whichever mutation makes it.
+- No new booking or undo takes a customer over the cap, whichever mutation makes it.
 - No customer has two calls in an hour, and the past isn't changed.
 - A shift keeps one of its hours, or has one that's still to come.
 - A call starts when its hour does, and the time zone stays until every call has ended.
 - Nobody books in another's name or uses up their allowance, only a call's customer, its host or a manager changes it, and only a host adds to their hours, unless a manager gives back those that were set aside.
+- A cancellation is saved as the customer's only if they made it, and only they bring such a call back. No other canceled call comes back.
 - Only its host or a manager changes time off, and never for a day that's over. Only hours that the host had are set aside.
 
 Only tested:
 - That outsiders can't tell who works, how many do, who has time off, who booked a call or what it's about. src/access.tests plays each scene with two secrets, and compares the replies. It doesn't compare their timing, which may show when something was saved.
 - Requests that race, crashes and lost replies, screens that are out of date, mail and its order when the relay fails, and all that the page shows.
-- That the built server can disable a host who has 1,000 calls, or give them a year off and end it, in a team of 100 (test/large_team.py).
-- The whole server against a plain model (src/main.tests and src/model.tests), on generated histories in which hosts have their own hours, days pass, the cap changes, time off is previewed, confirmed and ended, people leave and the server restarts.
+- That the built server can disable a host who has 1,000 calls, or give them a year off and end it, in a team of 100, and then undo a cancellation (test/large_team.py).
+- The whole server against a plain model (src/main.tests and src/model.tests), on generated histories in which hosts have their own hours, days pass, the cap changes, cancellations are undone, time off is previewed, confirmed and ended, people leave and the server restarts.
 
 ## Known limits
 
@@ -74,7 +81,7 @@ src/ is the server. Start with rota.stet (shifts) and shares.stet (who gets a ca
 
 The page uses Stet's look, data table, dialogs, toasts, tabs, menus and combobox. The chart and the month calendar are drawn by hand, since this copy of Stet has no part for them. A host's own time off is a plain list, since each entry is just its dates. Tooltips aren't used, since the chart prints each figure beside its bar.
 
-Each booking reads every saved day. With 20 hosts and a year of hours, that takes 5 to 8 ms. Removing a host is proved to read them only once, and takes 0.2 s if they have 1,450 calls. With 100 hosts on every hour of a year, a year off for one who has 8,760 calls takes 0.6 s to preview, 1.7 s to confirm and 0.9 s to end.
+Each booking reads every saved day. With 20 hosts and a year of hours, that takes 5 to 8 ms. Removing a host is proved to read them only once, and takes 0.2 s if they have 1,450 calls. With 100 hosts on every hour of a year, a year off for one who has 8,760 calls takes 0.6 s to preview, 1.7 s to confirm and 0.9 s to end. An undo takes as long as a booking.
 
 ## Putting it online
 Stet's pages are experimental, and `stet doc KNOWN.pages` lists their known bugs.
