@@ -19,46 +19,52 @@ Open http://127.0.0.1:8081 and sign in as that first manager. Set the time zone 
 
 ## What's proved and what's tested
 
-Each rule here is proved, and is followed by where its proof stops.
+Each rule here is proved, and is followed by where its proof stops. A host's *shift* is their hours and calls on one day. [REVIEWS.md](REVIEWS.md) has the bugs that are known.
 
-- **No host is booked twice, or in an hour that they don't work.** Every change keeps each booked call in its host's shift, and nothing else there. That includes any mutation that's added later.
+- **No host is booked twice, or in an hour that they don't work.** That holds after every change, including any kind that's added later.
   - The hours are those on the team's clock. That a call starts when its hour does is checked at run time, and time zones are only tested.
-- **No host is given a call beyond the daily limit that they set.** Every change keeps today's shifts and later ones at the host's limit and the manager's weight, and a new limit is never below a later day's calls. Only a manager changes a weight or the settings, and nobody changes another's limit or link.
-  - That earlier days aren't changed is checked at run time. The proof supposes that the machine's date never goes back.
-- **A call that's booked, moved, handed over or brought back by an undo is saved with the free host who is furthest below their share,** over all the saved days, leaving out that call. A tie goes to the greater weight, and then to the day's earlier shift. Newly entered hours come last in their day.
-  - Each call that a leaver or time off gives up follows that rule, and is canceled only if nobody is free. Taking them soonest first, finding a leaver's calls, and taking away their hours and time off, are only tested. So is that a day's order survives other changes and restarts.
-- **A target is the host's part, by weight, of the calls on each day that they work, up to their room.** Their room is how many of those calls their limit and hours would have let them take, and what doesn't fit is divided among the others. A day's parts add up to its calls, apart from rounding, and a host who is at their limit is owed nothing for that day. A day away changes neither that host's target nor their calls, however busy it was.
-  - It can change their colleagues', and so who is next. See "Known limits" below.
-  - A day away is one with no hours. That hours which are over can't make it a day worked is checked at run time.
+- **No host is given a call beyond the daily limit that they set.** Today and later days always go by the host's present limit and weight, and a new limit is never below a later day's calls. Only a manager changes a weight or the settings, and nobody changes another's limit or link.
+  - That earlier days aren't changed is checked at run time.
+- **A call goes to the free host who is furthest below their share,** whether it's booked, moved, handed over or brought back by an undo. Every saved day counts, but that call doesn't. A tie goes to the greater weight, and then to whoever entered that day's hours first.
+  - When a host leaves or takes time off, the step for one call is proved: it goes by that rule, and is canceled only if nobody is free. That each of a leaver's calls gets that step, that calls are taken soonest first, and that a leaver loses their hours and time off, are only tested.
+  - That the order in which hours were entered survives other changes and restarts is only tested.
+- **A target is the host's part, by weight, of the calls on each day that they work, up to their room.** Their room is how many of those calls their limit and hours would have let them take, and what doesn't fit is divided among the others. A day's parts add up to its calls, apart from rounding, and a host who is at their limit is owed nothing for that day.
   - The chart uses the same sums, but the days that it picks and the figures that it sends are only tested.
-- **No host has a call to come, or a free hour, during their time off.** Confirming makes just the chosen days time off. Every change then leaves the host no hours on them, but those of calls that have begun, so a whole day off adds nothing to their target.
-  - The proof supposes that the machine's clock never goes back. Which dates are accepted, and that time off leaves the calls and hours of other days alone, are only tested.
-- **Confirming time off cancels only calls that its request lists as shown,** and only its host or a manager can preview, confirm or end it.
-  - That the page lists just those that it showed as "Will be canceled" is only tested. So are that a preview agrees with confirming, that any other difference goes ahead, and who sees the lists of time off.
+- **A day away changes neither that host's target nor their calls,** however busy it was. It can change their colleagues', and so who is next. See "Known limits" below.
+  - The proof takes a day away to be one with no hours saved, and a host can change today's hours until midnight. A run-time check refuses new hours for today only if they have all begun. Otherwise, even those that are over count toward the target (bug 1 in REVIEWS.md).
+- **No host has a call to come, or a free hour, during their time off.** Confirming makes just the chosen days time off. The host then has no hours on them, but those of calls that have begun, so a whole day off adds nothing to their target.
+  - Which dates are accepted, and that time off leaves the calls and hours of other days alone, are only tested.
+- **Confirming time off cancels only calls that the page says were shown as "Will be canceled",** and only its host or a manager can preview, confirm or end it.
+  - That the page sends the right list, that a preview agrees with confirming, and who sees the lists of time off, are only tested.
 - **Ending time off changes no call, and gives its host no hours but those that were set aside.**
   - That those were hours that the host had entered is checked at run time. That they do come back, and from which day and hour, is only tested.
 - **"Mark as away" leaves a day of time off as time off, with no hours set aside.**
   - That other days keep theirs is only tested.
-- **Only a call's customer can undo its cancellation,** within 15 minutes of canceling it themselves, before it would have begun, and unless they have joined the team. "Cancel call" saves a cancellation as the customer's exactly when they made it, and the server offers an undo on the call's page on just those terms.
-  - That no other change saves a cancellation as the customer's is checked at run time. The button itself, and its going when the time is up, are only tested.
-- **An undo never makes a second call.** It changes only that call's row, keeps its time and topic, and leaves it booked, and a booked call can't be undone. It's refused at the cap. Once it has been accepted as the customer's to make, under the cap and at a valid time, it's refused only if nobody is free.
-  - That it needs no notice, that it counts toward the day's allowance, and its mail, are only tested.
-- **An hour is offered exactly when a host is free in it** and it gives the team's notice. Once a customer's time has been accepted as valid, and they're under the cap and within their day's allowance, their booking is refused only if nobody is free.
-  - Which times are valid, the allowance, the order of the list, and the hours that are offered for a move are only tested.
-- **No booking takes a customer over the cap,** counting every saved call of theirs that's booked and hasn't begun.
-  - That a move, a handover or a cancellation goes ahead at the cap is only tested, as are the message and the form that sets the cap.
-- **Customers see only their own calls.** My calls and a call's page reply only with calls that the reader booked, hosts or manages, and a customer can always open their own. Someone else's saved call makes no difference to what a customer is told on a call's page, in either calendar, or about whether they may change a call or undo its cancellation, even in a refusal.
-  - That proof changes the call's row and not its shift, since the hour that it takes up does show. That My calls leaves none out, and that its length and order give nothing away, are only tested, as are all other replies.
-- **Canceled calls can't swamp a list.** My calls and Team calls have no more of them than share/listing.stet allows, and that limit drops no booked call.
-  - Finding the calls for those lists is only tested. A list still goes through the canceled calls that it leaves out.
+- **Only a call's customer can undo its cancellation, and only if they canceled it themselves.** They have 15 minutes, or until the call's start if that's sooner, and can't once they've joined the team. The server offers an undo on just those terms.
+  - "Cancel call" is proved to record whether the customer canceled. That no other change records a cancellation as theirs is checked at run time.
+- **An undo never makes a second call.** It books the same call again, with its time and topic, though not always its host. It changes no other call, and a booked call can't be undone.
+  - That it needs no notice, and counts toward the day's allowance, is only tested.
+- **An hour is offered exactly when a host is free in it** and it gives the team's notice.
+  - On a day when the time zone changes, a call that has ended still takes up its old hour on the new clock (bug 4 in REVIEWS.md). The order of the list, and the hours that are offered for a move, are only tested.
+- **A booking or an undo that passes the other checks is refused only if nobody is free.**
+  - Those checks are who may ask, the cap, the day's allowance, that the time is valid and the customer has no call then, and for an undo, that the page is up to date. That they refuse no more than they should is proved of the cap, and only tested of the rest.
+- **No booking or undo takes a customer over the cap,** counting every call of theirs that's booked and hasn't begun.
+- **Customers see only their own calls.** My calls and a call's page show only calls that the reader booked, hosts or manages, and a customer can always open their own. Apart from the hour that it takes up, someone else's call makes no difference to what a customer is told on a call's page, in the calendars for booking and moving, or about whether a call is theirs to change or undo.
+  - That My calls leaves none out, and that its length and order give nothing away, are only tested, as are all other replies.
+- **Canceled calls can't swamp the upcoming calls in My calls, or Team calls.** Those have at most 50 and 1,000 canceled calls, and that limit drops no booked call.
+  - Finding the calls for those lists is only tested.
+  - Recent calls isn't covered. It has the latest 50 of any kind, so canceled calls can push out all the others (bug 2 in REVIEWS.md).
 
-The first two rules, and that time off has no calls to come, are proved of a new server and of each change, and not of data that another release saved. A start checks that such data's calls and shifts agree, but not its shifts' limits and weights, or its time off. All the proofs trust Stet's store, which saves changes one at a time, and its sign-in.
+These limits apply to several rules:
+- Unless a rule says when a request is refused, its proof covers only what happens if it goes ahead. That a move, a handover, a cancellation or a change of hours or time off does go ahead when it should, even at the cap, is only tested. So is that the run-time checks below never stop a good request.
+- The proofs are about the server. They trust Stet's store, which saves changes one at a time, and its sign-in. Those about daily limits and time off suppose that the machine's clock never goes back.
+- The first two rules, and that time off has no calls to come, are proved of a new server and of each change, and not of data that another release saved. A start checks that such data's calls and shifts agree, but not its limits, weights or time off.
 
-Checked on every change, which isn't saved if it fails:
+Checked at run time on every change, which isn't saved if it fails:
 - Calls and shifts agree, and time off has no free hour or call to come, as is also proved above.
 - No new booking or undo takes a customer over the cap, whichever mutation makes it.
 - No customer has two calls in an hour, and the past isn't changed.
-- A shift keeps one of its hours, or has one that's still to come.
+- When a host's hours for a day change, they keep one that they had, get one that's still to come, or have none.
 - A call starts when its hour does, and the time zone stays until every call has ended.
 - Nobody books in another's name or uses up their allowance, only a call's customer, its host or a manager changes it, and only a host adds to their hours, unless a manager gives back those that were set aside.
 - A cancellation is saved as the customer's only if they made it, and only they bring such a call back. No other canceled call comes back.
@@ -81,7 +87,7 @@ src/ is the server. Start with rota.stet (shifts) and shares.stet (who gets a ca
 
 The page uses Stet's look, data table, dialogs, toasts, tabs, menus and combobox. The chart and the month calendar are drawn by hand, since this copy of Stet has no part for them. A host's own time off is a plain list, since each entry is just its dates. Tooltips aren't used, since the chart prints each figure beside its bar.
 
-Each booking reads every saved day. With 20 hosts and a year of hours, that takes 5 to 8 ms. Removing a host is proved to read them only once, and takes 0.2 s if they have 1,450 calls. With 100 hosts on every hour of a year, a year off for one who has 8,760 calls takes 0.6 s to preview, 1.7 s to confirm and 0.9 s to end. An undo takes as long as a booking.
+Each booking reads every saved day. With 20 hosts and a year of hours, that takes 5 to 8 ms. Removing a host is proved to read them only once, and takes 0.2 s if they have 1,450 calls. With 100 hosts on every hour of a year, a year off for one who has 8,760 calls takes 0.6 s to preview, 1.7 s to confirm and 0.9 s to end. An undo takes as long as a booking. A list of calls still goes through the canceled ones that it leaves out.
 
 ## Putting it online
 Stet's pages are experimental, and `stet doc KNOWN.pages` lists their known bugs.
