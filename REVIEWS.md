@@ -69,3 +69,67 @@ I saw each of these. They follow NOTES.md or README.md, or neither rules them ou
 
 Smaller things: "Sam" and "Sam " with a space after it look the same in the Time off page's list of hosts,
 and get no email address to tell them apart. A name of 100 letters with no space runs off a call's page.
+
+## 2027-01-08, a second review, at d197c68
+
+I looked where the first review didn't, and found two more bugs. They're numbered after its four. Neither
+loses data or shows anyone another customer's call.
+
+### What I tried
+- **Putting it online,** as README.md says. Bug 5 stopped that, so I couldn't try a backup or the Dockerfile.
+- **Accounts, on the built server.** A change of role or a disabling while that person's request is on its
+  way, two managers demoting each other at once, old invitations, odd addresses, and restarts with an
+  ADMIN_EMAIL that's demoted, taken or only invited. Only the race in bug 6 went wrong.
+- **Mail.** A relay that keeps putting off one customer's 120 mails delayed another's by 5 s at most. I also
+  tried outages of 60 and 76 hours, and a SITE_URL with a path or a last slash.
+- **Size.** With 60 hosts, 6,720 calls with the longest topic and 20,000 invitations, Team calls, People and
+  the chart each answered within 0.2 s. Every host had 112 calls, and all the mail went.
+- **The pages, in scenes.** People, Settings, Shares, Team calls, moving and joining, with other people's
+  changes arriving under an open dialog, a manager demoted with a page open, and pictures on a phone.
+
+The team and its hosts are set up as in the first review.
+
+### Bugs, worst first
+5. **The app can't be released, so README.md's way to put it online fails at its first step.**
+   - Input: in a clean checkout, run `stet release --verify --target x86_64-linux-gnu`, and then
+     `stet deploy docker`.
+   - Right: out/ has a release, with a Dockerfile and out/backup, as "Putting it online" says.
+   - Seen: "FAILED: 7 errors. Nothing was built." Each is an unproved guard in src/rota.stet, at lines 33, 60,
+     63, 67 and 78. `stet deploy docker` then says that out/ has no release, so there's no out/backup either.
+     A plain `stet release` fails too. `stet build` works, and the gate doesn't try a release.
+6. **A customer who confirms while they're being made a host gets the call, and can then host it themselves.**
+   - Input: Hana works tomorrow. Ann confirms 10:00 just as the manager makes her a host. To get it every
+     time, send the headers of Ann's `booking/confirm`, make her a host, and then send the rest.
+   - Right: one of the two is refused. NOTES.md says that only customers book, and that a customer can't
+     join the team while they have a call to come.
+   - Seen: both go ahead. That also happened in 58 of 100 tries with two ordinary requests sent together.
+     Ann then enters tomorrow's hours and is given Bo's call at 10:00, so her My calls has two calls in that
+     hour. Once Bo cancels, Hana hands Ann's call over, and it goes to Ann. She's mailed "Your call is
+     booked … with ann", and the chart counts it as hers.
+   - An undo gets through in the same way, though README.md calls it proved that a customer can't undo once
+     they've joined the team. I left README.md as it is.
+
+### For the owner to decide
+I saw each of these. They follow NOTES.md or README.md, or neither rules them out, but they could hurt someone.
+- **Should a call be canceled when colleagues could have covered them all?** Hana has calls at 9:00 and 10:00.
+  Ivo works both hours with a limit of 1, and Jo, who entered hours after him, works only 9:00. When Hana is
+  disabled, Ivo gets 9:00, and 10:00 is canceled. Her preview of time off says the same. Jo could have had
+  9:00, and Ivo 10:00.
+- **Should a limit that's raised in the evening count for that day?** Hana's limit is 1 and Ivo's is 8. She takes
+  one of today's eight calls, and is 1 of 1. At 23:00 she raises it to 8 for tomorrow, is 1 of 4, and gets the
+  next seven calls.
+- **Should a manager's invitations outlast them?** Max invites a second address as a manager, and is then
+  disabled. The link still works, and gives a manager's account. It's listed under People.
+- **Should "Make manager" ask first?** One press in a customer's menu lets them see every call and disable the
+  other managers. "Disable" and "Make customer" do ask.
+- **Should mail be given up after three days?** Hana cancels a call that's nine days away, and the relay is down
+  for 76 hours. Ann is never mailed. After 60 hours she is. Neither README.md nor NOTES.md gives that limit.
+- **Should Shares tell namesakes apart?** Two hosts called Sam have rows with the same name and no address, so
+  the manager can give a weight to the wrong one.
+- **Should a handover take that hour off offer?** Hana hands 9:00 to Ivo, and then gets the next call that's
+  booked at 9:00. Nothing reminds her to take the hour away.
+
+Smaller things: "Select weekdays" drops the days that were selected in another month, so pressing it in March
+and in April and then saving saves only April. If a host has no meeting link, a call's page stops saying that
+they "will contact you" once it begins. A meeting link with a space after it is refused with "Enter a link that
+begins with https://". Typing "America/New_York", as the mail spells it, finds no time zone in Settings.
