@@ -3,44 +3,12 @@
 and then does the same with a year of time off. Each time, a customer then undoes a cancellation."""
 import collections
 import datetime
-import http.client
-import json
 import os
-import re
-import socket
-import subprocess
-import tempfile
 import time
 
-HOSTS, CALLS, PASSWORD = 100, 1_000, "a-long-password"
+import built_server
 
-
-def wait_for(find):
-    for _ in range(3_000):
-        if found := find():
-            return found
-        time.sleep(0.01)
-    raise TimeoutError(find)
-
-
-class Person:
-    def __init__(self, port):
-        self.port, self.cookie = port, ""
-
-    def call(self, export, **arguments):
-        connection = http.client.HTTPConnection("127.0.0.1", self.port, timeout=60)
-        connection.request("POST", f"/_calls/{export}", json.dumps(arguments), {
-            "content-type": "application/json",
-            "cookie": self.cookie,
-            "origin": f"http://127.0.0.1:{self.port}",
-        })
-        reply = connection.getresponse()
-        body = reply.read()
-        connection.close()
-        assert reply.status == 200, f"{export}: {reply.status} {body}"
-        if cookies := reply.headers.get_all("set-cookie"):
-            self.cookie = "; ".join(cookie.split(";")[0] for cookie in cookies)
-        return json.loads(body)
+HOSTS, CALLS = 100, 1_000
 
 
 def disable(manager, host_id, _dates):
@@ -69,26 +37,16 @@ def days_and_calls(manager, host_id):
     return row["days_worked"], row["calls"]
 
 
-def play(port, log, take_out):
-    manager = Person(port)
-    manager.call("account/sign_in", email="manager@example.com", password=PASSWORD)
-
-    def invited(name, role):
-        person, email = Person(port), f"{name}@example.com"
-        manager.call("people/invite", name=name, email=email, role=role)
-        code = wait_for(lambda: re.search(r"/reset#(\w+)", log.read()))[1]
-        person.call("reset/set_password", code=code, password=PASSWORD)
-        person.call("account/sign_in", email=email, password=PASSWORD)
-        return person
-
+def play(server, take_out):
+    manager = server.manager
     dates = [str(datetime.date.today() + datetime.timedelta(days)) for days in range(3, 363)]
 
     def add_host(name):
         seen = [{"date": date, "hours": []} for date in dates]
-        invited(name, "host").call("hours/set", seen=seen, hours=list(range(9, 17)))
+        server.invited(name, "host").call("hours/set", seen=seen, hours=list(range(9, 17)))
 
     add_host("leaver")
-    customers = [invited(f"customer{number}", "customer") for number in range(10)]
+    customers = [server.invited(f"customer{number}", "customer") for number in range(10)]
     for number in range(CALLS):
         start = f"{dates[number // 4]}T{10 + number % 4}:00:00Z"
         customers[number % 10].call("booking/confirm", start=start, topic="")
@@ -109,32 +67,6 @@ def play(port, log, take_out):
     assert not call["is_canceled"] and (call["host"] == "leaver") == (take_out is not disable), call
 
 
-def is_listening(port):
-    with socket.socket() as probe:
-        return probe.connect_ex(("127.0.0.1", port)) == 0
-
-
-def on_new_server(take_out):
-    port = int(os.environ["PORT"])
-    with tempfile.TemporaryDirectory() as folder, open(f"{folder}/log", "w") as output:
-        settings = {
-            "PORT": str(port),
-            "DATA": f"{folder}/data",
-            "SMTP": "log",
-            "ADMIN_EMAIL": "manager@example.com",
-            "ADMIN_PASSWORD": PASSWORD,
-        }
-        server = subprocess.Popen(
-            [os.environ["PROGRAM"]], env=os.environ | settings, stdout=output, stderr=output
-        )
-        try:
-            wait_for(lambda: is_listening(port))
-            with open(f"{folder}/log") as log:
-                play(port, log, take_out)
-        finally:
-            server.terminate()
-            server.wait()
-
-
-on_new_server(disable)
-on_new_server(take_off_and_come_back)
+for take_out in [disable, take_off_and_come_back]:
+    with built_server.running(os.environ["PROGRAM"], int(os.environ["PORT"])) as server:
+        play(server, take_out)
