@@ -16,6 +16,7 @@ Open http://127.0.0.1:8081 and sign in as that first manager. Set the time zone 
 
     stet prove --thorough
     stet test --thorough --scripts
+    slow/put_online.py
 
 ## What's proved and what's tested
 
@@ -74,6 +75,7 @@ Only tested:
 - That outsiders can't tell who works, how many do, who has time off, who booked a call or what it's about. src/access.tests plays each scene with two secrets, and compares the replies. It doesn't compare their timing, which may show when something was saved.
 - Requests that race, crashes and lost replies, screens that are out of date, mail and its order when the relay fails, and all that the page shows.
 - That the built server can disable a host who has 1,000 calls, or give them a year off and end it, in a team of 100, and then undo a cancellation (test/large_team.py).
+- That a release builds (test/release.py), and that it starts on an earlier version's data (slow/put_online.py). That script also tries `stet deploy docker` and a backup, but it hasn't yet been run on a machine that has Stet's extra tools, so those two are untested.
 - The whole server against a plain model (src/main.tests and src/model.tests), on generated histories in which hosts have their own hours, days pass, the cap changes, cancellations are undone, time off is previewed, confirmed and ended, people leave and the server restarts.
 
 ## Known limits
@@ -92,7 +94,9 @@ Each booking reads every saved day. With 20 hosts and a year of hours, that take
 ## Putting it online
 Stet's pages are experimental, and `stet doc KNOWN.pages` lists their known bugs.
 
-For a hosting service, run `stet release --verify --target x86_64-linux-gnu` and then `stet deploy docker`, which adds a Dockerfile and out/backup. Ship everything in out/, and give it these settings. `stet doc DEPLOY BACKUPS` has the rest.
+For a hosting service, run `stet release --verify --target x86_64-linux-gnu` and then `stet deploy docker`, which adds a Dockerfile and out/backup. Both use Stet's extra tools, which are a separate download. Without those the release is built but isn't verified, and `stet deploy` writes nothing.
+
+Ship everything in out/, and give it these settings. `stet doc DEPLOY BACKUPS` has the rest.
 - HOST=0.0.0.0 serves other machines, and PORT is 8080 by default. HOSTS lists the names that people call it by, separated by commas, such as notes.example.com or a router's nas.lan or nas.fritz.box. The server refuses any other, apart from an address or a local name such as localhost.
 - STET_BEHIND_PROXY=https says that a proxy in front of it handles TLS. With no proxy, as on a local network, set it to `none`. Passwords and cookies then travel unencrypted.
 - DATA is the folder that it saves in, which has to be on a disk that lasts. After the first start, set DATA_THERE=1, so that it won't start empty if that disk is missing. Back it up with `out/backup --from FOLDER --to NEW_FOLDER`, and never with cp.

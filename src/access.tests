@@ -2,6 +2,7 @@ import calls { Edit, Seen }
 import server/access_test { Customer }
 import server/scenarios { TestClient, anonymous }
 import server/two_worlds
+import ../share/ranges { Weight }
 import ./account { joined, signed_in }
 import ./appointments { cancel_as }
 import ./booking { book, free_times }
@@ -12,7 +13,6 @@ import ./people { id_of, invited }
 import ./preferences { set_limit }
 import ./report { weigh }
 import ./roles { Role }
-import ./rota { Weight }
 import ./team_clock { march, march_at }
 import ./undo { undo_as }
 import ./time_off { end_as, take_off, TimeOff }

@@ -2,12 +2,12 @@ import test_tabs { BrowserTab, css, open_blank_tab }
 import server/private_rows { Private }
 import server/saved_state
 import server/scenarios { TestClient, wait }
+import ../share/ranges { Hour }
 import ./account { joined, signed_in }
 import ./booking { book, booked_hours, free_times }
 import ./hours { host_on }
 import ./main { play }
 import ./preferences { Preferences }
-import ./rota { Hour }
 import ./state { Call }
 import ./team_clock { Slot, march, march_at }
 

@@ -2,7 +2,8 @@
 // and calls none of the code that it judges.
 part rounds
 
-import ./rota { Day, every_hour, Hour }
+import ../share/ranges { Hour }
+import ./rota { Day, every_hour }
 import ./shares { parts_per_call }
 
 pub spec fn weight_on(day: Day, host_id: Text) -> Int { day.shifts.get(host_id)?.weight else 0 }

@@ -2,8 +2,9 @@
 import calls { Seen }
 import time { Date }
 import server/backend { Now, User }
+import ../share/ranges { Hour }
 import ./access
-import ./rota { Hour, Shift }
+import ./rota { Shift }
 import ./state { Seat, State }
 import ./team_clock { date_in_words, Slot, TeamClock }
 

@@ -2,6 +2,7 @@
 import calls { CallError }
 import random
 import server/scenarios { TestClient, kill, start, wait }
+import ../share/ranges { DailyLimit, Hour, Weight }
 import ./account { signed_in }
 import ./appointments { cancel_as }
 import ./booking { free_times }
@@ -11,7 +12,6 @@ import ./model { Leave, Model, ModelCall, When, parts }
 import ./people { invited }
 import ./preferences { set_limit }
 import ./report { weigh }
-import ./rota { DailyLimit, Hour, Weight }
 import ./state { CallCap, NoticeHours }
 import ./team { configure, set_cap }
 import ./team_clock { march, march_at }

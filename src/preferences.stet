@@ -2,8 +2,8 @@
 import calls { Edit }
 import time { Date }
 import server/backend { Tx, User }
+import ../share/ranges { DailyLimit }
 import ./access
-import ./rota { DailyLimit }
 import ./state { Host, MeetingLink, State }
 import ./team_clock { date_in_words }
 

@@ -3,9 +3,10 @@ import calls { Edit }
 import fields
 import time { Date }
 import server/backend { Now, Staff, Tx }
+import ../share/ranges { Weight }
 import ./account { name_of }
 import ./roles
-import ./rota { Day, Weight }
+import ./rota { Day }
 import ./shares { Ledger, parts_per_call, Standing }
 import ./state { database, Host, State }
 

@@ -1,5 +1,6 @@
 import test_tabs { css }
 import server/scenarios { TestClient, kill, start, wait }
+import ../share/ranges { Hour }
 import ./account { joined, signed_in }
 import ./appointments { appointment, cancel_as }
 import ./booking { book, booked_hours }
@@ -7,7 +8,6 @@ import ./hours { host_on, post_hours }
 import ./main { play }
 import ./people { invited }
 import ./preferences { set_limit }
-import ./rota { Hour }
 import ./team_clock { march }
 
 pub fn weigh(manager: TestClient, name: Str, weight: Weight) {

@@ -1,20 +1,17 @@
 // Who works on a day, and which of their hours have calls. Only this module can change a Shift.
+//
+// Its guards are proved from claims, which a release won't do for a file that the page loads. So
+// any type that the page or an export's signature needs goes in share/ranges.stet.
 must only panic explicitly
 
 import server/store
-
-// An hour on the team's clock, named by when it begins.
-pub type Hour = Int where 0 <= it <= 23
+import ../share/ranges { DailyLimit, Hour, Weight }
 
 pub fn every_hour() -> List<Hour> {
   claim result.size == 24 and every hour: Hour { result[hour] == hour }
 
   List.filled_by(24, hour => Hour(hour))
 }
-
-// A form shows the message that follows each `where`.
-pub type DailyLimit = Int where 1 <= it <= 24, "Choose a limit from 1 to 24."
-pub type Weight = Int where 1 <= it <= 100, "Choose a weight from 1 to 100."
 
 // One host's work on one day. It has its own copy of their weight and limit, so that changing those
 // doesn't rewrite the past. `calls` has room for just one call's id in each hour.

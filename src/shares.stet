@@ -1,9 +1,10 @@
 // How calls are shared. Each day's calls are divided by weight among the hosts who work that day,
 // but nobody's part is more than they had room for. A host's target is the sum of their parts.
+import ../share/ranges { Hour, Weight }
 import ./fairness {
   all_calls, calls_taken, can_take, due_on, is_first_in_line, last_round, owed, owed_on, weight_on,
 }
-import ./rota { Day, Hour, Shift, Weight }
+import ./rota { Day, Shift }
 
 // A target is counted in whole parts of a call, so that equal targets compare as equal. This
 // divides by each number up to 16, and by 100, so the usual weights leave nothing to round.

@@ -8,11 +8,12 @@ import server/members
 import server/private_rows { Private }
 import server/saved_state
 import server/store
+import ../share/ranges { DailyLimit, Hour, Weight }
 import ./allowance { Tally }
 import ./fairness { calls_taken, due_on }
 import ./roles
 import ./roles { Role }
-import ./rota { DailyLimit, Day, Hour, Shift, Weight }
+import ./rota { Day, Shift }
 import ./team_clock { Slot, TeamClock }
 
 // A form shows the message that follows each `where`.

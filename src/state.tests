@@ -78,7 +78,7 @@ test "a shift keeps one of its hours, or has one to come" {
 }
 
 // Saves a call with Hana tomorrow, without any of a mutation's checks.
-fn add_call(edit db: State, id: Str, customer_id: Str, hour: rota.Hour) {
+fn add_call(edit db: State, id: Str, customer_id: Str, hour: Hour) {
   slot = Slot { date: march(3), hour }
   call = Call { host_id: "hana", slot, start: march_at(3, hour), topic: "", customer_email: "" }
   db.calls.put(id, Private(customer_id, call))

@@ -2,7 +2,7 @@
 import time { Date, TimeOfDay }
 import tzdata
 import zone { LocalTime, Zone }
-import ./rota { Hour }
+import ../share/ranges { Hour }
 
 // An hour of a day, on the team's clock.
 pub data Slot { date: Date, hour: Hour }

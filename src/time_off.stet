@@ -4,6 +4,7 @@ import fields
 import time { Date }
 import server/backend { Now, Staff, Tx, User }
 import server/members { Member }
+import ../share/ranges { Hour }
 import ./access { Opened }
 import ./account { name_of }
 import ./call_mail
@@ -11,7 +12,7 @@ import ./departures
 import ./diary
 import ./hours
 import ./roles
-import ./rota { Hour }
+import ./rota
 import ./shares { Ledger }
 import ./state { database, DayOff, Seat, State }
 import ./team_clock { date_in_words, Slot, TeamClock }

@@ -3,9 +3,9 @@ import calls { Seen }
 import locale
 import time { Date }
 import widgets/toasts
+import ../../share/ranges { Hour }
 import ../../src/hours { DayHours, Workday }
 import ../../src/preferences
-import ../../src/rota { Hour }
 import ../../src/time_off { Own, TimeOff }
 import ./calendar { Calendar }
 import ./layout { Shell }

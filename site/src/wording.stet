@@ -1,7 +1,7 @@
 // How the screens write days, hours and time zones.
 import locale
 import time { Date }
-import ../../src/rota { Hour }
+import ../../share/ranges { Hour }
 
 // Joins hours, which have to be in order, into stretches such as "9–12".
 pub fn stretches(hours: [Hour]) -> List<Text> {
