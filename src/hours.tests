@@ -1,6 +1,8 @@
 import test_tabs { css }
 import server/scenarios { TestClient }
 import ./account { joined }
+import ./appointments { appointment }
+import ./booking { book, booked_hours }
 import ./main { play }
 import ./people { invited }
 import ./team { configure }
@@ -57,6 +59,32 @@ test "a day that's over in the team's zone, or over a year away, is refused" wit
     expect hana.send(Server.hours.set(Seen.of(far_off), [9])) fails e
       and e.message.contains("a year ahead")
     expect saved_hours(hana) == [(1, [23])]
+  })
+}
+
+test "saving hours keeps those that the host has, and adds none that has begun" with scenarios {
+  play(() => {
+    (hana, ann) = (host_on("hana", [1], [10, 11]), joined("ann"))
+    id = book(ann, 1, 10)
+    for delay in [5h + 30m, 2h] {
+      scenarios.wait(delay)
+      work(hana, [1])
+      expect saved_hours(hana) == [(1, [10, 11, 15, 16])]
+      expect booked_hours(hana) == [(1, 10)] and appointment(ann, id).host == "hana"
+    }
+  })
+}
+
+test "My hours shows which of today's hours were saved" with scenarios, test_tabs {
+  play(() => {
+    (hana, _) = invited("hana", :host)
+    scenarios.wait(6h + 30m)
+    tab = hana.open_tab("/hours")
+    for label in ["Monday, March 1, 2027", "Tuesday, March 2, 2027", "Save hours"] {
+      tab.click(label)
+    }
+
+    expect tab.texts(css(".stretch")) == ["16–17", "9–17"]
   })
 }
 

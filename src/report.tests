@@ -4,7 +4,7 @@ import ../share/ranges { Hour }
 import ./account { joined, signed_in }
 import ./appointments { appointment, cancel_as }
 import ./booking { book, booked_hours }
-import ./hours { host_on, post_hours }
+import ./hours { host_on, office_hours, post_hours, saved_hours, work }
 import ./main { play }
 import ./people { invited }
 import ./preferences { set_limit }
@@ -144,6 +144,25 @@ test "a day away doesn't become one to catch up on through hours that are over" 
     expect hosts == ["ivo", "hana", "ivo", "hana"]
     expect reply.contains("None of those hours is still to come on Monday, March 1.")
     expect post_hours(hana, 1, [9, 10, 21]).status() == 200
+  })
+}
+
+test "hours that had begun when they were saved leave no calls to catch up on" with scenarios {
+  play(() => {
+    (manager, ann) = (signed_in("manager"), joined("ann"))
+    (_, hana) = (host_on("ivo", [1, 2]), invited("hana", :host).0)
+    for hour in 10..14 { _ = book(ann, 1, hour) }
+    wait(6h + 30m)
+    work(hana, [1, 2])
+    expect saved_hours(hana) == [(1, [16]), (2, office_hours)]
+    expect figures(manager) == [(2, 0, 0.0), (2, 4, 4.0)]
+
+    expect work(hana, [1], [9, 10, 11, 12, 13, 14, 15]) fails e
+      and e.message
+        == "None of those hours is still to come on Monday, March 1. Leave that day out."
+    expect saved_hours(hana) == [(1, [16]), (2, office_hours)]
+    expect hosts_given(ann, 2, [9, 10, 11, 12]) == ["ivo", "hana", "ivo", "hana"]
+    expect figures(manager) == [(2, 2, 2.0), (2, 6, 6.0)]
   })
 }
 
