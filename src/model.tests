@@ -202,13 +202,13 @@ pub fn Model.work(edit self, host: Int, day: Int, hours: [Int]) -> Bool {
   }
 
   if day < @today() or @booked_hours(host, day).any(hour => not hours.has(hour)) { return false }
-  are_all_late =
-    hours.all(hour => @start_of(When { day, hour }) <= @now and not @hours_of(host, day).has(hour))
-  if are_all_late and not hours.is_empty() { return false }
+  saved =
+    hours.filter(hour => @start_of(When { day, hour }) > @now or @hours_of(host, day).has(hour))
+  if saved.is_empty() and not hours.is_empty() { return false }
   if @entries.find_where(it => it.host == host and it.day == day) is some(place) {
-    @entries[place].hours = hours
+    @entries[place].hours = saved
   } else {
-    @entries.push(Entry { host, day, hours })
+    @entries.push(Entry { host, day, hours: saved })
   }
 
   @entries.retain(it => not it.hours.is_empty())

@@ -1,5 +1,6 @@
 // What's promised of the saved data, in words that claims can use. None of this runs. rules.stet
-// has each change prove `is_in_step`, `follows_hosts_from` and `respects_time_off`.
+// has each change prove `is_in_step`, `follows_hosts_from`, `respects_time_off` and
+// `adds_no_late_hours`.
 part of state
 
 pub spec fn State.shift_on(self, date: Date, host_id: Text) -> Shift? {
@@ -195,6 +196,15 @@ pub proof fn a_whole_day_off_adds_nothing_to_a_target(
 
   if db.shift_on(date, host_id) is some(shift) {
     prove db.works_at(Seat { host_id, slot: Slot { date, hour: shift.hours[0] } })
+  }
+}
+
+// ## Hours that have begun
+
+// A target goes by the saved hours alone, so an hour that's entered too late adds nothing to it.
+pub spec fn State.adds_no_late_hours(self, was: State, now: Moment) -> Bool {
+  every seat: Seat {
+    if @works_at(seat) and not was.works_at(seat) { not was.clock(now).has_begun(seat.slot) }
   }
 }
 

@@ -59,6 +59,17 @@ pub State is saved_state.Stored {
 
     tx.guard_rule("a shift keeps one of its hours, or has one to come", not_in_hindsight)
 
+    // An hour that nobody could book would still give its host room, and so calls to catch up on.
+    no_late_hours = days.all_changes(before.days, (date, _, _) => {
+      was = before.day(date)
+      after.day(date).shifts.all((id, shift) => {
+        old_hours = was.hours_of(id)
+        shift.hours.all(hour => old_hours.has(hour) or not clock.has_begun(Slot { date, hour }))
+      })
+    })
+
+    tx.guard_rule("no host is given an hour that has begun", no_late_hours)
+
     only_own_time_off = days_off.all_changes(before.days_off, ((id, _), _, _) => {
       id == tx.user_id and roles.is_on_team(tx.role)
     })
@@ -161,6 +172,8 @@ pub State is saved_state.Stored {
       proved require if before.is_in_step() and before.respects_time_off(tx.now) {
         after.respects_time_off(tx.now)
       }
+
+      proved require if before.is_in_step() { after.adds_no_late_hours(before, tx.now) }
     }
   }
 

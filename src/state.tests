@@ -55,12 +55,12 @@ fn shorten_shift(edit db: State) {
 }
 
 test "only a host enters their hours" {
-  expect is_allowed("ivo", :host, db => db.put_shift(march(2), "ivo", office_shift()))
-  expect not is_allowed("ivo", :customer, db => db.put_shift(march(2), "ivo", office_shift()))
+  expect is_allowed("ivo", :host, db => db.put_shift(march(4), "ivo", office_shift()))
+  expect not is_allowed("ivo", :customer, db => db.put_shift(march(4), "ivo", office_shift()))
   expect not is_allowed(
     "max",
     each(Role.host, Role.manager),
-    db => db.put_shift(march(2), "ivo", office_shift()),
+    db => db.put_shift(march(4), "ivo", office_shift()),
   )
   expect not is_allowed("ivo", :host, db => shorten_shift(edit db))
   expect is_allowed("max", :manager, db => shorten_shift(edit db))
@@ -71,10 +71,30 @@ test "a day that's over can't be changed" {
 }
 
 test "a shift keeps one of its hours, or has one to come" {
-  for (now, is_in_time) in [(march_at(2, 16) - 1ms, true), (march_at(2, 16), false)] {
-    expect is_in_time
-      == is_allowed("ivo", :host, now: now, db => db.put_shift(march(2), "ivo", office_shift()))
-  }
+  var new_york = State {}
+  new_york.settings.time_zone = "America/New_York"
+
+  // The clocks skip 2:00 that day.
+  (hours, has_one): (List<Hour>, Bool) = each(([2, 3], true), ([2], false))
+  expect has_one == is_allowed("ivo", :host, before: new_york, db => {
+    db.put_shift(march(14), "ivo", Shift(hours, 1, 4))
+  })
+}
+
+test "no host is given an hour that has begun" {
+  (now, is_in_time) =
+    each((march_at(2, 9) - 1ms, true), (march_at(2, 9), false), (march_at(2, 16), false))
+  expect is_in_time
+    == is_allowed("ivo", :host, now: now, db => db.put_shift(march(2), "ivo", office_shift()))
+}
+
+test "a host keeps the hours that have begun, and gets no more of them" {
+  (hour, is_in_time) = each((Hour(18), true), (Hour(17), false))
+  expect is_in_time == is_allowed("hana", :host, now: march_at(3, 17), db => {
+    var shift = db.day(march(3)).shifts.get("hana") else never
+    shift.set_hours(shift.hours + [hour])
+    db.put_shift(march(3), "hana", shift)
+  })
 }
 
 // Saves a call with Hana tomorrow, without any of a mutation's checks.

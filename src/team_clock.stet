@@ -26,6 +26,14 @@ pub fn TeamClock.is_to_come(self, slot: Slot) -> Bool {
   @start_of(slot) is some(start) and start > @now
 }
 
+// An hour that the clocks skip is never to come, but it hasn't begun until they jump.
+pub fn TeamClock.has_begun(self, slot: Slot) -> Bool {
+  of_day = TimeOfDay.of(slot.hour, 0, 0) else panic("an hour is a time of day")
+  match @zone.to_moment(LocalTime { date: slot.date, time: of_day }) {
+    :unique(start) | :ambiguous(start, _) | :skipped(_, start) => start <= @now
+  }
+}
+
 // Returns the slot that starts at exactly this instant, if there is one.
 pub fn TeamClock.slot_at(self, start: Moment) -> Slot? {
   local = @zone.to_local(start)
