@@ -26,6 +26,7 @@ Calls:
 - A call is always in an hour that its host works.
 - A call goes to the free host who is furthest below their share.
 - A day away adds nothing to a host's target, and nor does a whole day off.
+- An hour that had begun when a host entered it adds nothing to their target.
 - No host has a call to come, or is given one, during their time off, even if a customer confirms at
   the same moment.
 - Time off never cancels a call that wasn't shown as "Will be canceled" to whoever confirmed it.
@@ -65,7 +66,9 @@ Calls:
   it change to one that's still on a day that's over for the team, if anyone had hours on that day.
 - Hours can be entered up to a year ahead. An hour that has a call can't be taken away until the
   call is handed over or canceled.
-- Hours for today are refused if they have all begun and the host had none of them already.
+- Saving hours adds none that has begun. Those are left out and the rest are saved, but a host keeps any
+  chosen hour that they already have. If that leaves none of today's, the whole save is refused. Hours
+  that an earlier release saved stay, and still count.
 - "Select weekdays" leaves out time off. It leaves out today if hours are chosen when it's pressed, and
   they have all begun.
 - The manager may ask for some hours' notice of a booking. There's none at first.

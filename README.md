@@ -32,7 +32,9 @@ Each rule here is proved, and is followed by where its proof stops. A host's *sh
 - **A target is the host's part, by weight, of the calls on each day that they work, up to their room.** Their room is how many of those calls their limit and hours would have let them take, and what doesn't fit is divided among the others. A day's parts add up to its calls, apart from rounding, and a host who is at their limit is owed nothing for that day.
   - The chart uses the same sums, but the days that it picks and the figures that it sends are only tested.
 - **A day away changes neither that host's target nor their calls,** however busy it was. It can change their colleagues', and so who is next. See "Known limits" below.
-  - The proof takes a day away to be one with no hours saved, and a host can change today's hours until midnight. A run-time check refuses new hours for today only if they have all begun. Otherwise, even those that are over count toward the target (bug 1 in REVIEWS.md).
+  - The proof takes a day away to be one with no hours saved, and a host can change today's hours until midnight.
+- **No change gives a host an hour that has begun,** whether they save hours or come back from time off. A target counts only saved hours, so such an hour adds nothing to it.
+  - Working out when an hour begins, and that the other chosen hours are saved, are only tested.
 - **No host has a call to come, or a free hour, during their time off.** Confirming makes just the chosen days time off. The host then has no hours on them, but those of calls that have begun, so a whole day off adds nothing to their target.
   - Which dates are accepted, and that time off leaves the calls and hours of other days alone, are only tested.
 - **Confirming time off cancels only calls that the page says were shown as "Will be canceled",** and only its host or a manager can preview, confirm or end it.
@@ -65,7 +67,7 @@ Checked at run time on every change, which isn't saved if it fails:
 - Calls and shifts agree, and time off has no free hour or call to come, as is also proved above.
 - No new booking or undo takes a customer over the cap, whichever mutation makes it.
 - No customer has two calls in an hour, and the past isn't changed.
-- When a host's hours for a day change, they keep one that they had, get one that's still to come, or have none.
+- No host is given an hour that has begun, as is also proved above. When their hours for a day change, they keep one that they had, get one that's still to come, or have none.
 - A call starts when its hour does, and the time zone stays until every call has ended.
 - Nobody books in another's name or uses up their allowance, only a call's customer, its host or a manager changes it, and only a host adds to their hours, unless a manager gives back those that were set aside.
 - A cancellation is saved as the customer's only if they made it, and only they bring such a call back. No other canceled call comes back.

@@ -1,7 +1,7 @@
 // The dates and hours that each host works.
 import calls { Seen }
 import time { Date }
-import server/backend { Now, User }
+import server/backend { Now, Tx, User }
 import ../share/ranges { Hour }
 import ./access
 import ./rota { Shift }
@@ -49,11 +49,12 @@ export query mine(user: User, db: State, now: Now) -> Schedule {
   }
 }
 
-// Gives each of the days these hours, or marks them as away if there are none.
+// Gives each of the days these hours, or marks them as away if there are none. It adds no hour that
+// has begun.
 export mutation set(
   user: User,
   edit db: State,
-  now: Now,
+  edit tx: Tx,
   seen: Seen<List<DayHours>>,
   hours: List<Hour>,
 ) {
@@ -64,6 +65,14 @@ export mutation set(
     every day in seen.value { db.set_aside(user.id, day.date).is_empty() }
   }
 
+  claim if succeeds {
+    db.edits_follow_hosts(old db) and db.adds_no_late_hours(old db, tx.now)
+  }
+
+  claim if succeeds and (old db).is_in_step() {
+    db.is_in_step() and if (old db).respects_time_off(tx.now) { db.respects_time_off(tx.now) }
+  }
+
   access.check_on_team(user)
   dates = seen.value.map(day => day.date)
   if not hours.is_empty() and dates.first_where(date => db.is_off(user.id, date)) is some(day_off) {
@@ -72,11 +81,12 @@ export mutation set(
 
   seen.check_unchanged(dates.map(date => DayHours { date, hours: db.day(date).hours_of(user.id) }))
 
-  clock = db.clock(now)
+  clock = db.clock(tx.now)
   today = clock.today
   in_order = rota.every_hour().filter(hour => hours.has(hour))
   for date in dates {
     invariant db.edits_follow_hosts(old db) and db.has_same_seating(old db)
+    invariant db.adds_no_late_hours(old db, tx.now)
     invariant every seat: Seat { db.is_off_at(seat) == (old db).is_off_at(seat) }
     invariant every seat: Seat {
       if db.is_off_at(seat) and db.works_at(seat) { (old db).works_at(seat) }
@@ -91,13 +101,23 @@ export mutation set(
       // Any hours that it still has are those of calls that have begun, which have to stay.
       db.drop_set_aside(user.id, date)
     } else {
-      check_not_too_late(clock, date, db.day(date).hours_of(user.id), in_order)
-      set_day(edit db, user.id, date, in_order)
+      old_hours = db.day(date).hours_of(user.id)
+      check_not_too_late(clock, date, old_hours, in_order)
+      set_day(edit db, user.id, date, without_late_hours(clock, date, old_hours, in_order))
     }
   }
 }
 
 // Hours that nobody could ever book would give a host their share of a day that they were away.
+fn without_late_hours(
+  clock: TeamClock,
+  date: Date,
+  old_hours: [Hour],
+  hours: [Hour],
+) -> List<Hour> {
+  hours.filter(hour => old_hours.has(hour) or not clock.has_begun(Slot { date, hour }))
+}
+
 fn check_not_too_late(clock: TeamClock, date: Date, old_hours: [Hour], hours: [Hour]) {
   is_in_time = hours.any(hour => old_hours.has(hour) or clock.is_to_come(Slot { date, hour }))
   if not is_in_time and not hours.is_empty() {

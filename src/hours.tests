@@ -122,7 +122,7 @@ test "a host fills a month's weekdays, shortens one day and takes another off"
     tab.click("Tuesday, March 2, 2027")
     tab.click("Mark as away")
     expect tab.texts(css(".works b"))[..5] == ["1", "3", "4", "5", "8"]
-    expect tab.texts(css(".stretch"))[..4] == ["9–12", "13–16", "9–12", "13–17"]
+    expect tab.texts(css(".stretch"))[..4] == ["10–12", "13–16", "9–12", "13–17"]
 
     // April begins on a Thursday.
     tab.click("Next month")

@@ -330,6 +330,7 @@ export mutation end(user: User, edit db: State, edit tx: Tx, seen: Seen<TimeOff>
   for date in back.through(saved.last) {
     invariant db.edits_follow_hosts(old db) and db.has_same_seating(old db)
     invariant identical(db.calls, (old db).calls) and gains_only_set_aside(old db, db, host_id)
+    invariant db.adds_no_late_hours(old db, tx.now)
     invariant every key: (Text, Date) {
       db.days_off.row(key) is none or identical(db.days_off.row(key), (old db).days_off.row(key))
     }
@@ -360,14 +361,19 @@ spec fn gains_only_set_aside(before: State, after: State, host_id: Text) -> Bool
 }
 
 fn bring_hours_back(edit db: State, clock: TeamClock, host_id: Str, date: Date) {
+  claim if succeeds {
+    every seat: Seat {
+      if db.works_at(seat) and not (old db).works_at(seat) { not clock.has_begun(seat.slot) }
+    }
+  }
+
   set_aside = db.set_aside(host_id, date)
   db.days_off.remove((host_id, date))
 
   // The host couldn't enter these now, since they have all begun or the clocks skip them.
-  to_come = set_aside.filter(hour => clock.is_to_come(Slot { date, hour }))
-  if to_come.is_empty() { return }
+  if not set_aside.any(hour => clock.is_to_come(Slot { date, hour })) { return }
 
-  returning = if date == clock.today { to_come } else { set_aside }
+  returning = set_aside.filter(hour => not clock.has_begun(Slot { date, hour }))
   kept = db.day(date).hours_of(host_id)
   in_order = rota.every_hour().filter(hour => kept.has(hour) or returning.has(hour))
   hours.set_day(edit db, host_id, date, in_order)
