@@ -18,7 +18,7 @@ sys.path.append(str(PROJECT / "test"))
 import built_server
 
 EARLIER_VERSION = "176deaf"
-START = f"{datetime.date.today() + datetime.timedelta(3)}T10:00:00Z"
+START = f"{datetime.date.today() + datetime.timedelta(3)}T10:00:00.000Z"
 
 
 def run(command, folder):
