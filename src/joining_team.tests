@@ -1,0 +1,48 @@
+// A customer who books, or undoes a cancellation, just as a manager puts them on the team.
+import calls { Seen }
+import tasks
+import server/scenarios { Reply, TestClient, checkpoint, wait }
+import ./account { signed_in }
+import ./appointments { appointment, cancel_as }
+import ./booking { book, free_times }
+import ./hours { host_on }
+import ./main { play }
+import ./people { invited }
+import ./roles { Role }
+import ./team_clock { march_at }
+
+type Request = booking | undo
+
+// Returns a request for 10:00 tomorrow that's ready to send, and whose body takes this long.
+fn prepared(customer: TestClient, request: Request, delay: Duration) -> scenarios.Call {
+  slow = customer.with_slow_body(delay)
+  if request is :booking {
+    return slow.new_call(Server.booking.confirm(march_at(2, 10), ""))
+  }
+
+  id = book(customer, 2, 10)
+  cancel_as(customer, id)
+  slow.new_call(Server.booking.undo_cancellation(Seen.of(appointment(customer, id))))
+}
+
+const on_the_team = "You're on the team. Only customers book calls."
+
+test "a customer who joins the team while their request is on its way is refused" with scenarios {
+  (request, role) = (each(Request.booking, Request.undo), each(Role.host, Role.manager))
+  play(() => {
+    (_, (ann, ann_id), manager) = (host_on("hana", [2], [10]), invited("ann"), signed_in("manager"))
+    asking = prepared(ann, request, 2s)
+    wait(5s)
+    since = checkpoint()
+    replies = tasks.map_index(2, i => if i == 0 {
+      asking.send()
+    } else {
+      wait(1s)
+      manager.post_call(Server.people.set_role(ann_id, role))
+    })
+
+    wait(5s)
+    expect replies.map(reply => reply.status()) == [403, 200] and replies[0].contains(on_the_team)
+    expect since.outgoing_calls("MAIL").is_empty() and free_times() == [march_at(2, 10)]
+  })
+}
