@@ -84,6 +84,9 @@ export mutation confirm(
       and (old db).is_next_for(saved.slot, none, saved.host_id)
   }
 
+  // Nobody on the team books a call, even if they joined it after their request began.
+  claim if succeeds { state.present_rank(old tx, user.id) < 1 }
+
   // No booking takes a customer over the cap.
   claim if succeeds and db.settings.call_cap is some(cap) {
     db.upcoming_count(user.id, tx.now) <= cap
@@ -156,7 +159,7 @@ export mutation undo_cancellation(
   seen: Seen<Appointment>,
 ) {
   spec id = seen.value.id
-  claim if succeeds { (old db).may_undo(id, user.id, user.role, tx.now) }
+  claim if succeeds { (old db).may_undo(id, user.id, state.present_rank(old tx, user.id), tx.now) }
 
   // It's the same call, and no other is added or changed. It's then booked, so a second undo fails.
   claim db.calls.differs_only_at((old db).calls, id)

@@ -46,3 +46,31 @@ test "a customer who joins the team while their request is on its way is refused
     expect since.outgoing_calls("MAIL").is_empty() and free_times() == [march_at(2, 10)]
   })
 }
+
+test "of a request and a change of role, just one goes ahead, however they're timed"
+    with scenarios {
+  set_time_limit(5m)
+  (request, role) = (each(Request.booking, Request.undo), each(Role.host, Role.manager))
+  (asking_takes, joining_takes) = each((0s, 0s), (1s, 1s), (1s, 2s), (2s, 1s))
+  play(() => {
+    (_, (ann, ann_id), manager) = (host_on("hana", [2], [10]), invited("ann"), signed_in("manager"))
+    both = [
+      prepared(ann, request, asking_takes),
+      manager.with_slow_body(joining_takes).new_call(Server.people.set_role(ann_id, role)),
+    ]
+
+    simulate(only: [], () => {
+      replies = tasks.map_index(2, i => both[i].send())
+      has_call = replies[0].status() == 200
+      expect has_call == (replies[1].status() != 200)
+      expect if has_call {
+        replies[1].contains("Cancel that first")
+      } else {
+        replies[0].contains(on_the_team)
+      }
+
+      expect free_times().is_empty() == has_call
+      expect ann.send(Server.account.me())?.role == if has_call { Role.customer } else { role }
+    })
+  })
+}

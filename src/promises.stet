@@ -247,6 +247,11 @@ pub proof fn counting_some_calls(
   pigeonhole(saved, it => it.0, found.map(it => it.0))
 }
 
+// ## Joining the team
+
+// The rank that's saved for someone, which may have changed since their request began.
+pub spec fn present_rank(tx: saved_state.Tx, id: Text) -> Int { tx.members.get(id)?.role else 0 }
+
 // ## Undoing a cancellation
 
 // Whether this is the call's customer, who canceled it less than 15 minutes ago, and it's still to

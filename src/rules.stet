@@ -110,6 +110,22 @@ pub State is saved_state.Stored {
 
     tx.guard_rule("no booking takes a customer over the cap", within_cap)
 
+    // `tx.role` won't do, since that's the role that they had when their request began.
+    booked_by_customers = calls.all_changes(before.calls, (id, _, saved) => {
+      is_new = before.booked_call(id) is none and after.booked_call(id) is not none
+      not (is_new
+        and saved is some(stored)
+        and roles.is_on_team(tx.members.get(stored.owner)?.role else 0))
+    })
+
+    tx.guard_rule("nobody on the team books a call", booked_by_customers)
+
+    joined_with_no_call = tx.members.new_roles().all(given => {
+      not roles.is_on_team(given.role) or after.booked_to_come(given.id, tx.now) == 0
+    })
+
+    tx.guard_rule("nobody joins the team with a call to come", joined_with_no_call)
+
     only_own_tally = tallies.all_changes(before.tallies, (id, _, _) => id == tx.user_id)
     tx.guard_rule("nobody uses up someone else's allowance", only_own_tally)
 
@@ -224,9 +240,12 @@ fn State.has_brought_back(self, id: Str, before: State) -> Bool {
 }
 
 fn State.is_over_cap(self, customer_id: Str, now: Moment) -> Bool {
-  cap = @settings.call_cap else return false
+  @settings.call_cap is some(cap) and @booked_to_come(customer_id, now) > cap
+}
+
+fn State.booked_to_come(self, customer_id: Str, now: Moment) -> Int {
   held = @calls.all_with_key(it => it.held, customer_id).values()
-  held.count(stored => unsealed(stored).start > now) > cap
+  held.count(stored => unsealed(stored).start > now)
 }
 
 fn State.is_clear_if_off(self, host_id: Str, date: Date, now: Moment) -> Bool {

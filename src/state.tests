@@ -118,6 +118,33 @@ test "no booking takes a customer over the cap" {
   })
 }
 
+// A change by someone whose request began as a customer's, and who has now been given this role.
+fn as_new_member(role: Role, now: Moment = march_at(2, 12)) -> saved_state.Tx {
+  var earlier = saved_state.fake_tx("max", now, Role.manager.rank())
+  member = members.add_account(edit earlier, "bo@example.com", members.no_password(), database)
+  members.set_role(edit earlier, member.id, role.rank(), members.allowed_by_app(), database)
+  var tx = saved_state.fake_tx(member.id, now, Role.customer.rank())
+  tx.members = earlier.members
+  tx
+}
+
+test "nobody on the team books a call, whatever their role was when they asked" {
+  role = Role.all[each(0..3)]
+  var tx = as_new_member(role), after = sample_state()
+  add_call(edit after, "bos", tx.user_id, 11)
+  saved_state.run_rules(sample_state(), after, edit tx)
+  expect (tx.broken_rule?.text() == "nobody on the team books a call") == (role is not :customer)
+}
+
+test "nobody joins the team with a call to come" {
+  (role, has_begun) = (Role.all[each(0..3)], each(false, true))
+  var tx = as_new_member(role, now: march_at(3, if has_begun { 11 } else { 10 }))
+  var db = sample_state()
+  add_call(edit db, "bos", tx.user_id, 11)
+  saved_state.run_rules(db, db, edit tx)
+  expect (tx.broken_rule is none) == (role is :customer or has_begun)
+}
+
 test "nobody uses up someone else's allowance" {
   tally = Tally { date: march(2), count: 1 }
   expect is_allowed("ann", :customer, db => db.tallies.put("ann", tally))
