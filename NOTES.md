@@ -12,6 +12,7 @@ Who may see and do what:
 - A visitor sees which hours are free, and nothing about who works, how many do or who has booked.
 - A customer books, moves and cancels their own calls, and sees nobody else's.
 - Only a call's customer can undo its cancellation, and only if they canceled it themselves.
+- Nobody on the team books a call, and nobody joins it with one to come, even if both happen at once.
 - A customer never chooses the host. The app does, when they confirm.
 - A host sets their own hours and daily limit, and nobody else's. They see only the calls that they
   host, and may hand those over or cancel them.
@@ -81,8 +82,9 @@ Calls:
 - A topic that a customer has typed stays if they pick another time, until they leave or reload.
 - A call that's moved or handed over gets its host by the same rule as a new one. If nobody is free,
   it stays as it was.
-- A manager may take calls too, by entering hours. Only customers book, and a customer can't join
-  the team while they have a call to come.
+- A manager may take calls too, by entering hours.
+- If a customer books or undoes a cancellation just as they're put on the team, whichever is saved second
+  is refused with its usual message, and nothing is saved or mailed for it.
 - When a host is disabled or made a customer, their hours go, and each of their upcoming calls is
   handed over, or canceled if nobody is free. They lose their time off from today on, and all the hours
   that were set aside. Disabling a customer cancels their upcoming calls.

@@ -47,6 +47,8 @@ Each rule here is proved, and is followed by where its proof stops. A host's *sh
   - "Cancel call" is proved to record whether the customer canceled. That no other change records a cancellation as theirs is checked at run time.
 - **An undo never makes a second call.** It books the same call again, with its time and topic, though not always its host. It changes no other call, and a booked call can't be undone.
   - That it needs no notice, and counts toward the day's allowance, is only tested.
+- **Nobody on the team books a call or undoes a cancellation,** even if they joined it while their request was on its way.
+  - That nobody joins the team with a call to come is checked at run time.
 - **An hour is offered exactly when a host is free in it** and it gives the team's notice.
   - On a day when the time zone changes, a call that has ended still takes up its old hour on the new clock (bug 4 in REVIEWS.md). The order of the list, and the hours that are offered for a move, are only tested.
 - **A booking or an undo that passes the other checks is refused only if nobody is free.**
@@ -66,6 +68,7 @@ These limits apply to several rules:
 Checked at run time on every change, which isn't saved if it fails:
 - Calls and shifts agree, and time off has no free hour or call to come, as is also proved above.
 - No new booking or undo takes a customer over the cap, whichever mutation makes it.
+- Nobody on the team books a call or brings one back, whichever mutation does it, and nobody joins the team with one to come.
 - No customer has two calls in an hour, and the past isn't changed.
 - No host is given an hour that has begun, as is also proved above. When their hours for a day change, they keep one that they had, get one that's still to come, or have none.
 - A call starts when its hour does, and the time zone stays until every call has ended.

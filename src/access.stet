@@ -1,7 +1,7 @@
 // Who may see and do what. Queries and mutations get their rows from these functions, and don't
 // test the user themselves. Those that are only for managers take `Staff` instead.
 import calls
-import server/backend { User }
+import server/backend { Tx, User }
 import server/private_rows { Private }
 import server/store
 import ./roles
@@ -19,10 +19,14 @@ pub fn own_host(db: State, user: User) -> Host {
 // Someone on the team could otherwise be chosen to host their own call.
 pub fn may_book(user: User) -> Bool { not roles.is_on_team(user.role) }
 
-pub fn check_customer(user: User) {
-  if not may_book(user) {
-    fail calls.forbidden("You're on the team. Only customers book calls.")
-  }
+const only_customers_book = "You're on the team. Only customers book calls."
+
+// `user.role` is from when the request began. The store refuses a change whose user has been demoted
+// since then, but not one whose user has been promoted, so this reads the role that's saved.
+pub fn check_customer(tx: Tx, user: User) {
+  claim succeeds == (state.present_rank(tx, user.id) < 1)
+
+  if roles.is_on_team(tx.members.get(user.id)?.role else 0) { fail calls.forbidden(only_customers_book) }
 }
 
 // A host deals with their own time off, and a manager with anyone's.
@@ -162,7 +166,7 @@ fn undo_deadline(canceled: Call) -> Moment? {
 // may. The call then has to be booked afresh, which can be refused too.
 pub fn undo_refusal(user: User, opened: Opened, now: Moment) -> Literal? {
   if opened.customer_id != user.id { return "Only its customer can undo a call's cancellation." }
-  if not may_book(user) { return "You're on the team. Only customers book calls." }
+  if not may_book(user) { return only_customers_book }
   if not opened.call.is_canceled { return "That call is already booked." }
   deadline = undo_deadline(opened.call) else return "That cancellation can't be undone."
   if now >= deadline { "It's too late to undo that cancellation." } else { none }

@@ -95,7 +95,7 @@ export mutation confirm(
   // A customer who is under the cap, and asks for a time that they may have, is refused only if
   // nobody is free.
   claim if fails
-      and access.may_book(user)
+      and state.present_rank(old tx, user.id) < 1
       and not (old db).is_at_cap(user.id, tx.now)
       and slot_for(old db, user.id, tx.now, start) returns wanted {
     (old db).has_nobody_for(wanted, none)
@@ -105,7 +105,7 @@ export mutation confirm(
   claim if succeeds and (old db).is_in_step() { db.is_in_step() }
   claim if succeeds and (old db).is_in_step() { db.leaves_time_off_alone(old db, tx.now) }
 
-  access.check_customer(user)
+  access.check_customer(tx, user)
   check_under_cap(db, user, tx.now)
   slot = slot_for(db, user.id, tx.now, start)
   id = tx.new_id()
@@ -159,7 +159,9 @@ export mutation undo_cancellation(
   seen: Seen<Appointment>,
 ) {
   spec id = seen.value.id
-  claim if succeeds { (old db).may_undo(id, user.id, state.present_rank(old tx, user.id), tx.now) }
+  claim if succeeds {
+    (old db).may_undo(id, user.id, state.present_rank(old tx, user.id), tx.now)
+  }
 
   // It's the same call, and no other is added or changed. It's then booked, so a second undo fails.
   claim db.calls.differs_only_at((old db).calls, id)
@@ -177,6 +179,7 @@ export mutation undo_cancellation(
   // An undo that the customer may ask for is refused only if nobody is free.
   claim if fails
       and appointments.to_restore(old db, user, tx.now, seen) returns canceled
+      and state.present_rank(old tx, user.id) < 1
       and not (old db).is_at_cap(user.id, tx.now)
       and slot_for(
         old db,
@@ -193,6 +196,7 @@ export mutation undo_cancellation(
   claim if succeeds and (old db).is_in_step() { db.leaves_time_off_alone(old db, tx.now) }
 
   opened = appointments.to_restore(db, user, tx.now, seen)
+  access.check_customer(tx, user)
   check_under_cap(db, user, tx.now)
 
   // The call's old slot won't do, since the time zone can change while it's canceled.
