@@ -7,7 +7,7 @@ import ./account { joined, signed_in }
 import ./booking { book, booked_hours, free_times }
 import ./hours { host_on }
 import ./main { play }
-import ./preferences { Preferences }
+import ./preferences { Preferences, set_limit }
 import ./state { Call }
 import ./team_clock { Slot, march, march_at }
 
@@ -89,6 +89,41 @@ test "a customer who keeps canceling doesn't swamp their host's list" with scena
     for _ in 0..55 { cancel_as(ann, book(ann, 2, 9)) }
     _ = book(joined("bo"), 2, 10, "Taxes")
     expect upcoming_topics(hana) == List.filled(50, Text("")) + ["Taxes"]
+  })
+}
+
+// The start of each of the viewer's recent calls, and whether it was canceled.
+fn recent(viewer: TestClient) -> List<(Moment, Bool)> {
+  viewer.send(Server.appointments.mine()).earlier
+    .map(it => (it.appointment.start, it.appointment.is_canceled))
+}
+
+test "a customer who keeps canceling pushes no call out of their host's recent ones"
+    with scenarios, test_tabs {
+  play(() => {
+    (hana, ann, bo) = (host_on("hana", [1]), joined("ann"), joined("bo"))
+    _ = (book(ann, 1, 10), book(ann, 1, 11))
+    for _ in 0..60 { cancel_as(bo, book(bo, 1, 12)) }
+    wait(5h)
+    bos = List.filled(50, (march_at(1, 12), true))
+    anns: List<(Moment, Bool)> = [(march_at(1, 11), false), (march_at(1, 10), false)]
+    expect recent(hana) == bos + anns and recent(bo) == bos and recent(ann) == anns
+    expect hana.open_tab("/calls").texts(css("section .muted"))
+      == List.filled(50, Text("With bo")) + ["With ann", "With ann"]
+  })
+}
+
+test "Recent calls has no canceled call from before the 50th that's booked" with scenarios {
+  play(() => {
+    (hana, ann) = (host_on("hana", [2, 3, 4, 5, 6, 7, 8]), joined("ann"))
+    set_limit(hana, 8)
+    ids = List.filled_by(56, i => book(ann, 2 + i / 8, 9 + i % 8))
+    for id in [ids[0], ids[55]] { cancel_as(ann, id) }
+    scenarios.move_clock(192h)
+    for listed in [recent(hana), recent(ann)] {
+      expect listed.size == 51
+      expect listed[0] == (march_at(8, 16), true) and listed[50] == (march_at(2, 14), false)
+    }
   })
 }
 
