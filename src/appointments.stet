@@ -87,7 +87,16 @@ export query mine(user: User, db: State, now: Now) -> Agenda {
   claim succeeds and every listed in result.earlier { listed.is_for(user, db) }
   claim succeeds
     and result.upcoming.count(it => it.appointment.is_canceled) <= canceled_calls_in_agenda
-  claim succeeds and result.earlier.size <= earlier_calls_shown
+  claim succeeds and result.earlier.count(it => it.appointment.is_canceled) <= earlier_calls_shown
+
+  // Only other booked calls can push a booked call out of the earlier ones.
+  spec booked = result.earlier.count(it => not it.appointment.is_canceled)
+  claim succeeds and booked <= earlier_calls_shown
+  claim succeeds and every id: Text {
+    if booked < earlier_calls_shown and db.had_call(id, user.id, user.role, now - 1h) {
+      any listed in result.earlier { listed.appointment.id == id }
+    }
+  }
 
   upcoming = access.calls_of(db, user).after((user.id, now - 1h)).keys()
   earlier = access.calls_of(db, user)

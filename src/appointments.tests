@@ -131,7 +131,7 @@ test "Recent calls has no canceled call from before the 50th that's booked" with
 data Batch { is_booked_by_her: Bool, is_canceled: Bool, hour: Hour, size: BatchSize }
 type BatchSize = Int where 1 <= it <= 60
 
-test "My calls has a customer's upcoming calls and their latest 50, whatever they once hosted" (
+test "My calls has a customer's upcoming calls and their recent ones, whatever they once hosted" (
   batches: List<Batch>,
 ) {
   var db = State {}, hers = List<Appointment>()
@@ -158,7 +158,13 @@ test "My calls has a customer's upcoming calls and their latest 50, whatever the
   noon = march_at(2, 12)
   agenda = mine(backend.fake_user("hana"), db, saved_state.fake_tx("hana", noon, 0).now)
   earlier = hers.filter(it => it.start < noon).reversed()
-  expect agenda.earlier.map(it => it.appointment) == earlier[..min(earlier.size, 50)]
+  oldest = earlier.filter(it => not it.is_canceled).get(49)?.start else march_at(1, 0)
+  shown = Set.of([true, false].flat_map(is_canceled => {
+    alike = earlier.filter(it => it.is_canceled == is_canceled)
+    alike[..min(alike.size, 50)].filter(it => it.start >= oldest).map(it => it.id)
+  }))
+
+  expect agenda.earlier.map(it => it.appointment) == earlier.filter(it => shown.has(it.id))
   upcoming = hers.filter(it => it.start >= noon)
   canceled = upcoming.filter(it => it.is_canceled)
   left_out = Set.of(canceled[min(canceled.size, 50)..].map(it => it.id))

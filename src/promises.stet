@@ -247,6 +247,16 @@ pub proof fn counting_some_calls(
   pigeonhole(saved, it => it.0, found.map(it => it.0))
 }
 
+// ## Recent calls
+
+// Whether the user booked or hosts this call, which isn't canceled and began by `last_start`.
+pub spec fn State.had_call(self, id: Text, user_id: Text, rank: Int, last_start: Moment) -> Bool {
+  @saved_call(id) is some(call)
+    and (@calls.row(id)?.owner == user_id or (rank >= 1 and call.host_id == user_id))
+    and not call.is_canceled
+    and call.start <= last_start
+}
+
 // ## Joining the team
 
 // The rank that's saved for someone, which may have changed since their request began.
