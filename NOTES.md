@@ -36,6 +36,7 @@ Calls:
 - No customer has two calls in the same hour.
 - No booking or undo takes a customer over the team's cap, even if they confirm twice at once.
 - An undo never makes a second call, however often it's pressed.
+- Canceled calls never push a booked call out of a list.
 - The past is fixed: a call that has begun, and a day that's over, can't be changed.
 
 ## Other rules
@@ -92,8 +93,10 @@ Calls:
 - A host who leaves with no calls that day loses that day in the chart.
 - The chart counts upcoming calls, and days that are "worked or planned", and its week begins on Monday.
 - A call's host and the managers see its customer's name, email address and topic.
-- My calls shows all the upcoming calls that are booked, the soonest 50 that are canceled, and the
-  latest 50 before those. Team calls shows a month's booked calls, and its first 1,000 canceled ones.
+- My calls shows all the upcoming calls that are booked, and the soonest 50 that are canceled. Team calls
+  shows a month's booked calls, and its first 1,000 canceled ones.
+- Recent calls has the reader's latest 50 calls that weren't canceled. Their latest 50 canceled ones are
+  listed among them, newest first, except any that began before the 50th of the others.
 - The customer and the host get an email when a call is booked, moved, handed over or canceled,
   unless their account is disabled. If mail is held up, they get only the latest about each call.
 

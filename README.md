@@ -56,9 +56,8 @@ Each rule here is proved, and is followed by where its proof stops. A host's *sh
 - **No booking or undo takes a customer over the cap,** counting every call of theirs that's booked and hasn't begun.
 - **Customers see only their own calls.** My calls and a call's page show only calls that the reader booked, hosts or manages, and a customer can always open their own. Apart from the hour that it takes up, someone else's call makes no difference to what a customer is told on a call's page, in the calendars for booking and moving, or about whether a call is theirs to change or undo.
   - That My calls leaves none out, and that its length and order give nothing away, are only tested, as are all other replies.
-- **Canceled calls can't swamp the upcoming calls in My calls, or Team calls.** Those have at most 50 and 1,000 canceled calls, and that limit drops no booked call.
-  - Finding the calls for those lists is only tested.
-  - Recent calls isn't covered. It has the latest 50 of any kind, so canceled calls can push out all the others (bug 2 in REVIEWS.md).
+- **Canceled calls never push a booked call out of a list.** The upcoming calls in My calls have at most 50 canceled ones and Team calls 1,000, and that limit drops no booked call. Recent calls has at most 50 canceled calls, and either 50 booked ones or all that the reader has had.
+  - Finding the calls for the first two lists is only tested. So is that the recent ones are the latest, in order, and which canceled ones are among them.
 
 These limits apply to several rules:
 - Unless a rule says when a request is refused, its proof covers only what happens if it goes ahead. That a move, a handover, a cancellation or a change of hours or time off does go ahead when it should, even at the cap, is only tested. So is that the run-time checks below never stop a good request.

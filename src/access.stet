@@ -111,12 +111,60 @@ pub fn calls_of(
 ) -> store.Iter<Text, Private<Call>, store.InMemory, store.ByIndex<(Text, Moment)>> {
   from db
   claim not result.has_started
+  claim result.plan.entries is not none
+  claim every id: Text {
+    if db.calls.row(id)?.owner == user.id { result.plan.rows.get(id) is not none }
+  }
+
+  claim every id: Text {
+    if user.role >= 1 and db.saved_call(id)?.host_id == user.id { result.plan.rows.get(id) is not none }
+  }
 
   if roles.is_on_team(user.role) {
     db.calls.all_by(it => it.person).under(user.id)
   } else {
     db.calls.all_by(it => it.customer).under(user.id)
   }
+}
+
+// The user's latest `most` booked calls that began by `last_start`, newest first. Up to `most`
+// canceled ones are listed among them, but none that began before the last of those `most`.
+pub fn latest_calls(db: State, user: User, last_start: Moment, most: Size) -> List<Opened> {
+  spec booked_count = result.count(it => not it.call.is_canceled)
+  claim every opened in result { identical(open(db, user, opened.id), some(opened)) }
+  claim booked_count <= most and result.count(it => it.call.is_canceled) <= most
+  claim every id: Text {
+    if booked_count < most and db.had_call(id, user.id, user.role, last_start) {
+      any listed in result { listed.id == id }
+    }
+  }
+
+  var found = List<Opened>(), booked = 0, canceled = 0, oldest = last_start
+  for row in calls_of(db, user).reversed() {
+    invariant canceled == found.count(it => it.call.is_canceled) and canceled <= most
+    invariant booked == found.count(it => not it.call.is_canceled) and booked <= most
+    invariant every id: Text {
+      if booked < most and db.had_call(id, user.id, user.role, last_start) {
+        _rest.rows_left().get(id) is not none or any listed in found { listed.id == id }
+      }
+    }
+
+    // This skips the later calls itself, since a proof can't tell which ones `through` leaves out.
+    opened = open(db, user, row.key()) else continue
+    if opened.call.start > last_start { continue }
+    if booked == most and opened.call.start < oldest { break }
+    if opened.call.is_canceled {
+      if canceled == most { continue }
+      canceled += 1
+    } else {
+      if booked == most { continue }
+      (booked, oldest) = (booked + 1, opened.call.start)
+    }
+
+    found.push(opened)
+  }
+
+  found
 }
 
 // How many calls the user has booked that aren't canceled and haven't begun.

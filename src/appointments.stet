@@ -28,7 +28,7 @@ pub data Listed {
 // `upcoming` is soonest first, and includes a call that's under way. `earlier` is newest first.
 pub data Agenda { upcoming: List<Listed>, earlier: List<Listed>, may_book: Bool }
 
-const earlier_calls_shown = 50
+const earlier_calls_shown = 50  // of those that are booked, and as many again that are canceled
 
 fn Appointment.new(db: State, opened: Opened) -> Appointment {
   Opened { id, call, .. } = opened
@@ -99,15 +99,10 @@ export query mine(user: User, db: State, now: Now) -> Agenda {
   }
 
   upcoming = access.calls_of(db, user).after((user.id, now - 1h)).keys()
-  earlier = access.calls_of(db, user)
-    .through((user.id, now - 1h))
-    .reversed()
-    .limit(earlier_calls_shown)
-    .keys()
   Agenda {
     upcoming: access.open_all(db, user, upcoming, max_canceled: canceled_calls_in_agenda)
       .map(opened => Listed(db, user, now, opened)),
-    earlier: access.open_all(db, user, earlier, max_canceled: earlier_calls_shown)
+    earlier: access.latest_calls(db, user, now - 1h, earlier_calls_shown)
       .map(opened => Listed(db, user, now, opened)),
     may_book: access.may_book(user),
   }

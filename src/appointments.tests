@@ -127,6 +127,18 @@ test "Recent calls has no canceled call from before the 50th that's booked" with
   })
 }
 
+test "Recent calls has a canceled call from the same hour as the 50th that's booked"
+    with scenarios {
+  play(() => {
+    (hana, ann) = (host_on("hana", [2, 3, 4, 5, 6, 7, 8]), joined("ann"))
+    set_limit(hana, 8)
+    cancel_as(ann, book(ann, 2, 9))
+    for i in 0..50 { _ = book(ann, 2 + i / 8, 9 + i % 8) }
+    scenarios.move_clock(192h)
+    expect recent(hana)[49..] == [(march_at(2, 9), false), (march_at(2, 9), true)]
+  })
+}
+
 // Some calls in one hour, which Hana booked or else hosted.
 data Batch { is_booked_by_her: Bool, is_canceled: Bool, hour: Hour, size: BatchSize }
 type BatchSize = Int where 1 <= it <= 60
