@@ -20,13 +20,15 @@ pub fn cancel_as(viewer: TestClient, id: Str) {
 }
 
 // A zone has to be set before the page loads, so the first tab is only there to sign in.
-pub fn tab_in_tokyo(person: TestClient, path: Str) -> BrowserTab {
-  person.open_tab("/calls", browser: "tokyo").close()
-  tab = open_blank_tab(browser: "tokyo")
-  tab.set_time_zone("Asia/Tokyo")
+pub fn tab_in(zone: Str, person: TestClient, path: Str) -> BrowserTab {
+  person.open_tab("/calls", browser: zone).close()
+  tab = open_blank_tab(browser: zone)
+  tab.set_time_zone(zone)
   tab.visit(path)
   tab
 }
+
+pub fn tab_in_tokyo(person: TestClient, path: Str) -> BrowserTab { tab_in("Asia/Tokyo", person, path) }
 
 fn upcoming_topics(viewer: TestClient) -> List<Text> {
   viewer.send(Server.appointments.mine()).upcoming.map(listed => listed.topic)
