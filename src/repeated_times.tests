@@ -2,23 +2,25 @@
 import calls { Seen }
 import test_tabs { BrowserTab, css }
 import time { Date }
+import tzdata
+import zone { Zone }
 import server/scenarios { TestClient }
 import ../share/ranges { Hour }
 import ./account { joined, signed_in }
 import ./appointments { tab_in, tab_in_tokyo }
-import ./hours { DayHours }
+import ./hours { DayHours, last_date }
 import ./main { play }
 import ./people { invited }
+import ./preferences { set_limit }
+import ./rota
 import ./booking
 
 const new_york = "America/New_York"
+const november_7 = Date.of(2027, 11, 7) else panic("that is a date")
 
-fn day_of_2027(month: Int, day: Int) -> Date { Date.of(2027, month, day) else panic("no such day") }
-
-fn hana_working(date: Date, hours: [Hour]) -> TestClient {
+fn hana_working(dates: [Date], hours: [Hour]) -> TestClient {
   (hana, _) = invited("hana", :host)
-  seen: List<DayHours> = [DayHours { date, hours: [] }]
-  hana.send(Server.hours.set(Seen.of(seen), hours))
+  hana.send(Server.hours.set(Seen.of(dates.map(date => DayHours { date, hours: [] })), hours))
   hana
 }
 
@@ -27,7 +29,7 @@ fn offered(tab: BrowserTab) -> List<Text> { tab.texts(css(".starts button")) }
 test "a customer can tell the two hours at 1:00 apart, as they book and move a call"
     with scenarios, test_tabs {
   play(() => {
-    _ = hana_working(day_of_2027(11, 7), [4, 5, 6, 7])
+    _ = hana_working([november_7], [4, 5, 6, 7])
     expect offered(tab_in_tokyo(joined("bo"), "/")) == ["1:00 PM", "2:00 PM", "3:00 PM", "4:00 PM"]
     tab = tab_in(new_york, joined("ann"), "/")
     expect offered(tab) == ["12:00 AM", "1:00 AM (UTC-4)", "1:00 AM (UTC-5)", "2:00 AM"]
@@ -55,11 +57,10 @@ test "a customer can tell the two hours at 1:00 apart, as they book and move a c
 test "Team calls and a preview of time off tell them apart, and mail has the team's time"
     with scenarios, test_tabs {
   play(() => {
-    date = day_of_2027(11, 7)
-    (hana, ann) = (hana_working(date, [4, 5, 6, 7]), joined("ann"))
+    (hana, ann) = (hana_working([november_7], [4, 5, 6, 7]), joined("ann"))
     since = scenarios.checkpoint()
     for hour in 4..8 {
-      _ = ann.send(Server.booking.confirm(date.start_of_day() + 1h * hour, ""))
+      _ = ann.send(Server.booking.confirm(november_7.start_of_day() + 1h * hour, ""))
     }
 
     scenarios.wait(5s)
@@ -76,5 +77,47 @@ test "Team calls and a preview of time off tell them apart, and mail has the tea
     for field in ["First day", "Last day"] { desk.type(field, "2027-11-07") }
     desk.click("Preview time off")
     expect desk.texts(css("dialog td:first-child")) == times
+  })
+}
+
+// This goes by the server's table of zones, and the page by the browser's.
+fn expected_label(reader: Zone, at: Moment) -> Text {
+  plain = reader.format("%-I:%M %p", at)
+  if reader.to_moment(reader.to_local(at)) is not :ambiguous(_, _) { return plain }
+  offset = reader.format("%:z", at).replace(":00", "").replace("+0", "+").replace("-0", "-")
+  "{plain} (UTC{offset})"
+}
+
+// Among them, the clocks go back by half an hour and by two, at midnight, and to or from UTC.
+const zones_that_change: List<Text> = [
+  "America/Havana",
+  "America/Santiago",
+  "America/St_Johns",
+  "Antarctica/Troll",
+  "Atlantic/Azores",
+  "Australia/Lord_Howe",
+  "Europe/London",
+  "Pacific/Chatham",
+]
+
+test "whenever a reader's clocks change, just the times that come twice have an offset"
+    with scenarios, test_tabs {
+  set_time_limit(5m)
+  name = zones_that_change[each(0..zones_that_change.size)]
+  reader = tzdata.load(name) else never
+  play(() => {
+    first = reader.next_change(Clock.now()) else never
+    changes = [first, reader.next_change(first) else never]
+    starts = changes
+      .filter(change => time.date(change) < last_date(time.date(Clock.now())))
+      .map(change => Moment.epoch() + (change - Moment.epoch()).round_down(1h))
+      .flat_map(hour => List.filled_by(7, i => hour + 1h * (i - 3)))
+
+    set_limit(hana_working(starts.map(start => time.date(start)), rota.every_hour()), 24)
+    ann = joined("ann")
+    for start in starts { _ = ann.send(Server.booking.confirm(start, "")) }
+    expected = starts.map(it => "{expected_label(reader, it)} – {expected_label(reader, it + 1h)}")
+    expect expected.any(label => label.contains("UTC"))
+    expect tab_in(name, ann, "/calls").texts(css(".summary strong")) == expected
   })
 }

@@ -1,6 +1,7 @@
 // The page. Each screen is a view with an address. To add one, write it in a file of its own and
 // import that file here.
 import calls { CallError }
+import locale
 import site
 import ./layout { Shell }
 import ./account_screen
@@ -16,6 +17,11 @@ import ./shares_screen
 import ./sign_in { SignInCard }
 import ./team_calls_screen
 import ./time_off_screen
+import ./wording
+
+// A time on the reader's clock can come twice, and only wording.stet says which one is meant. Don't
+// use locale.date_time either. It can't be listed here, since the data table calls it for its search.
+claim never uses locale.moment_time except [wording.call_hours]
 
 // The page's settings, which an ordinary app leaves as they are.
 const config = site.Config {}
