@@ -61,6 +61,9 @@ Calls:
   they're under the new limit.
 - Calls begin on the hour in the team's time zone, in which hosts enter their hours and a day is
   counted. Lists of calls and the booking page show the reader's own time. Mail shows the team's.
+- If the reader's clocks show a call's or a free hour's time twice, as they go back, a page follows it with
+  its offset: "1:00 AM (UTC-4)", "1:30 AM (UTC+10:30)" or "1:00 AM (UTC+0)". A call's start and its end
+  each get one only if they come twice. Mail has none.
 - The app takes today's date from the machine, and doesn't guard against a clock that's set back over
   midnight. README.md gives that as a known limit.
 - An hour that the clocks skip isn't offered, and one that they repeat is offered once.

@@ -21,7 +21,7 @@ import ./wording
 
 // A time on the reader's clock can come twice, and only wording.stet says which one is meant. Don't
 // use locale.date_time either. It can't be listed here, since the data table calls it for its search.
-claim never uses locale.moment_time except [wording.call_hours]
+claim never uses locale.moment_time except [wording.clock_time]
 
 // The page's settings, which an ordinary app leaves as they are.
 const config = site.Config {}

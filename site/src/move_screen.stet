@@ -7,7 +7,7 @@ import ../../src/appointments
 import ../../src/booking
 import ./layout { Shell }
 import ./time_picker { TimePicker }
-import ./wording { own_zone }
+import ./wording { date_and_time, own_zone }
 
 view MoveScreen(id: Text) at "/calls/{id}/move" in Shell {
   live listed = await Server.appointments.one(id)
@@ -15,7 +15,7 @@ view MoveScreen(id: Text) at "/calls/{id}/move" in Shell {
   live decision = calls.deciding_on(@listed.appointment)
 
   fn move_to(start: Moment) {
-    question: Text = "Move your call to {locale.date_time(start, :full)}?"
+    question: Text = "Move your call to {date_and_time(start, :full)}?"
     if await dialog.confirm(question, detail: "You may get a different host.", accept: "Move it") {
       await Server.booking.move(@decision.seen, start)
       router.return_to("/calls/{id}")
@@ -27,7 +27,7 @@ view MoveScreen(id: Text) at "/calls/{id}/move" in Shell {
     <header>
       <hgroup>
         <h1>"Move your call"</h1>
-        <p>"It's now on {locale.date_time(@listed.appointment.start, :full)}, {own_zone()}."</p>
+        <p>"It's now on {date_and_time(@listed.appointment.start, :full)}, {own_zone()}."</p>
       </hgroup>
       <a class="button" href="/calls/{id}">"Back to the call"</a>
     </header>

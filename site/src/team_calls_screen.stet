@@ -8,7 +8,7 @@ import ../../share/listing { canceled_calls_in_team_list }
 import ../../src/appointments { Listed }
 import ../../src/team
 import ./layout { Shell }
-import ./wording { own_zone }
+import ./wording { date_and_time, own_zone }
 
 data Row {
   id: Text,
@@ -78,7 +78,7 @@ view TeamCallsScreen(edit day: Date? = none) at "/team-calls" in Shell {
     <DataTable table={@table} label="Calls" empty="There are no calls this month.">
       view cell(row, field) {
         match field {
-          "start" => <a class="row-link" href="/calls/{row.id}">{locale.date_time(row.start)}</a>
+          "start" => <a class="row-link" href="/calls/{row.id}">{date_and_time(row.start)}</a>
           "status" => <span class="badge" class.success={not row.is_canceled}>{row.status}</span>
           else => "{@table.cell_text(row, field)}"
         }

@@ -7,7 +7,7 @@ import widgets/dialog
 import widgets/toasts
 import ../../src/time_off { Preview, TimeOff }
 import ./layout { Field }
-import ./wording { days_in_words, own_zone }
+import ./wording { date_and_time, days_in_words, own_zone }
 
 // `children` has to draw a field named host_id.
 pub view TimeOffForm(children: view()) {
@@ -99,7 +99,7 @@ view CallTable(preview: Preview) {
   <data_table.Table table={@table} label="Calls on those days" style.max-height="45vh">
     view cell(call, field) {
       match field {
-        "start" => "{locale.date_time(call.start)}"
+        "start" => "{date_and_time(call.start)}"
         "customer" => "{call.customer}"
         _ if call.will_be_canceled => <span class="badge danger">"Will be canceled"</span>
         else => <span class="badge">"Goes to a colleague"</span>

@@ -14,6 +14,7 @@ h2 { margin: 0; line-height: 2rem }
 .starts button {
   min-height: 2.5rem; border: 1px solid var(--border); background: none;
   color: var(--primary-text); font-weight: 650; font-variant-numeric: tabular-nums;
+  height: auto; line-height: 1.15; white-space: normal; text-wrap: balance;
 }
 .starts button:hover { border-color: var(--ring); background: var(--selected) }
 

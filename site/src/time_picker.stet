@@ -3,6 +3,7 @@ import icons { Icon }
 import locale
 import time { Date, YearMonth }
 import ./calendar { Calendar }
+import ./wording { clock_time }
 
 pub view TimePicker(openings: List<Moment>, on.pick: Moment) {
   var now = Clock.now()
@@ -62,7 +63,7 @@ view Times(date: Date, starts: List<Moment>, on.pick: Moment) {
     if starts.is_empty() { <p class="muted">"This day has no free times left."</p> }
     <div class="starts">
       for start in starts key start.ms() {
-        <button on.click={await on.pick(start)}>{locale.moment_time(start)}</button>
+        <button on.click={await on.pick(start)}>{clock_time(start)}</button>
       }
     </div>
   </div>
