@@ -1,11 +1,7 @@
 # Notes
 
 ## Open questions
-- Should an undo keep the call's old host, if they're still free? The ticket keeps its page, time and
-  topic, and doesn't say. A call always goes to the free host who is furthest below their share, so an
-  undo's does too. That may be a colleague, if anything has changed since the call was booked.
-- Should an undo go ahead at the cap? The ticket waives only the notice, and no booking may take a
-  customer over the cap. So it's refused, even if the cap was lowered after they booked the call.
+None.
 
 ## Rules that always hold
 Who may see and do what:
@@ -113,6 +109,8 @@ Undoing a cancellation:
   notice. So it's refused if nobody is free, or if the customer has another call in that hour, is at
   the cap, has used up the day's 120 or has joined the team. A message says why, and nothing is saved
   or mailed.
+- So it goes to the free host who is furthest below their share, even if its old host is free, and it's
+  refused at the cap, even if that was lowered after the call was booked.
 - The customer and the host that it gets are each mailed "Your call is booked again". If that's a
   colleague, the old host hears nothing after the cancellation, and no longer sees the call.
 - There's no undo for a call that a host or a manager canceled, whether by hand, by time off or by

@@ -6,7 +6,7 @@ A booking page for a team, written in Stet. Customers pick an hour from one comb
 - **Hosts** enter their dates, hours, daily limit and meeting link, and can hand a call to a colleague. They can take time off, after a preview of which calls go to colleagues and which are canceled, and end it early.
 - **Managers** invite the hosts, give each a weight, and see a chart of calls against targets. They can cap each customer's upcoming calls, and enter or end anyone's time off. Any manager can demote or disable another.
 
-[NOTES.md](NOTES.md) has the rules.
+[NOTES.md](NOTES.md) has the rules, and [REVIEWS.md](REVIEWS.md) what reviews have found.
 
 ## Starting it
 
@@ -20,7 +20,7 @@ Open http://127.0.0.1:8081 and sign in as that first manager. Set the time zone 
 
 ## What's proved and what's tested
 
-Each rule here is proved, and is followed by where its proof stops. A host's *shift* is their hours and calls on one day. [REVIEWS.md](REVIEWS.md) has the bugs that are known.
+Each rule here is proved, and is followed by where its proof stops. A host's *shift* is their hours and calls on one day.
 
 - **No host is booked twice, or in an hour that they don't work.** That holds after every change, including any kind that's added later.
   - The hours are those on the team's clock. That a call starts when its hour does is checked at run time, and time zones are only tested.
@@ -50,7 +50,7 @@ Each rule here is proved, and is followed by where its proof stops. A host's *sh
 - **Nobody on the team books a call or undoes a cancellation,** even if they joined it while their request was on its way.
   - That nobody joins the team with a call to come is checked at run time.
 - **An hour is offered exactly when a host is free in it** and it gives the team's notice.
-  - On a day when the time zone changes, a call that has ended still takes up its old hour on the new clock (bug 4 in REVIEWS.md). The order of the list, and the hours that are offered for a move, are only tested.
+  - On the day of a change of time zone, a call that has ended keeps its hour (see "Known limits"). The order of the list, and the hours that are offered for a move, are only tested.
 - **A booking or an undo that passes the other checks is refused only if nobody is free.**
   - Those checks are who may ask, the cap, the day's allowance, that the time is valid and the customer has no call then, and for an undo, that the page is up to date. That they refuse no more than they should is proved of the cap, and only tested of the rest.
 - **No booking or undo takes a customer over the cap,** counting every call of theirs that's booked and hasn't begun.
@@ -77,14 +77,20 @@ Checked at run time on every change, which isn't saved if it fails:
 
 Only tested:
 - That outsiders can't tell who works, how many do, who has time off, who booked a call or what it's about. src/access.tests plays each scene with two secrets, and compares the replies. It doesn't compare their timing, which may show when something was saved.
-- Requests that race, crashes and lost replies, screens that are out of date, mail and its order when the relay fails, and all that the page shows.
+- Requests that race, crashes and lost replies, screens that are out of date, mail and its order when the relay fails, and all that the page shows, such as the offset after a time that comes twice.
 - That the built server can disable a host who has 1,000 calls, or give them a year off and end it, in a team of 100, and then undo a cancellation (test/large_team.py).
+- That just one goes ahead when the built server is sent a booking and a change of role together (test/joining_team.py).
 - That a release builds (test/release.py), and that it starts on an earlier version's data (slow/put_online.py). That script also tries `stet deploy docker` and a backup, but it hasn't yet been run on a machine that has Stet's extra tools, so those two are untested.
 - The whole server against a plain model (src/main.tests and src/model.tests), on generated histories in which hosts have their own hours, days pass, the cap changes, cancellations are undone, time off is previewed, confirmed and ended, people leave and the server restarts.
 
 ## Known limits
 
 - **A host who is new or back from days away can still get a run of calls,** though a shorter one than if targets ignored room. Say that Pat and Jo work only at 9:00, and one call a day comes then. Each has room for it, but only one can take it, so Ivo, who takes the rest, ends a call further above his target each day. Hana then goes before him until they're level. The owner accepts that.
+- **On the day of a change of time zone, a call that has ended keeps its hour.** If that hour is still to come on the new clock, its host isn't offered for it and can't take it away.
+- **A limit that's raised counts for all of today, and days that come back from time off count as worked.** Either can bring a run of calls.
+- **Covering calls soonest first can cancel one that another order would have saved,** when a host leaves or takes time off.
+- **Invitations outlast the manager who sent them,** until they're withdrawn under People.
+- **Mail is given up after about three days,** and mail about time off can arrive out of order.
 - **Don't set the machine's clock back over midnight.** Yesterday's last hours can then be offered again, even a leaver's.
 
 ## Finding your way

@@ -1,5 +1,8 @@
 # Reviews
 
+Bugs 1, 2, 3, 5 and 6 below have been fixed. The owner has left bug 4 and the questions as they are, and
+README.md gives the main ones as known limits.
+
 ## 2027-01-08, at 14933e5
 
 I found four bugs. None loses data, books a host twice or shows anyone another customer's call.
