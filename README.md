@@ -99,7 +99,7 @@ src/ is the server. Start with rota.stet (shifts) and shares.stet (who gets a ca
 
 The page uses Stet's look, data table, dialogs, toasts, tabs, menus and combobox. The chart and the month calendar are drawn by hand, since this copy of Stet has no part for them. A host's own time off is a plain list, since each entry is just its dates. Tooltips aren't used, since the chart prints each figure beside its bar.
 
-Each booking reads every saved day. With 20 hosts and a year of hours, that takes 5 to 8 ms. Removing a host is proved to read them only once, and takes 0.2 s if they have 1,450 calls. With 100 hosts on every hour of a year, a year off for one who has 8,760 calls takes 0.6 s to preview, 1.7 s to confirm and 0.9 s to end. An undo takes as long as a booking. A list of calls still goes through the canceled ones that it leaves out.
+Each booking reads every saved day. With 20 hosts and a year of hours, that takes 5 to 8 ms. Removing a host is proved to read them only once, and takes 0.2 s if they have 1,450 calls. With 100 hosts on every hour of a year, a year off for one who has 8,760 calls takes 0.6 s to preview, 1.7 s to confirm and 0.9 s to end. An undo takes as long as a booking. A list of calls still goes through the canceled ones that it leaves out. My calls takes 30 ms for a host with 8,700 calls to come and 6,000 canceled ones.
 
 ## Putting it online
 Stet's pages are experimental, and `stet doc KNOWN.pages` lists their known bugs.

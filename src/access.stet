@@ -21,12 +21,14 @@ pub fn may_book(user: User) -> Bool { not roles.is_on_team(user.role) }
 
 const only_customers_book = "You're on the team. Only customers book calls."
 
-// `user.role` is from when the request began. The store refuses a change whose user has been demoted
-// since then, but not one whose user has been promoted, so this reads the role that's saved.
+// This reads the saved role, since `user.role` is from when the request began. The store refuses a
+// change whose user has been demoted since then, but not one whose user has been promoted.
 pub fn check_customer(tx: Tx, user: User) {
   claim succeeds == (state.present_rank(tx, user.id) < 1)
 
-  if roles.is_on_team(tx.members.get(user.id)?.role else 0) { fail calls.forbidden(only_customers_book) }
+  if roles.is_on_team(tx.members.get(user.id)?.role else 0) {
+    fail calls.forbidden(only_customers_book)
+  }
 }
 
 // A host deals with their own time off, and a manager with anyone's.
@@ -117,7 +119,9 @@ pub fn calls_of(
   }
 
   claim every id: Text {
-    if user.role >= 1 and db.saved_call(id)?.host_id == user.id { result.plan.rows.get(id) is not none }
+    if user.role >= 1 and db.saved_call(id)?.host_id == user.id {
+      result.plan.rows.get(id) is not none
+    }
   }
 
   if roles.is_on_team(user.role) {
@@ -150,8 +154,10 @@ pub fn latest_calls(db: State, user: User, last_start: Moment, most: Size) -> Li
     }
 
     // This skips the later calls itself, since a proof can't tell which ones `through` leaves out.
+    is_later = row.read(stored => read_call(user, stored) is some(own) and own.start > last_start)
+    if is_later { continue }
+
     opened = open(db, user, row.key()) else continue
-    if opened.call.start > last_start { continue }
     if booked == most and opened.call.start < oldest { break }
     if opened.call.is_canceled {
       if canceled == most { continue }

@@ -28,7 +28,9 @@ pub fn tab_in(zone: Str, person: TestClient, path: Str) -> BrowserTab {
   tab
 }
 
-pub fn tab_in_tokyo(person: TestClient, path: Str) -> BrowserTab { tab_in("Asia/Tokyo", person, path) }
+pub fn tab_in_tokyo(person: TestClient, path: Str) -> BrowserTab {
+  tab_in("Asia/Tokyo", person, path)
+}
 
 fn upcoming_topics(viewer: TestClient) -> List<Text> {
   viewer.send(Server.appointments.mine()).upcoming.map(listed => listed.topic)

@@ -20,7 +20,7 @@ import ./time_off_screen
 import ./wording
 
 // A time on the reader's clock can come twice, and only wording.stet says which one is meant. Don't
-// use locale.date_time either. It can't be listed here, since the data table calls it for its search.
+// use locale.date_time either. It can't be listed here, since the data table calls it too.
 claim never uses locale.moment_time except [wording.clock_time]
 
 // The page's settings, which an ordinary app leaves as they are.
