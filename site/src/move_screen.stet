@@ -1,6 +1,5 @@
 // Where a customer picks a new time for a call.
 import calls
-import locale
 import router
 import widgets/dialog
 import ../../src/appointments

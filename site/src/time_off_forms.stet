@@ -1,6 +1,5 @@
 // Entering and ending time off, which a host does on My hours and a manager on Time off.
 import calls { Seen }
-import locale
 import time { Date }
 import extra/data_table { column }
 import widgets/dialog
