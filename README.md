@@ -56,7 +56,7 @@ Each rule here is proved, and is followed by where its proof stops. A host's *sh
 - **No booking or undo takes a customer over the cap,** counting every call of theirs that's booked and hasn't begun.
 - **Customers see only their own calls.** My calls and a call's page show only calls that the reader booked, hosts or manages, and a customer can always open their own. Apart from the hour that it takes up, someone else's call makes no difference to what a customer is told on a call's page, in the calendars for booking and moving, or about whether a call is theirs to change or undo.
   - That My calls leaves none out, and that its length and order give nothing away, are only tested, as are all other replies.
-- **Canceled calls never push a booked call out of a list.** The upcoming calls in My calls have at most 50 canceled ones and Team calls 1,000, and that limit drops no booked call. Recent calls has at most 50 canceled calls, and either 50 booked ones or all that the reader has had.
+- **Canceled calls never push a booked call out of a list.** The upcoming calls in My calls have at most 50 canceled ones and Team calls 1,000, and that limit drops no booked call. Recent calls has at most 50 canceled calls, and either 50 booked ones or every one that's over and that the reader booked, or hosted if they're still on the team.
   - Finding the calls for the first two lists is only tested. So is that the recent ones are the latest, in order, and which canceled ones are among them.
 
 These limits apply to several rules:
@@ -80,7 +80,7 @@ Only tested:
 - Requests that race, crashes and lost replies, screens that are out of date, mail and its order when the relay fails, and all that the page shows, such as the offset after a time that comes twice.
 - That the built server can disable a host who has 1,000 calls, or give them a year off and end it, in a team of 100, and then undo a cancellation (test/large_team.py).
 - That just one goes ahead when the built server is sent a booking and a change of role together (test/joining_team.py).
-- That a release builds (test/release.py), and that it starts on an earlier version's data (slow/put_online.py). That script also tries `stet deploy docker` and a backup, but it hasn't yet been run on a machine that has Stet's extra tools, so those two are untested.
+- That a release builds (test/release.py), and that it starts on an earlier version's data (slow/put_online.py). That script also tries `stet deploy docker` and a backup, but it hasn't yet been run with a copy of Stet that has their tools, so those two are untested.
 - The whole server against a plain model (src/main.tests and src/model.tests), on generated histories in which hosts have their own hours, days pass, the cap changes, cancellations are undone, time off is previewed, confirmed and ended, people leave and the server restarts.
 
 ## Known limits
@@ -104,7 +104,7 @@ Each booking reads every saved day. With 20 hosts and a year of hours, that take
 ## Putting it online
 Stet's pages are experimental, and `stet doc KNOWN.pages` lists their known bugs.
 
-For a hosting service, run `stet release --verify --target x86_64-linux-gnu` and then `stet deploy docker`, which adds a Dockerfile and out/backup. Both use Stet's extra tools, which are a separate download. Without those the release is built but isn't verified, and `stet deploy` writes nothing.
+For a hosting service, run `stet release --verify --target x86_64-linux-gnu` and then `stet deploy docker`, which adds a Dockerfile and out/backup. Not every copy of Stet has the tools that those use. Without stet-theorem the release is built but isn't verified, and without stet-service-files and stet-backup there's no Dockerfile or out/backup.
 
 Ship everything in out/, and give it these settings. `stet doc DEPLOY BACKUPS` has the rest.
 - HOST=0.0.0.0 serves other machines, and PORT is 8080 by default. HOSTS lists the names that people call it by, separated by commas, such as notes.example.com or a router's nas.lan or nas.fritz.box. The server refuses any other, apart from an address or a local name such as localhost.

@@ -2,8 +2,8 @@
 """Follows "Putting it online" in README.md, in a clean checkout of the last commit, and starts the
 release on data that an earlier version saved, and on a backup of that. It takes a few minutes.
 
-`stet deploy docker` needs Stet's extra tools, which are a separate download. Without them this
-fails at that command, having tried all that comes before it."""
+`stet deploy docker` needs tools that not every copy of Stet has. Without them this fails at that
+command, having tried all that comes before it."""
 import datetime
 import os
 import pathlib
