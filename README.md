@@ -4,9 +4,9 @@ A booking page for a team, written in Stet. Customers pick an hour from one comb
 
 - **Customers** see the free hours in their own time zone, and sign in to confirm. They can move a call, cancel it or add it to their calendar, and have 15 minutes to undo their own cancellation.
 - **Hosts** enter their dates, hours, daily limit and meeting link, and can hand a call to a colleague. They can take time off, after a preview of which calls go to colleagues and which are canceled, and end it early.
-- **Managers** invite the hosts, give each a weight, and see a chart of calls against targets. They can cap each customer's upcoming calls, and enter or end anyone's time off. Any manager can demote or disable another.
+- **Managers** invite the hosts, give each a weight, and see a chart of calls against targets. They can cap each customer's upcoming calls, and enter or end anyone's time off. They can take calls too, by entering hours. Any manager can demote or disable another.
 
-[NOTES.md](NOTES.md) has the rules, and [REVIEWS.md](REVIEWS.md) what reviews have found.
+[NOTES.md](NOTES.md) has the rules.
 
 ## Starting it
 
