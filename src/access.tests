@@ -3,19 +3,18 @@ import server/access_test { Customer }
 import server/scenarios { TestClient, anonymous }
 import server/two_worlds
 import ../share/ranges { Weight }
-import ./account { joined, signed_in }
-import ./appointments { cancel_as }
-import ./booking { book, free_times }
-import ./diary { hand_over_as, move_as }
-import ./hours { DayHours, host_on, office_hours, post_hours, work }
-import ./main { play }
-import ./people { id_of, invited }
-import ./preferences { set_limit }
-import ./report { weigh }
+import ./appointments
+import ./booking
+import ./helpers {
+  book, cancel_as, end_as, free_times, hand_over_as, host_on, id_of, invited, joined, march,
+  march_at, move_as, office_hours, play, post_hours, set_limit, signed_in, take_off, undo_as, weigh,
+  work,
+}
+import ./hours { DayHours }
+import ./people
+import ./report
 import ./roles { Role }
-import ./team_clock { march, march_at }
-import ./undo { undo_as }
-import ./time_off { end_as, take_off, TimeOff }
+import ./time_off { TimeOff }
 
 // This fails if a user can see or change what's another's, or use what's only for staff. It finds
 // each export by itself.

@@ -1,36 +1,15 @@
-import test_tabs { BrowserTab, css, open_blank_tab }
+import test_tabs { css }
 import server/private_rows { Private }
 import server/saved_state
 import server/scenarios { TestClient, wait }
 import ../share/ranges { Hour }
-import ./account { joined, signed_in }
-import ./booking { book, booked_hours, free_times }
-import ./hours { host_on }
-import ./main { play }
-import ./preferences { Preferences, set_limit }
+import ./helpers {
+  appointment, book, booked_hours, cancel_as, free_times, host_on, joined, march, march_at, play,
+  set_limit, signed_in, tab_in_tokyo,
+}
+import ./preferences { Preferences }
 import ./state { Call }
-import ./team_clock { Slot, march, march_at }
-
-pub fn appointment(viewer: TestClient, id: Str) -> Appointment {
-  viewer.send(Server.appointments.one(id)).appointment
-}
-
-pub fn cancel_as(viewer: TestClient, id: Str) {
-  viewer.send(Server.appointments.cancel(Seen.of(appointment(viewer, id))))
-}
-
-// A zone has to be set before the page loads, so the first tab is only there to sign in.
-pub fn tab_in(zone: Str, person: TestClient, path: Str) -> BrowserTab {
-  person.open_tab("/calls", browser: zone).close()
-  tab = open_blank_tab(browser: zone)
-  tab.set_time_zone(zone)
-  tab.visit(path)
-  tab
-}
-
-pub fn tab_in_tokyo(person: TestClient, path: Str) -> BrowserTab {
-  tab_in("Asia/Tokyo", person, path)
-}
+import ./team_clock { Slot }
 
 fn upcoming_topics(viewer: TestClient) -> List<Text> {
   viewer.send(Server.appointments.mine()).upcoming.map(listed => listed.topic)

@@ -1,27 +1,11 @@
 import tasks
 import test_tabs { css, open_tab }
-import server/scenarios { TestClient, anonymous, kill, start, wait }
-import ./account { join_by_form, joined, signed_in }
-import ./appointments { cancel_as, tab_in_tokyo }
-import ./diary { hand_over_as, move_as }
-import ./hours { host_on, work }
-import ./main { play }
-import ./preferences { set_limit }
+import server/scenarios { anonymous, kill, start, wait }
+import ./helpers {
+  book, booked_hours, cancel_as, configure, free_times, hand_over_as, host_on, join_by_form, joined,
+  march_at, move_as, play, set_cap, set_limit, signed_in, tab_in_tokyo, work,
+}
 import ./rota
-import ./team { configure, set_cap }
-import ./team_clock { march_at }
-
-pub fn book(customer: TestClient, day: Int, hour: Int, topic: Topic = "") -> Text {
-  customer.send(Server.booking.confirm(march_at(day, hour), topic))
-}
-
-pub fn free_times() -> List<Moment> { anonymous().send(Server.booking.openings()) }
-
-// The days of March and the hours in which a host has calls.
-pub fn booked_hours(host: TestClient) -> List<(Int, Int)> {
-  days = host.send(Server.hours.mine()).days
-  days.flat_map(day => day.booked.sorted().map(hour => (Int(day.date.day), Int(hour))))
-}
 
 test "an hour is offered until every host who works it is booked" with scenarios {
   play(() => {

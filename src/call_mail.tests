@@ -1,14 +1,11 @@
 import calls { Edit }
 import server/scenarios { PeerResponse, checkpoint, last_as_reply, set_peer, wait }
-import ./account { joined, signed_in }
-import ./appointments { Appointment, appointment, cancel_as }
-import ./booking { book }
-import ./diary { hand_over_as, move_as }
-import ./hours { host_on, work }
-import ./main { play }
-import ./people { invited }
-import ./team { set_cap }
-import ./time_off { days_of, end_as, take_off }
+import ./appointments { Appointment }
+import ./helpers {
+  appointment, book, cancel_as, days_of, end_as, hand_over_as, host_on, invited, joined, move_as,
+  play, set_cap, signed_in, take_off, work,
+}
+import ./people
 
 // The first line of the mail that `change` sends to each of Ann, Hana and Ivo.
 fn mail_after(change: fn()) -> List<Text> {

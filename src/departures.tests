@@ -1,14 +1,12 @@
 import server/scenarios { wait }
-import ./account { joined, signed_in }
-import ./appointments { appointment, cancel_as }
-import ./booking { book, booked_hours, free_times }
-import ./hours { host_on, work }
-import ./main { play }
-import ./people { invited }
-import ./preferences { set_limit }
+import ./appointments
+import ./helpers {
+  appointment, book, booked_hours, cancel_as, free_times, host_on, invited, joined, march_at, play,
+  set_limit, signed_in, work,
+}
+import ./people
 import ./report
 import ./rota
-import ./team_clock { march_at }
 
 test "a host who leaves has their calls handed over or canceled, and gets no more" with scenarios {
   play(() => {

@@ -1,21 +1,12 @@
 import calls { Seen }
 import tasks
 import test_tabs { css }
-import server/scenarios { TestClient }
-import ./account { joined, signed_in }
-import ./appointments { appointment }
-import ./booking { book, booked_hours }
-import ./hours { host_on }
-import ./main { play }
-import ./preferences { set_limit }
-import ./team_clock { march_at }
-
-pub fn move_as(person: TestClient, id: Str, day: Int, hour: Int) {
-  person.send(Server.booking.move(Seen.of(appointment(person, id)), march_at(day, hour)))
-}
-
-pub fn hand_over_as(person: TestClient, id: Str) -> Text {
-  person.send(Server.appointments.hand_over(Seen.of(appointment(person, id))))
+import server/scenarios
+import ./appointments
+import ./booking
+import ./helpers {
+  appointment, book, booked_hours, hand_over_as, host_on, joined, march_at, move_as, play,
+  set_limit, signed_in,
 }
 
 test "a customer moves a call within a day that it has filled" with scenarios, test_tabs {

@@ -1,41 +1,8 @@
 import test_tabs { css }
-import server/scenarios { TestClient }
-import ./account { joined }
-import ./appointments { appointment }
-import ./booking { book, booked_hours }
-import ./main { play }
-import ./people { invited }
-import ./team { configure }
-import ./team_clock { march }
-
-pub const office_hours: List<Hour> = [9, 10, 11, 12, 13, 14, 15, 16]
-
-// Enters hours on a day of March that has none yet.
-pub fn post_hours(host: TestClient, day: Int, hours: [Hour]) -> scenarios.Reply {
-  seen: List<DayHours> = [DayHours { date: march(day), hours: [] }]
-  host.post_call(Server.hours.set(Seen.of(seen), hours))
-}
-
-// Sets a host's hours on these days of March.
-pub fn work(host: TestClient, days: [Int], hours: [Hour] = office_hours) {
-  saved = host.send(Server.hours.mine()).days
-  seen = days.map(day => DayHours {
-    date: march(day),
-    hours: saved.first_where(it => it.date == march(day))?.hours else [],
-  })
-
-  host.send(Server.hours.set(Seen.of(seen), hours))
-}
-
-// Adds a host who works on these days of March.
-pub fn host_on(name: Str, days: [Int], hours: [Hour] = office_hours) -> TestClient {
-  (host, _) = invited(name, :host)
-  work(host, days, hours)
-  host
-}
-
-pub fn saved_hours(host: TestClient) -> List<(Int, List<Hour>)> {
-  host.send(Server.hours.mine()).days.map(day => (Int(day.date.day), day.hours))
+import server/scenarios
+import ./helpers {
+  appointment, book, booked_hours, configure, host_on, invited, joined, march, office_hours, play,
+  saved_hours, work,
 }
 
 test "each host sets their own hours, which are saved in order" with scenarios {

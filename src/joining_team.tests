@@ -1,15 +1,14 @@
 // A customer who books, or undoes a cancellation, just as a manager puts them on the team.
 import calls { Seen }
 import tasks
-import server/scenarios { Reply, TestClient, checkpoint, wait }
-import ./account { signed_in }
-import ./appointments { appointment, cancel_as }
-import ./booking { book, free_times }
-import ./hours { host_on }
-import ./main { play }
-import ./people { invited }
+import server/scenarios { TestClient, checkpoint, wait }
+import ./account
+import ./booking
+import ./helpers {
+  appointment, book, cancel_as, free_times, host_on, invited, march_at, play, signed_in,
+}
+import ./people
 import ./roles { Role }
-import ./team_clock { march_at }
 
 type Request = booking | undo
 

@@ -1,35 +1,19 @@
-// Scenes run the real main on a simulated network, disk and clock.
 import calls { CallError }
 import random
 import server/scenarios { TestClient, kill, start, wait }
 import ../share/ranges { DailyLimit, Hour, Weight }
-import ./account { signed_in }
-import ./appointments { cancel_as }
-import ./booking { free_times }
-import ./diary { hand_over_as, move_as }
-import ./hours { work }
-import ./model { Leave, Model, ModelCall, When, parts }
-import ./people { invited }
-import ./preferences { set_limit }
-import ./report { weigh }
-import ./state { CallCap, NoticeHours }
-import ./team { configure, set_cap }
-import ./team_clock { march, march_at }
-import ./time_off { confirm_as, end_as, marked_days, own_list, Preview, preview_as, TimeOff }
-import ./undo { undo_as }
-
-// Starts the server and runs a scene. Put any settings that the server needs here, as in "LIMIT=5".
-pub fn play(scene: fn()) {
-  settings: [Str] = [
-    "ADMIN_EMAIL=manager@example.com",
-    "ADMIN_PASSWORD=a-password",
-    "SMTP={scenarios.mail_relay_address("smtp")}",
-    "MAIL_FROM=app@example.com",
-    "SITE_URL=https://app.example",
-  ]
-
-  scenarios.run(main, settings: settings, scene)
+import ./appointments
+import ./booking
+import ./helpers {
+  cancel_as, configure, confirm_as, end_as, free_times, hand_over_as, invited, march, march_at,
+  marked_days, move_as, own_list, play, preview_as, set_cap, set_limit, signed_in, undo_as, weigh,
+  work,
 }
+import ./hours
+import ./model { Leave, Model, ModelCall, When, parts }
+import ./report
+import ./state { CallCap, NoticeHours }
+import ./time_off { Preview, TimeOff }
 
 // ## The whole server, against a plain model
 

@@ -1,17 +1,10 @@
 import tasks
 import test_tabs { css }
-import server/scenarios { TestClient }
-import ./account { joined }
-import ./appointments { cancel_as }
-import ./booking { book, booked_hours, free_times }
-import ./hours { host_on, work }
-import ./main { play }
-import ./people { invited }
-import ./team_clock { march_at }
-
-pub fn set_limit(host: TestClient, daily_limit: DailyLimit) {
-  saved = host.send(Server.preferences.mine())
-  _ = host.send(Server.preferences.save(Edit.of(saved, Preferences { ..saved, daily_limit })))
+import server/scenarios
+import ./booking
+import ./helpers {
+  book, booked_hours, cancel_as, free_times, host_on, invited, joined, march_at, play, set_limit,
+  work,
 }
 
 test "a host sets a daily limit and a link, and is told what's wrong with bad ones"

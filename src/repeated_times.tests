@@ -6,14 +6,10 @@ import tzdata
 import zone { Zone }
 import server/scenarios { TestClient }
 import ../share/ranges { Hour }
-import ./account { joined, signed_in }
-import ./appointments { tab_in, tab_in_tokyo }
-import ./hours { DayHours, last_date }
-import ./main { play }
-import ./people { invited }
-import ./preferences { set_limit }
-import ./rota
 import ./booking
+import ./helpers { invited, joined, play, set_limit, signed_in, tab_in, tab_in_tokyo }
+import ./hours { DayHours, last_date }
+import ./rota
 
 const new_york = "America/New_York"
 const november_7 = Date.of(2027, 11, 7) else panic("that is a date")

@@ -1,28 +1,9 @@
 import test_tabs { css }
-import server/scenarios { TestClient, kill, start, wait }
+import server/scenarios { kill, start, wait }
 import ../share/ranges { Hour }
-import ./account { joined, signed_in }
-import ./appointments { appointment, cancel_as }
-import ./booking { book, booked_hours }
-import ./hours { host_on, office_hours, post_hours, saved_hours, work }
-import ./main { play }
-import ./people { invited }
-import ./preferences { set_limit }
-import ./team_clock { march }
-
-pub fn weigh(manager: TestClient, name: Str, weight: Weight) {
-  row = manager.send(Server.report.by_host(:all_time)).first_where(it => it.name == name) else never
-  _ = manager.send(Server.report.set_weight(row.id, Edit.of(row.weight, weight)))
-}
-
-// Each host's days worked, calls and target.
-pub fn figures(manager: TestClient) -> List<(Int, Int, F64)> {
-  manager.send(Server.report.by_host(:all_time)).map(it => (it.days_worked, it.calls, it.target))
-}
-
-// Books these hours in order, and returns who got each.
-pub fn hosts_given(customer: TestClient, day: Int, hours: [Int]) -> List<Text> {
-  hours.map(hour => appointment(customer, book(customer, day, hour)).host)
+import ./helpers {
+  appointment, book, booked_hours, cancel_as, figures, host_on, hosts_given, invited, joined, march,
+  office_hours, play, post_hours, saved_hours, set_limit, signed_in, weigh, work,
 }
 
 test "calls follow the weights, and a day away adds nothing to a target" with scenarios {

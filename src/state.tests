@@ -1,9 +1,9 @@
 // These tests break each rule on purpose. The mutations never do, so nothing else would notice if
 // a rule were weakened or removed.
 import ./diary
+import ./helpers { march, march_at }
 import ./rota { office_shift }
 import ./shares { Ledger }
-import ./team_clock { march, march_at }
 
 // It's noon on March 2, and Hana has a call with Ann at 9:00 tomorrow.
 fn sample_state() -> State {

@@ -1,22 +1,7 @@
 import test_tabs { css, open_tab }
 import server/scenarios
-import ./account { joined, signed_in }
-import ./booking { free_times }
-import ./hours { work }
-import ./main { play }
-import ./people { invited }
-
-pub fn configure(time_zone: Str = "UTC", notice_hours: NoticeHours = 0) {
-  manager = signed_in("manager")
-  saved = manager.send(Server.team.details())
-  wanted = Details { ..saved, time_zone, notice_hours }
-  _ = manager.send(Server.team.save(Edit.of(saved, wanted)))
-}
-
-pub fn set_cap(manager: scenarios.TestClient, call_cap: CallCap?) {
-  saved = manager.send(Server.team.details())
-  _ = manager.send(Server.team.save(Edit.of(saved, Details { ..saved, call_cap })))
-}
+import ./helpers { configure, free_times, invited, joined, play, signed_in, work }
+import ./people
 
 test "the manager names the team and finds its time zone" with scenarios, test_tabs {
   play(() => {

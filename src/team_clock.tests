@@ -1,8 +1,4 @@
-// A scene starts on Monday, March 1, 2027, just after 9:00 UTC.
-pub fn march(day: Int) -> Date { Date.of(2027, 3, day) else panic("that isn't in March") }
-
-// An hour of a day in that March, in UTC.
-pub fn march_at(day: Int, hour: Int) -> Moment { march(day).start_of_day() + 1h * hour }
+import ./helpers { march, march_at }
 
 test "the team's day and hours follow its own zone" {
   clock = TeamClock("Asia/Kolkata", march_at(1, 20))

@@ -1,52 +1,20 @@
-// The ticket's day 1 is tomorrow, which is March 2 here.
 import tasks
 import test_tabs { BrowserTab, css }
 import server/scenarios { TestClient, anonymous, checkpoint, kill, start, wait }
-import ./account { joined, signed_in }
-import ./appointments { appointment }
-import ./booking { book, booked_hours, free_times }
-import ./hours { host_on, office_hours, saved_hours, work }
-import ./main { play }
-import ./people { id_of, invited }
-import ./preferences { set_limit }
-import ./report { figures, hosts_given }
+import ./appointments
+import ./booking
+import ./helpers {
+  appointment, book, booked_hours, configure, confirm_as, days_of, end_as, figures, free_times,
+  host_on, hosts_given, invited, joined, march, march_at, marked_days, office_hours, own_list, play,
+  preview_as, saved_hours, set_cap, set_limit, signed_in, take_off, work,
+}
+import ./people
 import ./roles { Role }
-import ./team
-import ./team_clock { march, march_at }
-
-// A host's time off, on these days of March.
-pub fn days_of(name: Str, first: Int, last: Int) -> TimeOff {
-  TimeOff { host_id: id_of(signed_in("manager"), name), first: march(first), last: march(last) }
-}
-
-pub fn preview_as(person: TestClient, wanted: TimeOff) -> Preview {
-  person.send(Server.time_off.preview(wanted))
-}
-
-pub fn confirm_as(person: TestClient, shown: Preview) {
-  canceled = shown.calls.filter(it => it.will_be_canceled).map(it => it.id)
-  person.send(Server.time_off.confirm(shown.time_off, canceled))
-}
-
-pub fn take_off(person: TestClient, wanted: TimeOff) {
-  confirm_as(person, preview_as(person, wanted))
-}
-
-pub fn end_as(person: TestClient, time_off: TimeOff, back: Int) {
-  person.send(Server.time_off.end(Seen.of(time_off), march(back)))
-}
-
-pub fn own_list(host: TestClient) -> List<TimeOff> { host.send(Server.time_off.mine()).time_off }
 
 // Each host's name, and the first and last days of March that they're off.
 pub fn team_list() -> List<(Text, Int, Int)> {
   absences = signed_in("manager").send(Server.time_off.everyone()).absences
   absences.map(it => (it.host, Int(it.time_off.first.day), Int(it.time_off.last.day)))
-}
-
-// The days of March that My hours marks as time off.
-pub fn marked_days(host: TestClient) -> List<Int> {
-  host.send(Server.hours.mine()).days_off.map(date => Int(date.day))
 }
 
 // Each call's start, and whether it will be canceled.
@@ -106,7 +74,7 @@ fn expect_refused(person: TestClient, wanted: TimeOff, field: Str, message: Str)
 
 test "time off lies between today and a year ahead, in the team's zone" with scenarios {
   play(() => {
-    team.configure(time_zone: "Pacific/Auckland")
+    configure(time_zone: "Pacific/Auckland")
     hana = host_on("hana", [3])
     wait(3h)
     (in_a_year, too_far) = (Date.of(2028, 3, 2) else never, Date.of(2028, 3, 3) else never)
@@ -182,14 +150,14 @@ test "time off cancels only the calls that nobody is free for" with scenarios {
     hana = hana_with_little_cover(ann)
 
     // Neither of these stands in the way of a handover.
-    team.configure(notice_hours: 72)
-    team.set_cap(manager, 1)
+    configure(notice_hours: 72)
+    set_cap(manager, 1)
     take_off(hana, days_of("hana", 2, 2))
     anns = ann.send(Server.appointments.mine()).upcoming.map(it => it.appointment)
     expect anns.map(it => (it.host, it.is_canceled))
       == [("hana", true), ("ivo", false), ("ivo", false), ("hana", true)]
     expect figures(signed_in("manager")) == [(0, 0, 0.0), (1, 3, 3.0)]
-    team.configure()
+    configure()
     expect free_times().is_empty()
   })
 }
@@ -433,7 +401,7 @@ test "a day off keeps its hours if marking it as away is refused for another day
 
 test "an hour that the clocks skip doesn't come back by itself" with scenarios {
   play(() => {
-    team.configure(time_zone: "America/New_York")
+    configure(time_zone: "America/New_York")
     (hana, ivo) = (host_on("hana", [14], [2, 3]), host_on("ivo", [14], [2, 3]))
     work(hana, [14], [2])
     for name in ["hana", "ivo"] {
@@ -467,13 +435,13 @@ test "the first day back is a day off that isn't over" with scenarios {
 test "a leaver's hours don't come back, even if a change of time zone brings their day back"
     with scenarios {
   play(() => {
-    team.configure(time_zone: "Pacific/Auckland")
+    configure(time_zone: "Pacific/Auckland")
     (hana, wanted, manager) =
       (host_on("hana", [1], [23]), days_of("hana", 1, 2), signed_in("manager"))
     take_off(hana, wanted)
     wait(3h)
     for it in [true, false] { manager.send(Server.people.set_disabled(wanted.host_id, it)) }
-    team.configure(time_zone: "UTC")
+    configure(time_zone: "UTC")
     end_as(signed_in("manager"), days_of("hana", 1, 1), 1)
     expect free_times().is_empty()
   })

@@ -1,32 +1,16 @@
-// Undoing a cancellation. The ticket's day 1 is tomorrow, which is March 2 here.
+// Undoing a cancellation.
 import calls { Seen }
 import tasks
 import test_tabs { BrowserTab, css }
 import server/scenarios { TestClient, anonymous, checkpoint, kill, start, wait }
-import ./account { joined, signed_in }
-import ./appointments { Appointment, appointment, cancel_as }
-import ./booking { book, booked_hours, free_times }
-import ./diary { move_as }
-import ./hours { host_on, work }
-import ./main { play }
-import ./people { id_of }
-import ./preferences { set_limit }
-import ./report { figures }
-import ./team { configure, set_cap }
-import ./team_clock { march_at }
-import ./time_off { days_of, take_off }
-
-pub fn undo_as(person: TestClient, id: Str) {
-  person.send(Server.booking.undo_cancellation(Seen.of(appointment(person, id))))
+import ./appointments { Appointment }
+import ./booking
+import ./helpers {
+  appointment, book, book_and_cancel, booked_hours, cancel_as, configure, days_of, figures,
+  free_times, host_on, id_of, joined, march_at, move_as, play, set_cap, set_limit, signed_in,
+  take_off, undo_as, wait_until, work,
 }
-
-fn book_and_cancel(customer: TestClient, day: Int, hour: Int) -> Text {
-  id = book(customer, day, hour)
-  cancel_as(customer, id)
-  id
-}
-
-fn wait_until(moment: Moment) { wait(moment - Clock.now()) }
+import ./people
 
 // The first line of each mail that `change` sends to Ann, Hana and Ivo.
 fn mail_from(change: fn()) -> List<List<Text>> {
