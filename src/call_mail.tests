@@ -1,46 +1,35 @@
 import calls { Edit }
-import server/scenarios { PeerResponse, checkpoint, last_as_reply, set_peer, wait }
+import server/scenarios { PeerResponse, checkpoint, set_peer, wait }
 import ./appointments { Appointment }
 import ./helpers {
-  appointment, book, cancel_as, days_of, end_as, hand_over_as, host_on, invited, joined, move_as,
-  play, set_cap, signed_in, take_off, work,
+  appointment, book, cancel_as, days_of, end_as, hand_over_as, host_on, invited, joined, mail_from,
+  move_as, play, set_cap, signed_in, take_off, work,
 }
 import ./people
-
-// The first line of the mail that `change` sends to each of Ann, Hana and Ivo.
-fn mail_after(change: fn()) -> List<Text> {
-  since = checkpoint()
-  change()
-  wait(20s)
-  ["ann", "hana", "ivo"].map(name => {
-    sent = since.outgoing_calls("MAIL {name}@example.com")
-    if sent.is_empty() { Text("") } else { Text(last_as_reply(sent).body.lines()[0]) }
-  })
-}
 
 test "the customer and the hosts are mailed about each change to a call" with scenarios {
   play(() => {
     (hana, ivo, ann) = (host_on("hana", [2]), host_on("ivo", [2]), joined("ann"))
     var id = ""
-    expect mail_after(() => { id = book(ann, 2, 9) }) == [
-      "Your call is booked: Tuesday, March 2 at 9:00 (UTC time), with hana.",
-      "Your call is booked: Tuesday, March 2 at 9:00 (UTC time), with ann.",
-      "",
+    expect mail_from(() => { id = book(ann, 2, 9) }).to_ann_hana_ivo() == [
+      ["Your call is booked: Tuesday, March 2 at 9:00 (UTC time), with hana."],
+      ["Your call is booked: Tuesday, March 2 at 9:00 (UTC time), with ann."],
+      [],
     ]
-    expect mail_after(() => move_as(ann, id, 2, 10)) == [
-      "Your call has moved: Tuesday, March 2 at 10:00 (UTC time), with hana.",
-      "Your call has moved: Tuesday, March 2 at 10:00 (UTC time), with ann.",
-      "",
+    expect mail_from(() => move_as(ann, id, 2, 10)).to_ann_hana_ivo() == [
+      ["Your call has moved: Tuesday, March 2 at 10:00 (UTC time), with hana."],
+      ["Your call has moved: Tuesday, March 2 at 10:00 (UTC time), with ann."],
+      [],
     ]
-    expect mail_after(() => { _ = hand_over_as(hana, id) }) == [
-      "Your call has a new host: Tuesday, March 2 at 10:00 (UTC time), with ivo.",
-      "A colleague has taken your call: Tuesday, March 2 at 10:00 (UTC time), with ann.",
-      "Your call is booked: Tuesday, March 2 at 10:00 (UTC time), with ann.",
+    expect mail_from(() => { _ = hand_over_as(hana, id) }).to_ann_hana_ivo() == [
+      ["Your call has a new host: Tuesday, March 2 at 10:00 (UTC time), with ivo."],
+      ["A colleague has taken your call: Tuesday, March 2 at 10:00 (UTC time), with ann."],
+      ["Your call is booked: Tuesday, March 2 at 10:00 (UTC time), with ann."],
     ]
-    expect mail_after(() => cancel_as(ivo, id)) == [
-      "Your call is canceled: Tuesday, March 2 at 10:00 (UTC time), with ivo.",
-      "",
-      "Your call is canceled: Tuesday, March 2 at 10:00 (UTC time), with ann.",
+    expect mail_from(() => cancel_as(ivo, id)).to_ann_hana_ivo() == [
+      ["Your call is canceled: Tuesday, March 2 at 10:00 (UTC time), with ivo."],
+      [],
+      ["Your call is canceled: Tuesday, March 2 at 10:00 (UTC time), with ann."],
     ]
   })
 }
@@ -49,10 +38,12 @@ test "a booking that the cap refuses mails nobody" with scenarios {
   play(() => {
     (_, ann) = (host_on("hana", [2]), joined("ann"))
     set_cap(signed_in("manager"), 1)
-    _ = mail_after(() => { _ = book(ann, 2, 9) })
-    expect mail_after(() => {
+    _ = book(ann, 2, 9)
+    mail = mail_from(() => {
       expect book(ann, 2, 10) fails e and e.message.contains("at most 1")
-    }) == ["", "", ""]
+    })
+
+    expect mail.is_empty()
   })
 }
 
@@ -61,34 +52,25 @@ test "a host who is made a customer isn't sent to a call that they can't open" w
     (hana, hana_id) = invited("hana", :host)
     work(hana, [2])
     _ = book(joined("ann"), 2, 9)
-    since = checkpoint()
-    signed_in("manager").send(Server.people.set_role(hana_id, :customer))
-    wait(20s)
-    expect last_as_reply(since.outgoing_calls("MAIL hana@")).body.lines() == [
-      "Your call is canceled: Tuesday, March 2 at 9:00 (UTC time), with ann.",
-      "",
-      "https://app.example/calls",
+    mail = mail_from(() => signed_in("manager").send(Server.people.set_role(hana_id, :customer)))
+    expect mail.to("hana") == [
+      [
+        "Your call is canceled: Tuesday, March 2 at 9:00 (UTC time), with ann.",
+        "",
+        "https://app.example/calls",
+      ],
     ]
   })
-}
-
-// The whole of each mail that `change` sends to someone.
-fn letters_to(name: Str, change: fn()) -> List<List<Text>> {
-  wait(20s)
-  since = checkpoint()
-  change()
-  wait(20s)
-  since.outgoing_calls("MAIL {name}@example.com").map(it => it.body.lines().map(line => Text(line)))
 }
 
 test "the usual mail goes out for a call that a colleague covers" with scenarios {
   play(() => {
     (hana, _, ann) = (host_on("hana", [2]), host_on("ivo", [2]), joined("ann"))
-    _ = mail_after(() => { _ = book(ann, 2, 9) })
-    expect mail_after(() => take_off(hana, days_of("hana", 2, 2))) == [
-      "Your call has a new host: Tuesday, March 2 at 9:00 (UTC time), with ivo.",
-      "A colleague has taken your call: Tuesday, March 2 at 9:00 (UTC time), with ann.",
-      "Your call is booked: Tuesday, March 2 at 9:00 (UTC time), with ann.",
+    _ = book(ann, 2, 9)
+    expect mail_from(() => take_off(hana, days_of("hana", 2, 2))).to_ann_hana_ivo() == [
+      ["Your call has a new host: Tuesday, March 2 at 9:00 (UTC time), with ivo."],
+      ["A colleague has taken your call: Tuesday, March 2 at 9:00 (UTC time), with ann."],
+      ["Your call is booked: Tuesday, March 2 at 9:00 (UTC time), with ann."],
     ]
   })
 }
@@ -98,7 +80,7 @@ test "a customer whose call time off cancels is asked to pick another time, with
   play(() => {
     (hana, ann) = (host_on("hana", [2, 3]), joined("ann"))
     (id, other_id) = (book(ann, 2, 9), book(ann, 3, 9))
-    expect letters_to("ann", () => take_off(hana, days_of("hana", 2, 2))) == [
+    expect mail_from(() => take_off(hana, days_of("hana", 2, 2))).to("ann") == [
       [
         "Your call is canceled: Tuesday, March 2 at 9:00 (UTC time), with hana.",
         "",
@@ -110,14 +92,14 @@ test "a customer whose call time off cancels is asked to pick another time, with
     ]
 
     // Any other cancellation is as it was.
-    expect letters_to("ann", () => cancel_as(hana, other_id)).map(lines => lines.size) == [3]
+    expect mail_from(() => cancel_as(hana, other_id)).to("ann").map(lines => lines.size) == [3]
   })
 }
 
 test "a host gets one email when someone else enters or ends their time off" with scenarios {
   play(() => {
     (hana, manager, wanted) = (host_on("hana", [2, 3]), signed_in("manager"), days_of("hana", 2, 4))
-    expect letters_to("hana", () => take_off(manager, wanted)) == [
+    expect mail_from(() => take_off(manager, wanted)).to("hana") == [
       [
         "You have time off: Tuesday, March 2 to Thursday, March 4.",
         "",
@@ -125,13 +107,13 @@ test "a host gets one email when someone else enters or ends their time off" wit
         "https://app.example/hours",
       ],
     ]
-    expect letters_to("hana", () => end_as(manager, wanted, 3)).map(lines => lines[0]) == [
+    expect mail_from(() => end_as(manager, wanted, 3)).first_lines("hana") == [
       "Your time off has been ended early: It was Tuesday, March 2 to Thursday, March 4. "
         + "Your first day back is Wednesday, March 3.",
     ]
 
-    expect letters_to("hana", () => end_as(hana, days_of("hana", 2, 2), 2)).is_empty()
-    expect letters_to("hana", () => take_off(hana, wanted)).is_empty()
+    expect mail_from(() => end_as(hana, days_of("hana", 2, 2), 2)).to("hana").is_empty()
+    expect mail_from(() => take_off(hana, wanted)).to("hana").is_empty()
   })
 }
 
@@ -146,8 +128,9 @@ test "a customer's name can't add lines of its own to a host's mail" with scenar
     line_break = each("\n", "\r", "\u{85}", "\u{2028}")
     name = state.UserName.of("Ann.{line_break}{line_break}https://evil.example") else never
     _ = ann.send(Server.account.rename(Edit.of(ann.send(Server.account.my_name()), name)))
-    expect mail_after(() => { _ = book(ann, 2, 9) })[1]
-      == "Your call is booked: Tuesday, March 2 at 9:00 (UTC time), with Ann. https://evil.example."
+    expect mail_from(() => { _ = book(ann, 2, 9) }).first_lines("hana") == [
+      "Your call is booked: Tuesday, March 2 at 9:00 (UTC time), with Ann. https://evil.example.",
+    ]
   })
 }
 
@@ -171,11 +154,16 @@ test "mail that was held up doesn't come after the news that the call is cancele
     (hana, ann) = (host_on("hana", [2]), joined("ann"))
     set_peer("smtp", :down)
     id = book(ann, 2, 9)
-    wait(10s)
-    set_peer("smtp", :ok)
-    expect mail_after(() => cancel_as(hana, id))[..2] == [
-      "Your call is canceled: Tuesday, March 2 at 9:00 (UTC time), with hana.",
-      "Your call is canceled: Tuesday, March 2 at 9:00 (UTC time), with ann.",
+    wait(5s)
+    mail = mail_from(() => {
+      set_peer("smtp", :ok)
+      cancel_as(hana, id)
+    })
+
+    expect mail.to_ann_hana_ivo() == [
+      ["Your call is canceled: Tuesday, March 2 at 9:00 (UTC time), with hana."],
+      ["Your call is canceled: Tuesday, March 2 at 9:00 (UTC time), with ann."],
+      [],
     ]
   })
 }

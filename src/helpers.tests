@@ -7,7 +7,8 @@ import calls { Edit, Seen }
 import test_tabs { BrowserTab, open_blank_tab }
 import time { Date }
 import server/scenarios {
-  Checkpoint, Reply, TestClient, anonymous, as_user, becomes_true, checkpoint, last_as_reply, wait,
+  Checkpoint, OutgoingCall, Reply, TestClient, anonymous, as_user, becomes_true, checkpoint,
+  last_as_reply, wait,
 }
 import ../share/joining { anyone_may_join }
 import ../share/ranges { DailyLimit, Hour, Weight }
@@ -224,6 +225,34 @@ pub fn own_list(host: TestClient) -> List<TimeOff> { host.send(Server.time_off.m
 // The days of March that My hours marks as time off.
 pub fn marked_days(host: TestClient) -> List<Int> {
   host.send(Server.hours.mine()).days_off.map(date => Int(date.day))
+}
+
+// ## Mail
+
+pub data Mail { sent: List<OutgoingCall> }
+
+// All that's mailed because of `change`. It begins after 5 seconds, so that earlier mail has gone.
+pub fn mail_from(change: fn()) -> Mail {
+  wait(5s)
+  since = checkpoint()
+  change()
+  wait(20s)
+  Mail { sent: since.outgoing_calls("MAIL") }
+}
+
+pub fn Mail.is_empty(self) -> Bool { @sent.is_empty() }
+
+// The lines of each letter to someone.
+pub fn Mail.to(self, name: Str) -> List<List<Text>> {
+  letters = scenarios.begun_by(@sent, "MAIL {name}@example.com")
+  letters.map(letter => letter.body.lines().map(line => Text(line)))
+}
+
+pub fn Mail.first_lines(self, name: Str) -> List<Text> { @to(name).map(lines => lines[0]) }
+
+// The first line of each letter to Ann, to Hana and to Ivo.
+pub fn Mail.to_ann_hana_ivo(self) -> List<List<Text>> {
+  ["ann", "hana", "ivo"].map(name => @first_lines(name))
 }
 
 // ## Pages

@@ -1,11 +1,11 @@
 // A customer who books, or undoes a cancellation, just as a manager puts them on the team.
 import calls { Seen }
 import tasks
-import server/scenarios { TestClient, checkpoint, wait }
+import server/scenarios { TestClient, wait }
 import ./account
 import ./booking
 import ./helpers {
-  appointment, book, cancel_as, free_times, host_on, invited, march_at, play, signed_in,
+  appointment, book, cancel_as, free_times, host_on, invited, mail_from, march_at, play, signed_in,
 }
 import ./people
 import ./roles { Role }
@@ -31,18 +31,18 @@ test "a customer who joins the team while their request is on its way is refused
   play(() => {
     (_, (ann, ann_id), manager) = (host_on("hana", [2], [10]), invited("ann"), signed_in("manager"))
     asking = prepared(ann, request, 2s)
-    wait(5s)
-    since = checkpoint()
-    replies = tasks.map_index(2, i => if i == 0 {
-      asking.send()
-    } else {
-      wait(1s)
-      manager.post_call(Server.people.set_role(ann_id, role))
+    mail = mail_from(() => {
+      replies = tasks.map_index(2, i => if i == 0 {
+        asking.send()
+      } else {
+        wait(1s)
+        manager.post_call(Server.people.set_role(ann_id, role))
+      })
+
+      expect replies.map(reply => reply.status()) == [403, 200] and replies[0].contains(on_the_team)
     })
 
-    wait(5s)
-    expect replies.map(reply => reply.status()) == [403, 200] and replies[0].contains(on_the_team)
-    expect since.outgoing_calls("MAIL").is_empty() and free_times() == [march_at(2, 10)]
+    expect mail.is_empty() and free_times() == [march_at(2, 10)]
   })
 }
 

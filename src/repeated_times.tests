@@ -7,7 +7,7 @@ import zone { Zone }
 import server/scenarios { TestClient }
 import ../share/ranges { Hour }
 import ./booking
-import ./helpers { invited, joined, play, set_limit, signed_in, tab_in, tab_in_tokyo }
+import ./helpers { invited, joined, mail_from, play, set_limit, signed_in, tab_in, tab_in_tokyo }
 import ./hours { DayHours, last_date }
 import ./rota
 
@@ -54,14 +54,13 @@ test "Team calls and a preview of time off tell them apart, and mail has the tea
     with scenarios, test_tabs {
   play(() => {
     (hana, ann) = (hana_working([november_7], [4, 5, 6, 7]), joined("ann"))
-    since = scenarios.checkpoint()
-    for hour in 4..8 {
-      _ = ann.send(Server.booking.confirm(november_7.start_of_day() + 1h * hour, ""))
-    }
+    mail = mail_from(() => {
+      for hour in 4..8 {
+        _ = ann.send(Server.booking.confirm(november_7.start_of_day() + 1h * hour, ""))
+      }
+    })
 
-    scenarios.wait(5s)
-    expect since.outgoing_calls("MAIL ann@")
-      .any(it => it.contains("November 7 at 5:00 (UTC time), with"))
+    expect mail.first_lines("ann").any(it => it.contains("November 7 at 5:00 (UTC time), with"))
 
     times =
       ["12:00 AM", "1:00 AM (UTC-4)", "1:00 AM (UTC-5)", "2:00 AM"].map(it => "Nov 7, 2027, {it}")

@@ -1,12 +1,12 @@
 import tasks
 import test_tabs { BrowserTab, css }
-import server/scenarios { TestClient, anonymous, checkpoint, kill, start, wait }
+import server/scenarios { TestClient, anonymous, kill, start, wait }
 import ./appointments
 import ./booking
 import ./helpers {
   appointment, book, booked_hours, configure, confirm_as, days_of, end_as, figures, free_times,
-  host_on, hosts_given, invited, joined, march, march_at, marked_days, office_hours, own_list, play,
-  preview_as, saved_hours, set_cap, set_limit, signed_in, take_off, work,
+  host_on, hosts_given, invited, joined, mail_from, march, march_at, marked_days, office_hours,
+  own_list, play, preview_as, saved_hours, set_cap, set_limit, signed_in, take_off, work,
 }
 import ./people
 import ./roles { Role }
@@ -44,14 +44,13 @@ fn hana_with_little_cover(ann: TestClient) -> TestClient {
 test "a preview lists the calls on those days, and saves and mails nothing" with scenarios {
   play(() => {
     (hosts, manager) = (three_hosts_for_three_days(joined("ann")), signed_in("manager"))
-    wait(20s)
-    since = checkpoint()
-    shown = preview_as(manager, days_of("hana", 2, 3))
-    expect outcomes(shown) == [(march_at(2, 9), false), (march_at(3, 9), false)]
-    expect shown.host == "hana" and shown.calls.all(it => it.customer == "ann")
+    mail = mail_from(() => {
+      shown = preview_as(manager, days_of("hana", 2, 3))
+      expect outcomes(shown) == [(march_at(2, 9), false), (march_at(3, 9), false)]
+      expect shown.host == "hana" and shown.calls.all(it => it.customer == "ann")
+    })
 
-    wait(20s)
-    expect since.outgoing_calls("MAIL").is_empty()
+    expect mail.is_empty()
     expect booked_hours(hosts[0]) == [(2, 9), (3, 9), (4, 9)]
     expect figures(manager) == List.filled(3, (3, 3, 3.0))
   })
@@ -128,10 +127,8 @@ test "time off hands calls over by the usual rule, and its days are days away" w
   play(() => {
     (ann, manager) = (joined("ann"), signed_in("manager"))
     hosts = three_hosts_for_three_days(ann)
-    since = checkpoint()
-    take_off(manager, days_of("hana", 2, 3))
-    wait(20s)
-    expect since.outgoing_calls("MAIL hana@").count(it => it.body.contains("time off")) == 1
+    mail = mail_from(() => take_off(manager, days_of("hana", 2, 3)))
+    expect mail.to("hana").count(lines => lines.any(line => line.contains("time off"))) == 1
     expect booked_hours(hosts[0]) == [(4, 9)] and marked_days(hosts[0]) == [2, 3]
     expect booked_hours(hosts[1]) == [(2, 9), (2, 10), (3, 10), (4, 10)]
     expect booked_hours(hosts[2]) == [(2, 11), (3, 9), (3, 11), (4, 11)]
@@ -170,11 +167,11 @@ test "nothing is saved or mailed if a call would be canceled that wasn't shown s
     expect outcomes(shown) == [(march_at(2, 9), false)]
     expect hosts_given(joined("bo"), 2, [9]) == ["ivo"]
 
-    wait(20s)
-    since = checkpoint()
-    expect confirm_as(manager, shown) fails e and e.code == "cancels_more"
-    wait(20s)
-    expect since.outgoing_calls("MAIL").is_empty()
+    mail = mail_from(() => {
+      expect confirm_as(manager, shown) fails e and e.code == "cancels_more"
+    })
+
+    expect mail.is_empty()
     expect booked_hours(hana) == [(2, 9)] and marked_days(hana).is_empty()
 
     shown_again = preview_as(manager, shown.time_off)

@@ -2,32 +2,21 @@
 import calls { Seen }
 import tasks
 import test_tabs { BrowserTab, css }
-import server/scenarios { TestClient, anonymous, checkpoint, kill, start, wait }
+import server/scenarios { TestClient, anonymous, kill, start, wait }
 import ./appointments { Appointment }
 import ./booking
 import ./helpers {
   appointment, book, book_and_cancel, booked_hours, cancel_as, configure, days_of, figures,
-  free_times, host_on, id_of, joined, march_at, move_as, play, set_cap, set_limit, signed_in,
-  take_off, undo_as, wait_until, work,
+  free_times, host_on, id_of, joined, mail_from, march_at, move_as, play, set_cap, set_limit,
+  signed_in, take_off, undo_as, wait_until, work,
 }
 import ./people
-
-// The first line of each mail that `change` sends to Ann, Hana and Ivo.
-fn mail_from(change: fn()) -> List<List<Text>> {
-  wait(5s)
-  since = checkpoint()
-  change()
-  wait(5s)
-  ["ann", "hana", "ivo"].map(
-    name => since.outgoing_calls("MAIL {name}@").map(it => Text(it.body.lines()[0]))
-  )
-}
 
 // The undo is refused for this reason, and changes no call, offers no other hours and mails nobody.
 fn expect_refused(customer: TestClient, id: Str, reason: Str) {
   (was, offered) = (appointment(customer, id), free_times())
   mail = mail_from(() => { expect undo_as(customer, id) fails e and e.message == reason })
-  expect mail == [[], [], []] and appointment(customer, id) == was and free_times() == offered
+  expect mail.is_empty() and appointment(customer, id) == was and free_times() == offered
 }
 
 const too_late = "It's too late to undo that cancellation."
@@ -41,7 +30,7 @@ test "an undo brings back the same call, in every list and in the chart" with sc
     cancel_as(ann, id)
     expect figures(manager) == [(1, 0, 0.0), (1, 0, 0.0)]
     wait(5m)
-    expect mail_from(() => undo_as(ann, id)) == [
+    expect mail_from(() => undo_as(ann, id)).to_ann_hana_ivo() == [
       ["Your call is booked again: Tuesday, March 2 at 9:00 (UTC time), with hana."],
       ["Your call is booked again: Tuesday, March 2 at 9:00 (UTC time), with ann."],
       [],
@@ -84,7 +73,7 @@ test "a customer has 15 minutes to undo, even if the server restarts" with scena
     start([])
     wait_until(march_at(1, 12) + 14m)
     undo_as(ann, ids[0])
-    wait_until(canceled_by + 15m - 5s)  // The next line waits for the rest.
+    wait_until(canceled_by + 15m - 5s)  // `mail_from` waits for the rest.
     expect_refused(ann, ids[1], too_late)
     expect booked_hours(hana) == [(2, 9)]
   })
@@ -189,7 +178,7 @@ test "an undo goes to whoever is next, and its old host hears no more of it" wit
     // Hana takes Bo's call. If it's at 10:00 she's still free, but Ivo is further below his share.
     hour = each(9, 10)
     _ = book(joined("bo"), 2, hour)
-    expect mail_from(() => undo_as(ann, id)) == [
+    expect mail_from(() => undo_as(ann, id)).to_ann_hana_ivo() == [
       ["Your call is booked again: Tuesday, March 2 at 9:00 (UTC time), with ivo."],
       [],
       ["Your call is booked again: Tuesday, March 2 at 9:00 (UTC time), with ann."],
@@ -288,7 +277,7 @@ test "undos that race each other make one call, and mail each person once" with 
       expect replies.count(reply => reply.contains("already booked")) == 2
     }))
 
-    expect mail.map(letters => letters.size) == [1, 1, 0]
+    expect mail.to_ann_hana_ivo().map(letters => letters.size) == [1, 1, 0]
     expect booked_hours(hana) == [(2, 9)] and booked_hours(ivo).is_empty()
   })
 }
@@ -372,7 +361,7 @@ test "a second tab that still has the button adds no call and sends no mail"
     second.set_network(:late_request(20s))
     second.click(undo_button)
     first.click(undo_button)
-    expect mail_from(() => wait(20s)) == [[], [], []]
+    expect mail_from(() => wait(20s)).is_empty()
     expect second.is_visible("That call is already booked.")
     expect booked_hours(hana) == [(2, 9)] and booked_hours(ivo).is_empty()
   })
