@@ -7,10 +7,9 @@ import ./appointments
 import ./booking
 import ./helpers {
   book, cancel_as, end_as, free_times, hand_over_as, host_on, id_of, invited, joined, march,
-  march_at, move_as, office_hours, play, post_hours, set_limit, signed_in, take_off, undo_as, weigh,
-  work,
+  march_at, move_as, play, set_limit, setting_hours, signed_in, take_off, undo_as, weigh, work,
 }
-import ./hours { DayHours }
+import ./hours
 import ./people
 import ./report
 import ./roles { Role }
@@ -78,7 +77,7 @@ fn pry(customer: TestClient, host_id: Str) {
   for outsider in [copy customer, anonymous()] {
     _ = outsider.post_call(Server.booking.confirm(march_at(2, 15), ""))
     _ = outsider.post_call(Server.appointments.between(march_at(1, 0), march_at(3, 0)))
-    _ = post_hours(outsider, 2, [9])
+    _ = outsider.post_call(setting_hours([march(2)], [9]))
     _ = outsider.post_call(Server.report.set_weight(host_id, Edit.of(Weight(1), Weight(2))))
     pry_at_time_off(outsider, host_id)
   }
@@ -97,12 +96,12 @@ test "outsiders and other hosts can't tell time off from a day away" with scenar
     ((hana, hana_id), ivo, bo) = (invited("hana", :host), host_on("ivo", [2], [15]), joined("bo"))
     work(hana, [2])
     day_off = TimeOff { host_id: hana_id, first: march(2), last: march(2) }
-    seen: List<DayHours> = [DayHours { date: march(2), hours: office_hours }]
+    going_away = setting_hours([march(2)], [], shown: hana.send(Server.hours.mine()).days)
     _ = worlds.secretly_either(
       owner: hana,
       outsiders: [bo, ivo, anonymous()],
       () => hana.post_call(Server.time_off.confirm(day_off, [])),
-      () => hana.post_call(Server.hours.set(Seen.of(seen), [])),
+      () => hana.post_call(going_away),
     )
 
     expect book(bo, 2, 10) fails e and e.message.contains("no longer free")
@@ -122,8 +121,8 @@ test "visitors and customers can't tell who works" with scenarios {
     _ = worlds.secretly_either(
       owner: manager,
       outsiders: [bo, anonymous()],
-      () => post_hours(hana, 2, [9, 10]),
-      () => post_hours(ivo, 2, [9, 10]),
+      () => hana.post_call(setting_hours([march(2)], [9, 10])),
+      () => ivo.post_call(setting_hours([march(2)], [9, 10])),
     )
 
     expect free_times() == [march_at(2, 9), march_at(2, 10), march_at(2, 15)]
@@ -136,9 +135,11 @@ test "nobody else can tell how many hosts work, even by booking an hour" with sc
   two_worlds.run(play, worlds => {
     (hana, _, bo) = (host_on("hana", [2], [9, 10, 11]), host_on("ivo", [2], [10]), joined("bo"))
     (jo, jo_id) = invited("jo", :host)
-    _ = worlds.secretly(owner: jo, outsiders: [bo, hana, anonymous()], () => post_hours(jo, 2, [
-      10,
-    ]))
+    _ = worlds.secretly(
+      owner: jo,
+      outsiders: [bo, hana, anonymous()],
+      () => jo.post_call(setting_hours([march(2)], [10])),
+    )
 
     own_call = book(bo, 2, 10)
     expect free_times() == [march_at(2, 9), march_at(2, 10), march_at(2, 11)]

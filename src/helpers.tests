@@ -3,7 +3,7 @@
 //
 // `Server.FILE.NAME(…)` makes the call that the page would. A client's `send` sends it and returns
 // the result, or fails as it would on the page. `post_call` returns the whole reply.
-import calls { Edit, Seen }
+import calls { Edit, ExportCall, Seen }
 import test_tabs { BrowserTab, open_blank_tab }
 import time { Date }
 import server/scenarios {
@@ -15,7 +15,7 @@ import ../share/ranges { DailyLimit, Hour, Weight }
 import ./account
 import ./appointments { Appointment }
 import ./booking
-import ./hours { DayHours }
+import ./hours { DayHours, Workday }
 import ./main
 import ./people
 import ./preferences { Preferences }
@@ -123,21 +123,19 @@ pub fn figures(manager: TestClient) -> List<(Int, Int, F64)> {
 
 pub const office_hours: List<Hour> = [9, 10, 11, 12, 13, 14, 15, 16]
 
-// Enters hours on a day of March that has none yet.
-pub fn post_hours(host: TestClient, day: Int, hours: [Hour]) -> Reply {
-  seen: List<DayHours> = [DayHours { date: march(day), hours: [] }]
-  host.post_call(Server.hours.set(Seen.of(seen), hours))
-}
-
-// Sets a host's hours on these days of March.
-pub fn work(host: TestClient, days: [Int], hours: [Hour] = office_hours) {
-  saved = host.send(Server.hours.mine()).days
-  seen = days.map(day => DayHours {
-    date: march(day),
-    hours: saved.first_where(it => it.date == march(day))?.hours else [],
+// The request that gives these dates these hours, from a page that shows the days in `shown`.
+pub fn setting_hours(dates: [Date], hours: [Hour], shown: [Workday] = []) -> ExportCall<()> {
+  seen = dates.map(date => DayHours {
+    date,
+    hours: shown.first_where(it => it.date == date)?.hours else [],
   })
 
-  host.send(Server.hours.set(Seen.of(seen), hours))
+  Server.hours.set(Seen.of(seen), hours)
+}
+
+// Sets a host's hours on these days of March, from a page that's up to date.
+pub fn work(host: TestClient, days: [Int], hours: [Hour] = office_hours) {
+  host.send(setting_hours(days.map(march), hours, shown: host.send(Server.hours.mine()).days))
 }
 
 // Adds a host who works on these days of March.

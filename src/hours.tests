@@ -2,7 +2,7 @@ import test_tabs { css }
 import server/scenarios
 import ./helpers {
   appointment, book, booked_hours, configure, host_on, invited, joined, march, office_hours, play,
-  saved_hours, work,
+  saved_hours, setting_hours, work,
 }
 
 test "each host sets their own hours, which are saved in order" with scenarios {
@@ -22,9 +22,8 @@ test "a day that's over in the team's zone, or over a year away, is refused" wit
     scenarios.wait(3h)
     expect work(hana, [2, 1]) fails e and e.message == "Monday, March 1 has passed."
 
-    far_off: List<DayHours> = [DayHours { date: Date.of(2028, 3, 3) else never, hours: [] }]
-    expect hana.send(Server.hours.set(Seen.of(far_off), [9])) fails e
-      and e.message.contains("a year ahead")
+    far_off = Date.of(2028, 3, 3) else never
+    expect hana.send(setting_hours([far_off], [9])) fails e and e.message.contains("a year ahead")
     expect saved_hours(hana) == [(1, [23])]
   })
 }
@@ -58,17 +57,14 @@ test "My hours shows which of today's hours were saved" with scenarios, test_tab
 test "a screen that's out of date doesn't overwrite newer hours" with scenarios {
   play(() => {
     hana = host_on("hana", [2], [9])
-    as_it_was: List<DayHours> = [DayHours { date: march(2), hours: [] }]
-    expect hana.send(Server.hours.set(Seen.of(as_it_was), [15])) fails e
-      and e.code == "changed_elsewhere"
+    from_an_empty_page = setting_hours([march(2)], [15], shown: [])
+    expect hana.send(from_an_empty_page) fails e and e.code == "changed_elsewhere"
   })
 }
 
 test "a customer can't enter hours" with scenarios {
   play(() => {
-    tomorrow: List<DayHours> = [DayHours { date: march(2), hours: [] }]
-    expect joined("ann").send(Server.hours.set(Seen.of(tomorrow), [9])) fails e
-      and e.kind is :forbidden
+    expect joined("ann").send(setting_hours([march(2)], [9])) fails e and e.kind is :forbidden
   })
 }
 

@@ -1,31 +1,25 @@
 // What the page shows on the night when the reader's clocks go back. The team is in UTC.
-import calls { Seen }
 import test_tabs { BrowserTab, css }
 import time { Date }
 import tzdata
 import zone { Zone }
-import server/scenarios { TestClient }
-import ../share/ranges { Hour }
+import server/scenarios
 import ./booking
-import ./helpers { invited, joined, mail_from, play, set_limit, signed_in, tab_in, tab_in_tokyo }
-import ./hours { DayHours, last_date }
+import ./helpers {
+  invited, joined, mail_from, play, set_limit, setting_hours, signed_in, tab_in, tab_in_tokyo,
+}
+import ./hours { last_date }
 import ./rota
 
 const new_york = "America/New_York"
 const november_7 = Date.of(2027, 11, 7) else panic("that is a date")
-
-fn hana_working(dates: [Date], hours: [Hour]) -> TestClient {
-  (hana, _) = invited("hana", :host)
-  hana.send(Server.hours.set(Seen.of(dates.map(date => DayHours { date, hours: [] })), hours))
-  hana
-}
 
 fn offered(tab: BrowserTab) -> List<Text> { tab.texts(css(".starts button")) }
 
 test "a customer can tell the two hours at 1:00 apart, as they book and move a call"
     with scenarios, test_tabs {
   play(() => {
-    _ = hana_working([november_7], [4, 5, 6, 7])
+    invited("hana", :host).0.send(setting_hours([november_7], [4, 5, 6, 7]))
     expect offered(tab_in_tokyo(joined("bo"), "/")) == ["1:00 PM", "2:00 PM", "3:00 PM", "4:00 PM"]
     tab = tab_in(new_york, joined("ann"), "/")
     expect offered(tab) == ["12:00 AM", "1:00 AM (UTC-4)", "1:00 AM (UTC-5)", "2:00 AM"]
@@ -53,7 +47,8 @@ test "a customer can tell the two hours at 1:00 apart, as they book and move a c
 test "Team calls and a preview of time off tell them apart, and mail has the team's time"
     with scenarios, test_tabs {
   play(() => {
-    (hana, ann) = (hana_working([november_7], [4, 5, 6, 7]), joined("ann"))
+    ((hana, _), ann) = (invited("hana", :host), joined("ann"))
+    hana.send(setting_hours([november_7], [4, 5, 6, 7]))
     mail = mail_from(() => {
       for hour in 4..8 {
         _ = ann.send(Server.booking.confirm(november_7.start_of_day() + 1h * hour, ""))
@@ -108,8 +103,9 @@ test "whenever a reader's clocks change, just the times that come twice have an 
       .map(change => Moment.epoch() + (change - Moment.epoch()).round_down(1h))
       .flat_map(hour => List.filled_by(7, i => hour + 1h * (i - 3)))
 
-    set_limit(hana_working(starts.map(start => time.date(start)), rota.every_hour()), 24)
-    ann = joined("ann")
+    ((hana, _), ann) = (invited("hana", :host), joined("ann"))
+    hana.send(setting_hours(starts.map(start => time.date(start)), rota.every_hour()))
+    set_limit(hana, 24)
     for start in starts { _ = ann.send(Server.booking.confirm(start, "")) }
     expected = starts.map(it => "{expected_label(reader, it)} – {expected_label(reader, it + 1h)}")
     expect expected.any(label => label.contains("UTC"))

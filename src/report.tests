@@ -3,7 +3,7 @@ import server/scenarios { kill, start, wait }
 import ../share/ranges { Hour }
 import ./helpers {
   appointment, book, booked_hours, cancel_as, figures, host_on, hosts_given, invited, joined, march,
-  office_hours, play, post_hours, saved_hours, set_limit, signed_in, weigh, work,
+  office_hours, play, saved_hours, set_limit, setting_hours, signed_in, weigh, work,
 }
 
 test "calls follow the weights, and a day away adds nothing to a target" with scenarios {
@@ -12,8 +12,7 @@ test "calls follow the weights, and a day away adds nothing to a target" with sc
     _ = (host_on("hana", [3]), host_on("ivo", [2, 3]))
     weigh(manager, "hana", 3)
     for hour in 9..13 { _ = book(ann, 2, hour) }
-    hosts = [9, 10, 11, 12].map(hour => appointment(ann, book(ann, 3, hour)).host)
-    expect hosts == ["hana", "ivo", "hana", "hana"]
+    expect hosts_given(ann, 3, [9, 10, 11, 12]) == ["hana", "ivo", "hana", "hana"]
     cancel_as(ann, book(ann, 3, 15))
     expect figures(manager) == [(1, 3, 3.0), (2, 5, 5.0)]
   })
@@ -110,7 +109,7 @@ test "a host who could have had a call one day is first in line on the next" wit
   play(() => {
     (_, _, ann) = (host_on("hana", [2, 3]), host_on("ivo", [2, 3], ivos_hours), joined("ann"))
     _ = book(ann, 2, 9)
-    expect appointment(ann, book(ann, 3, 15)).host == next_host
+    expect hosts_given(ann, 3, [15])[0] == next_host
   })
 }
 
@@ -119,12 +118,11 @@ test "a day away doesn't become one to catch up on through hours that are over" 
     (_, hana, ann) = (host_on("ivo", [1, 2]), host_on("hana", [2]), joined("ann"))
     for hour in 10..14 { _ = book(ann, 1, hour) }
     wait(11h)
-    reply = post_hours(hana, 1, [9, 10, 20])
+    reply = hana.post_call(setting_hours([march(1)], [9, 10, 20]))
 
-    hosts = [9, 10, 11, 12].map(hour => appointment(ann, book(ann, 2, hour)).host)
-    expect hosts == ["ivo", "hana", "ivo", "hana"]
+    expect hosts_given(ann, 2, [9, 10, 11, 12]) == ["ivo", "hana", "ivo", "hana"]
     expect reply.contains("None of those hours is still to come on Monday, March 1.")
-    expect post_hours(hana, 1, [9, 10, 21]).status() == 200
+    expect hana.post_call(setting_hours([march(1)], [9, 10, 21])).status() == 200
   })
 }
 
