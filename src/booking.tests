@@ -2,8 +2,8 @@ import tasks
 import test_tabs { css, open_tab }
 import server/scenarios { anonymous, kill, start, wait }
 import ./helpers {
-  book, booked_hours, cancel_as, configure, free_times, hand_over_as, host_on, join_by_form, joined,
-  march_at, move_as, play, set_cap, set_limit, signed_in, tab_in_tokyo, work,
+  book, booked_hours, cancel_as, configure, free_times, hand_over_as, host_on, invited,
+  join_by_form, joined, march_at, move_as, play, set_cap, set_limit, signed_in, tab_in_tokyo, work,
 }
 import ./rota
 
@@ -126,6 +126,28 @@ test "a customer books or moves 120 times in a day, in any mix, and no more" wit
   })
 }
 
+test "with no allowance left, a time that's passed, too soon or already theirs is refused as that"
+    with scenarios {
+  play(() => {
+    (_, ann) = (host_on("hana", [1, 2]), joined("ann"))
+    (_, id) = (book(ann, 1, 10), book(ann, 2, 9))
+    configure(notice_hours: 2)
+    for move in 1..=118 { move_as(ann, id, 2, 9 + move % 2) }
+
+    too_many = "You've booked or moved too many calls today. Please try again tomorrow."
+    for (wanted, reason) in [
+      (march_at(1, 9), "That time has passed. Please pick a later one."),
+      (march_at(1, 10), "That's too soon for the team. Please pick a later time."),
+      (march_at(2, 9), "You already have a call at that time."),
+      (march_at(2, 15), too_many),
+      (march_at(3, 9), too_many),
+      (march_at(2, 15) + 30m, too_many),
+    ] {
+      expect ann.send(Server.booking.confirm(wanted, "")) fails e and e.message == reason
+    }
+  })
+}
+
 // ## The cap on a customer's upcoming calls
 
 const at_cap_of_two =
@@ -166,6 +188,20 @@ test "a customer who is over a new cap keeps their calls, and books once they're
     expect book(ann, 2, 15) fails e and e.message == at_cap_of_two
     cancel_as(ann, ids[2])
     _ = book(ann, 2, 15)
+  })
+}
+
+test "a customer at the cap gets the cap's message, whatever else is wrong with the time"
+    with scenarios {
+  play(() => {
+    (_, ann) = (host_on("hana", [1, 2]), joined("ann"))
+    _ = book(ann, 2, 9)
+    configure(notice_hours: 2)
+    set_cap(signed_in("manager"), 1)
+    at_cap = "You can have at most 1 upcoming call. You can move or cancel a call in My calls."
+    for (day, hour) in [(1, 9), (1, 11), (2, 9), (3, 9)] {
+      expect book(ann, day, hour) fails e and e.message == at_cap
+    }
   })
 }
 
@@ -214,6 +250,26 @@ test "a visitor picks a time, joins, confirms and is told their host" with scena
     tab.click("Confirm call")
     expect tab.is_visible("Your call with ivo") and tab.is_visible("Taxes")
     expect tab.texts(css("dd"))[..2] == ["Thursday, March 4, 2027", "2:00 PM – 3:00 PM, UTC time"]
+  })
+}
+
+test "the booking page tells the team how to offer times, and lets them only look"
+    with scenarios, test_tabs {
+  play(() => {
+    ((hana, _), ann) = (invited("hana", :host), joined("ann"))
+    expect signed_in("manager").open_tab("/").texts(css(".alert"))
+      == ["To offer times, set your time zone and invite your hosts, who each enter their hours."]
+    expect not ann.open_tab("/").screen().contains("To offer times")
+    tab = hana.open_tab("/")
+    expect tab.texts(css(".alert")) == ["To offer times, enter your hours."]
+
+    work(hana, [2])
+    tab.reload()
+    tab.click("9:00 AM")
+    expect tab.is_visible(
+      "A customer would confirm here. You're on the team, so you can only look."
+    )
+    expect not tab.is_visible("Confirm call")
   })
 }
 

@@ -2,8 +2,8 @@ import calls { Edit }
 import server/scenarios { PeerResponse, checkpoint, set_peer, wait }
 import ./appointments { Appointment }
 import ./helpers {
-  appointment, book, cancel_as, days_of, end_as, hand_over_as, host_on, invited, joined, mail_from,
-  move_as, play, set_cap, signed_in, take_off, work,
+  appointment, book, cancel_as, days_of, disable, end_as, hand_over_as, host_on, hosts_given,
+  invited, joined, mail_from, move_as, play, set_cap, signed_in, take_off, work,
 }
 import ./people
 
@@ -60,6 +60,20 @@ test "a host who is made a customer isn't sent to a call that they can't open" w
         "https://app.example/calls",
       ],
     ]
+  })
+}
+
+test "when an account is disabled, everyone else on its calls is mailed" with scenarios {
+  play(() => {
+    (_, _, ann) = (host_on("hana", [2]), host_on("ivo", [2]), joined("ann"))
+    expect hosts_given(ann, 2, [9]) == ["hana"]
+    expect mail_from(() => disable("hana")).to_ann_hana_ivo() == [
+      ["Your call has a new host: Tuesday, March 2 at 9:00 (UTC time), with ivo."],
+      [],
+      ["Your call is booked: Tuesday, March 2 at 9:00 (UTC time), with ann."],
+    ]
+    expect mail_from(() => disable("ann")).to_ann_hana_ivo()
+      == [[], [], ["Your call is canceled: Tuesday, March 2 at 9:00 (UTC time), with ann."]]
   })
 }
 

@@ -1,8 +1,9 @@
+import test_tabs { css }
 import server/scenarios { wait }
 import ./appointments
 import ./helpers {
-  appointment, book, booked_hours, cancel_as, free_times, host_on, invited, joined, march_at, play,
-  set_limit, signed_in, work,
+  appointment, book, booked_hours, cancel_as, days_of, disable, free_times, host_on, id_of, invited,
+  joined, march_at, play, preview_as, saved_hours, set_limit, signed_in, wait_until, weigh, work,
 }
 import ./people
 import ./report
@@ -34,6 +35,27 @@ test "a host who leaves has their calls handed over or canceled, and gets no mor
     rows = manager.send(Server.report.by_host(:all_time))
     expect rows.map(it => (it.name, it.is_on_team, it.calls))
       == [("hana", false, 1), ("ivo", true, 1)]
+  })
+}
+
+test "a host who is disabled can be given a weight but no time off, and keeps their limit"
+    with scenarios, test_tabs {
+  play(() => {
+    (hana, manager) = (host_on("hana", [1, 2]), signed_in("manager"))
+    set_limit(hana, 2)
+    weigh(manager, "hana", 3)
+    _ = book(joined("ann"), 1, 10)
+    wait_until(march_at(1, 11))
+    disable("hana")
+    expect manager.open_tab("/shares").texts(css("td"))[0] == "hana (has left)"
+    expect preview_as(manager, days_of("hana", 2, 2)) fails e
+      and e.message == "That person isn't on the team."
+    weigh(manager, "hana", 2)
+
+    manager.send(Server.people.set_disabled(id_of(manager, "hana"), false))
+    expect manager.send(Server.report.by_host(:all_time)).map(it => (it.weight, it.daily_limit))
+      == [(2, 2)]
+    expect saved_hours(signed_in("hana")) == [(1, [10])]
   })
 }
 

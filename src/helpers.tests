@@ -90,6 +90,11 @@ pub fn id_of(staff: TestClient, name: Str) -> Text {
   copy (everyone.first_where(it => it.email == "{name}@example.com") else panic("not listed")).id
 }
 
+pub fn disable(name: Str) {
+  manager = signed_in("manager")
+  manager.send(Server.people.set_disabled(id_of(manager, name), true))
+}
+
 // ## The team
 
 pub fn configure(time_zone: Str = "UTC", notice_hours: NoticeHours = 0) {

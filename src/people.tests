@@ -1,6 +1,6 @@
 import test_tabs
 import server/scenarios { anonymous, checkpoint }
-import ./helpers { id_of, invited, mailed_code, play, signed_in }
+import ./helpers { id_of, invited, joined, mailed_code, play, signed_in }
 import ./preferences
 import ./reset
 
@@ -51,5 +51,18 @@ test "someone who has an account can't be invited again" with scenarios {
     inviting = Server.people.invite("ann", "ann@example.com", :customer)
     expect signed_in("manager").send(inviting) fails _
     expect ann.send(Server.account.me())?.role == :host
+  })
+}
+
+test "an invitation that's withdrawn ends its link, and frees its address" with scenarios {
+  play(() => {
+    (manager, since) = (signed_in("manager"), checkpoint())
+    manager.send(Server.people.invite("jo", "jo@example.com", :host))
+    code = mailed_code("jo", since)
+    manager.send(Server.people.withdraw(id_of(manager, "jo")))
+    expect anonymous().send(Server.reset.set_password(code, "a-password")) fails e
+      and e.message == "This link has been used or has expired."
+    expect manager.send(Server.people.list()).map(it => it.email) == ["manager@example.com"]
+    expect joined("jo").send(Server.account.me())?.role == :customer
   })
 }

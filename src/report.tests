@@ -18,6 +18,19 @@ test "calls follow the weights, and a day away adds nothing to a target" with sc
   })
 }
 
+test "a manager who enters hours joins the chart, and takes their share" with scenarios {
+  play(() => {
+    (_, manager) = (host_on("hana", [2]), signed_in("manager"))
+    expect manager.send(Server.report.by_host(:all_time)).map(it => it.name) == ["hana"]
+    work(manager, [2])
+    weigh(manager, "Manager", 3)
+    expect hosts_given(joined("ann"), 2, [9, 10, 11, 12])
+      == ["Manager", "hana", "Manager", "Manager"]
+    expect manager.send(Server.report.by_host(:all_time)).map(it => (it.name, it.calls, it.target))
+      == [("hana", 1, 1.0), ("Manager", 3, 3.0)]
+  })
+}
+
 test "a host who is back takes turns with one who covered for a colleague's limit" with scenarios {
   play(() => {
     (days, ann) = ([2, 3, 4, 5, 6, 7, 8, 9], joined("ann"))

@@ -6,7 +6,8 @@ import ./booking
 import ./helpers {
   appointment, book, booked_hours, configure, confirm_as, days_of, end_as, figures, free_times,
   host_on, hosts_given, invited, joined, mail_from, march, march_at, marked_days, office_hours,
-  own_list, play, preview_as, saved_hours, set_cap, set_limit, signed_in, take_off, work,
+  own_list, play, preview_as, saved_hours, set_cap, set_limit, signed_in, take_off, wait_until,
+  work,
 }
 import ./people
 import ./roles { Role }
@@ -339,6 +340,21 @@ test "today, only the hours that haven't begun come back" with scenarios {
   })
 }
 
+test "a day off that's ended after its last hour leaves no day worked" with scenarios {
+  play(() => {
+    (hana, manager, today) = (host_on("hana", [1]), signed_in("manager"), days_of("hana", 1, 1))
+    expect mail_from(() => take_off(manager, today)).first_lines("hana")
+      == ["You have time off: Monday, March 1."]
+    wait_until(march_at(1, 17))
+    expect mail_from(() => end_as(manager, today, 1)).first_lines("hana") == [
+      "Your time off has been ended early: It was Monday, March 1. "
+        + "Your first day back is Monday, March 1.",
+    ]
+    expect own_list(hana).is_empty() and marked_days(hana).is_empty()
+    expect saved_hours(hana).is_empty() and figures(manager) == [(0, 0, 0.0)]
+  })
+}
+
 test "hours come back as if the host had just entered them" with scenarios {
   play(() => {
     (hana, _, wanted) = (host_on("hana", [2]), host_on("ivo", [2]), days_of("hana", 2, 3))
@@ -407,6 +423,22 @@ test "an hour that the clocks skip doesn't come back by itself" with scenarios {
     }
 
     expect saved_hours(hana).is_empty() and saved_hours(ivo) == [(14, [2, 3])]
+  })
+}
+
+test "an hour that the clocks skip doesn't come back beside a call's, though it can be entered"
+    with scenarios {
+  play(() => {
+    configure(time_zone: "America/New_York")
+    _ = host_on("hana", [14], [1, 2])
+    _ = book(joined("ann"), 14, 6)  // That's 1:00 there.
+    scenarios.move_clock(march_at(14, 6) + 30m - Clock.now())
+    (hana, today) = (signed_in("hana"), days_of("hana", 14, 14))
+    take_off(hana, today)
+    end_as(hana, today, 14)
+    expect saved_hours(hana) == [(14, [1])]
+    work(hana, [14], [1, 2])
+    expect saved_hours(hana) == [(14, [1, 2])]
   })
 }
 

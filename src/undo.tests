@@ -6,7 +6,7 @@ import server/scenarios { TestClient, anonymous, kill, start, wait }
 import ./appointments { Appointment }
 import ./booking
 import ./helpers {
-  appointment, book, book_and_cancel, booked_hours, cancel_as, configure, days_of, figures,
+  appointment, book, book_and_cancel, booked_hours, cancel_as, configure, days_of, disable, figures,
   free_times, host_on, id_of, joined, mail_from, march_at, move_as, play, set_cap, set_limit,
   signed_in, take_off, undo_as, wait_until, work,
 }
@@ -154,7 +154,6 @@ const not_free = "That time is no longer free. Please pick another."
 test "an undo is refused if its host is no longer free, and nobody else is" with scenarios {
   play(() => {
     (hana, ann, bo) = (host_on("hana", [2]), joined("ann"), joined("bo"))
-    manager = signed_in("manager")
     set_limit(hana, 2)
     id = book_and_cancel(ann, 2, 9)
     match each(0..5) {
@@ -162,7 +161,7 @@ test "an undo is refused if its host is no longer free, and nobody else is" with
       1 => _ = (book(bo, 2, 10), book(bo, 2, 11))
       2 => work(hana, [2], [10])
       3 => take_off(hana, days_of("hana", 2, 2))
-      else => manager.send(Server.people.set_disabled(id_of(manager, "hana"), true))
+      else => disable("hana")
     }
 
     expect_refused(ann, id, not_free)
