@@ -211,6 +211,12 @@ test "a call starts when its hour does" {
 
 fn move_to_tokyo(edit db: State) { db.settings.time_zone = "Asia/Tokyo" }
 
+test "a new call starts when its hour does" {
+  var in_tokyo = sample_state()
+  move_to_tokyo(edit in_tokyo)
+  expect not is_allowed("bo", :customer, before: in_tokyo, db => add_call(edit db, "new", "bo", 11))
+}
+
 test "a call that's brought back starts when its hour now does" {
   var canceled = with_anns_call_canceled(true)
   move_to_tokyo(edit canceled)
