@@ -77,34 +77,6 @@ pub fn call(db: State, user: User, id: Str) -> Opened {
   open(db, user, id) else fail calls.not_found("We can't find that call.")
 }
 
-// Leaves out any that the user may not see, and the canceled ones after the first `max_canceled`.
-pub fn open_all(db: State, user: User, ids: [Text], max_canceled: Size) -> List<Opened> {
-  claim every opened in result { identical(open(db, user, opened.id), some(opened)) }
-  claim result.size <= ids.size and result.count(it => it.call.is_canceled) <= max_canceled
-
-  // Canceled calls never push out one that's booked.
-  claim every id in ids {
-    if open(db, user, id) is some(opened) and not opened.call.is_canceled {
-      any listed in result { listed.id == id }
-    }
-  }
-
-  var found = List<Opened>(), canceled = 0
-  for id in ids {
-    invariant canceled == found.count(it => it.call.is_canceled) and canceled <= max_canceled
-
-    opened = open(db, user, id) else continue
-    if opened.call.is_canceled {
-      if canceled == max_canceled { continue }
-      canceled += 1
-    }
-
-    found.push(opened)
-  }
-
-  found
-}
-
 // The calls that the user has booked or hosts, by their start. Someone who has left the team no
 // longer has those that they hosted.
 pub fn calls_of(
@@ -129,48 +101,6 @@ pub fn calls_of(
   } else {
     db.calls.all_by(it => it.customer).under(user.id)
   }
-}
-
-// The user's latest `most` booked calls that began by `last_start`, newest first. Up to `most`
-// canceled ones are listed among them, but none that began before the last of those `most`.
-pub fn latest_calls(db: State, user: User, last_start: Moment, most: Size) -> List<Opened> {
-  spec booked_count = result.count(it => not it.call.is_canceled)
-  claim every opened in result { identical(open(db, user, opened.id), some(opened)) }
-  claim booked_count <= most and result.count(it => it.call.is_canceled) <= most
-  claim every id: Text {
-    if booked_count < most and db.had_call(id, user.id, user.role, last_start) {
-      any listed in result { listed.id == id }
-    }
-  }
-
-  var found = List<Opened>(), booked = 0, canceled = 0, oldest = last_start
-  for row in calls_of(db, user).reversed() {
-    invariant canceled == found.count(it => it.call.is_canceled) and canceled <= most
-    invariant booked == found.count(it => not it.call.is_canceled) and booked <= most
-    invariant every id: Text {
-      if booked < most and db.had_call(id, user.id, user.role, last_start) {
-        _rest.rows_left().get(id) is not none or any listed in found { listed.id == id }
-      }
-    }
-
-    // This skips the later calls itself, since a proof can't tell which ones `through` leaves out.
-    is_later = row.read(stored => read_call(user, stored) is some(own) and own.start > last_start)
-    if is_later { continue }
-
-    opened = open(db, user, row.key()) else continue
-    if booked == most and opened.call.start < oldest { break }
-    if opened.call.is_canceled {
-      if canceled == most { continue }
-      canceled += 1
-    } else {
-      if booked == most { continue }
-      (booked, oldest) = (booked + 1, opened.call.start)
-    }
-
-    found.push(opened)
-  }
-
-  found
 }
 
 // How many calls the user has booked that aren't canceled and haven't begun.

@@ -2,9 +2,12 @@
 import calls { Seen }
 import time
 import server/backend { Now, Staff, Tx, User }
-import ../share/listing { canceled_calls_in_agenda, canceled_calls_in_team_list }
+import ../share/listing {
+  canceled_calls_in_agenda, canceled_calls_in_team_list, recent_calls_shown,
+}
 import ./access { CallAction, Opened }
 import ./account { name_of }
+import ./call_lists
 import ./diary
 import ./shares { Ledger }
 import ./state { State }
@@ -25,10 +28,9 @@ pub data Listed {
   time_to_undo: time.Milliseconds?,  // This isn't a Moment, since a browser's clock may be wrong.
 }
 
-// `upcoming` is soonest first, and includes a call that's under way. `earlier` is newest first.
+// `upcoming` is soonest first, and includes a call that's under way. `earlier` is the reply's name
+// for Recent calls, which are newest first.
 pub data Agenda { upcoming: List<Listed>, earlier: List<Listed>, may_book: Bool }
-
-const earlier_calls_shown = 50  // of those that are booked, and as many again that are canceled
 
 fn Appointment.new(db: State, opened: Opened) -> Appointment {
   Opened { id, call, .. } = opened
@@ -87,22 +89,26 @@ export query mine(user: User, db: State, now: Now) -> Agenda {
   claim succeeds and every listed in result.earlier { listed.is_for(user, db) }
   claim succeeds
     and result.upcoming.count(it => it.appointment.is_canceled) <= canceled_calls_in_agenda
-  claim succeeds and result.earlier.count(it => it.appointment.is_canceled) <= earlier_calls_shown
+  claim succeeds and result.earlier.count(it => it.appointment.is_canceled) <= recent_calls_shown
 
-  // Only other booked calls can push a booked call out of the earlier ones.
+  // Only other booked calls can push a booked call out of the recent ones.
   spec booked = result.earlier.count(it => not it.appointment.is_canceled)
-  claim succeeds and booked <= earlier_calls_shown
+  claim succeeds and booked <= recent_calls_shown
   claim succeeds and every id: Text {
-    if booked < earlier_calls_shown and db.had_call(id, user.id, user.role, now - 1h) {
+    if booked < recent_calls_shown and db.had_call(id, user.id, user.role, now - 1h) {
       any listed in result.earlier { listed.appointment.id == id }
     }
   }
 
   upcoming = access.calls_of(db, user).after((user.id, now - 1h)).keys()
   Agenda {
-    upcoming: access.open_all(db, user, upcoming, max_canceled: canceled_calls_in_agenda)
-      .map(opened => Listed(db, user, now, opened)),
-    earlier: access.latest_calls(db, user, now - 1h, earlier_calls_shown)
+    upcoming: call_lists.with_few_canceled(
+      db,
+      user,
+      upcoming,
+      max_canceled: canceled_calls_in_agenda,
+    ).map(opened => Listed(db, user, now, opened)),
+    earlier: call_lists.recent(db, user, now - 1h, recent_calls_shown)
       .map(opened => Listed(db, user, now, opened)),
     may_book: access.may_book(user),
   }
@@ -120,7 +126,7 @@ export query between(
 
   user = User.of_staff(staff)
   ids = db.calls.all_by(it => it.start).from(first).before(end).keys()
-  access.open_all(db, user, ids, max_canceled: canceled_calls_in_team_list)
+  call_lists.with_few_canceled(db, user, ids, max_canceled: canceled_calls_in_team_list)
     .map(opened => Listed(db, user, now, opened))
 }
 

@@ -3,6 +3,7 @@ import calls
 import server/backend { Tx, User }
 import ./access { Opened }
 import ./account { name_of }
+import ./call_lists
 import ./call_mail { News }
 import ./diary
 import ./hours
@@ -112,7 +113,5 @@ fn calls_to_come(db: State, manager: User, id: Str, now: Moment) -> List<Opened>
   claim every opened in result { not db.has_begun(opened.id, now) }
 
   ids = db.calls.all_by(it => it.person).under(id).after((id, now)).keys()
-
-  // The filter repeats `after`, since a proof can't tell which calls that leaves out.
-  access.open_all(db, manager, ids, max_canceled: 0).filter(opened => opened.call.start > now)
+  call_lists.booked_to_come(db, manager, ids, now)
 }

@@ -7,6 +7,7 @@ import server/members { Member }
 import ../share/ranges { Hour }
 import ./access { Opened }
 import ./account { name_of }
+import ./call_lists
 import ./call_mail
 import ./departures
 import ./diary
@@ -298,7 +299,7 @@ fn calls_during(db: State, user: User, now: Moment, time_off: TimeOff) -> List<O
     ids.extend(rota.every_hour().filter_map(hour => shift.calls.get(hour)))
   }
 
-  access.open_all(db, user, ids, max_canceled: 0).filter(opened => opened.call.start > now)
+  call_lists.booked_to_come(db, user, ids, now)
 }
 
 // ## Ending it early
