@@ -8,7 +8,9 @@ import ./roles
 import ./state { Call, Host, State }
 
 pub fn check_on_team(user: User) {
-  if not roles.is_on_team(user.role) { fail calls.forbidden("Only the team's hosts can do that.") }
+  if not roles.is_team_rank(user.role) {
+    fail calls.forbidden("Only the team's hosts can do that.")
+  }
 }
 
 pub fn own_host(db: State, user: User) -> Host {
@@ -16,19 +18,17 @@ pub fn own_host(db: State, user: User) -> Host {
   db.host(user.id)
 }
 
-// Someone on the team could otherwise be chosen to host their own call.
-pub fn may_book(user: User) -> Bool { not roles.is_on_team(user.role) }
+// Only customers book, since someone on the team could be chosen to host their own call. This goes
+// by the role from when the request began, which will do for what a page offers.
+pub fn asked_as_customer(user: User) -> Bool { not roles.is_team_rank(user.role) }
 
 const only_customers_book = "You're on the team. Only customers book calls."
 
-// This reads the saved role, since `user.role` is from when the request began. The store refuses a
-// change whose user has been demoted since then, but not one whose user has been promoted.
-pub fn check_customer(tx: Tx, user: User) {
+// A change that books needs this, since the user may have joined the team since they asked.
+pub fn check_still_customer(tx: Tx, user: User) {
   claim succeeds == (state.present_rank(tx, user.id) < 1)
 
-  if roles.is_on_team(tx.members.get(user.id)?.role else 0) {
-    fail calls.forbidden(only_customers_book)
-  }
+  if roles.has_saved_team_role(tx, user.id) { fail calls.forbidden(only_customers_book) }
 }
 
 // A host deals with their own time off, and a manager with anyone's.
@@ -59,7 +59,7 @@ pub fn read_call(user: User, stored: Private<Call>) -> Call? {
   }
 
   saved = try stored.read(private_rows.read_as(stored.owner))
-  is_its_host = roles.is_on_team(user.role) and saved.host_id == user.id
+  is_its_host = roles.is_team_rank(user.role) and saved.host_id == user.id
   if stored.owner == user.id or is_its_host or roles.is_manager(user.role) { saved } else { none }
 }
 
@@ -96,7 +96,7 @@ pub fn calls_of(
     }
   }
 
-  if roles.is_on_team(user.role) {
+  if roles.is_team_rank(user.role) {
     db.calls.all_by(it => it.person).under(user.id)
   } else {
     db.calls.all_by(it => it.customer).under(user.id)
@@ -147,10 +147,11 @@ fn undo_deadline(canceled: Call) -> Moment? {
 }
 
 // Returns why the user may not undo the cancellation of a call that they can see, or none if they
-// may. The call then has to be booked afresh, which can be refused too.
+// may. Queries ask this too, to offer the button, so it goes by the role that the user asked with.
+// The call then has to be booked afresh, which checks their saved role and can be refused too.
 pub fn undo_refusal(user: User, opened: Opened, now: Moment) -> Literal? {
   if opened.customer_id != user.id { return "Only its customer can undo a call's cancellation." }
-  if not may_book(user) { return only_customers_book }
+  if not asked_as_customer(user) { return only_customers_book }
   if not opened.call.is_canceled { return "That call is already booked." }
   deadline = undo_deadline(opened.call) else return "That cancellation can't be undone."
   if now >= deadline { "It's too late to undo that cancellation." } else { none }

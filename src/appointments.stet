@@ -110,7 +110,7 @@ export query mine(user: User, db: State, now: Now) -> Agenda {
     ).map(opened => Listed(db, user, now, opened)),
     earlier: call_lists.recent(db, user, now - 1h, recent_calls_shown)
       .map(opened => Listed(db, user, now, opened)),
-    may_book: access.may_book(user),
+    may_book: access.asked_as_customer(user),
   }
 }
 

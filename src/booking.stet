@@ -105,7 +105,7 @@ export mutation confirm(
   claim if succeeds and (old db).is_in_step() { db.is_in_step() }
   claim if succeeds and (old db).is_in_step() { db.leaves_time_off_alone(old db, tx.now) }
 
-  access.check_customer(tx, user)
+  access.check_still_customer(tx, user)
   check_under_cap(db, user, tx.now)
   slot = slot_for(db, user.id, tx.now, start)
   id = tx.new_id()
@@ -196,7 +196,7 @@ export mutation undo_cancellation(
   claim if succeeds and (old db).is_in_step() { db.leaves_time_off_alone(old db, tx.now) }
 
   opened = appointments.to_restore(db, user, tx.now, seen)
-  access.check_customer(tx, user)
+  access.check_still_customer(tx, user)
   check_under_cap(db, user, tx.now)
 
   // The call's old slot won't do, since the time zone can change while it's canceled.

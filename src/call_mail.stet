@@ -55,7 +55,7 @@ pub fn announce(db: State, edit tx: Tx, news: News, was: Opened, current: state.
 
   // The host of a canceled call has already been told that they don't have it.
   has_new_host = not was.call.is_canceled and current.host_id != was.call.host_id
-  is_still_a_host = roles.is_on_team(tx.members.get(current.host_id)?.role else 0)
+  is_still_a_host = roles.has_saved_team_role(tx, current.host_id)
   queue(edit tx, id, Letter {
     reader_id: current.host_id,
     subject: if has_new_host { News.booked.subject() } else { news.subject() },

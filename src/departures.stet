@@ -65,7 +65,7 @@ pub fn give_up_call(
   claim ledger.is_of(db.saved_days())
 
   // A call that they host goes to whoever is next, and is canceled only if nobody is free.
-  claim if (roles.is_manager(user.role) or (roles.is_on_team(user.role) and user.id == leaver_id))
+  claim if (roles.is_manager(user.role) or (roles.is_team_rank(user.role) and user.id == leaver_id))
       and (old db).saved_call(call_id) is some(was)
       and not was.is_canceled
       and was.host_id == leaver_id {

@@ -80,11 +80,11 @@ export mutation withdraw(staff: Staff, edit db: State, edit tx: Tx, id: Text) {
 }
 
 export mutation set_role(staff: Staff, edit db: State, edit tx: Tx, id: Text, role: Role) {
-  was_on_team = roles.is_on_team(tx.members.get(id)?.role else 0)
+  had_team_role = roles.has_saved_team_role(tx, id)
   members.set_role(edit tx, id, role.rank(), members.as_staff(staff), database)
   if role is not :customer {
     departures.check_may_join_team(db, User.of_staff(staff), id, tx.now)
-  } else if was_on_team {
+  } else if had_team_role {
     departures.clear_diary(edit db, edit tx, User.of_staff(staff), id)
   }
 }

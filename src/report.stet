@@ -3,6 +3,7 @@ import calls { Edit }
 import fields
 import time { Date }
 import server/backend { Now, Staff, Tx }
+import server/members { Member }
 import ../share/ranges { Weight }
 import ./account { name_of }
 import ./roles
@@ -17,7 +18,7 @@ pub type Period = all_time | this_week | this_month | last_month
 pub data Share {
   key id: Text,
   name: Text,
-  is_on_team: Bool,
+  is_on_team: Bool,  // false if they're disabled, or now a customer
   weight: Weight,
   daily_limit: Int,
   days_worked: Int,
@@ -36,21 +37,21 @@ export query by_host(_: Staff, now: Now, period: Period) -> List<Share> {
   workers = Set.of(days.flat_map(day => day.shifts.keys()))
   var rows = List<Share>()
   for member in database.members().list().items {
-    is_on_team = roles.is_on_team(member.role) and not member.disabled
-    if workers.has(member.id) or (is_on_team and not roles.is_manager(member.role)) {
-      rows.push(Share(db, shares.standing(ledger, days, member.id), member.id, is_on_team))
+    is_enabled_host = roles.is_enabled_team_member(member) and not roles.is_manager(member.role)
+    if is_enabled_host or workers.has(member.id) {
+      rows.push(Share(db, shares.standing(ledger, days, member.id), member))
     }
   }
 
   rows.sorted_by(row => row.name.lower_ascii())
 }
 
-fn Share.new(db: State, standing: Standing, id: Str, is_on_team: Bool) -> Share {
-  host = db.host(id)
+fn Share.new(db: State, standing: Standing, member: Member) -> Share {
+  host = db.host(member.id)
   Share {
-    id,
-    name: name_of(db, id),
-    is_on_team,
+    id: member.id,
+    name: name_of(db, member.id),
+    is_on_team: roles.is_enabled_team_member(member),
     weight: host.weight,
     daily_limit: host.daily_limit,
     days_worked: standing.days_worked,
@@ -73,7 +74,8 @@ fn Period.has(self, date: Date, today: Date) -> Bool {
   }
 }
 
-// Earlier days keep the weight that they had, so a higher one brings no backlog with it.
+// Earlier days keep the weight that they had, so a higher one brings no backlog with it. A host who
+// is disabled can be given one too, which they have if they're enabled again.
 export mutation set_weight(
   _: Staff,
   edit db: State,
@@ -85,7 +87,7 @@ export mutation set_weight(
     db.host(host_id).weight == change.over((old db).host(host_id).weight)
   }
 
-  if not roles.is_on_team(tx.members.get(host_id)?.role else 0) {
+  if not roles.has_saved_team_role(tx, host_id) {
     fail calls.invalid("That person isn't on the team.")
   }
 

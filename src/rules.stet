@@ -99,14 +99,15 @@ fn account_rules(before: State, after: State, edit tx: saved_state.Tx) {
   only_own_tally = after.tallies.all_changes(before.tallies, (id, _, _) => id == tx.user_id)
   tx.guard_rule("nobody uses up someone else's allowance", only_own_tally)
 
-  // `tx.role` won't do, since that's the role that they had when their request began.
+  // `tx.role` won't do, since that's the role that they had when their request began. This looks
+  // the role up itself, so that a slip in `roles.has_saved_team_role` doesn't get past it too.
   booked_by_customers =
-    after.all_who_booked(before, id => { not roles.is_on_team(tx.members.get(id)?.role else 0) })
+    after.all_who_booked(before, id => { not roles.is_team_rank(tx.members.get(id)?.role else 0) })
 
   tx.guard_rule("nobody on the team books a call", booked_by_customers)
 
   joined_with_no_call = tx.members.new_roles().all(given => {
-    not roles.is_on_team(given.role) or after.booked_to_come(given.id, tx.now) == 0
+    not roles.is_team_rank(given.role) or after.booked_to_come(given.id, tx.now) == 0
   })
 
   tx.guard_rule("nobody joins the team with a call to come", joined_with_no_call)
@@ -147,7 +148,7 @@ fn may_change_hours(user_id: Str, rank: Int, before: State, after: State, date: 
   (was.shifts.keys() + now.shifts.keys()).all(id => {
     (old_hours, new_hours) = (was.hours_of(id), now.hours_of(id))
     new_hours == old_hours
-      or (id == user_id and roles.is_on_team(rank))
+      or (id == user_id and roles.is_team_rank(rank))
       or (roles.is_manager(rank)
         and new_hours.all(hour => old_hours.has(hour) or before.set_aside(id, date).has(hour)))
   })
@@ -167,7 +168,7 @@ fn State.all_hours_changes(self, before: State, rule: fn(Date, [Hour], [Hour]) -
 fn time_off_rules(before: State, after: State, edit tx: saved_state.Tx, today: Date) {
   is_manager = roles.is_manager(tx.role)
   only_own_time_off = after.days_off.all_changes(before.days_off, ((id, _), _, _) => {
-    id == tx.user_id and roles.is_on_team(tx.role)
+    id == tx.user_id and roles.is_team_rank(tx.role)
   })
 
   tx.guard_rule("only its host or a manager changes time off", only_own_time_off or is_manager)

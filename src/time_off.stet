@@ -50,7 +50,8 @@ export query mine(user: User, db: State, now: Now) -> Own {
 pub data Colleague { id: Text, name: Text, email: Text }
 pub data Absence { host: Text, time_off: TimeOff }
 
-// `hosts` is everyone on the team, by name. `absences` are current or coming, soonest first.
+// `hosts` is everyone on the team who isn't disabled, by name. `absences` are current or coming,
+// soonest first.
 pub data Overview { today: Date, time_zone: Text, hosts: List<Colleague>, absences: List<Absence> }
 
 export query everyone(_: Staff, now: Now) -> Overview {
@@ -58,7 +59,7 @@ export query everyone(_: Staff, now: Now) -> Overview {
   today = db.clock(now).today
   hosts = database.members()
     .list().items
-    .filter(is_on_team)
+    .filter(roles.is_enabled_team_member)
     .map(member => Colleague { id: member.id, name: name_of(db, member.id), email: member.name })
     .sorted_by(host => host.name.lower_ascii())
   absences = hosts
@@ -248,7 +249,7 @@ fn set_hours_aside(edit db: State, time_off: TimeOff) {
 fn check_may_enter(db: State, user: User, host: Member?, now: Moment, wanted: TimeOff) {
   TimeOff { host_id, first, last } = wanted
   access.check_time_off(user, host_id)
-  if not (host is some(member) and is_on_team(member)) {
+  if not (host is some(member) and roles.is_enabled_team_member(member)) {
     fail calls.invalid("That person isn't on the team.", field: "host_id")
   }
 
@@ -269,8 +270,6 @@ fn check_may_enter(db: State, user: User, host: Member?, now: Moment, wanted: Ti
     fail calls.invalid("{date_in_words(taken)} is already time off.", field: field)
   }
 }
-
-fn is_on_team(member: Member) -> Bool { roles.is_on_team(member.role) and not member.disabled }
 
 // The host's booked calls on those days that haven't begun, soonest first.
 fn calls_during(db: State, user: User, now: Moment, time_off: TimeOff) -> List<Opened> {
