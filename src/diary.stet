@@ -1,9 +1,10 @@
 // Each change that can be made to a call. These keep the hosts' shifts in step with it, and tell
 // the people concerned.
-import server/backend { Tx }
+import server/backend { Tx, User }
 import server/private_rows { Private }
 import ./access { Opened }
 import ./call_mail { News }
+import ./roles
 import ./shares { Ledger }
 import ./state { Call, Seat, State }
 import ./team_clock { Slot }
@@ -158,4 +159,55 @@ pub fn reassign(edit db: State, ledger: Ledger, opened: Opened) -> Text? {
   var without_call = copy ledger
   without_call.replace_day(day, db.day(call.slot.date))
   assign(edit db, without_call, opened.id, call.slot, excused: call.host_id)
+}
+
+// Deals with a call that someone will miss, because they've left or have time off. If they host it,
+// it's handed over where that's possible. Otherwise it's canceled, and this returns true. It reads
+// the call afresh, so that it doesn't depend on what was done with their others.
+pub fn give_up_call(
+  edit db: State,
+  edit tx: Tx,
+  edit ledger: Ledger,
+  user: User,
+  absent_id: Str,
+  call_id: Str,
+  news_if_canceled: News,
+) -> ignorable Bool {
+  proved require ledger.is_of(db.saved_days())
+  claim ledger.is_of(db.saved_days())
+
+  // A call that they host goes to whoever is next, and is canceled only if nobody is free.
+  claim if (roles.is_manager(user.role) or (roles.is_team_rank(user.role) and user.id == absent_id))
+      and (old db).saved_call(call_id) is some(was)
+      and not was.is_canceled
+      and was.host_id == absent_id {
+    if db.seat_of(call_id) is some(seat) {
+      seat.slot == was.slot
+        and without(old db, was).is_next_for(was.slot, was.host_id, seat.host_id)
+    } else {
+      without(old db, was).has_nobody_for(was.slot, was.host_id)
+    }
+  }
+
+  claim db.edits_follow_hosts(old db)
+  claim if (old db).is_in_step() { db.is_in_step() }
+
+  // The result says whether the call was canceled, and no other call is touched.
+  claim result == ((old db).seat_of(call_id) is not none and db.seat_of(call_id) is none)
+  claim db.calls.differs_only_at((old db).calls, call_id)
+  claim db.saved_call(call_id)?.start == (old db).saved_call(call_id)?.start
+  claim if (old db).is_in_step() and not (old db).has_begun(call_id, tx.now) {
+    db.leaves_time_off_alone(old db, tx.now)
+  }
+
+  opened = access.open(db, user, call_id) else return false
+  if opened.call.is_canceled { return false }
+  date = opened.call.slot.date
+  day = db.day(date)
+  is_handed_over =
+    opened.call.host_id == absent_id and hand_over(edit db, edit tx, ledger, opened) is not none
+  if not is_handed_over { cancel(edit db, edit tx, opened, news: news_if_canceled) }
+
+  ledger.replace_day(day, db.day(date))
+  not is_handed_over
 }

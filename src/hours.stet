@@ -101,32 +101,38 @@ export mutation set(
       // Any hours that it still has are those of calls that have begun, which have to stay.
       db.drop_set_aside(user.id, date)
     } else {
-      old_hours = db.day(date).hours_of(user.id)
-      check_not_too_late(clock, date, old_hours, in_order)
-      set_day(edit db, user.id, date, without_late_hours(clock, date, old_hours, in_order))
+      in_time = those_in_time(clock, date, in_order, old_hours: db.day(date).hours_of(user.id))
+      if in_time.is_empty() and not in_order.is_empty() {
+        day = date_in_words(date)
+        fail calls.invalid("None of those hours is still to come on {day}. Leave that day out.")
+      }
+
+      set_day(edit db, user.id, date, in_time)
     }
   }
 }
 
-// Hours that nobody could ever book would give a host their share of a day that they were away.
-fn without_late_hours(
+// The chosen hours that can still be entered: those that the host already has, and those that
+// haven't begun. Any others would give them their share of a day that they were away. So would an
+// hour that the clocks skip, if it were all that they had, and the result is then empty.
+pub fn those_in_time(
   clock: TeamClock,
   date: Date,
+  chosen: [Hour],
   old_hours: [Hour],
-  hours: [Hour],
 ) -> List<Hour> {
-  hours.filter(hour => old_hours.has(hour) or not clock.has_begun(Slot { date, hour }))
-}
-
-fn check_not_too_late(clock: TeamClock, date: Date, old_hours: [Hour], hours: [Hour]) {
-  is_in_time = hours.any(hour => old_hours.has(hour) or clock.is_to_come(Slot { date, hour }))
-  if not is_in_time and not hours.is_empty() {
-    day = date_in_words(date)
-    fail calls.invalid("None of those hours is still to come on {day}. Leave that day out.")
-  }
+  can_be_worked = chosen.any(hour => old_hours.has(hour) or clock.is_to_come(Slot { date, hour }))
+  if not can_be_worked { return [] }
+  chosen.filter(hour => old_hours.has(hour) or not clock.has_begun(Slot { date, hour }))
 }
 
 pub fn last_date(today: Date) -> Date { today.plus_months(12) else today }
+
+// Takes away the hours of a host's shift that have no call. Once they've given up their calls to
+// come, that leaves only the hours of today's that have begun.
+pub fn trim_to_calls(edit db: State, host_id: Str, date: Date, shift: Shift) {
+  set_day(edit db, host_id, date, shift.hours.filter(hour => shift.calls.has(hour)))
+}
 
 pub fn set_day(edit db: State, host_id: Str, date: Date, hours: [Hour]) {
   spec entered = (old db).day(date).shifts

@@ -9,7 +9,6 @@ import ./access { Opened }
 import ./account { name_of }
 import ./call_lists
 import ./call_mail
-import ./departures
 import ./diary
 import ./hours
 import ./roles
@@ -179,15 +178,8 @@ export mutation confirm(
       }
     }
 
-    is_canceled = departures.give_up_call(
-      edit db,
-      edit tx,
-      edit ledger,
-      user,
-      wanted.host_id,
-      opened.id,
-      :uncovered,
-    )
+    is_canceled =
+      diary.give_up_call(edit db, edit tx, edit ledger, user, wanted.host_id, opened.id, :uncovered)
     if is_canceled and not may_cancel.has(opened.id) {
       message = "That would now cancel a call that your preview didn't show as canceled."
       fail calls.invalid(message).with_code("cancels_more")
@@ -205,7 +197,7 @@ export mutation confirm(
   }
 }
 
-// The only calls that are left are today's that have begun, and those keep their hours.
+// Makes those days time off, and records the hours that the host loses on each.
 fn set_hours_aside(edit db: State, time_off: TimeOff) {
   claim if succeeds {
     identical(db.calls, (old db).calls)
@@ -237,7 +229,7 @@ fn set_hours_aside(edit db: State, time_off: TimeOff) {
     var set_aside = List<Hour>()
     if db.day(date).shifts.get(host_id) is some(shift) {
       set_aside = shift.hours.filter(hour => not shift.calls.has(hour))
-      hours.set_day(edit db, host_id, date, shift.hours.filter(hour => shift.calls.has(hour)))
+      hours.trim_to_calls(edit db, host_id, date, shift)
     }
 
     db.days_off.put((host_id, date), DayOff { first, set_aside })
@@ -370,10 +362,11 @@ fn bring_hours_back(edit db: State, clock: TeamClock, host_id: Str, date: Date) 
   set_aside = db.set_aside(host_id, date)
   db.days_off.remove((host_id, date))
 
-  // The host couldn't enter these now, since they have all begun or the clocks skip them.
-  if not set_aside.any(hour => clock.is_to_come(Slot { date, hour })) { return }
+  // They come back as if they were entered on an empty day, so the hours of today's calls don't
+  // count as one that's in time. Where saving them would be refused, the day just stays as it is.
+  returning = hours.those_in_time(clock, date, set_aside, old_hours: [])
+  if returning.is_empty() { return }
 
-  returning = set_aside.filter(hour => not clock.has_begun(Slot { date, hour }))
   kept = db.day(date).hours_of(host_id)
   in_order = rota.every_hour().filter(hour => kept.has(hour) or returning.has(hour))
   hours.set_day(edit db, host_id, date, in_order)
