@@ -200,9 +200,8 @@ export mutation hand_over(
       and diary.without(old db, was).is_next_for(was.slot, was.host_id, seat.host_id)
   }
 
-  claim db.edits_follow_hosts(old db)
-  claim if succeeds and (old db).is_in_step() { db.is_in_step() }
-  claim if succeeds and (old db).is_in_step() { db.leaves_time_off_alone(old db, tx.now) }
+  // A refusal may come once the call has left its shift, but nothing is then saved.
+  claim if succeeds { db.only_rearranges(old db, tx.now) } else { db.edits_follow_hosts(old db) }
 
   opened = to_change(db, user, tx.now, seen, :hand_over)
   host_id = diary.hand_over(edit db, edit tx, Ledger(db.all_days()), opened)

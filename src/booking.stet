@@ -101,9 +101,7 @@ export mutation confirm(
     (old db).has_nobody_for(wanted, none)
   }
 
-  claim db.edits_follow_hosts(old db)
-  claim if succeeds and (old db).is_in_step() { db.is_in_step() }
-  claim if succeeds and (old db).is_in_step() { db.leaves_time_off_alone(old db, tx.now) }
+  claim db.only_rearranges(old db, tx.now)
 
   access.check_still_customer(tx, user)
   check_under_cap(db, user, tx.now)
@@ -136,9 +134,8 @@ export mutation move(
       and diary.without(old db, was).is_next_for(saved.slot, none, saved.host_id)
   }
 
-  claim db.edits_follow_hosts(old db)
-  claim if succeeds and (old db).is_in_step() { db.is_in_step() }
-  claim if succeeds and (old db).is_in_step() { db.leaves_time_off_alone(old db, tx.now) }
+  // A refusal may come once the call has left its shift, but nothing is then saved.
+  claim if succeeds { db.only_rearranges(old db, tx.now) } else { db.edits_follow_hosts(old db) }
 
   opened = appointments.to_change(db, user, tx.now, seen, :move)
   slot = slot_for(db, user.id, tx.now, start)
@@ -191,9 +188,7 @@ export mutation undo_cancellation(
     (old db).has_nobody_for(wanted, none)
   }
 
-  claim db.edits_follow_hosts(old db)
-  claim if succeeds and (old db).is_in_step() { db.is_in_step() }
-  claim if succeeds and (old db).is_in_step() { db.leaves_time_off_alone(old db, tx.now) }
+  claim db.only_rearranges(old db, tx.now)
 
   opened = appointments.to_restore(db, user, tx.now, seen)
   access.check_still_customer(tx, user)

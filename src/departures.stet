@@ -12,22 +12,13 @@ import ./state { State }
 // Leaves someone with no hours, calls or time off to come. This never refuses, since a manager has
 // to be able to shut anyone out at once.
 pub fn clear_diary(edit db: State, edit tx: Tx, manager: User, id: Str) {
-  claim db.edits_follow_hosts(old db)
-  claim if (old db).is_in_step() { db.is_in_step() }
-  claim if (old db).is_in_step() and (old db).respects_time_off(tx.now) {
-    db.respects_time_off(tx.now)
-  }
-
   claim State.all_days.calls.size <= 1
+  claim db.keeps_promises(old db, tx.now)
 
   var ledger = Ledger(db.all_days())
   for listed in calls_to_come(db, manager, id, tx.now) {
     // Each call's host is chosen with the earlier handovers counted.
-    invariant ledger.is_of(db.saved_days())
-    invariant if (old db).is_in_step() {
-      db.is_in_step() and db.leaves_time_off_alone(old db, tx.now)
-    }
-
+    invariant ledger.is_of(db.saved_days()) and db.only_rearranges(old db, tx.now)
     invariant every call_id: Text {
       db.has_begun(call_id, tx.now) == (old db).has_begun(call_id, tx.now)
     }
@@ -37,9 +28,7 @@ pub fn clear_diary(edit db: State, edit tx: Tx, manager: User, id: Str) {
 
   today = db.clock(tx.now).today
   for (date, shift) in db.shifts_from(id, today) {
-    invariant if (old db).is_in_step() {
-      db.is_in_step() and db.leaves_time_off_alone(old db, tx.now)
-    }
+    invariant db.only_rearranges(old db, tx.now)
 
     hours.trim_to_calls(edit db, id, date, shift)
   }

@@ -1,5 +1,6 @@
 // Each change that can be made to a call. These keep the hosts' shifts in step with it, and tell
-// the people concerned.
+// the people concerned. Each function claims what it's for, and then what it leaves alone, in words
+// that promises.stet explains.
 import server/backend { Tx, User }
 import server/private_rows { Private }
 import ./access { Opened }
@@ -19,11 +20,6 @@ pub fn assign(
   excused: Str? = none,
 ) -> Text? {
   proved require ledger.is_of(db.saved_days())
-  claim db.owes_the_same_but_for(old db, slot.date)
-  claim db.differs_only_in_days(old db) and db.edits_follow_hosts(old db)
-  claim db.adds_no_hours(old db)
-  claim if result is none { identical(db, old db) }
-
   claim if result is some(chosen) {
     (old db).is_next_for(slot, excused, chosen)
   } else {
@@ -45,6 +41,9 @@ pub fn assign(
       and filled.calls.size <= db.host(chosen).daily_limit
   }
 
+  claim if result is none { identical(db, old db) }
+  claim db.differs_only_in_days(old db) and db.only_reseats_on(old db, slot.date)
+
   day = db.day(slot.date)
   host_id = try shares.choose_host(ledger, day, slot.hour, excused: excused)
   var shift = day.shifts.get(host_id) else panic("the chosen host works that day")
@@ -55,12 +54,13 @@ pub fn assign(
 
 // Takes a call out of its host's shift.
 pub fn release(edit db: State, call: Call) {
-  claim db.differs_only_in_days(old db) and db.edits_follow_hosts(old db)
-  claim db.has_same_rota(old db) and db.owes_the_same_but_for(old db, call.slot.date)
-  claim db.call_in(call.seat()) is none and db.adds_no_hours(old db)
+  claim db.call_in(call.seat()) is none
   claim every seat: Seat {
     seat == call.seat() or db.call_in(seat) == (old db).call_in(seat)
   }
+
+  claim db.differs_only_in_days(old db) and db.has_same_rota(old db)
+  claim db.only_reseats_on(old db, call.slot.date)
 
   var shift = db.day(call.slot.date).shifts.get(call.host_id) else panic("a call has a shift")
   shift.remove_call(call.slot.hour)
@@ -72,10 +72,11 @@ pub fn release(edit db: State, call: Call) {
 
 // The data as it would be if this call weren't in its host's shift.
 pub fn without(db: State, call: Call) -> State {
-  claim result.has_same_rota(db) and result.edits_follow_hosts(db)
   claim every seat: Seat {
     result.call_in(seat) == (if seat == call.seat() { none } else { db.call_in(seat) })
   }
+
+  claim result.has_same_rota(db) and result.only_reseats_on(db, call.slot.date)
 
   var rest = copy db
   release(edit rest, call)
@@ -92,13 +93,13 @@ pub fn save(edit db: State, edit tx: Tx, news: News, was: Opened, current: Call)
 }
 
 pub fn cancel(edit db: State, edit tx: Tx, opened: Opened, news: News = :canceled) {
-  claim db.edits_follow_hosts(old db) and db.owes_the_same_but_for(old db, opened.call.slot.date)
-  claim db.calls.differs_only_at((old db).calls, opened.id) and db.seat_of(opened.id) is none
-  claim identical(db.days_off, (old db).days_off) and db.adds_no_hours(old db)
-  claim db.call_in(opened.call.seat()) is none
+  claim db.seat_of(opened.id) is none and db.call_in(opened.call.seat()) is none
+  claim db.calls.differs_only_at((old db).calls, opened.id)
   claim every seat: Seat {
     seat == opened.call.seat() or db.call_in(seat) == (old db).call_in(seat)
   }
+
+  claim db.only_reseats_on(old db, opened.call.slot.date)
 
   release(edit db, opened.call)
   customer_canceled_at = if opened.customer_id == tx.user_id { tx.now } else { none }
@@ -119,23 +120,19 @@ pub fn hand_over(edit db: State, edit tx: Tx, ledger: Ledger, opened: Opened) ->
     without(old db, was).has_nobody_for(was.slot, was.host_id)
   }
 
-  claim db.edits_follow_hosts(old db) and db.owes_the_same_but_for(old db, was.slot.date)
-  claim if result is not none and (old db).is_in_step() and opened.is_booked_in(old db) {
-    db.is_in_step()
-  }
-
-  claim if (old db).is_in_step() and opened.is_booked_in(old db) and was.start > tx.now {
-    db.leaves_time_off_alone(old db, tx.now)
-  }
-
-  // No other call is touched, and nobody gets hours.
+  // No other call is touched.
   claim db.calls.differs_only_at((old db).calls, opened.id)
-  claim identical(db.days_off, (old db).days_off) and db.adds_no_hours(old db)
-
   claim if result is none {
     db.differs_only_in_days(old db) and every seat: Seat {
       seat == opened.call.seat() or db.call_in(seat) == (old db).call_in(seat)
     }
+  }
+
+  // It's a whole change only if it finds a host. Even if it doesn't, it can't spoil time off.
+  claim db.only_reseats_on(old db, was.slot.date)
+  claim if result is not none and opened.is_booked_in(old db) { db.stays_in_step(old db) }
+  claim if (old db).is_in_step() and opened.is_booked_in(old db) and was.start > tx.now {
+    db.leaves_time_off_alone(old db, tx.now)
   }
 
   call = opened.call
@@ -174,7 +171,6 @@ pub fn give_up_call(
   news_if_canceled: News,
 ) -> ignorable Bool {
   proved require ledger.is_of(db.saved_days())
-  claim ledger.is_of(db.saved_days())
 
   // A call that they host goes to whoever is next, and is canceled only if nobody is free.
   claim if (roles.is_manager(user.role) or (roles.is_team_rank(user.role) and user.id == absent_id))
@@ -189,16 +185,13 @@ pub fn give_up_call(
     }
   }
 
-  claim db.edits_follow_hosts(old db)
-  claim if (old db).is_in_step() { db.is_in_step() }
-
   // The result says whether the call was canceled, and no other call is touched.
   claim result == ((old db).seat_of(call_id) is not none and db.seat_of(call_id) is none)
   claim db.calls.differs_only_at((old db).calls, call_id)
   claim db.saved_call(call_id)?.start == (old db).saved_call(call_id)?.start
-  claim if (old db).is_in_step() and not (old db).has_begun(call_id, tx.now) {
-    db.leaves_time_off_alone(old db, tx.now)
-  }
+
+  claim ledger.is_of(db.saved_days()) and db.stays_in_step(old db)
+  claim if not (old db).has_begun(call_id, tx.now) { db.only_rearranges(old db, tx.now) }
 
   opened = access.open(db, user, call_id) else return false
   if opened.call.is_canceled { return false }

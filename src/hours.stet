@@ -66,11 +66,7 @@ export mutation set(
   }
 
   claim if succeeds {
-    db.edits_follow_hosts(old db) and db.adds_no_late_hours(old db, tx.now)
-  }
-
-  claim if succeeds and (old db).is_in_step() {
-    db.is_in_step() and if (old db).respects_time_off(tx.now) { db.respects_time_off(tx.now) }
+    db.adds_no_late_hours(old db, tx.now) and db.keeps_promises(old db, tx.now)
   }
 
   access.check_on_team(user)

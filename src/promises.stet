@@ -11,6 +11,36 @@ pub spec fn State.differs_only_in_days(self, was: State) -> Bool {
   identical(self, State { ..was, days: @days })
 }
 
+// ## What a change keeps
+//
+// A function that edits calls, hours or time off first claims what it's for. It then claims one of
+// these, which together let each mutation prove what rules.stet asks of it.
+
+// Calls and shifts still agree, and shifts still have their hosts' weights and limits.
+pub spec fn State.stays_in_step(self, was: State) -> Bool {
+  @edits_follow_hosts(was) and if was.is_in_step() { @is_in_step() }
+}
+
+// They stay in step, and time off still has no free hour and no call to come.
+pub spec fn State.keeps_promises(self, was: State, now: Moment) -> Bool {
+  @stays_in_step(was)
+    and if was.is_in_step() and was.respects_time_off(now) { @respects_time_off(now) }
+}
+
+// The easy way to keep the promises: add no hours, and touch no time off or call that has begun.
+pub spec fn State.only_rearranges(self, was: State, now: Moment) -> Bool {
+  @stays_in_step(was) and if was.is_in_step() { @leaves_time_off_alone(was, now) }
+}
+
+// For part of a change, which may leave a call and its shift out of step for now. It adds no hours,
+// touches no time off, and changes what hosts are owed only for `date`.
+pub spec fn State.only_reseats_on(self, was: State, date: Date) -> Bool {
+  @edits_follow_hosts(was)
+    and @adds_no_hours(was)
+    and identical(@days_off, was.days_off)
+    and @owes_the_same_but_for(was, date)
+}
+
 // ## Calls and shifts are in step
 
 // One hour of one host's time.

@@ -146,10 +146,7 @@ export mutation confirm(
     }
   }
 
-  claim if succeeds { db.edits_follow_hosts(old db) }
-  claim if succeeds and (old db).is_in_step() {
-    db.is_in_step() and if (old db).respects_time_off(tx.now) { db.respects_time_off(tx.now) }
-  }
+  claim if succeeds { db.keeps_promises(old db, tx.now) }
 
   check_may_enter(db, user, tx.members.get(wanted.host_id), tx.now, wanted)
 
@@ -157,16 +154,12 @@ export mutation confirm(
   var ledger = Ledger(db.all_days())
   affected = calls_during(db, user, tx.now, wanted)
   for done, opened in affected {
-    invariant ledger.is_of(db.saved_days()) and db.edits_follow_hosts(old db)
+    invariant ledger.is_of(db.saved_days()) and db.only_rearranges(old db, tx.now)
     invariant every id: Text {
       db.has_begun(id, tx.now) == (old db).has_begun(id, tx.now)
         and if (old db).seat_of(id) is not none and db.seat_of(id) is none {
           shown_as_canceled.has(id)
         }
-    }
-
-    invariant if (old db).is_in_step() {
-      db.is_in_step() and db.leaves_time_off_alone(old db, tx.now)
     }
 
     // The calls to come that are left on those days are still to be dealt with.
