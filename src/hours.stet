@@ -80,7 +80,8 @@ export mutation set(
   clock = db.clock(tx.now)
   today = clock.today
   in_order = rota.every_hour().filter(hour => hours.has(hour))
-  for date in dates {
+  for done, date in dates {
+    invariant every at in 0..done { db.set_aside(user.id, dates[at]).is_empty() }
     invariant db.edits_follow_hosts(old db) and db.has_same_seating(old db)
     invariant db.adds_no_late_hours(old db, tx.now)
     invariant every seat: Seat { db.is_off_at(seat) == (old db).is_off_at(seat) }

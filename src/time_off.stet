@@ -24,6 +24,10 @@ spec fn TimeOff.covers(self, seat: Seat) -> Bool {
   seat.host_id == @host_id and @first <= seat.slot.date <= @last
 }
 
+spec fn TimeOff.has_call_to_come(self, db: State, id: Text, now: Moment) -> Bool {
+  db.seat_of(id) is some(seat) and @covers(seat) and not db.has_begun(id, now)
+}
+
 // Whether it's the user's to deal with. Ranks are written as numbers, so that a mistake in
 // roles.stet doesn't change this too.
 spec fn TimeOff.is_for(self, user: User) -> Bool {
@@ -133,11 +137,7 @@ export mutation confirm(
   claim if succeeds { wanted.is_for(user) }
 
   // No call is canceled that wasn't shown so.
-  claim if succeeds {
-    every id: Text {
-      if (old db).seat_of(id) is not none and db.seat_of(id) is none { shown_as_canceled.has(id) }
-    }
-  }
+  claim if succeeds { cancels_only(old db, db, shown_as_canceled) }
 
   // Just those days become time off, and nobody else's.
   claim if succeeds {
@@ -149,23 +149,42 @@ export mutation confirm(
   claim if succeeds { db.keeps_promises(old db, tx.now) }
 
   check_may_enter(db, user, tx.members.get(wanted.host_id), tx.now, wanted)
+  cover_calls(edit db, edit tx, user, wanted, shown_as_canceled)
+  set_hours_aside(edit db, wanted)
+  if user.id != wanted.host_id {
+    text: Text = "{dates_in_words(wanted)}."
+    call_mail.tell_of_time_off(edit tx, wanted.host_id, "You have time off", text)
+  }
+}
+
+// Hands over or cancels each of the host's calls to come on those days, soonest first.
+fn cover_calls(
+  edit db: State,
+  edit tx: Tx,
+  user: User,
+  wanted: TimeOff,
+  shown_as_canceled: [Text],
+) {
+  proved require wanted.is_for(user)
+  claim if succeeds { cancels_only(old db, db, shown_as_canceled) }
+  claim if succeeds and (old db).is_in_step() {
+    every id: Text { not wanted.has_call_to_come(db, id, tx.now) }
+  }
+
+  claim if succeeds { db.only_rearranges(old db, tx.now) }
 
   may_cancel = Set.of(shown_as_canceled)
   var ledger = Ledger(db.all_days())
   affected = calls_during(db, user, tx.now, wanted)
   for done, opened in affected {
     invariant ledger.is_of(db.saved_days()) and db.only_rearranges(old db, tx.now)
-    invariant every id: Text {
-      db.has_begun(id, tx.now) == (old db).has_begun(id, tx.now)
-        and if (old db).seat_of(id) is not none and db.seat_of(id) is none {
-          shown_as_canceled.has(id)
-        }
-    }
+    invariant cancels_only(old db, db, shown_as_canceled)
+    invariant every id: Text { db.has_begun(id, tx.now) == (old db).has_begun(id, tx.now) }
 
     // The calls to come that are left on those days are still to be dealt with.
     invariant if (old db).is_in_step() {
       every id: Text {
-        if db.seat_of(id) is some(seat) and wanted.covers(seat) and not db.has_begun(id, tx.now) {
+        if wanted.has_call_to_come(db, id, tx.now) {
           any at in done..affected.size { affected[at].id == id }
         }
       }
@@ -178,15 +197,11 @@ export mutation confirm(
       fail calls.invalid(message).with_code("cancels_more")
     }
   }
+}
 
-  set_hours_aside(edit db, wanted)
-  if user.id != wanted.host_id {
-    call_mail.tell_of_time_off(
-      edit tx,
-      wanted.host_id,
-      "You have time off",
-      "{dates_in_words(wanted)}.",
-    )
+spec fn cancels_only(before: State, after: State, ids: [Text]) -> Bool {
+  every id: Text {
+    if before.seat_of(id) is not none and after.seat_of(id) is none { ids.has(id) }
   }
 }
 
@@ -262,7 +277,7 @@ fn calls_during(db: State, user: User, now: Moment, time_off: TimeOff) -> List<O
   claim every opened in result { not db.has_begun(opened.id, now) }
   claim if db.is_in_step() {
     every id: Text {
-      if db.seat_of(id) is some(seat) and time_off.covers(seat) and not db.has_begun(id, now) {
+      if time_off.has_call_to_come(db, id, now) {
         any opened in result { opened.id == id }
       }
     }
