@@ -68,6 +68,8 @@ fn free_slots_on(db: State, date: Date) -> List<Slot> {
   db.day(date).free_hours().map(hour => Slot { date, hour })
 }
 
+// ## Booking, moving and undoing
+
 // Returns the call's id. Changes are saved one at a time, so the host is still free when this is.
 export mutation confirm(
   user: User,
@@ -97,22 +99,20 @@ export mutation confirm(
   claim if fails
       and state.present_rank(old tx, user.id) < 1
       and not (old db).is_at_cap(user.id, tx.now)
-      and slot_for(old db, user.id, tx.now, start) returns wanted {
+      and check_time_and_allowance(old db, user.id, tx.now, start) returns wanted {
     (old db).has_nobody_for(wanted, none)
   }
 
   claim db.only_rearranges(old db, tx.now)
 
-  access.check_still_customer(tx, user)
-  check_under_cap(db, user, tx.now)
-  slot = slot_for(db, user.id, tx.now, start)
+  slot = check_new_call(db, tx, user, start)
   id = tx.new_id()
   host_id = diary.assign(edit db, Ledger(db.all_days()), id, slot) else fail no_longer_free()
   customer_email = tx.members.get(user.id)?.name else panic("the caller has an account")
   call = Call { host_id, slot, start, topic, customer_email }
   db.calls.insert(id, Private(tx.user_id, call))
   call_mail.announce(db, edit tx, :booked, Opened { id, customer_id: user.id, call }, call)
-  count_booking(edit db, user.id, tx.now)
+  use_allowance(edit db, user.id, tx.now)
   proof state.seating_a_call(old db, db, id, call.seat())
   id
 }
@@ -138,12 +138,12 @@ export mutation move(
   claim if succeeds { db.only_rearranges(old db, tx.now) } else { db.edits_follow_hosts(old db) }
 
   opened = appointments.to_change(db, user, tx.now, seen, :move)
-  slot = slot_for(db, user.id, tx.now, start)
+  slot = check_time_and_allowance(db, user.id, tx.now, start)
   diary.release(edit db, opened.call)
   host_id = diary.assign(edit db, Ledger(db.all_days()), opened.id, slot) else fail no_longer_free()
   spec seat = state.Seat { host_id, slot }
   diary.save(edit db, edit tx, :moved, opened, Call { ..opened.call, host_id, slot, start })
-  count_booking(edit db, user.id, tx.now)
+  use_allowance(edit db, user.id, tx.now)
   proof state.seating_a_call(old db, db, opened.id, seat)
 }
 
@@ -178,7 +178,7 @@ export mutation undo_cancellation(
       and appointments.to_restore(old db, user, tx.now, seen) returns canceled
       and state.present_rank(old tx, user.id) < 1
       and not (old db).is_at_cap(user.id, tx.now)
-      and slot_for(
+      and check_time_and_allowance(
         old db,
         user.id,
         tx.now,
@@ -190,20 +190,29 @@ export mutation undo_cancellation(
 
   claim db.only_rearranges(old db, tx.now)
 
+  // Both checks refuse someone on the team. The first goes by the role that they asked with, as the
+  // button did, and the second by their saved role, in case they've joined since.
   opened = appointments.to_restore(db, user, tx.now, seen)
-  access.check_still_customer(tx, user)
-  check_under_cap(db, user, tx.now)
 
   // The call's old slot won't do, since the time zone can change while it's canceled.
-  slot = slot_for(db, user.id, tx.now, opened.call.start, needs_notice: false)
+  slot = check_new_call(db, tx, user, opened.call.start, needs_notice: false)
   host_id = diary.assign(edit db, Ledger(db.all_days()), opened.id, slot) else fail no_longer_free()
   call = Call { ..opened.call, host_id, slot, is_canceled: false, customer_canceled_at: none }
   diary.save(edit db, edit tx, :booked_again, opened, call)
-  count_booking(edit db, user.id, tx.now)
+  use_allowance(edit db, user.id, tx.now)
   proof state.seating_a_call(old db, db, opened.id, call.seat())
 }
 
-// A move doesn't check this, since it leaves the customer with as many calls as they had.
+// ## What those three share
+
+// All that a booking or an undo has to pass, whichever hosts are free. Returns the call's slot. A
+// move skips the first two checks, since it leaves the customer with as many calls as they had.
+fn check_new_call(db: State, tx: Tx, user: User, start: Moment, needs_notice: Bool = true) -> Slot {
+  access.check_still_customer(tx, user)
+  check_under_cap(db, user, tx.now)
+  check_time_and_allowance(db, user.id, tx.now, start, needs_notice: needs_notice)
+}
+
 fn check_under_cap(db: State, customer: User, now: Moment) {
   claim fails == db.is_at_cap(customer.id, now)
 
@@ -214,15 +223,8 @@ fn check_under_cap(db: State, customer: User, now: Moment) {
   }
 }
 
-fn count_booking(edit db: State, customer_id: Str, now: Moment) {
-  claim identical(db, State { ..old db, tallies: db.tallies })
-
-  tally = allowance.with_one_more(db.tallies.get(customer_id), db.clock(now).today)
-  db.tallies.put(customer_id, tally)
-}
-
-// Refuses a time that this customer couldn't have, whichever hosts were free.
-fn slot_for(
+// Returns the slot that begins at `start`.
+fn check_time_and_allowance(
   db: State,
   customer_id: Str,
   now: Moment,
@@ -248,6 +250,13 @@ fn slot_for(
   }
 
   db.clock(now).slot_at(start) else fail calls.invalid("No call begins at that time.")
+}
+
+fn use_allowance(edit db: State, customer_id: Str, now: Moment) {
+  claim identical(db, State { ..old db, tallies: db.tallies })
+
+  tally = allowance.with_one_more(db.tallies.get(customer_id), db.clock(now).today)
+  db.tallies.put(customer_id, tally)
 }
 
 fn gives_notice(db: State, now: Moment, start: Moment) -> Bool {
