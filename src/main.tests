@@ -1,19 +1,56 @@
 import calls { CallError }
 import random
-import server/scenarios { TestClient, kill, start, wait }
+import test_tabs { css, open_tab }
+import server/scenarios { TestClient, checkpoint, kill, start, wait }
 import ../share/ranges { DailyLimit, Hour, Weight }
 import ./appointments
 import ./booking
 import ./helpers {
-  cancel_as, configure, confirm_as, end_as, free_times, hand_over_as, invited, march, march_at,
-  marked_days, move_as, own_list, play, preview_as, set_cap, set_limit, signed_in, undo_as, weigh,
-  work,
+  cancel_as, configure, confirm_as, end_as, free_times, hand_over_as, hosts_given, invited,
+  join_by_form, mailed_code, march, march_at, marked_days, move_as, own_list, play, preview_as,
+  set_cap, set_limit, sign_in_by_form, signed_in, undo_as, weigh, work,
 }
 import ./hours
 import ./model { Leave, Model, ModelCall, When, parts }
 import ./report
 import ./state { CallCap, NoticeHours }
 import ./time_off { Preview, TimeOff }
+
+// ## The example in README.md
+
+test "a new team gets from an invitation to a call and the chart" with scenarios, test_tabs {
+  set_time_limit(5m)
+  play(() => {
+    (tab, since, tomorrow) = (open_tab("/"), checkpoint(), "Tuesday, March 2, 2027")
+    tab.click("Sign in")
+    sign_in_by_form(tab, "manager", "a-password")
+    for label in ["People", "Invite someone"] { tab.click(label) }
+    tab.type("Their name", "Hana")
+    tab.type("Their email", "hana@example.com")
+    tab.click("Invite")
+
+    tab.visit("/reset#{mailed_code("hana", since)}")
+    tab.type("Password", "hanas-password")
+    for label in ["Set password", "Sign in with it"] { tab.click(label) }
+    sign_in_by_form(tab, "hana", "hanas-password")
+    for label in ["My hours", tomorrow, "Save hours", "Account menu", "Sign out"] {
+      tab.click(label)
+    }
+
+    tab.click("9:00 AM")
+    join_by_form(tab, "ann")
+    tab.click("Confirm call")
+    expect tab.is_visible("Your call with Hana")
+
+    for label in ["Account menu", "Sign out", "Sign in"] { tab.click(label) }
+    sign_in_by_form(tab, "manager", "a-password")
+    tab.click("Shares")
+    expect tab.texts(css(".score b")) == ["1 of 1"]
+    for label in ["My hours", tomorrow, "Save hours", "Shares"] { tab.click(label) }
+    expect tab.texts(css(".score b")) == ["1 of 0.5", "0 of 0.5"]
+    expect hosts_given(signed_in("ann"), 2, [10]) == ["Manager"]
+  })
+}
 
 // ## The whole server, against a plain model
 
