@@ -13,6 +13,7 @@ import ./state { State }
 // to be able to shut anyone out at once.
 pub fn clear_diary(edit db: State, edit tx: Tx, manager: User, id: Str) {
   claim State.all_days.calls.size <= 1
+  claim if (old db).is_in_step() { db.adds_no_hours(old db) }
   claim db.keeps_promises(old db, tx.now)
 
   var ledger = Ledger(db.all_days())

@@ -118,6 +118,10 @@ pub fn those_in_time(
   chosen: [Hour],
   old_hours: [Hour],
 ) -> List<Hour> {
+  claim every hour in result {
+    old_hours.has(hour) or not clock.has_begun(Slot { date, hour })
+  }
+
   can_be_worked = chosen.any(hour => old_hours.has(hour) or clock.is_to_come(Slot { date, hour }))
   if not can_be_worked { return [] }
   chosen.filter(hour => old_hours.has(hour) or not clock.has_begun(Slot { date, hour }))
